@@ -1,0 +1,82 @@
+// Points and rectangles. As on a screen, y grows downward and a positive angle turns clockwise.
+
+import vectors { Vec2 }
+
+pub type Point = Vec2<F64>
+
+// An upright rectangle, whose top left corner is at (x, y).
+pub data Rect { x: F64 = 0.0, y: F64 = 0.0, width: F64, height: F64 }
+
+pub fn Rect.right(self) -> F64 { @x + @width }
+pub fn Rect.bottom(self) -> F64 { @y + @height }
+
+pub fn Rect.center(self) -> Point { Point { x: @x + @width / 2.0, y: @y + @height / 2.0 } }
+
+// Says whether the point is in the rectangle, or at most `tolerance` outside it.
+pub fn Rect.holds(self, point: Point, tolerance: F64) -> Bool {
+  @x - tolerance <= point.x <= @right() + tolerance
+    and @y - tolerance <= point.y <= @bottom() + tolerance
+}
+
+// A rectangle that's turned about its center.
+pub type Frame {
+  pub readonly center: Point,
+  pub readonly width: F64,
+  pub readonly height: F64,
+  pub readonly angle: F64,  // In radians.
+  x_axis: Point,            // The angle's cosine and sine, which every query needs.
+}
+
+pub Frame is Equal
+
+pub fn Frame.new(center: Point, width: F64, height: F64, angle: F64) -> Frame {
+  Frame { center, width, height, angle, x_axis: Point { x: angle.cos(), y: angle.sin() } }
+}
+
+fn Frame.y_axis(self) -> Point { Point { x: -@x_axis.y, y: @x_axis.x } }
+
+// Returns how far a point is from the center, along the frame's own axes.
+pub fn Frame.offset_of(self, point: Point) -> Point {
+  offset = point - @center
+  Point { x: offset.dot(@x_axis), y: offset.dot(@y_axis()) }
+}
+
+fn Frame.point_at(self, x: F64, y: F64) -> Point { @center + @x_axis * x + @y_axis() * y }
+
+// Returns the corners clockwise, from the frame's own top left.
+pub fn Frame.corners(self) -> [Point; 4] {
+  x = @width / 2.0
+  y = @height / 2.0
+  [@point_at(-x, -y), @point_at(x, -y), @point_at(x, y), @point_at(-x, y)]
+}
+
+// Returns where a part of the frame is. The part is measured from the frame's own top left corner.
+pub fn Frame.part(self, part: Rect) -> Frame {
+  middle = part.center()
+  center = @point_at(middle.x - @width / 2.0, middle.y - @height / 2.0)
+  Frame { ..self, center, width: part.width, height: part.height }
+}
+
+// A point on an edge counts as covered.
+pub fn Frame.covers(self, point: Point) -> Bool {
+  offset = @offset_of(point)
+  offset.x.abs() <= @width / 2.0 and offset.y.abs() <= @height / 2.0
+}
+
+pub fn Frame.is_inside(self, box: Rect, tolerance: F64) -> Bool {
+  @corners().all(corner => box.holds(corner, tolerance))
+}
+
+// Says whether the frames are apart, or reach into each other by no more than `tolerance`.
+pub fn Frame.is_clear_of(self, other: Frame, tolerance: F64) -> Bool {
+  // Two rectangles are apart exactly when an edge of one has all of the other outside it.
+  @has_outside_an_edge(other, tolerance) or other.has_outside_an_edge(self, tolerance)
+}
+
+fn Frame.has_outside_an_edge(self, other: Frame, tolerance: F64) -> Bool {
+  offset = @offset_of(other.center)
+  cos = @x_axis.dot(other.x_axis).abs()
+  sin = @x_axis.cross(other.x_axis).abs()
+  offset.x.abs() + tolerance >= (@width + other.width * cos + other.height * sin) / 2.0
+    or offset.y.abs() + tolerance >= (@height + other.width * sin + other.height * cos) / 2.0
+}
