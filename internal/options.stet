@@ -1,0 +1,24 @@
+// The caller's preferences. Each gives way to keeping the cards readable and inside the box.
+
+pub type Align = start | center | end
+
+// A share is a fraction of a card's length along its row.
+pub data Options {
+  align: Align = :center,  // Where a row goes when it doesn't fill the box.
+  spread: F64 = 0.5,  // The share of each card that shows when there's room, from 0 to 1.
+  sliver: F64 = 0.03,  // The share that always shows, even face down. It's above 0 and at most 1.
+}
+
+// Returns the name of an option that's out of range, if there is one.
+internal fn Options.out_of_range(self) -> Text? {
+  if not 0.0 <= @spread <= 1.0 { return "spread" }
+  if not 0.0 < @sliver <= 1.0 { return "sliver" }
+  none
+}
+
+// Returns the fraction of the unused room that goes before the cards.
+internal table Align.lead(self) -> F64 {
+  :start  => 0.0
+  :center => 0.5
+  :end    => 1.0
+}
