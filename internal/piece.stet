@@ -1,0 +1,32 @@
+// Reduces a card to the few lengths that decide how much room it needs.
+
+import ./card { Card }
+import ./geometry { Rect }
+import ./options { Options }
+
+pub data Piece {
+  length: F64,       // Along the row.
+  depth: F64,        // Across the row.
+  kept_length: F64,  // How much of its length its neighbor has to leave showing.
+}
+
+pub fn Piece.of(card: Card, options: Options) -> Piece {
+  region = card.region() else Rect { width: 0.0, height: 0.0 }
+  Piece {
+    length: card.width,
+    depth: card.height,
+    kept_length: max(region.right(), card.width * options.sliver),
+  }
+}
+
+// Returns the distance between two neighbors' centers that leaves `shown` of the lower one showing.
+// It's more if the upper one is so short that it would end before the lower one does. Keeping both
+// edges in order means that a card which clears its neighbor's region clears all the earlier ones.
+pub fn step_showing(shown: F64, lower: Piece, upper: Piece) -> F64 {
+  growth = (upper.length - lower.length) / 2.0
+  max(shown + growth, growth.abs())
+}
+
+pub fn tight_step(lower: Piece, upper: Piece) -> F64 {
+  step_showing(lower.kept_length, lower, upper)
+}

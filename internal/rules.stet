@@ -1,0 +1,40 @@
+// What every layout has to satisfy. These look only at where the cards ended up, and share nothing
+// with the arithmetic that put them there.
+
+import ./card { Card }
+import ./geometry { Rect }
+import ./input { tolerance_in }
+import ./layout { Placement }
+
+// Says whether `placed` is a good layout of the first of `cards`.
+pub fn are_kept(placed: [Placement], cards: [Card], box: Rect) -> Bool {
+  tolerance = tolerance_in(box)
+  are_first_of(placed, cards)
+    and are_in_order(placed)
+    and placed.all(card => card.frame.is_inside(box, tolerance))
+    and are_uncovered(placed, tolerance)
+}
+
+fn are_first_of(placed: [Placement], cards: [Card]) -> Bool {
+  placed.size <= cards.size
+    and every i, placement in placed { is_placement_of(placement, cards[i]) }
+}
+
+fn is_placement_of(placement: Placement, card: Card) -> Bool {
+  placement.frame.width == card.width
+    and placement.frame.height == card.height
+    and placement.region == card.region().map(region => placement.frame.part(region))
+}
+
+fn are_in_order(placed: [Placement]) -> Bool {
+  every i in 1..placed.size {
+    placed[i - 1].frame.offset_of(placed[i].frame.center).x > 0.0
+  }
+}
+
+fn are_uncovered(placed: [Placement], tolerance: F64) -> Bool {
+  placed.all(lower => {
+    region = lower.region else return true
+    placed.all(upper => upper.layer <= lower.layer or region.is_clear_of(upper.frame, tolerance))
+  })
+}

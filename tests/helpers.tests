@@ -1,0 +1,30 @@
+import cardfan { Card, Layout, Options, Point, Rect, arrange }
+
+pub const corner = Rect { width: 20.0, height: 40.0 }
+pub const face = Card.face_up(100.0, 140.0, corner)
+pub const back = Card.face_down(100.0, 140.0)
+
+pub fn faces(count: Size) -> List<Card> { List.filled(count, face) }
+pub fn box_of(width: F64, height: F64) -> Rect { Rect { width, height } }
+pub fn at(x: F64, y: F64) -> Point { Point { x, y } }
+
+// The layout of cards that are expected to fit.
+pub fn fitted(cards: [Card], box: Rect, options: Options = Options {}) -> Layout {
+  :fits(layout) = arrange(cards, box, options) else panic("the cards don't fit")
+  layout
+}
+
+// The layout of however many fit.
+pub fn shown(cards: [Card], box: Rect, options: Options = Options {}) -> Layout {
+  match arrange(cards, box, options) {
+    :fits(layout) | :too_many(_, layout) => layout
+  }
+}
+
+pub fn lefts(layout: Layout) -> List<F64> {
+  layout.cards.map(card => card.frame.corners()[0].x.round_to(6))
+}
+
+pub fn tops(layout: Layout) -> List<F64> {
+  layout.cards.map(card => card.frame.corners()[0].y.round_to(6))
+}
