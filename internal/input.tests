@@ -44,5 +44,6 @@ test "an option that's out of range is named" {
   bad = each(-0.1, 1.1, F64.nan())
   expect validate([], box, Options { spread: bad }) fails :bad_option("spread")
   expect validate([], box, Options { sliver: bad }) fails :bad_option("sliver")
+  expect validate([], box, Options { group_gap: bad }) fails :bad_option("group_gap")
   expect validate([], box, Options { sliver: 0.0 }) fails :bad_option("sliver")
 }

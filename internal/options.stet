@@ -7,12 +7,14 @@ pub data Options {
   align: Align = :center,  // Where a row goes when it doesn't fill the box.
   spread: F64 = 0.5,  // The share of each card that shows when there's room, from 0 to 1.
   sliver: F64 = 0.03,  // The share that always shows, even face down. It's above 0 and at most 1.
+  group_gap: F64 = 0.25,  // The extra share that shows where the group changes, from 0 to 1.
 }
 
 // Returns the name of an option that's out of range, if there is one.
 internal fn Options.out_of_range(self) -> Text? {
   if not 0.0 <= @spread <= 1.0 { return "spread" }
   if not 0.0 < @sliver <= 1.0 { return "sliver" }
+  if not 0.0 <= @group_gap <= 1.0 { return "group_gap" }
   none
 }
 

@@ -8,6 +8,8 @@ pub data Piece {
   length: F64,       // Along the row.
   depth: F64,        // Across the row.
   kept_length: F64,  // How much of its length its neighbor has to leave showing.
+  is_face_down: Bool,
+  group: Int,
 }
 
 pub fn Piece.of(card: Card, options: Options) -> Piece {
@@ -16,6 +18,8 @@ pub fn Piece.of(card: Card, options: Options) -> Piece {
     length: card.width,
     depth: card.height,
     kept_length: max(region.right(), card.width * options.sliver),
+    is_face_down: card.face is :down,
+    group: card.group,
   }
 }
 

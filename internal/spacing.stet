@@ -4,39 +4,63 @@
 import ./options { Options }
 import ./piece { Piece, step_showing, tight_step }
 
-// Widens each gap between `positions` by its wish, or by the same fraction of each wish if `spare`
+// Widens each gap between `positions` by its `growth`, or by the same fraction of each if `spare`
 // doesn't cover them all. Returns the room that's left.
-pub fn widen(edit positions: [F64], wishes: [F64], spare: F64) -> F64 {
-  require wishes.size == positions.size - 1
+pub fn widen(edit positions: [F64], growth: [F64], spare: F64) -> F64 {
+  require growth.size == positions.size - 1
 
-  total = wishes.sum()
+  total = growth.sum()
   if total <= 0.0 or spare <= 0.0 { return spare }
 
-  // Scaling the running sum, and not each wish, keeps rounding from building up along the row.
+  // Scaling the running sum, and not each gap, keeps rounding from building up along the row.
   fraction = min(spare / total, 1.0)
   var before = 0.0
-  for gap, wish in wishes {
-    before += wish
+  for gap, extra in growth {
+    before += extra
     positions[gap + 1] += before * fraction
   }
 
   max(spare - total, 0.0)
 }
 
+// In the order that they're granted, so the last is the first to be squeezed.
+type Wish = part_groups | spread_face_up | spread_face_down
+
+// Returns the distance that a wish wants between two neighbors' centers, or none if it isn't about
+// them.
+fn Wish.step(self, lower: Piece, upper: Piece, options: Options) -> F64? {
+  group_gap = if lower.group == upper.group { 0.0 } else { lower.length * options.group_gap }
+  tight = tight_step(lower, upper)
+  relaxed = max(tight, step_showing(lower.length * options.spread, lower, upper))
+  match self {
+    :part_groups => tight + group_gap
+    :spread_face_up => if lower.is_face_down { none } else { relaxed + group_gap }
+    :spread_face_down => if lower.is_face_down { relaxed + group_gap } else { none }
+  }
+}
+
 // Returns each card's center, measured from the middle of a track that's `length` long.
 pub fn centers(row: [Piece], length: F64, options: Options) -> List<F64> {
   require not row.is_empty()
 
-  var positions: List<F64> = [row[0].length / 2.0], wishes = List<F64>()
-  for i in 1..row.size {
-    tight = tight_step(row[i - 1], row[i])
-    relaxed = step_showing(row[i - 1].length * options.spread, row[i - 1], row[i])
-    positions.push(positions[i - 1] + tight)
-    wishes.push(max(relaxed - tight, 0.0))
+  last = row.size - 1
+  var steps = List.filled_by(last, gap => tight_step(row[gap], row[gap + 1]))
+  var positions: List<F64> = [row[0].length / 2.0]
+  for gap, step in steps { positions.push(positions[gap] + step) }
+
+  var spare = length - (positions[last] + row[last].length / 2.0)
+  for wish in Wish.all {
+    var growth = List.filled(last, 0.0)
+    for gap in 0..last {
+      if wish.step(row[gap], row[gap + 1], options) is some(wanted) and wanted > steps[gap] {
+        growth[gap] = wanted - steps[gap]
+        steps[gap] = wanted
+      }
+    }
+
+    spare = widen(edit positions, growth, spare)
   }
 
-  last = row.size - 1
-  spare = widen(edit positions, wishes, length - (positions[last] + row[last].length / 2.0))
   start = spare * options.align.lead() - length / 2.0
   positions.map(position => start + position)
 }
