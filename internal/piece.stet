@@ -8,6 +8,7 @@ pub data Piece {
   length: F64,       // Along the row.
   depth: F64,        // Across the row.
   kept_length: F64,  // How much of its length its neighbor has to leave showing.
+  kept_depth: F64,   // How much of its depth the next row has to leave showing.
   is_face_down: Bool,
   group: Int,
 }
@@ -18,9 +19,20 @@ pub fn Piece.of(card: Card, options: Options) -> Piece {
     length: card.width,
     depth: card.height,
     kept_length: max(region.right(), card.width * options.sliver),
+    kept_depth: max(region.bottom(), card.height * options.sliver),
     is_face_down: card.face is :down,
     group: card.group,
   }
+}
+
+pub fn deepest(pieces: [Piece]) -> F64 { greatest(pieces, piece => piece.depth) }
+pub fn deepest_kept(pieces: [Piece]) -> F64 { greatest(pieces, piece => piece.kept_depth) }
+
+// Returns the greatest of a length that each item has, or 0 if there are no items.
+pub fn greatest<T: Any>(items: [T], length_of: fn(T) -> F64) -> F64 {
+  var found = 0.0
+  for item in items { found = max(found, length_of(item)) }
+  found
 }
 
 // Returns the distance between two neighbors' centers that leaves `shown` of the lower one showing.

@@ -27,9 +27,12 @@ fn is_placement_of(placement: Placement, card: Card) -> Bool {
 }
 
 fn are_in_order(placed: [Placement]) -> Bool {
-  every i in 1..placed.size {
-    placed[i - 1].frame.offset_of(placed[i].frame.center).x > 0.0
-  }
+  every i in 1..placed.size { follows(placed[i], placed[i - 1]) }
+}
+
+fn follows(next: Placement, previous: Placement) -> Bool {
+  if next.row != previous.row { return next.row == previous.row + 1 }
+  previous.frame.offset_of(next.frame.center).x > 0.0
 }
 
 fn are_uncovered(placed: [Placement], tolerance: F64) -> Bool {

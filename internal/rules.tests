@@ -24,7 +24,10 @@ test "a card outside the box is caught" {
   expect not accepts([placed_at(each(-0.001, 100.001), 0)])
 }
 
-test "cards out of order are caught" { expect not accepts([placed_at(20.0, 1), placed_at(0.0, 0)]) }
+test "cards out of order are caught" {
+  expect not accepts([placed_at(20.0, 1), placed_at(0.0, 0)])
+  expect not accepts([Placement { ..placed_at(0.0, 0), row: 1 }, placed_at(20.0, 1)])
+}
 
 test "a card that isn't the caller's is caught" {
   expect not accepts([Placement { ..placed_at(0.0, 0), region: none }])

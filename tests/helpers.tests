@@ -28,3 +28,5 @@ pub fn lefts(layout: Layout) -> List<F64> {
 pub fn tops(layout: Layout) -> List<F64> {
   layout.cards.map(card => card.frame.corners()[0].y.round_to(6))
 }
+
+pub fn rows_of(layout: Layout) -> List<Int> { layout.cards.map(card => Int(card.row)) }

@@ -1,0 +1,25 @@
+import cardfan { Card, Rect, arrange }
+import ./helpers { box_of, faces, fitted, rows_of, tops }
+
+test "a row is added only when one won't do" {
+  expect rows_of(fitted(faces(4), box_of(160.0, 900.0))) == [0, 0, 0, 0]
+  expect rows_of(fitted(faces(4), box_of(120.0, 900.0))) == [0, 0, 1, 1]
+}
+
+test "rows overlap down to their regions, and part when there's room" {
+  expect tops(fitted(faces(2), box_of(100.0, 180.0))) == [0.0, 40.0]
+  expect tops(fitted(faces(2), box_of(100.0, 240.0))) == [0.0, 100.0]
+  expect tops(fitted(faces(2), box_of(100.0, 311.2))) == [10.0, 161.2]
+}
+
+test "the count takes in every row that fits" {
+  expect arrange(faces(52), box_of(340.0, 260.0)) is :fits(_)
+  expect arrange(faces(52), box_of(339.0, 260.0)) is :too_many(48, _)
+  expect arrange(faces(52), box_of(340.0, 259.0)) is :too_many(39, _)
+}
+
+test "deep cards share a row, when filling the first row would leave one out" {
+  small = Card.face_up(100.0, 10.0, Rect { width: 100.0, height: 10.0 })
+  large = Card.face_up(100.0, 100.0, Rect { width: 100.0, height: 100.0 })
+  expect rows_of(fitted([small, large, large], box_of(200.0, 110.0))) == [0, 1, 1]
+}
