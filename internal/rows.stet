@@ -1,7 +1,7 @@
 // Decides how many cards fit, and where one row ends and the next begins. It supposes that the rows
 // are straight and as tight as their regions allow, which is the least room that they can take.
 
-import ./piece { Piece, tight_step }
+import ./piece { Piece, deepest, deepest_kept, tight_step }
 
 pub data Room { length: F64, depth: F64 }
 
@@ -12,7 +12,11 @@ pub data Row { start: Size, end: Size }
 pub fn split(pieces: [Piece], room: Room) -> List<Row> {
   if pieces.is_empty() { return [] }
   if furthest_end(pieces, 0, room) == pieces.size { return [Row { start: 0, end: pieces.size }] }
-  shallowest_rows(pieces, room)
+
+  shallowest = shallowest_rows(pieces, room)
+  count = shallowest.last()?.end else return []
+  tidiest = tidiest_rows(pieces[..count], room)
+  if fit_across(pieces, tidiest, room) { tidiest } else { shallowest }
 }
 
 // Returns the end of the longest row that begins at `start` and fits in the room by itself.
@@ -31,6 +35,16 @@ fn furthest_end(pieces: [Piece], start: Size, room: Room) -> Size {
 // rows before it have taken up `used`.
 fn depth_after(used: F64, depth: F64, kept_depth: F64, room: Room) -> F64? {
   if used + depth <= room.depth { used + kept_depth } else { none }
+}
+
+fn fit_across(pieces: [Piece], rows: [Row], room: Room) -> Bool {
+  var used = 0.0
+  for row in rows {
+    members = pieces[row.start..row.end]
+    used = depth_after(used, deepest(members), deepest_kept(members), room) else return false
+  }
+
+  true
 }
 
 // The best way to lay out the cards before some break: the depth it takes, and its last row's
@@ -63,4 +77,50 @@ fn shallowest_rows(pieces: [Piece], room: Room) -> List<Row> {
   }
 
   rows.reversed()
+}
+
+data Cost { rows: Int, split_groups: Int }
+
+Cost is Ordered
+
+// Returns the fewest rows, whatever their depth. Of those it takes the ones that split the fewest
+// groups, and then it shares the cards out evenly. Each piece has to fit in the room by itself.
+fn tidiest_rows(pieces: [Piece], room: Room) -> List<Row> {
+  // For each start, the least that the cards from there on can cost, and the length they need.
+  var costs = List.filled(pieces.size + 1, Cost { rows: 0, split_groups: 0 })
+  var length_left = List.filled(pieces.size + 1, 0.0)
+  for start in reverse 0..pieces.size {
+    var least = cost_of_break(pieces, costs, start + 1)
+    for end in start + 2..=furthest_end(pieces, start, room) {
+      least = min(least, cost_of_break(pieces, costs, end))
+    }
+
+    costs[start] = least
+    length_left[start] = length_left[start + 1] + pieces[start].kept_length
+  }
+
+  var rows = List<Row>(), start = 0
+  while start < pieces.size {
+    even_rest = length_left[start] - length_left[start] / F64(costs[start].rows)
+    var ends = List<Size>()
+    for end in reverse start + 1..furthest_end(pieces, start, room) + 1 {
+      if cost_of_break(pieces, costs, end) == costs[start] { ends.push(end) }
+    }
+
+    // On a tie, the earlier row is the longer.
+    end = ends.min_by(end => (length_left[end] - even_rest).abs()) else panic("no end has the cost")
+    rows.push(Row { start, end })
+    start = end
+  }
+
+  rows
+}
+
+// Returns the cost of a row that ends at `end`, together with all the rows after it.
+fn cost_of_break(pieces: [Piece], costs: [Cost], end: Size) -> Cost {
+  is_split = end < pieces.size and pieces[end - 1].group == pieces[end].group
+  Cost {
+    rows: costs[end].rows + 1,
+    split_groups: costs[end].split_groups + if is_split { 1 } else { 0 },
+  }
 }
