@@ -6,6 +6,7 @@
 pub module
 
 import ./internal/card
+import ./internal/direction
 import ./internal/geometry
 import ./internal/input
 import ./internal/layout
@@ -19,6 +20,7 @@ pub type Frame = geometry.Frame
 pub type Card = card.Card
 pub type Face = card.Face
 pub type Options = options.Options
+pub type Direction = direction.Direction
 pub type Align = options.Align
 pub type Layout = layout.Layout
 pub type Placement = layout.Placement
@@ -33,16 +35,18 @@ pub fn arrange(cards: [Card], box: Rect, options: Options = Options {}) -> Arran
     fails Problem {
   claim if succeeds {
     match result {
-      :fits(shown) => shown.cards.size == cards.size and rules.are_kept(shown.cards, cards, box)
-      :too_many(count, shown) => {
-        shown.cards.size == count and count < cards.size and rules.are_kept(shown.cards, cards, box)
-      }
+      :fits(shown) => shown.cards.size == cards.size
+      :too_many(count, shown) => shown.cards.size == count and count < cards.size
     }
+  }
+
+  claim if succeeds and result is :fits(shown) | :too_many(_, shown) {
+    rules.are_kept(shown.cards, cards, box, options.direction)
   }
 
   input.validate(cards, box, options)
   shown = layout.stack(place(cards, box, options))
-  if not rules.are_kept(shown.cards, cards, box) {
+  if not rules.are_kept(shown.cards, cards, box, options.direction) {
     panic("cardfan made a layout that breaks its rules")
   }
 

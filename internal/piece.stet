@@ -1,7 +1,6 @@
 // Reduces a card to the few lengths that decide how much room it needs.
 
 import ./card { Card }
-import ./geometry { Rect }
 import ./options { Options }
 
 pub data Piece {
@@ -14,12 +13,13 @@ pub data Piece {
 }
 
 pub fn Piece.of(card: Card, options: Options) -> Piece {
-  region = card.region() else Rect { width: 0.0, height: 0.0 }
+  (length, depth) = options.direction.sides(card.width, card.height)
+  kept = card.region().map(region => options.direction.region_in_row(region, length))
   Piece {
-    length: card.width,
-    depth: card.height,
-    kept_length: max(region.right(), card.width * options.sliver),
-    kept_depth: max(region.bottom(), card.height * options.sliver),
+    length,
+    depth,
+    kept_length: max(kept?.right() else 0.0, length * options.sliver),
+    kept_depth: max(kept?.bottom() else 0.0, depth * options.sliver),
     is_face_down: card.face is :down,
     group: card.group,
   }

@@ -16,17 +16,18 @@ pub fn place(cards: [Card], box: Rect, options: Options) -> List<Placement> {
 
   // The rest of the tolerance is for the rounding that's still to come.
   slack = tolerance_in(box) / 4.0
-  rows = split(pieces, Room { length: box.width + slack, depth: box.height + slack })
+  (length, depth) = options.direction.sides(box.width, box.height)
+  rows = split(pieces, Room { length: length + slack, depth: depth + slack })
   if rows.is_empty() { return [] }
 
-  baselines = bands.baselines(pieces, rows, box.height)
+  baselines = bands.baselines(pieces, rows, depth)
   var placed = List<Placement>()
   for number, row in rows {
-    for along in spacing.centers(pieces[row.start..row.end], box.width, options) {
+    for along in spacing.centers(pieces[row.start..row.end], length, options) {
       index = placed.size
       card = cards[index]
-      center = Point { x: box.center().x + along, y: box.y + baselines[number] + card.height / 2.0 }
-      frame = Frame(center, card.width, card.height, 0.0)
+      center = Point { x: length / 2.0 + along, y: baselines[number] + pieces[index].depth / 2.0 }
+      frame = Frame(options.direction.point_in_box(center, box), card.width, card.height, 0.0)
       region = card.region().map(part => frame.part(part))
       placed.push(Placement { frame, region, row: number, layer: index })
     }

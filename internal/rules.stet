@@ -2,15 +2,16 @@
 // with the arithmetic that put them there.
 
 import ./card { Card }
+import ./direction { Direction }
 import ./geometry { Rect }
 import ./input { tolerance_in }
 import ./layout { Placement }
 
 // Says whether `placed` is a good layout of the first of `cards`.
-pub fn are_kept(placed: [Placement], cards: [Card], box: Rect) -> Bool {
+pub fn are_kept(placed: [Placement], cards: [Card], box: Rect, direction: Direction) -> Bool {
   tolerance = tolerance_in(box)
   are_first_of(placed, cards)
-    and are_in_order(placed)
+    and are_in_order(placed, direction)
     and placed.all(card => card.frame.is_inside(box, tolerance))
     and are_uncovered(placed, tolerance)
 }
@@ -26,13 +27,13 @@ fn is_placement_of(placement: Placement, card: Card) -> Bool {
     and placement.region == card.region().map(region => placement.frame.part(region))
 }
 
-fn are_in_order(placed: [Placement]) -> Bool {
-  every i in 1..placed.size { follows(placed[i], placed[i - 1]) }
+fn are_in_order(placed: [Placement], direction: Direction) -> Bool {
+  every i in 1..placed.size { follows(placed[i], placed[i - 1], direction) }
 }
 
-fn follows(next: Placement, previous: Placement) -> Bool {
+fn follows(next: Placement, previous: Placement, direction: Direction) -> Bool {
   if next.row != previous.row { return next.row == previous.row + 1 }
-  previous.frame.offset_of(next.frame.center).x > 0.0
+  direction.ahead(previous.frame.offset_of(next.frame.center)) > 0.0
 }
 
 fn are_uncovered(placed: [Placement], tolerance: F64) -> Bool {

@@ -11,7 +11,7 @@ fn placed_at(left: F64, layer: Size) -> Placement {
   Placement { frame, region: frame.part(corner), row: 0, layer }
 }
 
-fn accepts(placed: [Placement]) -> Bool { are_kept(placed, [face, face, face], box) }
+fn accepts(placed: [Placement]) -> Bool { are_kept(placed, [face, face, face], box, :right) }
 
 test "a good layout passes" { expect accepts([placed_at(0.0, 0), placed_at(20.0, 1)]) }
 
@@ -31,6 +31,6 @@ test "cards out of order are caught" {
 
 test "a card that isn't the caller's is caught" {
   expect not accepts([Placement { ..placed_at(0.0, 0), region: none }])
-  expect not are_kept([placed_at(0.0, 0)], [Card { ..face, height: 139.0 }], box)
-  expect not are_kept([placed_at(0.0, 0)], [], box)
+  expect not are_kept([placed_at(0.0, 0)], [Card { ..face, height: 139.0 }], box, :right)
+  expect not are_kept([placed_at(0.0, 0)], [], box, :right)
 }
