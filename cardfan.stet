@@ -13,6 +13,7 @@ import ./internal/layout
 import ./internal/options
 import ./internal/place { place }
 import ./internal/rules
+import ./internal/stacking
 
 pub type Point = geometry.Point
 pub type Rect = geometry.Rect
@@ -21,6 +22,7 @@ pub type Card = card.Card
 pub type Face = card.Face
 pub type Options = options.Options
 pub type Direction = direction.Direction
+pub type OnTop = stacking.OnTop
 pub type Align = options.Align
 pub type Layout = layout.Layout
 pub type Placement = layout.Placement

@@ -1,12 +1,14 @@
 // The caller's preferences. Each gives way to keeping the cards readable and inside the box.
 
 import ./direction { Direction }
+import ./stacking { OnTop }
 
 pub type Align = start | center | end
 
 // A share is a fraction of a card's length along its row.
 pub data Options {
   direction: Direction = :right,
+  on_top: OnTop? = none,  // With none, it's whichever suits the regions.
   align: Align = :center,  // Where a row goes when it doesn't fill the box.
   spread: F64 = 0.5,  // The share of each card that shows when there's room, from 0 to 1.
   sliver: F64 = 0.03,  // The share that always shows, even face down. It's above 0 and at most 1.

@@ -2,6 +2,7 @@
 
 import ./card { Card }
 import ./options { Options }
+import ./stacking { OnTop, Stacking }
 
 pub data Piece {
   length: F64,       // Along the row.
@@ -12,17 +13,17 @@ pub data Piece {
   group: Int,
 }
 
-pub fn Piece.of(card: Card, options: Options) -> Piece {
+pub fn Piece.of(card: Card, stacking: Stacking, options: Options) -> Piece {
   (length, depth) = options.direction.sides(card.width, card.height)
-  kept = card.region().map(region => options.direction.region_in_row(region, length))
-  Piece {
-    length,
-    depth,
-    kept_length: max(kept?.right() else 0.0, length * options.sliver),
-    kept_depth: max(kept?.bottom() else 0.0, depth * options.sliver),
-    is_face_down: card.face is :down,
-    group: card.group,
+  var kept_length = length * options.sliver, kept_depth = depth * options.sliver
+  if card.region() is some(on_card) {
+    region = options.direction.region_in_row(on_card, length)
+    kept_length = max(kept_length, stacking.in_row.kept(region.x, region.right(), length))
+    kept_depth = max(kept_depth, stacking.between_rows.kept(region.y, region.bottom(), depth))
   }
+
+  is_face_down = card.face is :down
+  Piece { length, depth, kept_length, kept_depth, is_face_down, group: card.group }
 }
 
 pub fn deepest(pieces: [Piece]) -> F64 { greatest(pieces, piece => piece.depth) }
@@ -36,13 +37,16 @@ pub fn greatest<T: Any>(items: [T], length_of: fn(T) -> F64) -> F64 {
 }
 
 // Returns the distance between two neighbors' centers that leaves `shown` of the lower one showing.
-// It's more if the upper one is so short that it would end before the lower one does. Keeping both
-// edges in order means that a card which clears its neighbor's region clears all the earlier ones.
+// It's more if the upper one is so short that it would sit wholly inside the lower one. Keeping
+// both edges in order means that a card which clears its neighbor's region clears those beyond it
+// too.
 pub fn step_showing(shown: F64, lower: Piece, upper: Piece) -> F64 {
   growth = (upper.length - lower.length) / 2.0
   max(shown + growth, growth.abs())
 }
 
-pub fn tight_step(lower: Piece, upper: Piece) -> F64 {
+// Returns the least distance between two neighbors' centers.
+pub fn tight_step(first: Piece, second: Piece, on_top: OnTop) -> F64 {
+  (lower, upper) = on_top.lower_first(first, second)
   step_showing(lower.kept_length, lower, upper)
 }

@@ -1,35 +1,37 @@
 // Turns the cards that fit into positions in the box.
 
-import ./bands
+import ./bands { bands_of }
 import ./card { Card }
 import ./geometry { Frame, Point, Rect }
 import ./input { tolerance_in }
 import ./layout { Placement }
 import ./options { Options }
-import ./piece { Piece }
-import ./rows { Room, split }
-import ./spacing
+import ./plan { best_plan }
+import ./rows { Room }
+import ./spacing { centers }
 
 // Places as many cards as fit, starting with the first.
 pub fn place(cards: [Card], box: Rect, options: Options) -> List<Placement> {
-  pieces = cards.map(card => Piece.of(card, options))
+  (length, depth) = options.direction.sides(box.width, box.height)
 
   // The rest of the tolerance is for the rounding that's still to come.
   slack = tolerance_in(box) / 4.0
-  (length, depth) = options.direction.sides(box.width, box.height)
-  rows = split(pieces, Room { length: length + slack, depth: depth + slack })
-  if rows.is_empty() { return [] }
+  plan = best_plan(cards, Room { length: length + slack, depth: depth + slack }, options)
+  if plan.rows.is_empty() { return [] }
 
-  baselines = bands.baselines(pieces, rows, depth)
+  bands = bands_of(plan, depth)
   var placed = List<Placement>()
-  for number, row in rows {
-    for along in spacing.centers(pieces[row.start..row.end], length, options) {
+  for number, row in plan.rows {
+    for along in centers(plan.members(row), plan.stacking.in_row, length, options) {
       index = placed.size
       card = cards[index]
-      center = Point { x: length / 2.0 + along, y: baselines[number] + pieces[index].depth / 2.0 }
+      piece = plan.pieces[index]
+      drop = piece.depth / 2.0 - plan.stacking.rise(piece.depth)
+      center = Point { x: length / 2.0 + along, y: bands[number].baseline + drop }
       frame = Frame(options.direction.point_in_box(center, box), card.width, card.height, 0.0)
       region = card.region().map(part => frame.part(part))
-      placed.push(Placement { frame, region, row: number, layer: index })
+      layer = plan.stacking.layer(index, row, plan.pieces.size)
+      placed.push(Placement { frame, region, row: number, layer })
     }
   }
 

@@ -2,6 +2,7 @@
 // are straight and as tight as their regions allow, which is the least room that they can take.
 
 import ./piece { Piece, deepest, deepest_kept, tight_step }
+import ./stacking { Stacking }
 
 pub data Room { length: F64, depth: F64 }
 
@@ -9,39 +10,49 @@ pub data Room { length: F64, depth: F64 }
 pub data Row { start: Size, end: Size }
 
 // Returns rows that hold as many of the pieces as any rows can, starting with the first.
-pub fn split(pieces: [Piece], room: Room) -> List<Row> {
+pub fn split(pieces: [Piece], stacking: Stacking, room: Room) -> List<Row> {
   if pieces.is_empty() { return [] }
-  if furthest_end(pieces, 0, room) == pieces.size { return [Row { start: 0, end: pieces.size }] }
+  if furthest_end(pieces, 0, stacking, room) == pieces.size {
+    return [Row { start: 0, end: pieces.size }]
+  }
 
-  shallowest = shallowest_rows(pieces, room)
+  shallowest = shallowest_rows(pieces, stacking, room)
   count = shallowest.last()?.end else return []
-  tidiest = tidiest_rows(pieces[..count], room)
-  if fit_across(pieces, tidiest, room) { tidiest } else { shallowest }
+  tidiest = tidiest_rows(pieces[..count], stacking, room)
+  if fit_across(pieces, tidiest, stacking, room) { tidiest } else { shallowest }
 }
 
 // Returns the end of the longest row that begins at `start` and fits in the room by itself.
-fn furthest_end(pieces: [Piece], start: Size, room: Room) -> Size {
-  var center = 0.0
+fn furthest_end(pieces: [Piece], start: Size, stacking: Stacking, room: Room) -> Size {
+  var center = pieces[start].length / 2.0
   for i in start..pieces.size {
     piece = pieces[i]
-    center += if i == start { piece.length / 2.0 } else { tight_step(pieces[i - 1], piece) }
+    if i > start { center += tight_step(pieces[i - 1], piece, stacking.in_row) }
     if center + piece.length / 2.0 > room.length or piece.depth > room.depth { return i }
   }
 
   pieces.size
 }
 
-// Returns where the row after this one can begin, or none if this one would leave the room. The
-// rows before it have taken up `used`.
-fn depth_after(used: F64, depth: F64, kept_depth: F64, room: Room) -> F64? {
-  if used + depth <= room.depth { used + kept_depth } else { none }
+// Returns the depth that's used up once a row is added, or none if it would leave the room.
+fn depth_after(used: F64, depth: F64, kept_depth: F64, stacking: Stacking, room: Room) -> F64? {
+  match stacking.between_rows {
+    // The row begins at `used`, and the next one may cover all that it doesn't keep.
+    :later => if used + depth <= room.depth { used + kept_depth } else { none }
+    // What the row keeps begins at `used`, and the rest of it is tucked under the earlier rows.
+    :earlier => {
+      bottom = max(used + kept_depth, depth)
+      if bottom <= room.depth { bottom } else { none }
+    }
+  }
 }
 
-fn fit_across(pieces: [Piece], rows: [Row], room: Room) -> Bool {
+fn fit_across(pieces: [Piece], rows: [Row], stacking: Stacking, room: Room) -> Bool {
   var used = 0.0
   for row in rows {
     members = pieces[row.start..row.end]
-    used = depth_after(used, deepest(members), deepest_kept(members), room) else return false
+    used =
+      depth_after(used, deepest(members), deepest_kept(members), stacking, room) else return false
   }
 
   true
@@ -53,15 +64,15 @@ data Break { used: F64, previous: Size }
 
 // Filling each row in turn isn't enough, since two deep cards take less room in one row than in
 // two. So this finds the least depth that reaches each break.
-fn shallowest_rows(pieces: [Piece], room: Room) -> List<Row> {
+fn shallowest_rows(pieces: [Piece], stacking: Stacking, room: Room) -> List<Row> {
   var breaks: List<Break> = [Break { used: 0.0, previous: 0 }]
   for start in 0..pieces.size {
     before = breaks.get(start)?.used else break
     var depth = 0.0, kept_depth = 0.0
-    for last in start..furthest_end(pieces, start, room) {
+    for last in start..furthest_end(pieces, start, stacking, room) {
       depth = max(depth, pieces[last].depth)
       kept_depth = max(kept_depth, pieces[last].kept_depth)
-      used = depth_after(before, depth, kept_depth, room) else break
+      used = depth_after(before, depth, kept_depth, stacking, room) else break
       if last + 1 == breaks.size {
         breaks.push(Break { used, previous: start })
       } else if used < breaks[last + 1].used {
@@ -85,13 +96,13 @@ Cost is Ordered
 
 // Returns the fewest rows, whatever their depth. Of those it takes the ones that split the fewest
 // groups, and then it shares the cards out evenly. Each piece has to fit in the room by itself.
-fn tidiest_rows(pieces: [Piece], room: Room) -> List<Row> {
+fn tidiest_rows(pieces: [Piece], stacking: Stacking, room: Room) -> List<Row> {
   // For each start, the least that the cards from there on can cost, and the length they need.
   var costs = List.filled(pieces.size + 1, Cost { rows: 0, split_groups: 0 })
   var length_left = List.filled(pieces.size + 1, 0.0)
   for start in reverse 0..pieces.size {
     var least = cost_of_break(pieces, costs, start + 1)
-    for end in start + 2..=furthest_end(pieces, start, room) {
+    for end in start + 2..=furthest_end(pieces, start, stacking, room) {
       least = min(least, cost_of_break(pieces, costs, end))
     }
 
@@ -103,7 +114,7 @@ fn tidiest_rows(pieces: [Piece], room: Room) -> List<Row> {
   while start < pieces.size {
     even_rest = length_left[start] - length_left[start] / F64(costs[start].rows)
     var ends = List<Size>()
-    for end in reverse start + 1..furthest_end(pieces, start, room) + 1 {
+    for end in reverse start + 1..furthest_end(pieces, start, stacking, room) + 1 {
       if cost_of_break(pieces, costs, end) == costs[start] { ends.push(end) }
     }
 

@@ -3,6 +3,7 @@
 
 import ./options { Options }
 import ./piece { Piece, step_showing, tight_step }
+import ./stacking { OnTop }
 
 // Widens each gap between `positions` by its `growth`, or by the same fraction of each if `spare`
 // doesn't cover them all. Returns the room that's left.
@@ -30,7 +31,7 @@ type Wish = part_groups | spread_face_up | spread_face_down
 // them.
 fn Wish.step(self, lower: Piece, upper: Piece, options: Options) -> F64? {
   group_gap = if lower.group == upper.group { 0.0 } else { lower.length * options.group_gap }
-  tight = tight_step(lower, upper)
+  tight = step_showing(lower.kept_length, lower, upper)
   relaxed = max(tight, step_showing(lower.length * options.spread, lower, upper))
   match self {
     :part_groups => tight + group_gap
@@ -40,11 +41,11 @@ fn Wish.step(self, lower: Piece, upper: Piece, options: Options) -> F64? {
 }
 
 // Returns each card's center, measured from the middle of a track that's `length` long.
-pub fn centers(row: [Piece], length: F64, options: Options) -> List<F64> {
+pub fn centers(row: [Piece], on_top: OnTop, length: F64, options: Options) -> List<F64> {
   require not row.is_empty()
 
   last = row.size - 1
-  var steps = List.filled_by(last, gap => tight_step(row[gap], row[gap + 1]))
+  var steps = List.filled_by(last, gap => tight_step(row[gap], row[gap + 1], on_top))
   var positions: List<F64> = [row[0].length / 2.0]
   for gap, step in steps { positions.push(positions[gap] + step) }
 
@@ -52,7 +53,8 @@ pub fn centers(row: [Piece], length: F64, options: Options) -> List<F64> {
   for wish in Wish.all {
     var growth = List.filled(last, 0.0)
     for gap in 0..last {
-      if wish.step(row[gap], row[gap + 1], options) is some(wanted) and wanted > steps[gap] {
+      (lower, upper) = on_top.lower_first(row[gap], row[gap + 1])
+      if wish.step(lower, upper, options) is some(wanted) and wanted > steps[gap] {
         growth[gap] = wanted - steps[gap]
         steps[gap] = wanted
       }
