@@ -1,0 +1,60 @@
+// The rules in NOTES.md, on random scenes.
+
+import cardfan { Rect, arrange }
+import random
+import ./helpers { at }
+import ./scenes { between, depth_in, drawn_at, outline, painted_at, random_scene }
+
+test "every card is drawn inside the box" (seed: u64) {
+  scene = random_scene(seed)
+  for card in scene.layout().cards {
+    for corner in outline(card) {
+      expect scene.box.x - 1e-8 <= corner.x <= scene.box.x + scene.box.width + 1e-8
+      expect scene.box.y - 1e-8 <= corner.y <= scene.box.y + scene.box.height + 1e-8
+    }
+  }
+}
+
+test "no card is drawn over a region's corners, edges or middle" (seed: u64) {
+  scene = random_scene(seed)
+  layout = scene.layout()
+  outlines = layout.cards.map(outline)
+  for layer, index in layout.draw_order {
+    :up(region) = scene.cards[index].face else continue
+    for step in 0..9 {
+      x = region.x + region.width * F64(step % 3) / 2.0
+      y = region.y + region.height * F64(step / 3) / 2.0
+      point = drawn_at(layout.cards[index], x, y)
+      expect layout.draw_order[layer + 1..].all(upper => depth_in(outlines[upper], point) < 1e-8)
+    }
+  }
+}
+
+test "every card shows at a corner, even face down" (seed: u64) {
+  layout = random_scene(seed).layout()
+  for index, card in layout.cards {
+    (width, height) = (card.frame.width, card.frame.height)
+    expect [(0.002, 0.002), (0.998, 0.002), (0.002, 0.998), (0.998, 0.998)].any(((x, y)) => {
+      painted_at(layout, drawn_at(card, width * x, height * y)) == index
+    })
+  }
+}
+
+test "picking gives the card that was painted last" (seed: u64) {
+  layout = random_scene(seed).layout()
+  var rng = random.new(seed)
+  for card in layout.cards {
+    x = between(edit rng, -0.3, 1.3) * card.frame.width
+    y = between(edit rng, -0.3, 1.3) * card.frame.height
+    point = drawn_at(card, x, y)
+    expect layout.pick(point) == painted_at(layout, point)
+  }
+}
+
+test "as many cards as the result says do fit, just as shown, and one more doesn't" (seed: u64) {
+  scene = random_scene(seed)
+  if arrange(scene.cards, scene.box, scene.options) is :too_many(count, layout) {
+    expect arrange(scene.cards[..count], scene.box, scene.options) == :fits(layout)
+    expect arrange(scene.cards[..count + 1], scene.box, scene.options) == :too_many(count, layout)
+  }
+}

@@ -1,0 +1,99 @@
+// Random inputs, and geometry to judge the results by that shares nothing with the package's.
+
+import cardfan { Align, Card, Direction, Layout, OnTop, Options, Placement, Point, Rect }
+import random
+import ./helpers { at, shown }
+
+pub data Scene { cards: List<Card>, box: Rect, options: Options }
+
+pub fn Scene.layout(self) -> Layout { shown(@cards, @box, @options) }
+
+pub fn between(edit rng: random.Rng, low: F64, high: F64) -> F64 {
+  low + (high - low) * rng.float()
+}
+
+fn one_of<T: Copy>(edit rng: random.Rng, choices: [T]) -> T { choices[rng.below(choices.size)] }
+
+// A stretch of a card's side, as its start and its length. Most are at one end.
+fn random_span(edit rng: random.Rng, side: F64, anchor: Int) -> (F64, F64) {
+  length = side * one_of(edit rng, [0.0, 0.1, 0.2, 0.2, 0.3, 0.6, 1.0])
+  start = [0.0, 0.0, 1.0, rng.float()][anchor] * (side - length)
+  (start, length)
+}
+
+fn random_card(edit rng: random.Rng, anchors: (Int, Int)) -> Card {
+  width = between(edit rng, 10.0, 150.0)
+  height = between(edit rng, 10.0, 150.0)
+  (x, region_width) = random_span(edit rng, width, anchors.0)
+  (y, region_height) = random_span(edit rng, height, anchors.1)
+  Card.face_up(width, height, Rect { x, y, width: region_width, height: region_height })
+}
+
+// Half of the scenes have cards of one kind, and the rest are mixed.
+pub fn random_scene(seed: u64) -> Scene {
+  var rng = random.new(seed)
+  anchors = (rng.below(4), rng.below(4))
+  usual = random_card(edit rng, anchors)
+  is_mixed = rng.below(2) == 0
+  var cards = List<Card>(), group = 0
+  for _ in 0..rng.below(one_of(edit rng, [4, 12, 30])) + 1 {
+    card = if is_mixed { random_card(edit rng, anchors) } else { usual }
+    if rng.below(5) == 0 { group += 1 }
+    cards.push(Card { ..card, group, face: if rng.below(4) == 0 { :down } else { card.face } })
+  }
+
+  box = Rect {
+    x: between(edit rng, -500.0, 500.0),
+    y: between(edit rng, -500.0, 500.0),
+    width: between(edit rng, 100.0, one_of(edit rng, [300.0, 1200.0])),
+    height: between(edit rng, 100.0, one_of(edit rng, [300.0, 1200.0])),
+  }
+
+  options = Options {
+    direction: one_of(edit rng, Direction.all),
+    on_top: if rng.below(4) == 0 { one_of(edit rng, OnTop.all) } else { none },
+    align: one_of(edit rng, Align.all),
+    spread: one_of(edit rng, [0.0, 0.3, 0.5, 1.0]),
+    sliver: one_of(edit rng, [0.005, 0.03, 0.2]),
+    group_gap: one_of(edit rng, [0.0, 0.25, 1.0]),
+  }
+
+  Scene { cards, box, options }
+}
+
+// Where a renderer would draw the point (x, y) of a card, given just its center, size and angle.
+pub fn drawn_at(card: Placement, x: F64, y: F64) -> Point {
+  frame = card.frame
+  dx = x - frame.width / 2.0
+  dy = y - frame.height / 2.0
+  at(
+    frame.center.x + dx * frame.angle.cos() - dy * frame.angle.sin(),
+    frame.center.y + dx * frame.angle.sin() + dy * frame.angle.cos(),
+  )
+}
+
+pub fn outline(card: Placement) -> List<Point> {
+  (width, height) = (card.frame.width, card.frame.height)
+  [(0.0, 0.0), (width, 0.0), (width, height), (0.0, height)].map(((x, y)) => drawn_at(card, x, y))
+}
+
+// How far a point is inside a convex, clockwise polygon. It's negative outside.
+pub fn depth_in(polygon: [Point], point: Point) -> F64 {
+  var least = F64.infinity()
+  for i, from in polygon {
+    edge = polygon[(i + 1) % polygon.size] - from
+    least = min(least, edge.cross(point - from) / edge.length())
+  }
+
+  least
+}
+
+// Paints the cards in their draw order, and returns the last one that reached the point.
+pub fn painted_at(layout: Layout, point: Point) -> Size? {
+  var seen: Size? = none
+  for index in layout.draw_order {
+    if depth_in(outline(layout.cards[index]), point) > 1e-7 { seen = index }
+  }
+
+  seen
+}
