@@ -1,38 +1,94 @@
 // Decides how far apart the rows are. Each row takes up a band across the box.
 
+import ./options { Options }
 import ./piece { deepest, deepest_kept, greatest }
 import ./plan { Plan }
-import ./spacing { widen }
+import ./rows { Row }
+import ./spacing { margin, widen }
 
-// The space between rows that have room not to overlap, as a fraction of a row's depth.
-const row_margin = 0.08
+pub data Band {
+  baseline: F64,  // The line that the row's cards line up on, measured from the top of the box.
+  above: F64,     // How far they reach above it.
+  below: F64,
+  headroom: F64 = 0.0,  // How far one can be lifted without harm.
+}
 
-// The baseline is the line that a row's cards line up on, measured from the top of the box.
-pub data Band { baseline: F64, above: F64, below: F64 }
+// What's wanted of the distance from one row's baseline to the next one's.
+data Gap {
+  tight: F64,
+  relaxed: F64,
+  under_lift: F64,  // How much of it a card that's lifted from the second row has to leave.
+  wish: Wish,
+}
 
-pub fn bands_of(plan: Plan, depth: F64) -> List<Band> {
-  var bands = List<Band>(), growth = List<F64>()
-  for number, row in plan.rows {
-    above = plan.stacking.rise(deepest(plan.members(row)))
-    below = deepest(plan.members(row)) - above
-    var baseline = above
-    if number > 0 {
-      (lower, _) = plan.stacking.between_rows.lower_first(plan.rows[number - 1], row)
-      previous = bands[number - 1].baseline
-      baseline = max(baseline, previous + deepest_kept(plan.members(lower)))
-      relaxed = deepest(plan.members(lower)) * (1.0 + row_margin)
-      growth.push(max(relaxed - (baseline - previous), 0.0))
-    }
+// In the order that they're granted.
+type Wish = uncover_selected | part_from_selected | spread
 
-    bands.push(Band { baseline, above, below })
+fn Gap.between(first: Row, second: Row, plan: Plan, options: Options) -> Gap {
+  (lower, upper) = plan.stacking.between_rows.lower_first(first, second)
+  tight = deepest_kept(plan.members(lower))
+  clear = deepest(plan.members(lower))
+  Gap {
+    tight,
+    relaxed: clear * (1.0 + margin) + deepest(plan.members(second)) * options.lift,
+    // There's no sense in lifting a card further under the row before it.
+    under_lift: if lower == first { tight } else { clear },
+    wish: if has_selected(plan, lower) {
+      :uncover_selected
+    } else if has_selected(plan, upper) {
+      :part_from_selected
+    } else {
+      :spread
+    },
   }
+}
+
+fn has_selected(plan: Plan, row: Row) -> Bool { plan.members(row).any(piece => piece.is_selected) }
+
+pub fn bands_of(plan: Plan, depth: F64, options: Options) -> List<Band> {
+  require not plan.rows.is_empty()
+
+  rows = plan.rows
+  gaps = List.filled_by(rows.size - 1, i => Gap.between(rows[i], rows[i + 1], plan, options))
+  var bands = tight_bands(plan, gaps)
+  var spare = max(depth - extent(bands), 0.0)
+
+  // This is set aside even when nothing is selected, so that a selection doesn't shift the row.
+  first_lift = min(deepest(plan.members(rows[0])) * options.lift, spare / F64(rows.size))
+  spare -= first_lift
 
   var lines = bands.map(band => band.baseline)
-  _ = widen(edit lines, growth, depth - extent(bands))
-  for number, line in lines { bands[number].baseline = line }
+  for wish in Wish.all {
+    growth = List.filled_by(gaps.size, i => {
+      if gaps[i].wish == wish { max(gaps[i].relaxed - (lines[i + 1] - lines[i]), 0.0) } else { 0.0 }
+    })
 
-  top = (depth - extent(bands)) / 2.0
-  bands.map(band => Band { ..band, baseline: top + band.baseline })
+    spare = widen(edit lines, growth, spare)
+  }
+
+  for i, line in lines { bands[i].baseline = line }
+  top = max((depth - extent(bands)) / 2.0, first_lift)
+  for i, edit band in bands {
+    band.baseline += top
+    band.headroom = band.baseline - band.above
+    if i > 0 {
+      band.headroom = min(band.headroom, max(lines[i] - lines[i - 1] - gaps[i - 1].under_lift, 0.0))
+    }
+  }
+
+  bands
+}
+
+fn tight_bands(plan: Plan, gaps: [Gap]) -> List<Band> {
+  var bands = List<Band>()
+  for i, row in plan.rows {
+    depth = deepest(plan.members(row))
+    above = plan.stacking.rise(depth)
+    baseline = if i == 0 { above } else { max(above, bands[i - 1].baseline + gaps[i - 1].tight) }
+    bands.push(Band { baseline, above, below: depth - above })
+  }
+
+  bands
 }
 
 // The last row isn't always the one that reaches furthest.

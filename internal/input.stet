@@ -36,6 +36,7 @@ pub fn validate(cards: [Card], box: Rect, options: Options) fails Problem {
   is_in_range = [box.x, box.y, box.right(), box.bottom()].all(edge => edge.abs() <= longest)
   if not (is_in_range and box.width >= 0.0 and box.height >= 0.0) { fail :bad_box }
   if options.out_of_range() is some(name) { fail :bad_option(name) }
+  if options.selected is some(index) and index >= cards.size { fail :bad_option("selected") }
 
   for index, card in cards {
     if not (shortest <= card.width <= longest and shortest <= card.height <= longest) {

@@ -5,14 +5,17 @@ import ./stacking { OnTop }
 
 pub type Align = start | center | end
 
-// A share is a fraction of a card's length along its row.
+// A share is a fraction of a card's length along its row. Its depth is its side across the row.
 pub data Options {
+  selected: Size? = none,  // The index of the card that the others part around.
   direction: Direction = :right,
   on_top: OnTop? = none,  // With none, it's whichever suits the regions.
   align: Align = :center,  // Where a row goes when it doesn't fill the box.
   spread: F64 = 0.5,  // The share of each card that shows when there's room, from 0 to 1.
   sliver: F64 = 0.03,  // The share that always shows, even face down. It's above 0 and at most 1.
   group_gap: F64 = 0.25,  // The extra share that shows where the group changes, from 0 to 1.
+  // How far the selected card slides out, as a fraction of its depth, from 0 to 1.
+  lift: F64 = 0.15,
 }
 
 // Returns the name of an option that's out of range, if there is one.
@@ -20,6 +23,7 @@ internal fn Options.out_of_range(self) -> Text? {
   if not 0.0 <= @spread <= 1.0 { return "spread" }
   if not 0.0 < @sliver <= 1.0 { return "sliver" }
   if not 0.0 <= @group_gap <= 1.0 { return "group_gap" }
+  if not 0.0 <= @lift <= 1.0 { return "lift" }
   none
 }
 

@@ -10,10 +10,11 @@ pub data Piece {
   kept_length: F64,  // How much of its length its neighbor has to leave showing.
   kept_depth: F64,   // How much of its depth the next row has to leave showing.
   is_face_down: Bool,
+  is_selected: Bool,
   group: Int,
 }
 
-pub fn Piece.of(card: Card, stacking: Stacking, options: Options) -> Piece {
+pub fn Piece.of(card: Card, is_selected: Bool, stacking: Stacking, options: Options) -> Piece {
   (length, depth) = options.direction.sides(card.width, card.height)
   var kept_length = length * options.sliver, kept_depth = depth * options.sliver
   if card.region() is some(on_card) {
@@ -23,7 +24,7 @@ pub fn Piece.of(card: Card, stacking: Stacking, options: Options) -> Piece {
   }
 
   is_face_down = card.face is :down
-  Piece { length, depth, kept_length, kept_depth, is_face_down, group: card.group }
+  Piece { length, depth, kept_length, kept_depth, is_face_down, is_selected, group: card.group }
 }
 
 pub fn deepest(pieces: [Piece]) -> F64 { greatest(pieces, piece => piece.depth) }

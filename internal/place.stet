@@ -19,15 +19,17 @@ pub fn place(cards: [Card], box: Rect, options: Options) -> List<Placement> {
   plan = best_plan(cards, Room { length: length + slack, depth: depth + slack }, options)
   if plan.rows.is_empty() { return [] }
 
-  bands = bands_of(plan, depth)
+  bands = bands_of(plan, depth, options)
   var placed = List<Placement>()
   for number, row in plan.rows {
+    band = bands[number]
     for along in centers(plan.members(row), plan.stacking.in_row, length, options) {
       index = placed.size
       card = cards[index]
       piece = plan.pieces[index]
-      drop = piece.depth / 2.0 - plan.stacking.rise(piece.depth)
-      center = Point { x: length / 2.0 + along, y: bands[number].baseline + drop }
+      lift = if piece.is_selected { min(piece.depth * options.lift, band.headroom) } else { 0.0 }
+      drop = piece.depth / 2.0 - plan.stacking.rise(piece.depth) - lift
+      center = Point { x: length / 2.0 + along, y: band.baseline + drop }
       frame = Frame(options.direction.point_in_box(center, box), card.width, card.height, 0.0)
       region = card.region().map(part => frame.part(part))
       layer = plan.stacking.layer(index, row, plan.pieces.size)

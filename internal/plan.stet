@@ -1,4 +1,4 @@
-// Chooses the stacking and the rows.
+// Chooses the stacking and the rows. Neither depends on which card is selected.
 
 import ./card { Card }
 import ./options { Options }
@@ -22,7 +22,8 @@ pub fn best_plan(cards: [Card], room: Room, options: Options) -> Plan {
 }
 
 fn plan_for(cards: [Card], stacking: Stacking, room: Room, options: Options) -> Plan {
-  var pieces = cards.map(card => Piece.of(card, stacking, options))
+  var pieces =
+    List.filled_by(cards.size, i => Piece.of(cards[i], options.selected == i, stacking, options))
   rows = split(pieces, stacking, room)
   pieces.truncate(rows.last()?.end else 0)
   Plan { stacking, pieces, rows }

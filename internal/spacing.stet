@@ -5,6 +5,9 @@ import ./options { Options }
 import ./piece { Piece, step_showing, tight_step }
 import ./stacking { OnTop }
 
+// The space between cards or rows that are fully parted, as a fraction of their size.
+pub const margin = 0.05
+
 // Widens each gap between `positions` by its `growth`, or by the same fraction of each if `spare`
 // doesn't cover them all. Returns the room that's left.
 pub fn widen(edit positions: [F64], growth: [F64], spare: F64) -> F64 {
@@ -25,7 +28,7 @@ pub fn widen(edit positions: [F64], growth: [F64], spare: F64) -> F64 {
 }
 
 // In the order that they're granted, so the last is the first to be squeezed.
-type Wish = part_groups | spread_face_up | spread_face_down
+type Wish = uncover_selected | part_from_selected | part_groups | spread_face_up | spread_face_down
 
 // Returns the distance that a wish wants between two neighbors' centers, or none if it isn't about
 // them.
@@ -33,7 +36,10 @@ fn Wish.step(self, lower: Piece, upper: Piece, options: Options) -> F64? {
   group_gap = if lower.group == upper.group { 0.0 } else { lower.length * options.group_gap }
   tight = step_showing(lower.kept_length, lower, upper)
   relaxed = max(tight, step_showing(lower.length * options.spread, lower, upper))
+  clear = (lower.length + upper.length) / 2.0 * (1.0 + margin)
   match self {
+    :uncover_selected => if lower.is_selected { clear } else { none }
+    :part_from_selected => if upper.is_selected { clear } else { none }
     :part_groups => tight + group_gap
     :spread_face_up => if lower.is_face_down { none } else { relaxed + group_gap }
     :spread_face_down => if lower.is_face_down { relaxed + group_gap } else { none }

@@ -1,9 +1,9 @@
 // The rules in NOTES.md, on random scenes.
 
-import cardfan { Rect, arrange }
+import cardfan { Options, arrange }
 import random
 import ./helpers { at }
-import ./scenes { between, depth_in, drawn_at, outline, painted_at, random_scene }
+import ./scenes { Scene, between, depth_in, drawn_at, outline, painted_at, random_scene }
 
 test "every card is drawn inside the box" (seed: u64) {
   scene = random_scene(seed)
@@ -54,7 +54,17 @@ test "picking gives the card that was painted last" (seed: u64) {
 test "as many cards as the result says do fit, just as shown, and one more doesn't" (seed: u64) {
   scene = random_scene(seed)
   if arrange(scene.cards, scene.box, scene.options) is :too_many(count, layout) {
-    expect arrange(scene.cards[..count], scene.box, scene.options) == :fits(layout)
-    expect arrange(scene.cards[..count + 1], scene.box, scene.options) == :too_many(count, layout)
+    var options = copy scene.options
+    if options.selected is some(index) and index >= count { options.selected = none }
+    expect arrange(scene.cards[..count], scene.box, options) == :fits(layout)
+    expect arrange(scene.cards[..count + 1], scene.box, options) == :too_many(count, layout)
   }
+}
+
+test "selecting a card leaves every card in its row and at its layer" (seed: u64) {
+  scene = random_scene(seed)
+  closed = Scene { ..scene, options: Options { ..scene.options, selected: none } }.layout()
+  opened = scene.layout()
+  expect opened.cards.map(card => card.row) == closed.cards.map(card => card.row)
+  expect opened.draw_order == closed.draw_order
 }

@@ -8,8 +8,8 @@ test "a row is added only when one won't do" {
 
 test "rows overlap down to their regions, and part when there's room" {
   expect tops(fitted(faces(2), box_of(100.0, 180.0))) == [0.0, 40.0]
-  expect tops(fitted(faces(2), box_of(100.0, 240.0))) == [0.0, 100.0]
-  expect tops(fitted(faces(2), box_of(100.0, 311.2))) == [10.0, 161.2]
+  expect tops(fitted(faces(2), box_of(100.0, 240.0))) == [21.0, 100.0]
+  expect tops(fitted(faces(2), box_of(100.0, 408.0))) == [50.0, 218.0]
 }
 
 test "the count takes in every row that fits" {

@@ -50,6 +50,8 @@ pub fn random_scene(seed: u64) -> Scene {
   }
 
   options = Options {
+    selected: if rng.below(3) == 0 { none } else { rng.below(cards.size) },
+    lift: one_of(edit rng, [0.0, 0.15, 1.0]),
     direction: one_of(edit rng, Direction.all),
     on_top: if rng.below(4) == 0 { one_of(edit rng, OnTop.all) } else { none },
     align: one_of(edit rng, Align.all),
