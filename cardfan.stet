@@ -23,6 +23,7 @@ pub type Face = card.Face
 pub type Options = options.Options
 pub type Direction = direction.Direction
 pub type OnTop = stacking.OnTop
+pub type Curve = options.Curve
 pub type Align = options.Align
 pub type Layout = layout.Layout
 pub type Placement = layout.Placement

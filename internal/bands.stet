@@ -4,7 +4,8 @@ import ./options { Options }
 import ./piece { deepest, deepest_kept, greatest }
 import ./plan { Plan }
 import ./rows { Row }
-import ./spacing { margin, widen }
+import ./spacing { Demand, margin, widen }
+import ./track { Track }
 
 pub data Band {
   baseline: F64,  // The line that the row's cards line up on, measured from the top of the box.
@@ -24,15 +25,15 @@ data Gap {
 // In the order that they're granted.
 type Wish = uncover_selected | part_from_selected | spread
 
-fn Gap.between(first: Row, second: Row, plan: Plan, options: Options) -> Gap {
+fn Gap.between(first: Row, second: Row, plan: Plan, track: Track, options: Options) -> Gap {
   (lower, upper) = plan.stacking.between_rows.lower_first(first, second)
   tight = deepest_kept(plan.members(lower))
   clear = deepest(plan.members(lower))
   Gap {
-    tight,
-    relaxed: clear * (1.0 + margin) + deepest(plan.members(second)) * options.lift,
+    tight: track.row_step(tight),
+    relaxed: track.row_step(clear * (1.0 + margin) + full_lift(second, plan, options)),
     // There's no sense in lifting a card further under the row before it.
-    under_lift: if lower == first { tight } else { clear },
+    under_lift: track.row_step(if lower == first { tight } else { clear }),
     wish: if has_selected(plan, lower) {
       :uncover_selected
     } else if has_selected(plan, upper) {
@@ -45,16 +46,29 @@ fn Gap.between(first: Row, second: Row, plan: Plan, options: Options) -> Gap {
 
 fn has_selected(plan: Plan, row: Row) -> Bool { plan.members(row).any(piece => piece.is_selected) }
 
-pub fn bands_of(plan: Plan, depth: F64, options: Options) -> List<Band> {
-  require not plan.rows.is_empty()
+fn full_lift(row: Row, plan: Plan, options: Options) -> F64 {
+  deepest(plan.members(row)) * options.lift
+}
 
+fn gaps_of(plan: Plan, track: Track, options: Options) -> List<Gap> {
   rows = plan.rows
-  gaps = List.filled_by(rows.size - 1, i => Gap.between(rows[i], rows[i + 1], plan, options))
-  var bands = tight_bands(plan, gaps)
+  List.filled_by(rows.size - 1, i => Gap.between(rows[i], rows[i + 1], plan, track, options))
+}
+
+pub fn depth_demand(plan: Plan, track: Track, options: Options) -> Demand {
+  gaps = gaps_of(plan, track, options)
+  least = extent(tight_bands(plan, track, gaps))
+  wishes = full_lift(plan.rows[0], plan, options) + gaps.sum(gap => gap.relaxed - gap.tight)
+  Demand { least, most: least + wishes }
+}
+
+pub fn bands_of(plan: Plan, track: Track, depth: F64, options: Options) -> List<Band> {
+  gaps = gaps_of(plan, track, options)
+  var bands = tight_bands(plan, track, gaps)
   var spare = max(depth - extent(bands), 0.0)
 
   // This is set aside even when nothing is selected, so that a selection doesn't shift the row.
-  first_lift = min(deepest(plan.members(rows[0])) * options.lift, spare / F64(rows.size))
+  first_lift = min(full_lift(plan.rows[0], plan, options), spare / F64(plan.rows.size))
   spare -= first_lift
 
   var lines = bands.map(band => band.baseline)
@@ -72,20 +86,22 @@ pub fn bands_of(plan: Plan, depth: F64, options: Options) -> List<Band> {
     band.baseline += top
     band.headroom = band.baseline - band.above
     if i > 0 {
-      band.headroom = min(band.headroom, max(lines[i] - lines[i - 1] - gaps[i - 1].under_lift, 0.0))
+      free = max(lines[i] - lines[i - 1] - gaps[i - 1].under_lift, 0.0)
+      band.headroom = min(band.headroom, free * track.slant())
     }
   }
 
   bands
 }
 
-fn tight_bands(plan: Plan, gaps: [Gap]) -> List<Band> {
+fn tight_bands(plan: Plan, track: Track, gaps: [Gap]) -> List<Band> {
   var bands = List<Band>()
   for i, row in plan.rows {
     depth = deepest(plan.members(row))
-    above = plan.stacking.rise(depth)
+    rise = plan.stacking.rise(depth)
+    (above, below) = track.reach(rise, depth - rise)
     baseline = if i == 0 { above } else { max(above, bands[i - 1].baseline + gaps[i - 1].tight) }
-    bands.push(Band { baseline, above, below: depth - above })
+    bands.push(Band { baseline, above, below })
   }
 
   bands

@@ -33,6 +33,11 @@ internal fn Direction.point_in_box(self, point: Point, box: Rect) -> Point {
   }
 }
 
+// Each of a reversal and a vertical row is a reflection, which turns the other way.
+internal fn Direction.angle_in_box(self, angle: F64) -> F64 {
+  if @is_vertical == @is_reversed { angle } else { 0.0 - angle }
+}
+
 // Returns how far an offset goes in this direction.
 internal fn Direction.ahead(self, offset: Point) -> F64 {
   distance = if @is_vertical { offset.y } else { offset.x }

@@ -47,5 +47,6 @@ test "an option that's out of range is named" {
   expect validate([], box, Options { group_gap: bad }) fails :bad_option("group_gap")
   expect validate([], box, Options { lift: bad }) fails :bad_option("lift")
   expect validate([back], box, Options { selected: 1 }) fails :bad_option("selected")
+  expect validate([], box, Options { curve: :arc(bad * 3.0) }) fails :bad_option("curve")
   expect validate([], box, Options { sliver: 0.0 }) fails :bad_option("sliver")
 }

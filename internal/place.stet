@@ -2,7 +2,8 @@
 
 import ./bands { bands_of }
 import ./card { Card }
-import ./geometry { Frame, Point, Rect }
+import ./curve { choose_track }
+import ./geometry { Frame, Rect }
 import ./input { tolerance_in }
 import ./layout { Placement }
 import ./options { Options }
@@ -19,18 +20,20 @@ pub fn place(cards: [Card], box: Rect, options: Options) -> List<Placement> {
   plan = best_plan(cards, Room { length: length + slack, depth: depth + slack }, options)
   if plan.rows.is_empty() { return [] }
 
-  bands = bands_of(plan, depth, options)
+  track = choose_track(plan, Room { length, depth }, options)
+  bands = bands_of(plan, track, depth, options)
   var placed = List<Placement>()
   for number, row in plan.rows {
     band = bands[number]
-    for along in centers(plan.members(row), plan.stacking.in_row, length, options) {
+    for along in centers(row, plan, track, options) {
       index = placed.size
       card = cards[index]
       piece = plan.pieces[index]
       lift = if piece.is_selected { min(piece.depth * options.lift, band.headroom) } else { 0.0 }
       drop = piece.depth / 2.0 - plan.stacking.rise(piece.depth) - lift
-      center = Point { x: length / 2.0 + along, y: band.baseline + drop }
-      frame = Frame(options.direction.point_in_box(center, box), card.width, card.height, 0.0)
+      (point, turn) = track.pose(along, band.baseline, drop)
+      center = options.direction.point_in_box(point, box)
+      frame = Frame(center, card.width, card.height, options.direction.angle_in_box(turn))
       region = card.region().map(part => frame.part(part))
       layer = plan.stacking.layer(index, row, plan.pieces.size)
       placed.push(Placement { frame, region, row: number, layer })

@@ -11,6 +11,10 @@ pub data Plan { stacking: Stacking, pieces: List<Piece>, rows: List<Row> }
 
 pub fn Plan.members(self, row: Row) -> [Piece] { @pieces[row.start..row.end] }
 
+pub fn Plan.shortest_length(self) -> F64 {
+  @pieces.map(piece => piece.length).min() else panic("the plan has no cards")
+}
+
 // Returns the plan that shows the most cards, in the fewest rows, with the most room to spare.
 pub fn best_plan(cards: [Card], room: Room, options: Options) -> Plan {
   plans = allowed(options.on_top).map(stacking => plan_for(cards, stacking, room, options))

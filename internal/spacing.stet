@@ -2,8 +2,10 @@
 // the spare room then goes to one wish after another until it runs out.
 
 import ./options { Options }
-import ./piece { Piece, step_showing, tight_step }
-import ./stacking { OnTop }
+import ./piece { Piece, greatest, step_showing }
+import ./plan { Plan }
+import ./rows { Row }
+import ./track { Track }
 
 // The space between cards or rows that are fully parted, as a fraction of their size.
 pub const margin = 0.05
@@ -30,45 +32,74 @@ pub fn widen(edit positions: [F64], growth: [F64], spare: F64) -> F64 {
 // In the order that they're granted, so the last is the first to be squeezed.
 type Wish = uncover_selected | part_from_selected | part_groups | spread_face_up | spread_face_down
 
-// Returns the distance that a wish wants between two neighbors' centers, or none if it isn't about
-// them.
-fn Wish.step(self, lower: Piece, upper: Piece, options: Options) -> F64? {
-  group_gap = if lower.group == upper.group { 0.0 } else { lower.length * options.group_gap }
-  tight = step_showing(lower.kept_length, lower, upper)
-  relaxed = max(tight, step_showing(lower.length * options.spread, lower, upper))
-  clear = (lower.length + upper.length) / 2.0 * (1.0 + margin)
-  match self {
-    :uncover_selected => if lower.is_selected { clear } else { none }
-    :part_from_selected => if upper.is_selected { clear } else { none }
-    :part_groups => tight + group_gap
-    :spread_face_up => if lower.is_face_down { none } else { relaxed + group_gap }
-    :spread_face_down => if lower.is_face_down { relaxed + group_gap } else { none }
+// Two neighbors, and the distances between their centers that might be wanted.
+data Gap { lower: Piece, upper: Piece, tight: F64, relaxed: F64, clear: F64, group_gap: F64 }
+
+fn gaps_in(row: Row, plan: Plan, track: Track, options: Options) -> List<Gap> {
+  members = plan.members(row)
+  List.filled_by(members.size - 1, i => {
+    (lower, upper) = plan.stacking.in_row.lower_first(members[i], members[i + 1])
+    tight = step_showing(lower.kept_length, lower, upper) + track.padding()
+    Gap {
+      lower,
+      upper,
+      tight,
+      relaxed: max(tight, step_showing(lower.length * options.spread, lower, upper)),
+      clear: (lower.length + upper.length) / 2.0 * (track.stretch() + margin),
+      group_gap: if lower.group == upper.group { 0.0 } else { lower.length * options.group_gap },
+    }
+  })
+}
+
+// Returns the distance that a wish wants, or none if the wish isn't about this gap.
+fn Gap.step_for(self, wish: Wish) -> F64? {
+  match wish {
+    :uncover_selected => if @lower.is_selected { @clear } else { none }
+    :part_from_selected => if @upper.is_selected { @clear } else { none }
+    :part_groups => @tight + @group_gap
+    :spread_face_up => if @lower.is_face_down { none } else { @relaxed + @group_gap }
+    :spread_face_down => if @lower.is_face_down { @relaxed + @group_gap } else { none }
   }
 }
 
-// Returns each card's center, measured from the middle of a track that's `length` long.
-pub fn centers(row: [Piece], on_top: OnTop, length: F64, options: Options) -> List<F64> {
-  require not row.is_empty()
+// The room that's needed, and enough for every wish whichever card is selected.
+pub data Demand { least: F64, most: F64 }
 
-  last = row.size - 1
-  var steps = List.filled_by(last, gap => tight_step(row[gap], row[gap + 1], on_top))
-  var positions: List<F64> = [row[0].length / 2.0]
-  for gap, step in steps { positions.push(positions[gap] + step) }
+pub fn length_demand(plan: Plan, track: Track, options: Options) -> Demand {
+  var least = 0.0, most = 0.0
+  for row in plan.rows {
+    gaps = gaps_in(row, plan, track, options)
+    ends = (plan.pieces[row.start].length + plan.pieces[row.end - 1].length) / 2.0
+    opening = 2.0 * greatest(gaps, gap => gap.clear - gap.tight)
+    least = max(least, ends + gaps.sum(gap => gap.tight))
+    most = max(most, ends + gaps.sum(gap => gap.relaxed + gap.group_gap) + opening)
+  }
 
-  var spare = length - (positions[last] + row[last].length / 2.0)
+  Demand { least, most }
+}
+
+// Returns each card's center, measured from the middle of the track.
+pub fn centers(row: Row, plan: Plan, track: Track, options: Options) -> List<F64> {
+  gaps = gaps_in(row, plan, track, options)
+  var steps = gaps.map(gap => gap.tight)
+  var positions: List<F64> = [plan.pieces[row.start].length / 2.0]
+  for i, step in steps { positions.push(positions[i] + step) }
+
+  var spare = track.length - (positions[gaps.size] + plan.pieces[row.end - 1].length / 2.0)
   for wish in Wish.all {
-    var growth = List.filled(last, 0.0)
-    for gap in 0..last {
-      (lower, upper) = on_top.lower_first(row[gap], row[gap + 1])
-      if wish.step(lower, upper, options) is some(wanted) and wanted > steps[gap] {
-        growth[gap] = wanted - steps[gap]
-        steps[gap] = wanted
+    var growth = List.filled(gaps.size, 0.0)
+    for i, gap in gaps {
+      if gap.step_for(wish) is some(wanted) and wanted > steps[i] {
+        growth[i] = wanted - steps[i]
+        steps[i] = wanted
       }
     }
 
     spare = widen(edit positions, growth, spare)
   }
 
-  start = spare * options.align.lead() - length / 2.0
+  // A fan would look lopsided at one end of its arc, so there it's the arc that's aligned.
+  lead = if track.arc is none { options.align.lead() } else { 0.5 }
+  start = spare * lead - track.length / 2.0
   positions.map(position => start + position)
 }

@@ -1,6 +1,7 @@
 // Random inputs, and geometry to judge the results by that shares nothing with the package's.
 
-import cardfan { Align, Card, Direction, Layout, OnTop, Options, Placement, Point, Rect }
+import cardfan { Align, Card, Curve, Direction, Layout, OnTop, Options, Placement, Point, Rect }
+import math { pi }
 import random
 import ./helpers { at, shown }
 
@@ -52,6 +53,7 @@ pub fn random_scene(seed: u64) -> Scene {
   options = Options {
     selected: if rng.below(3) == 0 { none } else { rng.below(cards.size) },
     lift: one_of(edit rng, [0.0, 0.15, 1.0]),
+    curve: [Curve.auto, :line, :arc(pi), :arc(rng.float() * pi)][rng.below(4)],
     direction: one_of(edit rng, Direction.all),
     on_top: if rng.below(4) == 0 { one_of(edit rng, OnTop.all) } else { none },
     align: one_of(edit rng, Align.all),

@@ -2,9 +2,9 @@ import cardfan { Options, arrange }
 import ./helpers { back, box_of, face, faces, fitted, lefts, tops }
 
 test "the neighbors part on both sides, and the card lifts" {
-  layout = fitted(faces(4), box_of(360.0, 161.0), Options { selected: 1 })
+  layout = fitted(faces(4), box_of(360.0, 161.0), Options { selected: 1, curve: :line })
   expect lefts(layout) == [0.0, 105.0, 210.0, 260.0] and tops(layout) == [21.0, 0.0, 21.0, 21.0]
-  expect tops(fitted(faces(4), box_of(360.0, 161.0))) == [21.0; 4]
+  expect tops(fitted(faces(4), box_of(360.0, 161.0), Options { curve: :line })) == [21.0; 4]
 }
 
 test "in a tighter row, the card that covers the selected one moves first" {
