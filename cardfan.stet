@@ -12,12 +12,14 @@ import ./internal/input
 import ./internal/layout
 import ./internal/options
 import ./internal/place { place }
+import ./internal/polygon
 import ./internal/rules
 import ./internal/stacking
 
 pub type Point = geometry.Point
 pub type Rect = geometry.Rect
 pub type Frame = geometry.Frame
+pub type Polygon = polygon.Polygon
 pub type Card = card.Card
 pub type Face = card.Face
 pub type Options = options.Options
@@ -48,7 +50,7 @@ pub fn arrange(cards: [Card], box: Rect, options: Options = Options {}) -> Arran
   }
 
   input.validate(cards, box, options)
-  shown = layout.stack(place(cards, box, options))
+  shown = layout.stack(place(cards, box, options), input.tolerance_in(box))
   if not rules.are_kept(shown.cards, cards, box, options.direction) {
     panic("cardfan made a layout that breaks its rules")
   }

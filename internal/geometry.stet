@@ -18,6 +18,8 @@ pub fn Rect.holds(self, point: Point, tolerance: F64) -> Bool {
     and @y - tolerance <= point.y <= @bottom() + tolerance
 }
 
+pub type Edge = left | right | top | bottom
+
 // A rectangle that's turned about its center.
 pub type Frame {
   pub readonly center: Point,
@@ -61,6 +63,17 @@ pub fn Frame.part(self, part: Rect) -> Frame {
 pub fn Frame.covers(self, point: Point) -> Bool {
   offset = @offset_of(point)
   offset.x.abs() <= @width / 2.0 and offset.y.abs() <= @height / 2.0
+}
+
+// Returns how far a point is outside the line of one edge. It's negative on the frame's side.
+internal fn Frame.height_outside(self, point: Point, edge: Edge) -> F64 {
+  offset = @offset_of(point)
+  match edge {
+    :left => -offset.x - @width / 2.0
+    :right => offset.x - @width / 2.0
+    :top => -offset.y - @height / 2.0
+    :bottom => offset.y - @height / 2.0
+  }
 }
 
 pub fn Frame.is_inside(self, box: Rect, tolerance: F64) -> Bool {

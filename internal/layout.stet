@@ -1,6 +1,7 @@
 // Cards that have been placed, and what can be asked about them.
 
 import ./geometry { Frame, Point }
+import ./polygon { Polygon }
 
 // Where one card goes, in the coordinates that the box was given in.
 pub data Placement {
@@ -13,6 +14,7 @@ pub data Placement {
 pub type Layout {
   pub readonly cards: List<Placement>,  // In the order that they were given.
   pub readonly draw_order: List<Size>,  // Indexes of `cards`, from the bottom to the top.
+  tolerance: F64,
 } where is_stacking_order(draw_order, cards)
 
 pub Layout is Equal
@@ -25,10 +27,10 @@ fn is_stacking_order(order: [Size], cards: [Placement]) -> Bool {
 }
 
 // The cards' layers have to be the numbers from 0 up, in any order.
-pub fn stack(take cards: List<Placement>) -> Layout {
+pub fn stack(take cards: List<Placement>, tolerance: F64) -> Layout {
   var draw_order = List<Size>.filled(cards.size, 0)
   for index, card in cards { draw_order[card.layer] = index }
-  Layout { cards, draw_order }
+  Layout { cards, draw_order, tolerance }
 }
 
 // Returns the index of the topmost card at a point, or none if there's no card there.
@@ -44,4 +46,22 @@ pub fn Layout.pick(self, point: Point) -> Size? {
 
   layer = try @draw_order.find_last_where(index => @cards[index].frame.covers(point))
   @draw_order[layer]
+}
+
+// Returns the part of a card that no other card covers, as convex pieces that don't overlap.
+pub fn Layout.exposed(self, index: Size) -> List<Polygon> {
+  require index < @cards.size
+
+  card = @cards[index]
+  var pieces: List<Polygon> = [Polygon.of(card.frame)]
+  for upper in @draw_order[card.layer + 1..] {
+    cover = @cards[upper].frame
+    if cover.is_clear_of(card.frame, @tolerance) { continue }
+
+    var rest = List<Polygon>()
+    for piece in take pieces { piece.subtract(cover, @tolerance, edit rest) }
+    pieces = rest
+  }
+
+  pieces
 }

@@ -51,6 +51,24 @@ test "picking gives the card that was painted last" (seed: u64) {
   }
 }
 
+test "a point is in one piece of the picked card's exposed shape, and in no other's" (seed: u64) {
+  layout = random_scene(seed).layout()
+  shapes = List.filled_by(layout.cards.size, index => layout.exposed(index))
+  var rng = random.new(seed)
+  for card in layout.cards {
+    // Thin pieces gather at the edges of a fan, so those get as many points as the middle.
+    for (low, high) in [(-0.2, 1.2), (-0.02, 0.02), (0.98, 1.02)] {
+      x = between(edit rng, -0.2, 1.2) * card.frame.width
+      point = drawn_at(card, x, between(edit rng, low, high) * card.frame.height)
+      picked = layout.pick(point)
+      for index, shape in shapes {
+        expect shape.count(piece => depth_in(piece.corners, point) >= 0.0)
+          == if picked == index { 1 } else { 0 }
+      }
+    }
+  }
+}
+
 test "as many cards as the result says do fit, just as shown, and one more doesn't" (seed: u64) {
   scene = random_scene(seed)
   if arrange(scene.cards, scene.box, scene.options) is :too_many(count, layout) {
