@@ -50,7 +50,7 @@ pub fn arrange(cards: [Card], box: Rect, options: Options = Options {}) -> Arran
   }
 
   input.validate(cards, box, options)
-  shown = layout.stack(place(cards, box, options), input.tolerance_in(box))
+  shown = layout.stack(place(cards, box, options), options.direction, input.tolerance_in(box))
   if not rules.are_kept(shown.cards, cards, box, options.direction) {
     panic("cardfan made a layout that breaks its rules")
   }

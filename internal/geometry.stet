@@ -65,6 +65,12 @@ pub fn Frame.covers(self, point: Point) -> Bool {
   offset.x.abs() <= @width / 2.0 and offset.y.abs() <= @height / 2.0
 }
 
+// It's 0 for a point that the frame covers.
+pub fn Frame.distance_to(self, point: Point) -> F64 {
+  offset = @offset_of(point)
+  max(offset.x.abs() - @width / 2.0, 0.0).hypot(max(offset.y.abs() - @height / 2.0, 0.0))
+}
+
 // Returns how far a point is outside the line of one edge. It's negative on the frame's side.
 internal fn Frame.height_outside(self, point: Point, edge: Edge) -> F64 {
   offset = @offset_of(point)

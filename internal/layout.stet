@@ -1,5 +1,7 @@
 // Cards that have been placed, and what can be asked about them.
 
+import math { pi }
+import ./direction { Direction }
 import ./geometry { Frame, Point }
 import ./polygon { Polygon }
 
@@ -14,6 +16,7 @@ pub data Placement {
 pub type Layout {
   pub readonly cards: List<Placement>,  // In the order that they were given.
   pub readonly draw_order: List<Size>,  // Indexes of `cards`, from the bottom to the top.
+  direction: Direction,
   tolerance: F64,
 } where is_stacking_order(draw_order, cards)
 
@@ -27,10 +30,10 @@ fn is_stacking_order(order: [Size], cards: [Placement]) -> Bool {
 }
 
 // The cards' layers have to be the numbers from 0 up, in any order.
-pub fn stack(take cards: List<Placement>, tolerance: F64) -> Layout {
+pub fn stack(take cards: List<Placement>, direction: Direction, tolerance: F64) -> Layout {
   var draw_order = List<Size>.filled(cards.size, 0)
   for index, card in cards { draw_order[card.layer] = index }
-  Layout { cards, draw_order, tolerance }
+  Layout { cards, draw_order, direction, tolerance }
 }
 
 // Returns the index of the topmost card at a point, or none if there's no card there.
@@ -64,4 +67,64 @@ pub fn Layout.exposed(self, index: Size) -> List<Polygon> {
   }
 
   pieces
+}
+
+// Returns the index at which to insert a new card that's dropped at a point, which may be anywhere.
+// It goes in the nearest row, after each card whose exposed strip the point is more than halfway
+// along.
+pub fn Layout.drop_index(self, point: Point) -> Size {
+  require point.x.is_finite() and point.y.is_finite()
+  claim result <= @cards.size
+
+  nearest = @nearest_card(point) else return 0
+  near = @cards[nearest]
+  var before = 0
+  for index, card in @cards {
+    // Far around a wide fan, a card faces back toward the point, and can't say which side it's on.
+    can_tell = card.row == near.row and (card.frame.angle - near.frame.angle).abs() < pi / 2.0
+    if (if can_tell { @is_past(index, point) } else { index < nearest }) { before += 1 }
+  }
+
+  before
+}
+
+// Like `drop_index`, for a card that's dragged from this layout. Returns the index at which to
+// insert it once it has been removed.
+pub fn Layout.move_index(self, dragged: Size, point: Point) -> Size {
+  require dragged < @cards.size, point.x.is_finite() and point.y.is_finite()
+  claim result < @cards.size
+
+  index = @drop_index(point)
+  if index > dragged { index - 1 } else { index }
+}
+
+// Where cards overlap they're equally near, and it's the top one that's seen.
+fn Layout.nearest_card(self, point: Point) -> Size? {
+  distances = @cards.map(card => card.frame.distance_to(point))
+  least = try distances.min()
+  try @draw_order.last_where(index => distances[index] <= least + @tolerance)
+}
+
+// A card's strip ends at its own edges, or sooner at the edge of a neighbor that's on top of it.
+fn Layout.is_past(self, index: Size, point: Point) -> Bool {
+  var (from_start, to_end) = @depths_in(index, point)
+  if @is_under(index, index - 1) {
+    from_start = min(from_start, -@depths_in(index - 1, point).1)
+  }
+
+  if @is_under(index, index + 1) { to_end = min(to_end, -@depths_in(index + 1, point).0) }
+  from_start > to_end
+}
+
+fn Layout.is_under(self, index: Size, neighbor: Int) -> Bool {
+  card = @cards[index]
+  @cards.get(neighbor) is some(other) and other.row == card.row and other.layer > card.layer
+}
+
+// Returns how far a point is past a card's first edge, and how far it's short of its last.
+fn Layout.depths_in(self, index: Size, point: Point) -> (F64, F64) {
+  frame = @cards[index].frame
+  (length, _) = @direction.sides(frame.width, frame.height)
+  ahead = @direction.ahead(frame.offset_of(point))
+  (length / 2.0 + ahead, length / 2.0 - ahead)
 }

@@ -6,15 +6,15 @@ fn square(x: F64, layer: Size) -> Placement {
 }
 
 test "picking goes by layer, and not by position in the list" {
-  layout = stack([square(0.0, 1), square(4.0, 2), square(8.0, 0)], 0.0)
+  layout = stack([square(0.0, 1), square(4.0, 2), square(8.0, 0)], :right, 0.0)
   expect layout.draw_order == [2, 0, 1]
   expect [1.0, 4.0, 9.0, 14.0, 15.0].map(x => layout.pick(at(x, 5.0))) == [0, 1, 1, 1, 2]
 }
 
 test "picking finds nothing where there's no card" {
-  layout = stack([square(0.0, 0)], 0.0)
+  layout = stack([square(0.0, 0)], :right, 0.0)
   expect layout.pick(at(5.0, 10.5)) is none and layout.pick(at(F64.nan(), 5.0)) is none
-  expect stack([], 0.0).pick(at(0.0, 0.0)) is none
+  expect stack([], :right, 0.0).pick(at(0.0, 0.0)) is none
 }
 
 fn exposed_area(layout: Layout, index: Size) -> F64 {
@@ -22,7 +22,7 @@ fn exposed_area(layout: Layout, index: Size) -> F64 {
 }
 
 test "the exposed shape is what the cards above leave" {
-  layout = stack([square(0.0, 1), square(4.0, 2), square(8.0, 0)], 0.0)
+  layout = stack([square(0.0, 1), square(4.0, 2), square(8.0, 0)], :right, 0.0)
   expect layout.exposed(0).map(piece => piece.corners)
     == [[at(0.0, 0.0), at(4.0, 0.0), at(4.0, 10.0), at(0.0, 10.0)]]
   expect exposed_area(layout, 1) == 100.0 and exposed_area(layout, 2) == 40.0
@@ -30,6 +30,6 @@ test "the exposed shape is what the cards above leave" {
 
 test "a small card on top leaves a ring, and an equal one leaves nothing" {
   small = Placement { ..square(0.0, 1), frame: Frame(at(5.0, 5.0), 2.0, 2.0, 0.3) }
-  expect exposed_area(stack([square(0.0, 0), small], 0.0), 0).is_near(96.0, 1e-9)
-  expect stack([square(0.0, 0), square(0.0, 1)], 0.0).exposed(0).is_empty()
+  expect exposed_area(stack([square(0.0, 0), small], :right, 0.0), 0).is_near(96.0, 1e-9)
+  expect stack([square(0.0, 0), square(0.0, 1)], :right, 0.0).exposed(0).is_empty()
 }
