@@ -15,9 +15,9 @@ const full_hand = 11.0
 // The fraction of a straight row's spare room that an arc has to leave.
 const room_to_keep = 2.0 / 3.0
 
-// Each try is this much of the one before, until the sweep is too slight to see.
+// Each try is this much of the one before, until the sweep is so slight that a line looks better.
 const flattening = 0.9
-const least_sweep = 0.01
+const least_sweep = 0.05
 
 // Rows that slant more than this at their ends would be far apart in the middle.
 const least_slant = 0.5
