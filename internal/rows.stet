@@ -28,7 +28,10 @@ fn furthest_end(pieces: [Piece], start: Size, stacking: Stacking, room: Room) ->
   for i in start..pieces.size {
     piece = pieces[i]
     if i > start { center += tight_step(pieces[i - 1], piece, stacking.in_row) }
-    if center + piece.length / 2.0 > room.length or piece.depth > room.depth { return i }
+    if center + piece.length / 2.0 > room.length { return i }
+
+    // Rounding could let a card into a row though it's a hair too long for one of its own.
+    if piece.length > room.length or piece.depth > room.depth { return i }
   }
 
   pieces.size

@@ -3,6 +3,7 @@
 import cardfan { Options, arrange }
 import random
 import ./helpers { at }
+import ./helpers { back, box_of, face, lefts, shown }
 import ./scenes { Scene, between, depth_in, drawn_at, outline, painted_at, random_scene }
 
 test "every card is drawn inside the box" (seed: u64) {
@@ -85,4 +86,38 @@ test "selecting a card leaves every card in its row and at its layer" (seed: u64
   opened = scene.layout()
   expect opened.cards.map(card => card.row) == closed.cards.map(card => card.row)
   expect opened.draw_order == closed.draw_order
+}
+
+test "in straight rows, both edges of the cards are in order, and so are the rows" (seed: u64) {
+  any_scene = random_scene(seed)
+  options = Options { ..any_scene.options, selected: none, curve: :line, direction: :right }
+  layout = Scene { ..any_scene, options }.layout()
+  for i in 1..layout.cards.size {
+    (before, after) = (outline(layout.cards[i - 1]), outline(layout.cards[i]))
+    if layout.cards[i].row == layout.cards[i - 1].row {
+      expect after[0].x >= before[0].x - 1e-8 and after[2].x >= before[2].x - 1e-8
+    } else {
+      expect after[0].y > before[0].y or after[2].y > before[2].y
+    }
+  }
+}
+
+test "no face-up card is squeezed while a face-down one in its row has room to give" (
+  is_face_up: List<Bool>,
+  extra_width: u8,
+) {
+  cards = is_face_up.map(is_up => if is_up { face } else { back })
+  layout = shown(cards, box_of(100.0 + F64(extra_width), 300.0), Options { curve: :line })
+  edges = lefts(layout)
+  for row in List.filled_by(edges.size, i => i).chunks_by(i => layout.cards[i].row) {
+    // For each pair of neighbors, whether the lower one is face up, and how much of it shows.
+    strips = row[1..].map(i => {
+      lower = if layout.cards[i].layer < layout.cards[i - 1].layer { i } else { i - 1 }
+      (is_face_up[lower], edges[i] - edges[i - 1])
+    })
+
+    is_squeezed = strips.any(((is_up, width)) => is_up and width < 49.999)
+    has_room_to_give = strips.any(((is_up, width)) => not is_up and width > 3.001)
+    expect not (is_squeezed and has_room_to_give)
+  }
 }

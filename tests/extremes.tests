@@ -1,0 +1,81 @@
+// Input at the edges of what's accepted. `arrange` checks each layout that it makes, and panics if
+// one breaks a rule, so these only have to get it to try.
+
+import cardfan { Card, Options, Rect, arrange }
+import random
+import ./helpers { box_of, faces, fitted }
+import ./scenes { Scene, between, random_scene }
+
+fn scaled_rect(rect: Rect, by: F64) -> Rect {
+  Rect { x: rect.x * by, y: rect.y * by, width: rect.width * by, height: rect.height * by }
+}
+
+fn scaled(card: Card, by: F64) -> Card {
+  face = match card.face {
+    :up(region) => cardfan.Face.up(scaled_rect(region, by))
+    :down => :down
+  }
+
+  Card { ..card, width: card.width * by, height: card.height * by, face }
+}
+
+test "the unit of length doesn't matter" (seed: u64) {
+  scene = random_scene(seed)
+  by = (2.0).powi(each(-300, 300))
+  cards = scene.cards.map(card => scaled(card, by))
+  frames =
+    Scene { ..scene, cards, box: scaled_rect(scene.box, by) }.layout().cards.map(card => card.frame)
+  expect frames.map(frame => frame.center / by)
+    == scene.layout().cards.map(card => card.frame.center)
+}
+
+test "cards of wildly different sizes can share a box that's far from the origin" (seed: u64) {
+  scene = random_scene(seed)
+  var rng = random.new(seed)
+  cards = scene.cards.map(card => scaled(card, (10.0).pow(between(edit rng, -3.0, 0.5))))
+  box = Rect { ..scene.box, x: each(0.0, 1e6) }
+  expect arrange(cards, box, scene.options) succeeds
+}
+
+// Shrinks the box to the last digit that still shows as many cards, and says whether it then does.
+fn survives_shrinking(scene: Scene) -> Bool {
+  count = scene.layout().cards.size
+  var box = copy scene.box
+  for is_width in [true, false] {
+    var step = if is_width { box.width } else { box.height }
+    for _ in 0..55 {
+      step /= 2.0
+      smaller = if is_width {
+        Rect { ..box, width: box.width - step }
+      } else {
+        Rect { ..box, height: box.height - step }
+      }
+
+      if Scene { ..scene, box: smaller }.layout().cards.size == count { box = smaller }
+    }
+  }
+
+  Scene { ..scene, box }.layout().cards.size == count
+}
+
+test "the rules hold in the smallest box that the cards fit in" (seed: u64) {
+  expect survives_shrinking(random_scene(seed))
+}
+
+test "a card that's longer than the box by a rounding is left out of every row" {
+  expect survives_shrinking(random_scene(32299454303054988))
+}
+
+test "any input is either refused or laid out" (cards: List<Card>, box: Rect, options: Options) {
+  arrangement = arrange(cards, box, options) catch _ { return }
+  expect arrangement is :fits(_) or not cards.is_empty()
+}
+
+test "a box may be far larger than its cards" {
+  expect fitted(faces(13), box_of(1e10, 1e10), Options { selected: 3 }).cards[0].frame.angle < 0.0
+}
+
+test "rounding doesn't build up along a long row that fits exactly" {
+  card = Card.face_up(0.7, 1.0, Rect { width: 0.1, height: 0.3 })
+  expect arrange(List.filled(2000, card), box_of(200.6, 1.0)) is :fits(_)
+}
