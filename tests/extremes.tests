@@ -6,25 +6,25 @@ import random
 import ./helpers { box_of, faces, fitted }
 import ./scenes { Scene, between, random_scene }
 
-fn scaled_rect(rect: Rect, by: F64) -> Rect {
-  Rect { x: rect.x * by, y: rect.y * by, width: rect.width * by, height: rect.height * by }
+fn scaled_rect(rect: Rect, x: F64, y: F64) -> Rect {
+  Rect { x: rect.x * x, y: rect.y * y, width: rect.width * x, height: rect.height * y }
 }
 
-fn scaled(card: Card, by: F64) -> Card {
+fn scaled(card: Card, x: F64, y: F64) -> Card {
   face = match card.face {
-    :up(region) => cardfan.Face.up(scaled_rect(region, by))
+    :up(region) => cardfan.Face.up(scaled_rect(region, x, y))
     :down => :down
   }
 
-  Card { ..card, width: card.width * by, height: card.height * by, face }
+  Card { ..card, width: card.width * x, height: card.height * y, face }
 }
 
 test "the unit of length doesn't matter" (seed: u64) {
   scene = random_scene(seed)
   by = (2.0).powi(each(-300, 300))
-  cards = scene.cards.map(card => scaled(card, by))
-  frames =
-    Scene { ..scene, cards, box: scaled_rect(scene.box, by) }.layout().cards.map(card => card.frame)
+  cards = scene.cards.map(card => scaled(card, by, by))
+  frames = Scene { ..scene, cards, box: scaled_rect(scene.box, by, by) }.layout().cards
+    .map(card => card.frame)
   expect frames.map(frame => frame.center / by)
     == scene.layout().cards.map(card => card.frame.center)
 }
@@ -32,9 +32,25 @@ test "the unit of length doesn't matter" (seed: u64) {
 test "cards of wildly different sizes can share a box that's far from the origin" (seed: u64) {
   scene = random_scene(seed)
   var rng = random.new(seed)
-  cards = scene.cards.map(card => scaled(card, (10.0).pow(between(edit rng, -3.0, 0.5))))
+  cards = scene.cards.map(card => {
+    by = (10.0).pow(between(edit rng, -3.0, 0.5))
+    scaled(card, by, by)
+  })
+
   box = Rect { ..scene.box, x: each(0.0, 1e6) }
   expect arrange(cards, box, scene.options) succeeds
+}
+
+test "cards may be as thin as needles, either way" (seed: u64) {
+  scene = random_scene(seed)
+  var rng = random.new(seed)
+  (x, y) = each((1.0, 0.0), (0.0, 1.0), (1.0, 1.0))
+  cards = scene.cards.map(card => {
+    thinning = if rng.below(2) == 0 { 1e-6 } else { (10.0).pow(between(edit rng, -6.0, 0.0)) }
+    scaled(card, thinning.pow(x), thinning.pow(y))
+  })
+
+  expect arrange(cards, scene.box, scene.options) succeeds
 }
 
 // Shrinks the box to the last digit that still shows as many cards, and says whether it then does.
