@@ -11,5 +11,19 @@
 3. Nothing covers the part of a card that I have to read.
 4. If my cards don't all fit, I'm told how many do. That many really fit, and one more doesn't.
 5. Picking a point gives the card that I see there, and so do the exposed shapes.
-6. No face-up card is squeezed while a face-down card in its row has room to give.
+6. No face-up card is squeezed while a face-down card in its row has room to give. The gaps between groups and beside the selected card don't count as room to give.
 7. Selecting a card never hides another, or moves one to a different row.
+
+## Other rules
+- The count of cards that fit is for straight rows in which both edges of the cards are in order, with one stacking for all the cards in rows and one for the rows. A curve never changes it. So a narrow card never sits wholly inside a wide neighbor, even if that would save room.
+- Cards are rectangles. A point on an edge is on the card, and so is a point in a corner that the caller draws rounded.
+- A row's cards line up at the top, or at the bottom if earlier rows are on top. In a vertical row, that's the left or the right.
+- When the stacking is left open, it's the one that shows the most cards, then takes the fewest rows, and then needs the least of each card to show. So it can change as cards are added.
+- There are as few rows as the box's length allows. They break between groups where that takes no extra row, and are otherwise about even. If cards of mixed depths don't fit that way, the rows are whichever take the least depth.
+- Groups are runs of neighbors. Cards are never sorted into them.
+- The rows are centered across the box, and overlap only when they have to. Room for a lift is set aside even when nothing is selected.
+- An arc bulges upward, or to the left in a vertical row. It's flattened until it leaves two thirds of the spare room that a line would have. A row of fewer than 11 cards gets only part of the greatest angle.
+- On an arc, each row is centered, and `align` moves the whole fan.
+- The selected card keeps its layer, and selecting it doesn't change the curve. Selecting a card that didn't fit does nothing, and an index past the last card is refused.
+- A box with no area is accepted, and shows no cards.
+- To keep floats meaningful, coordinates are within 1e100 of 0, a card's sides are from 1e-100 to 1e100, and a sliver of its shorter side is at least 1.6e-11 times the box's largest coordinate. Anything else is refused.
