@@ -1,0 +1,64 @@
+// Where a card goes back when it's dragged from a layout and let go.
+
+import cardfan { Card, Layout, Options, Rect }
+import ./helpers { at, box_of, corner, face, faces, fitted, lefts, tops }
+
+fn tight_hand(card: Card, selected: Size) -> Layout {
+  fitted(List.filled(5, card), box_of(180.0, 161.0), Options { curve: :line, selected })
+}
+
+fn tall_photo_under_short_ones() -> Layout {
+  photos = faces(1) + List.filled(3, Card.face_up(100.0, 60.0, corner))
+  fitted(photos, box_of(160.0, 140.0), Options { curve: :line })
+}
+
+test "a selected card stays put on its raised edge, right up to the corner" {
+  layout = tight_hand(face, 1)
+  expect lefts(layout) == [0.0, 20.0, 40.0, 60.0, 80.0]
+  expect tops(layout) == [21.0, 0.0, 21.0, 21.0, 21.0]
+  point = each(at(110.0, 10.0), at(120.0, 0.0))
+  expect layout.pick(point) == 1
+  expect layout.move_index(1, point) == 1
+}
+
+test "it stays put when earlier cards are on top" {
+  layout = tight_hand(Card.face_up(100.0, 140.0, Rect { ..corner, x: 80.0 }), 3)
+  expect layout.draw_order == [4, 3, 2, 1, 0] and layout.pick(at(65.0, 10.0)) == 3
+  expect layout.move_index(3, at(65.0, 10.0)) == 3
+}
+
+test "a tall photo stays put where it shows below the others" {
+  layout = tall_photo_under_short_ones()
+  expect layout.pick(at(90.0, 100.0)) == 0
+  expect layout.move_index(0, at(90.0, 100.0)) == 0
+}
+
+test "a pass stays put where it sticks out of a wallet" {
+  passes = List.filled(4, Card.face_up(300.0, 190.0, Rect { width: 300.0, height: 40.0 }))
+  layout = fitted(passes, box_of(345.0, 310.0), Options { direction: :down, selected: 1 })
+  expect layout.pick(at(20.0, 220.0)) == 1
+  expect layout.move_index(1, at(20.0, 220.0)) == 1
+}
+
+test "a card stays put at the edge of a fan" {
+  cards = List.filled(13, Card.face_up(70.0, 100.0, Rect { width: 16.0, height: 30.0 }))
+  layout = fitted(cards, box_of(360.0, 160.0))
+  expect layout.pick(at(198.5, 118.5)) == 7
+  expect layout.move_index(7, at(198.5, 118.5)) == 7
+}
+
+test "a card moves when it's let go just off its edge, or where another covers it" {
+  hand = tight_hand(face, 1)
+  expect hand.pick(at(121.0, 10.0)) is none and hand.move_index(1, at(121.0, 10.0)) == 3
+  expect hand.pick(at(110.0, 30.0)) == 4 and hand.move_index(1, at(110.0, 30.0)) == 3
+
+  photos = tall_photo_under_short_ones()
+  expect photos.pick(at(90.0, 20.0)) == 3 and photos.move_index(0, at(90.0, 20.0)) == 2
+}
+
+test "over a raised edge, other cards and new ones go by the strips below it" {
+  layout = tight_hand(face, 1)
+  point = at(110.0, 10.0)
+  expect layout.move_index(0, point) == 3 and layout.move_index(4, point) == 4
+  expect layout.drop_index(point) == 4
+}
