@@ -93,9 +93,19 @@ pub fn Layout.drop_index(self, point: Point) -> Size {
 pub fn Layout.move_index(self, dragged: Size, point: Point) -> Size {
   require dragged < @cards.size, point.x.is_finite() and point.y.is_finite()
   claim result < @cards.size
+  claim never panics
+
+  // Letting go of a card on any part of it that can be seen leaves the cards in the same order.
+  claim if @is_seen_at(dragged, point) { result == dragged }
 
   index = @drop_index(point)
   if index > dragged { index - 1 } else { index }
+}
+
+spec fn Layout.is_seen_at(self, index: Size, point: Point) -> Bool {
+  card = @cards[index]
+  card.frame.covers(point)
+    and every other in @cards { other.layer <= card.layer or not other.frame.covers(point) }
 }
 
 // Where cards overlap they're equally near, and it's the top one that's seen.

@@ -1,7 +1,9 @@
 // Where a card goes back when it's dragged from a layout and let go.
 
-import cardfan { Card, Layout, Options, Rect }
+import cardfan { Card, Layout, Options, Point, Rect }
+import random
 import ./helpers { at, box_of, corner, face, faces, fitted, lefts, tops }
+import ./scenes { between, drawn_at, outline, random_scene }
 
 fn tight_hand(card: Card, selected: Size) -> Layout {
   fitted(List.filled(5, card), box_of(180.0, 161.0), Options { curve: :line, selected })
@@ -61,4 +63,42 @@ test "over a raised edge, other cards and new ones go by the strips below it" {
   point = at(110.0, 10.0)
   expect layout.move_index(0, point) == 3 and layout.move_index(4, point) == 4
   expect layout.drop_index(point) == 4
+}
+
+// Points on and around each card, and the corners of each card and of what shows of it.
+fn points_to_try(layout: Layout, seed: u64) -> List<Point> {
+  var rng = random.new(seed), points = List<Point>()
+  for index, card in layout.cards {
+    points.append(outline(card))
+    for piece in layout.exposed(index) { points.extend(piece.corners) }
+    for _ in 0..6 {
+      x = between(edit rng, -0.2, 1.2) * card.frame.width
+      y = between(edit rng, -0.2, 1.2) * card.frame.height
+      points.push(drawn_at(card, x, y))
+    }
+  }
+
+  points
+}
+
+test "a card that's picked and let go at the same point goes back where it was" (seed: u64) {
+  layout = random_scene(seed).layout()
+  for point in points_to_try(layout, seed) {
+    if layout.pick(point) is some(index) { expect layout.move_index(index, point) == index }
+  }
+}
+
+test "a card that's let go anywhere else ends up where a new card would" (seed: u64) {
+  layout = random_scene(seed).layout()
+  hand = List.filled_by(layout.cards.size, index => index)
+  var rng = random.new(seed)
+  for point in points_to_try(layout, seed) {
+    dragged = rng.below(hand.size)
+    if layout.pick(point) == dragged { continue }
+
+    var with_new_card = copy hand
+    with_new_card.insert(layout.drop_index(point), -1)
+    with_new_card.retain(card => card != dragged)
+    expect with_new_card.find(-1) == layout.move_index(dragged, point)
+  }
 }
