@@ -89,7 +89,7 @@ pub fn Layout.drop_index(self, point: Point) -> Size {
 }
 
 // Like `drop_index`, for a card that's dragged from this layout. Returns the index at which to
-// insert it once it has been removed.
+// insert it once it has been removed, which is its own index wherever `pick` gives that card.
 pub fn Layout.move_index(self, dragged: Size, point: Point) -> Size {
   require dragged < @cards.size, point.x.is_finite() and point.y.is_finite()
   claim result < @cards.size
@@ -97,6 +97,9 @@ pub fn Layout.move_index(self, dragged: Size, point: Point) -> Size {
 
   // Letting go of a card on any part of it that can be seen leaves the cards in the same order.
   claim if @is_seen_at(dragged, point) { result == dragged }
+
+  // A card can show far outside the strip that `drop_index` goes by, as on a raised edge.
+  if @pick(point) == dragged { return dragged }
 
   index = @drop_index(point)
   if index > dragged { index - 1 } else { index }
