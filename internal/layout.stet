@@ -98,8 +98,9 @@ pub fn Layout.move_index(self, dragged: Size, point: Point) -> Size {
   // Letting go of a card on any part of it that can be seen leaves the cards in the same order.
   claim if @is_seen_at(dragged, point) { result == dragged }
 
-  // A card can show far outside the strip that `drop_index` goes by, as on a raised edge.
-  if @pick(point) == dragged { return dragged }
+  // A card can show far outside the strip that `drop_index` goes by, as on a raised edge. Testing
+  // `covers` first spares most drags a search of all the cards.
+  if @cards[dragged].frame.covers(point) and @pick(point) == dragged { return dragged }
 
   index = @drop_index(point)
   if index > dragged { index - 1 } else { index }
