@@ -1,9 +1,7 @@
 # Notes
 
 ## Open questions
-- **What should be drawn when not every region fits?** The spec only asks for a count. The package returns the longest run of cards, from the first, that does fit, and leaves the rest to the caller. It never squeezes them all in with regions covered.
-- **Does a face-down card have a required region?** Taken as no, since there's nothing to read on it. It keeps a thin edge, so that it can be counted and picked.
-- **May opening the selected card add a row, or push a card out?** Taken as no. It opens as far as the spare room allows, which in a full box is not at all.
+None.
 
 ## Rules that must always hold
 1. My cards stay in the order that I gave them.
@@ -13,10 +11,16 @@
 5. Picking a point gives the card that I see there, and so do the exposed shapes.
 6. No face-up card is squeezed while a face-down card in its row has room to give. The gaps between groups and beside the selected card don't count as room to give.
 7. Selecting a card never hides another, or moves one to a different row.
+8. If I let go of a card on any part of it that I can see, my cards stay in the same order.
+9. A dragged card always gets an index at which I can put it back.
 
 ## Other rules
+- When not all of the cards fit, the layout has the longest run from the first that does.
+- A face-down card has no required region, and keeps a sliver.
+- A selection uses only spare room, and never adds a row or pushes a card out.
 - The count of cards that fit is for straight rows in which both edges of the cards are in order, with one stacking for all the cards in rows and one for the rows. A curve never changes it. So a narrow card never sits wholly inside a wide neighbor, even if that would save room.
-- Cards are rectangles. A point on an edge is on the card, and so is a point in a corner that the caller draws rounded.
+- Cards are rectangles. A point on an edge is on the card, and so is a point in a corner that the caller draws rounded. The edge of a card that lies over another belongs to the upper one, for picking and for letting go.
+- A new card goes in the nearest row, after each card whose strip of that row the point is more than halfway along. So does a dragged card that's let go over another card or over none, even just off its own raised edge.
 - A row's cards line up at the top, or at the bottom if earlier rows are on top. In a vertical row, that's the left or the right.
 - When the stacking is left open, it's the one that shows the most cards, then takes the fewest rows, and then needs the least of each card to show. So it can change as cards are added.
 - There are as few rows as the box's length allows. They break between groups where that takes no extra row, and are otherwise about even. If cards of mixed depths don't fit that way, the rows are whichever take the least depth.

@@ -49,7 +49,7 @@ demo/main.stet is a longer example, which draws nine layouts: `stet run demo/mai
 | `layout.pick(point)` | The index of the topmost card there, or none. |
 | `layout.exposed(i)` | What shows of the card, as convex polygons (`corners`, `area()`) that don't overlap. |
 | `layout.drop_index(point)` | Where to insert a new card that's dropped there. Any finite point will do. |
-| `layout.move_index(i, point)` | Where to put card `i` back, after removing it, when it's dragged there. |
+| `layout.move_index(i, point)` | Where to put card `i` back, after removing it, when it's dragged to a finite point. It's `i` wherever `pick` gives `i`, so a tap moves nothing. |
 
 | Option | Default | Meaning |
 |-|-|-|
@@ -71,7 +71,8 @@ Arranging a hand of 13 took 3 µs, 1,000 cards took 3 ms, and 10,000 took under 
 **Proved**
 - `pick` returns a card that covers the point, with no card above it that does, and returns none only if no card covers it. It never panics. The test of whether one card covers a point is only tested.
 - The count in the result is the number of cards in its layout, and the result is `:fits` exactly when that's all of them.
-- `drop_index` and `move_index` return an index that you can insert at. That it's the right one is only tested.
+- A card that's let go at a point that it covers, and that no card above it covers, goes back at its own index. Those are the points where `pick` gives that card.
+- `drop_index` and `move_index` return an index that you can insert at, and `move_index` never panics for a card of the layout and a finite point. For a new card, or one that's let go anywhere else, that it's the right index is only tested.
 
 **Checked on every call.** `arrange` panics rather than return a layout that breaks one of these. The geometry that the check uses is only tested.
 - The cards are yours, at their own sizes, and each is further along its row than the one before, or in the next row.
