@@ -43,3 +43,6 @@ internal fn Direction.ahead(self, offset: Point) -> F64 {
   distance = if @is_vertical { offset.y } else { offset.x }
   if @is_reversed { -distance } else { distance }
 }
+
+// Returns whichever of the two is measured across a row.
+internal fn Direction.across(self, x: F64, y: F64) -> F64 { @sides(x, y).1 }

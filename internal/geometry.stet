@@ -43,7 +43,8 @@ pub fn Frame.offset_of(self, point: Point) -> Point {
   Point { x: offset.dot(@x_axis), y: offset.dot(@y_axis()) }
 }
 
-fn Frame.point_at(self, x: F64, y: F64) -> Point { @center + @x_axis * x + @y_axis() * y }
+// Returns the point that's this far from the center, along the frame's own axes.
+internal fn Frame.point_at(self, x: F64, y: F64) -> Point { @center + @x_axis * x + @y_axis() * y }
 
 // Returns the corners clockwise, from the frame's own top left.
 pub fn Frame.corners(self) -> [Point; 4] {

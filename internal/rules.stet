@@ -32,8 +32,20 @@ fn are_in_order(placed: [Placement], direction: Direction) -> Bool {
 }
 
 fn follows(next: Placement, previous: Placement, direction: Direction) -> Bool {
-  if next.row != previous.row { return next.row == previous.row + 1 }
-  direction.ahead(previous.frame.offset_of(next.frame.center)) > 0.0
+  if next.row == previous.row {
+    direction.ahead(previous.frame.offset_of(next.frame.center)) > 0.0
+  } else {
+    next.row == previous.row + 1 and is_further_across(next, previous, direction)
+  }
+}
+
+// Compares the edges that the two rows line up on, since their cards may be of any depth.
+fn is_further_across(next: Placement, previous: Placement, direction: Direction) -> Bool {
+  side = if next.layer > previous.layer { -0.5 } else { 0.5 }
+  (x, y) = direction.sides(0.0, side * direction.across(next.frame.width, next.frame.height))
+  edge = previous.frame.offset_of(next.frame.point_at(x, y))
+  direction.across(edge.x, edge.y)
+    > side * direction.across(previous.frame.width, previous.frame.height)
 }
 
 fn are_uncovered(placed: [Placement], tolerance: F64) -> Bool {

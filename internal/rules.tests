@@ -29,6 +29,28 @@ test "cards out of order are caught" {
   expect not accepts([Placement { ..placed_at(0.0, 0), row: 1 }, placed_at(20.0, 1)])
 }
 
+// A face-down card with its top at `top`, in the middle of the box.
+fn in_row(row: Size, top: F64, height: F64, layer: Size) -> Placement {
+  frame = Frame(Point { x: 100.0, y: top + height / 2.0 }, 10.0, height, 0.0)
+  Placement { frame, region: none, row, layer }
+}
+
+test "rows are in order only if the edges that show are" {
+  tall = in_row(0, 10.0, 100.0, 1)
+  direction = each(Direction.right, :left)
+  expect follows(in_row(1, 11.0, 10.0, 2), tall, direction)
+  expect not follows(in_row(1, each(9.0, 10.0), 120.0, 2), tall, direction)
+  expect follows(in_row(1, 0.0, 111.0, 0), tall, direction)
+  expect not follows(in_row(1, each(99.0, 100.0), 10.0, 0), tall, direction)
+}
+
+test "a vertical row that's to the left of the one before it is caught" {
+  direction = each(Direction.down, :up)
+  first = placed_at(20.0, 0)
+  expect follows(Placement { ..placed_at(21.0, 1), row: 1 }, first, direction)
+  expect not follows(Placement { ..placed_at(19.0, 1), row: 1 }, first, direction)
+}
+
 test "a card that isn't the caller's is caught" {
   expect not accepts([Placement { ..placed_at(0.0, 0), region: none }])
   expect not are_kept([placed_at(0.0, 0)], [Card { ..face, height: 139.0 }], box, :right)

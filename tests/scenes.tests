@@ -65,6 +65,30 @@ pub fn random_scene(seed: u64) -> Scene {
   Scene { cards, box, options }
 }
 
+pub type Shape = one_line | lines | one_arc | arcs
+
+fn shape_of(layout: Layout) -> Shape? {
+  if layout.cards.size < 2 { return none }
+  has_rows = layout.cards.any(card => card.row > 0)
+  if layout.cards.any(card => card.frame.angle != 0.0) {
+    if has_rows { :arcs } else { :one_arc }
+  } else {
+    if has_rows { :lines } else { :one_line }
+  }
+}
+
+// Only about one random scene in thirty has several arcs, so this draws until it gets the shape.
+pub fn scene_of(shape: Shape, direction: Direction, seed: u64) -> Scene {
+  var rng = random.new(seed)
+  for _ in 0..5000 {
+    drawn = random_scene(u64(rng.below(1 << 56)))
+    scene = Scene { ..drawn, options: Options { ..drawn.options, direction } }
+    if shape_of(scene.layout()) == shape { return scene }
+  }
+
+  panic("no random scene has that shape")
+}
+
 // Where a renderer would draw the point (x, y) of a card, given just its center, size and angle.
 pub fn drawn_at(card: Placement, x: F64, y: F64) -> Point {
   frame = card.frame

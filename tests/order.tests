@@ -1,0 +1,38 @@
+// Rule 1, judged by where the cards are drawn, in every direction and on every curve.
+
+import cardfan { Direction }
+import ./scenes { Shape, random_scene, scene_of }
+import ./strips { across, ahead, edge_middle }
+
+test "every card is further across than the cards of all the rows before it" (seed: u64) {
+  direction = each(Direction.all)
+  cards = scene_of(each(:lines, :arcs), direction, seed).layout().cards
+  for earlier in cards {
+    for later in cards.filter(card => card.row > earlier.row) {
+      // Rows line up on the edge that shows.
+      is_near_edge = later.layer > earlier.layer
+      offset =
+        edge_middle(later, direction, is_near_edge) - edge_middle(earlier, direction, is_near_edge)
+      expect offset.dot(across(direction, earlier.frame.angle)) > 0.0
+    }
+  }
+}
+
+test "every card is further along than all the cards before it in its row" (seed: u64) {
+  direction = each(Direction.all)
+  scene = scene_of(each(Shape.all), direction, seed)
+  for row in scene.layout().cards.chunks_by(card => card.row) {
+    for i, earlier in row {
+      for later in row[i + 1..] {
+        offset = later.frame.center - earlier.frame.center
+        expect offset.dot(ahead(direction, (earlier.frame.angle + later.frame.angle) / 2.0)) > 0.0
+      }
+    }
+  }
+}
+
+test "the rows are numbered from 0, with none left out" (seed: u64) {
+  for number, row in random_scene(seed).layout().cards.chunks_by(card => card.row) {
+    expect row[0].row == number
+  }
+}
