@@ -82,7 +82,7 @@ test "as many cards as the result says do fit, just as shown, and one more doesn
 
 test "selecting a card leaves every card in its row and at its layer" (seed: u64) {
   scene = random_scene(seed)
-  closed = Scene { ..scene, options: Options { ..scene.options, selected: none } }.layout()
+  closed = scene.unselected().layout()
   opened = scene.layout()
   expect opened.cards.map(card => card.row) == closed.cards.map(card => card.row)
   expect opened.draw_order == closed.draw_order

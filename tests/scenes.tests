@@ -9,6 +9,10 @@ pub data Scene { cards: List<Card>, box: Rect, options: Options }
 
 pub fn Scene.layout(self) -> Layout { shown(@cards, @box, @options) }
 
+pub fn Scene.unselected(self) -> Scene {
+  Scene { ..self, options: Options { ..@options, selected: none } }
+}
+
 pub fn between(edit rng: random.Rng, low: F64, high: F64) -> F64 {
   low + (high - low) * rng.float()
 }
