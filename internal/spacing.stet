@@ -45,7 +45,8 @@ fn gaps_in(row: Row, plan: Plan, track: Track, options: Options) -> List<Gap> {
       upper,
       tight,
       relaxed: max(tight, step_showing(lower.length * options.spread, lower, upper)),
-      clear: (lower.length + upper.length) / 2.0 * (track.stretch() + margin),
+      clear: (lower.length + upper.length) / 2.0 * (track.stretch() + margin)
+        + track.overhang(upper.length),
       group_gap: if lower.group == upper.group { 0.0 } else { lower.length * options.group_gap },
     }
   })

@@ -77,6 +77,13 @@ pub fn Track.stretch(self) -> F64 {
   arc.radius / arc.inner_radius
 }
 
+// Returns how much further a longer card that lies beyond one of this length can reach back than
+// that one does. Their edges are only in order at the radius that lengths are measured on.
+pub fn Track.overhang(self, length: F64) -> F64 {
+  arc = @arc else return 0.0
+  (arc.longest - length) / 2.0 * (@stretch() - 1.0)
+}
+
 // Returns the least fraction of the distance between two rows that really lies between their cards.
 // Rows are stacked straight down, so toward the ends of an arc they're closer together.
 pub fn Track.slant(self) -> F64 {

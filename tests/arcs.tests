@@ -1,4 +1,4 @@
-import cardfan { Layout, Options }
+import cardfan { Card, Layout, Options }
 import math { pi }
 import ./helpers { box_of, faces, fitted, rows_of }
 import ./scenes { Scene, random_scene }
@@ -67,4 +67,13 @@ test "the curve has no say in how many cards fit" (seed: u64) {
   scene = random_scene(seed)
   straight = Scene { ..scene, options: Options { ..scene.options, curve: :line } }
   expect rows_of(scene.layout()) == rows_of(straight.layout())
+}
+
+test "a wide card doesn't reach past a narrow one to cover the selected card's inner corner" {
+  narrow = Card.face_down(10.0, 140.0)
+  cards = [narrow, narrow, Card.face_down(140.0, 140.0)]
+  layout =
+    fitted(cards, box_of(2000.0, 2000.0), Options { selected: 0, spread: 0.0, curve: :arc(pi) })
+  expect sweep(layout) > 0.0
+  expect layout.cards[2].frame.is_clear_of(layout.cards[0].frame, 0.0)
 }

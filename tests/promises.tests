@@ -4,7 +4,9 @@ import cardfan { Options, arrange }
 import random
 import ./helpers { at }
 import ./helpers { back, box_of, face, lefts, shown }
-import ./scenes { Scene, between, depth_in, drawn_at, outline, painted_at, random_scene }
+import ./scenes {
+  Scene, between, depth_in, drawn_at, outline, painted_at, random_scene, shows_at_a_corner,
+}
 
 test "every card is drawn inside the box" (seed: u64) {
   scene = random_scene(seed)
@@ -33,12 +35,7 @@ test "no card is drawn over a region's corners, edges or middle" (seed: u64) {
 
 test "every card shows at a corner, even face down" (seed: u64) {
   layout = random_scene(seed).layout()
-  for index, card in layout.cards {
-    (width, height) = (card.frame.width, card.frame.height)
-    expect [(0.002, 0.002), (0.998, 0.002), (0.002, 0.998), (0.998, 0.998)].any(((x, y)) => {
-      painted_at(layout, drawn_at(card, width * x, height * y)) == index
-    })
-  }
+  for index in 0..layout.cards.size { expect shows_at_a_corner(layout, index) }
 }
 
 test "picking gives the card that was painted last" (seed: u64) {

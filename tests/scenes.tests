@@ -9,9 +9,11 @@ pub data Scene { cards: List<Card>, box: Rect, options: Options }
 
 pub fn Scene.layout(self) -> Layout { shown(@cards, @box, @options) }
 
-pub fn Scene.unselected(self) -> Scene {
-  Scene { ..self, options: Options { ..@options, selected: none } }
+pub fn Scene.selecting(self, selected: Size?) -> Scene {
+  Scene { ..self, options: Options { ..@options, selected } }
 }
+
+pub fn Scene.unselected(self) -> Scene { @selecting(none) }
 
 pub fn between(edit rng: random.Rng, low: F64, high: F64) -> F64 {
   low + (high - low) * rng.float()
@@ -128,4 +130,11 @@ pub fn painted_at(layout: Layout, point: Point) -> Size? {
   }
 
   seen
+}
+
+pub fn shows_at_a_corner(layout: Layout, index: Size) -> Bool {
+  card = layout.cards[index]
+  [(0.002, 0.002), (0.998, 0.002), (0.002, 0.998), (0.998, 0.998)].any(((x, y)) => {
+    painted_at(layout, drawn_at(card, card.frame.width * x, card.frame.height * y)) == index
+  })
 }

@@ -41,7 +41,7 @@ pub fn side_along(card: Card, toward: Point) -> F64 {
 }
 
 // How much of a card has to show, from the edge that `inward` points away from.
-fn needed(card: Card, inward: Point, sliver: F64) -> F64 {
+pub fn needed(card: Card, inward: Point, sliver: F64) -> F64 {
   side = side_along(card, inward)
   :up(region) = card.face else return side * sliver
   ends = [at(region.x, region.y), at(region.x + region.width, region.y + region.height)].map(
