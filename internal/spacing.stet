@@ -81,12 +81,19 @@ pub fn length_demand(plan: Plan, track: Track, options: Options) -> Demand {
 
 // Returns each card's center, measured from the middle of the track.
 pub fn centers(row: Row, plan: Plan, track: Track, options: Options) -> List<F64> {
+  members = plan.members(row)
   gaps = gaps_in(row, plan, track, options)
   var steps = gaps.map(gap => gap.tight)
-  var positions: List<F64> = [plan.pieces[row.start].length / 2.0]
-  for i, step in steps { positions.push(positions[i] + step) }
+  var positions: List<F64> = [members[0].length / 2.0]
 
-  var spare = track.length - (positions[gaps.size] + plan.pieces[row.end - 1].length / 2.0)
+  // Where many cards end at one place, rounding can leave the last of them short of the first.
+  var reach = positions[0] + members[0].length / 2.0
+  for i, step in steps {
+    positions.push(positions[i] + step)
+    reach = max(reach, positions[i + 1] + members[i + 1].length / 2.0)
+  }
+
+  var spare = track.length - reach
   for wish in Wish.all {
     var growth = List.filled(gaps.size, 0.0)
     for i, gap in gaps {
