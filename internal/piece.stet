@@ -2,6 +2,7 @@
 
 import ./card { Card }
 import ./options { Options }
+import ./rows { Room }
 import ./stacking { OnTop, Stacking }
 
 pub data Piece {
@@ -14,7 +15,13 @@ pub data Piece {
   group: Int,
 }
 
-pub fn Piece.of(card: Card, is_selected: Bool, stacking: Stacking, options: Options) -> Piece {
+pub fn Piece.of(
+  card: Card,
+  is_selected: Bool,
+  stacking: Stacking,
+  room: Room,
+  options: Options,
+) -> Piece {
   (length, depth) = options.direction.sides(card.width, card.height)
   var kept_length = length * options.sliver, kept_depth = depth * options.sliver
   if card.region() is some(on_card) {
@@ -23,8 +30,22 @@ pub fn Piece.of(card: Card, is_selected: Bool, stacking: Stacking, options: Opti
     kept_depth = max(kept_depth, stacking.between_rows.kept(region.y, region.bottom(), depth))
   }
 
-  is_face_down = card.face is :down
-  Piece { length, depth, kept_length, kept_depth, is_face_down, is_selected, group: card.group }
+  Piece {
+    length,
+    depth,
+    kept_length: trimmed(kept_length, room.length),
+    kept_depth: trimmed(kept_depth, room.depth),
+    is_face_down: card.face is :down,
+    is_selected,
+    group: card.group,
+  }
+}
+
+// Rounds a length down to the digits that `total` has. Adding up such lengths is then exact, where
+// otherwise thousands of equal ones could each round up, and overrun a box that they fit.
+fn trimmed(length: F64, total: F64) -> F64 {
+  nearest = (total + length) - total
+  if nearest <= length { nearest } else { (total + (length - total * F64.epsilon())) - total }
 }
 
 pub fn deepest(pieces: [Piece]) -> F64 { greatest(pieces, piece => piece.depth) }

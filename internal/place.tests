@@ -13,3 +13,13 @@ test "rounding doesn't push a card out of a long row whose edges line up" {
   expect placed.size == cards.size
   expect placed.all(card => card.frame.is_inside(box, tolerance_in(box)))
 }
+
+test "rounding doesn't cost a card its place in 20,000 that fit exactly, along or across" {
+  strip = each(0.3, 0.6, 0.7)
+  card = Card.face_up(2.0, 2.0, Rect { width: strip, height: strip })
+  long = 2.0 + strip * 19_999.0
+  box = each(Rect { width: long, height: 2.0 }, Rect { width: 2.0, height: long })
+  placed = place(List.filled(20_000, card), box, Options { on_top: :later })
+  expect placed.size == 20_000
+  expect placed.all(shown => shown.frame.is_inside(box, tolerance_in(box)))
+}

@@ -26,8 +26,10 @@ pub fn best_plan(cards: [Card], room: Room, options: Options) -> Plan {
 }
 
 fn plan_for(cards: [Card], stacking: Stacking, room: Room, options: Options) -> Plan {
-  var pieces =
-    List.filled_by(cards.size, i => Piece.of(cards[i], options.selected == i, stacking, options))
+  var pieces = List.filled_by(
+    cards.size,
+    i => Piece.of(cards[i], options.selected == i, stacking, room, options),
+  )
   rows = split(pieces, stacking, room)
   pieces.truncate(rows.last()?.end else 0)
   Plan { stacking, pieces, rows }
