@@ -1,5 +1,7 @@
 // Points and rectangles. As on a screen, y grows downward and a positive angle turns clockwise.
 
+part proofs/geometry
+
 import vectors { Vec2 }
 
 pub type Point = Vec2<F64>
@@ -28,10 +30,43 @@ pub type Frame {
   pub readonly angle: F64,  // In radians.
   x_axis: Point,            // The angle's cosine and sine, which every query needs.
 }
+  claim identical(@x_axis.x, @angle.cos()) and identical(@x_axis.y, @angle.sin())
 
 pub Frame is Equal
 
+// Where a renderer draws a spot on the frame. A spot is measured from the center, before turning.
+pub spec fn Frame.drawn_at(self, spot: Point) -> Point {
+  (cos, sin) = (@angle.cos(), @angle.sin())
+  Point { x: @center.x + cos * spot.x - sin * spot.y, y: @center.y + sin * spot.x + cos * spot.y }
+}
+
+// Says whether a spot is at least `margin` inside every edge.
+pub spec fn Frame.has(self, spot: Point, margin: F64) -> Bool {
+  spot.x.abs() <= @width / 2.0 - margin and spot.y.abs() <= @height / 2.0 - margin
+}
+
+// The claims on turned frames allow for rounding in proportion to a `scale` that no number exceeds.
+pub spec fn Frame.is_at_scale(self, scale: F64) -> Bool {
+  1e-20 <= scale <= 1e20
+    and is_unit(@angle.cos(), @angle.sin())
+    and @center.x.abs() <= scale
+    and @center.y.abs() <= scale
+    and 0.0 <= @width <= scale
+    and 0.0 <= @height <= scale
+}
+
+pub spec fn is_unit(cos: F64, sin: F64) -> Bool {
+  cos.abs() <= 1.0 and sin.abs() <= 1.0 and (cos * cos + sin * sin - 1.0).abs() <= 1e-15
+}
+
+pub spec fn are_within(a: Point, b: Point, distance: F64) -> Bool {
+  (a.x - b.x).abs() <= distance and (a.y - b.y).abs() <= distance
+}
+
 pub fn Frame.new(center: Point, width: F64, height: F64, angle: F64) -> Frame {
+  // The prover can't follow a sine, so `is_at_scale` asks for this.
+  tested claim if angle.abs() <= 1e6 { is_unit(angle.cos(), angle.sin()) }
+
   Frame { center, width, height, angle, x_axis: Point { x: angle.cos(), y: angle.sin() } }
 }
 
@@ -62,6 +97,14 @@ pub fn Frame.part(self, part: Rect) -> Frame {
 
 // A point on an edge counts as covered.
 pub fn Frame.covers(self, point: Point) -> Bool {
+  // An upright frame covers just the points whose distances from its center are in range.
+  spec from_center = Point { x: point.x - @center.x, y: point.y - @center.y }
+  claim if @angle == 0.0 and from_center.x.is_finite() and from_center.y.is_finite() {
+    result == @has(from_center, 0.0)
+  } by {
+    upright_offset(self, point)
+  }
+
   offset = @offset_of(point)
   offset.x.abs() <= @width / 2.0 and offset.y.abs() <= @height / 2.0
 }
@@ -99,4 +142,30 @@ fn Frame.has_outside_an_edge(self, other: Frame, tolerance: F64) -> Bool {
   sin = @x_axis.cross(other.x_axis).abs()
   offset.x.abs() + tolerance >= (@width + other.width * cos + other.height * sin) / 2.0
     or offset.y.abs() + tolerance >= (@height + other.width * sin + other.height * cos) / 2.0
+}
+
+// At any angle, a frame covers each point where it's drawn, short of a rounding from its edges.
+pub proof fn covers_what_is_drawn(frame: Frame, spot: Point, point: Point, scale: F64) {
+  require frame.is_at_scale(scale), frame.has(spot, scale * 1e-13)
+  require are_within(point, frame.drawn_at(spot), scale * 1e-14)
+
+  claim frame.covers(point)
+
+  offset_undoes_drawing(frame, spot, scale)
+  near_points_have_near_offsets(frame, point, frame.drawn_at(spot), scale)
+  spec offset = frame.offset_of(point)
+  spec exact = frame.offset_of(frame.drawn_at(spot))
+  stays_inside(offset.x, exact.x, spot.x, frame.width, scale)
+  stays_inside(offset.y, exact.y, spot.y, frame.height, scale)
+}
+
+// And it covers no point that's more than a rounding from where it's drawn.
+pub proof fn covers_only_what_is_drawn(frame: Frame, point: Point, scale: F64) {
+  require frame.is_at_scale(scale), point.x.abs() <= scale, point.y.abs() <= scale
+  require frame.covers(point)
+
+  spec spot = frame.offset_of(point)
+  claim frame.has(spot, 0.0) and are_within(point, frame.drawn_at(spot), scale * 1e-14)
+
+  turning_undoes_offset(frame.x_axis.x, frame.x_axis.y, frame.center, point, scale)
 }
