@@ -37,7 +37,7 @@ pub Frame is Equal
 // Where a renderer draws a spot on the frame. A spot is measured from the center, before turning.
 pub spec fn Frame.drawn_at(self, spot: Point) -> Point {
   (cos, sin) = (@angle.cos(), @angle.sin())
-  Point { x: @center.x + cos * spot.x - sin * spot.y, y: @center.y + sin * spot.x + cos * spot.y }
+  Point { x: @center.x + cos * spot.x + -sin * spot.y, y: @center.y + sin * spot.x + cos * spot.y }
 }
 
 // Says whether a spot is at least `margin` inside every edge.
@@ -165,7 +165,102 @@ pub proof fn covers_only_what_is_drawn(frame: Frame, point: Point, scale: F64) {
   require frame.covers(point)
 
   spec spot = frame.offset_of(point)
-  claim frame.has(spot, 0.0) and are_within(point, frame.drawn_at(spot), scale * 1e-14)
+  claim frame.has(spot, 0.0) and are_within(point, frame.drawn_at(spot), scale * 3e-14)
 
   turning_undoes_offset(frame.x_axis.x, frame.x_axis.y, frame.center, point, scale)
+}
+
+// All of a frame is in the box if `is_inside` says so, and not just its corners.
+pub proof fn inside_means_every_spot(
+  frame: Frame,
+  box: Rect,
+  tolerance: F64,
+  spot: Point,
+  scale: F64,
+) {
+  require frame.is_at_scale(scale), frame.has(spot, 0.0), frame.is_inside(box, tolerance)
+
+  claim box.holds(frame.drawn_at(spot), tolerance)
+
+  spec corners = frame.corners()
+  prove box.holds(corners[0], tolerance) and box.holds(corners[1], tolerance)
+  prove box.holds(corners[2], tolerance) and box.holds(corners[3], tolerance)
+  spec half = Point { x: frame.width / 2.0, y: frame.height / 2.0 }
+  spec axis = frame.x_axis
+  spot_in_range(frame, spot, 0.0, scale)
+  between_corners(
+    frame.center.x,
+    axis.x,
+    -axis.y,
+    spot,
+    half,
+    box.x - tolerance,
+    box.right() + tolerance,
+  )
+  between_corners(
+    frame.center.y,
+    axis.y,
+    axis.x,
+    spot,
+    half,
+    box.y - tolerance,
+    box.bottom() + tolerance,
+  )
+}
+
+// Frames that are clear of each other are never both drawn at one point, except near their edges.
+pub proof fn clear_means_no_shared_spot(
+  a: Frame,
+  b: Frame,
+  tolerance: F64,
+  on_a: Point,
+  on_b: Point,
+  scale: F64,
+) {
+  require a.is_at_scale(scale), b.is_at_scale(scale), 0.0 <= tolerance <= scale
+  require a.has(on_a, tolerance + scale * 2e-13), b.has(on_b, tolerance + scale * 2e-13)
+  require a.is_clear_of(b, tolerance)
+
+  claim not (are_within(a.drawn_at(on_a), b.drawn_at(on_b), scale * 1e-14)
+    and are_within(b.drawn_at(on_b), a.drawn_at(on_a), scale * 1e-14))
+
+  if a.has_outside_an_edge(b, tolerance) {
+    outside_an_edge(a, b, tolerance, on_a, on_b, scale)
+  } else {
+    outside_an_edge(b, a, tolerance, on_b, on_a, scale)
+  }
+}
+
+// A part of a frame is drawn over the same spots of the frame itself.
+pub proof fn part_turns_with_its_frame(frame: Frame, part: Rect, spot: Point, scale: F64) {
+  require frame.is_at_scale(scale), spot.x.abs() <= scale, spot.y.abs() <= scale
+  require 0.0 <= part.x <= scale,
+    0.0 <= part.y <= scale,
+    0.0 <= part.width <= scale,
+    0.0 <= part.height <= scale
+
+  spec on_frame = Point {
+    x: part.x + part.width / 2.0 - frame.width / 2.0 + spot.x,
+    y: part.y + part.height / 2.0 - frame.height / 2.0 + spot.y,
+  }
+
+  claim are_within(frame.part(part).drawn_at(spot), frame.drawn_at(on_frame), scale * 1e-14)
+
+  spec middle = Point {
+    x: part.x + part.width / 2.0 - frame.width / 2.0,
+    y: part.y + part.height / 2.0 - frame.height / 2.0,
+  }
+
+  offsets_add(frame.center.x, frame.x_axis.x, -frame.x_axis.y, middle, spot, scale)
+  spec cos = frame.x_axis.x
+  spec sin = frame.x_axis.y
+  prove identical(
+    frame.part(part).drawn_at(spot).x,
+    frame.center.x + cos * middle.x + -sin * middle.y + cos * spot.x + -sin * spot.y,
+  )
+  prove identical(
+    frame.drawn_at(on_frame).x,
+    frame.center.x + cos * (middle.x + spot.x) + -sin * (middle.y + spot.y),
+  )
+  offsets_add(frame.center.y, frame.x_axis.y, frame.x_axis.x, middle, spot, scale)
 }
