@@ -38,6 +38,7 @@ pub type Arrangement = fits(Layout) | too_many(Size, Layout)
 // input is malformed.
 pub fn arrange(cards: [Card], box: Rect, options: Options = Options {}) -> Arrangement
     fails Problem {
+  claim succeeds == input.is_well_formed(cards, box, options)
   claim if succeeds {
     match result {
       :fits(shown) => shown.cards.size == cards.size

@@ -1,5 +1,6 @@
 // Refuses input that has no sensible layout.
 
+import math { pi }
 import ./card { Card }
 import ./geometry { Point, Rect }
 import ./options { Options }
@@ -32,7 +33,54 @@ pub fn tolerance_in(box: Rect) -> F64 {
   max(max(box.x.abs(), box.right().abs()), max(box.y.abs(), box.bottom().abs())) * precision
 }
 
+// What README.md and NOTES.md say is accepted.
+pub spec fn is_well_formed(cards: [Card], box: Rect, options: Options) -> Bool {
+  is_good_box(box)
+    and are_good_options(options, cards.size)
+    and every card in cards { is_good_card(card, options.sliver, largest_coordinate(box)) }
+}
+
+pub spec fn largest_coordinate(box: Rect) -> F64 {
+  max(max(box.x.abs(), (box.x + box.width).abs()), max(box.y.abs(), (box.y + box.height).abs()))
+}
+
+spec fn is_good_box(box: Rect) -> Bool {
+  box.width >= 0.0
+    and box.x.abs() <= 1e100
+    and (box.x + box.width).abs() <= 1e100
+    and box.height >= 0.0
+    and box.y.abs() <= 1e100
+    and (box.y + box.height).abs() <= 1e100
+}
+
+spec fn are_good_options(options: Options, count: Int) -> Bool {
+  0.0 <= options.spread <= 1.0
+    and 0.0 < options.sliver <= 1.0
+    and 0.0 <= options.group_gap <= 1.0
+    and 0.0 <= options.lift <= 1.0
+    and (if options.curve is :arc(sweep) { 0.0 <= sweep <= pi } else { true })
+    and (if options.selected is some(index) { index < count } else { true })
+}
+
+pub spec fn is_good_card(card: Card, sliver: F64, coordinate: F64) -> Bool {
+  1e-100 <= card.width <= 1e100
+    and 1e-100 <= card.height <= 1e100
+    and not min(card.width, card.height) * sliver < 16.0 * (coordinate * 1e-12)
+    and match card.face {
+      :up(region) => is_on_side(region.x, region.width, card.width)
+        and is_on_side(region.y, region.height, card.height)
+      :down => true
+    }
+}
+
+pub spec fn is_on_side(start: F64, size: F64, side: F64) -> Bool {
+  start >= 0.0 and size >= 0.0 and start + size <= side * (1.0 + 4.0 * F64.epsilon())
+}
+
 pub fn validate(cards: [Card], box: Rect, options: Options) fails Problem {
+  claim succeeds == is_well_formed(cards, box, options)
+  claim never panics
+
   is_in_range = [box.x, box.y, box.right(), box.bottom()].all(edge => edge.abs() <= longest)
   if not (is_in_range and box.width >= 0.0 and box.height >= 0.0) { fail :bad_box }
   if options.out_of_range() is some(name) { fail :bad_option(name) }
