@@ -50,11 +50,17 @@ pub fn arrange(cards: [Card], box: Rect, options: Options = Options {}) -> Arran
     rules.are_kept(shown.cards, cards, box, options.direction)
   }
 
+  claim if succeeds and result is :fits(shown) | :too_many(_, shown) {
+    rules.are_copies_of(shown.cards, cards) and rules.are_numbered(shown.cards)
+  }
+
+  claim never panics except [report_broken_rules]
+
   input.validate(cards, box, options)
   shown = layout.stack(place(cards, box, options), options.direction, input.tolerance_in(box))
-  if not rules.are_kept(shown.cards, cards, box, options.direction) {
-    panic("cardfan made a layout that breaks its rules")
-  }
+  if not rules.are_kept(shown.cards, cards, box, options.direction) { report_broken_rules() }
 
   if shown.cards.size == cards.size { :fits(shown) } else { :too_many(shown.cards.size, shown) }
 }
+
+fn report_broken_rules() -> never { panic("cardfan made a layout that breaks its rules") }

@@ -63,6 +63,10 @@ pub fn depth_demand(plan: Plan, track: Track, options: Options) -> Demand {
 }
 
 pub fn bands_of(plan: Plan, track: Track, depth: F64, options: Options) -> List<Band> {
+  proved require plan.rows.size > 0
+  claim result.size == plan.rows.size
+  claim never panics
+
   gaps = gaps_of(plan, track, options)
   var bands = tight_bands(plan, track, gaps)
   var spare = max(depth - extent(bands), 0.0)

@@ -23,6 +23,9 @@ const least_sweep = 0.05
 const least_slant = 0.5
 
 pub fn choose_track(plan: Plan, room: Room, options: Options) -> Track {
+  proved require plan.rows.size > 0
+  claim never panics
+
   straight = Track.straight(room.length)
   most_cards = greatest(plan.rows, row => F64(row.end - row.start))
   if most_cards < 2.0 { return straight }

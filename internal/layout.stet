@@ -29,10 +29,28 @@ fn is_stacking_order(order: [Size], cards: [Placement]) -> Bool {
     and every index, card in cards { card.layer < order.size and order[card.layer] == index }
 }
 
-// The cards' layers have to be the numbers from 0 up, in any order.
+// Says whether the cards' layers are the numbers from 0 up, in any order.
+pub spec fn are_layered(cards: [Placement]) -> Bool {
+  every j, card in cards {
+    card.layer < cards.size and every i in 0..j { cards[i].layer != card.layer }
+  }
+}
+
 pub fn stack(take cards: List<Placement>, direction: Direction, tolerance: F64) -> Layout {
+  proved require are_layered(cards)
+  claim identical(result.cards, old cards)
+  claim never panics
+
   var draw_order = List<Size>.filled(cards.size, 0)
-  for index, card in cards { draw_order[card.layer] = index }
+  for index, card in cards {
+    invariant draw_order.size == cards.size
+    invariant every i in 0..index { draw_order[cards[i].layer] == i }
+
+    draw_order[card.layer] = index
+  }
+
+  proof pigeonhole_in_range(cards, card => card.layer, 0, cards.size)
+
   Layout { cards, draw_order, direction, tolerance }
 }
 

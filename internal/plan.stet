@@ -3,11 +3,16 @@
 import ./card { Card }
 import ./options { Options }
 import ./piece { Piece }
-import ./rows { Room, Row, split }
+import ./rows { Room, Row, are_runs, cards_in, runs_are_in_order, split }
 import ./stacking { Stacking, allowed }
 
 // It has a piece for each card that fits.
-pub data Plan { stacking: Stacking, pieces: List<Piece>, rows: List<Row> }
+pub type Plan {
+  pub readonly stacking: Stacking,
+  pub readonly pieces: List<Piece>,
+  pub readonly rows: List<Row>,
+}
+  claim are_runs(@rows, @pieces.size) and cards_in(@rows, @rows.size) == @pieces.size
 
 pub fn Plan.members(self, row: Row) -> [Piece] { @pieces[row.start..row.end] }
 
@@ -17,6 +22,9 @@ pub fn Plan.shortest_length(self) -> F64 {
 
 // Returns the plan that shows the most cards, in the fewest rows, with the most room to spare.
 pub fn best_plan(cards: [Card], room: Room, options: Options) -> Plan {
+  claim result.pieces.size <= cards.size
+  claim never panics
+
   plans = allowed(options.on_top).map(stacking => plan_for(cards, stacking, room, options))
   plans.min_by(plan => {
     kept_length = plan.pieces.sum(piece => piece.kept_length)
@@ -26,11 +34,15 @@ pub fn best_plan(cards: [Card], room: Room, options: Options) -> Plan {
 }
 
 fn plan_for(cards: [Card], stacking: Stacking, room: Room, options: Options) -> Plan {
+  claim result.pieces.size <= cards.size
+  claim never panics
+
   var pieces = List.filled_by(
     cards.size,
     i => Piece.of(cards[i], options.selected == i, stacking, room, options),
   )
   rows = split(pieces, stacking, room)
+  proof runs_are_in_order(rows, pieces.size)
   pieces.truncate(rows.last()?.end else 0)
   Plan { stacking, pieces, rows }
 }

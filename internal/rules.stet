@@ -9,11 +9,36 @@ import ./layout { Placement }
 
 // Says whether `placed` is a good layout of the first of `cards`.
 pub fn are_kept(placed: [Placement], cards: [Card], box: Rect, direction: Direction) -> Bool {
+  claim never panics
+
   tolerance = tolerance_in(box)
   are_first_of(placed, cards)
     and are_in_order(placed, direction)
     and placed.all(card => card.frame.is_inside(box, tolerance))
     and are_uncovered(placed, tolerance)
+}
+
+// Says whether each card has the size and the region of the caller's card at the same index.
+pub spec fn are_copies_of(placed: [Placement], cards: [Card]) -> Bool {
+  placed.size <= cards.size and every i, placement in placed { is_copy_of(placement, cards[i]) }
+}
+
+pub spec fn is_copy_of(placement: Placement, card: Card) -> Bool {
+  identical(placement.frame.width, card.width)
+    and identical(placement.frame.height, card.height)
+    and match card.face {
+      :up(region) =>
+        placement.region is some(frame) and identical(frame, placement.frame.part(region))
+      :down => placement.region is none
+    }
+}
+
+// Says whether the first card is in row 0, and each other is in the same row as the last or the
+// next.
+pub spec fn are_numbered(placed: [Placement]) -> Bool {
+  every i, card in placed {
+    if i == 0 { card.row == 0 } else { 0 <= card.row - placed[i - 1].row <= 1 }
+  }
 }
 
 fn are_first_of(placed: [Placement], cards: [Card]) -> Bool {
@@ -35,7 +60,7 @@ fn follows(next: Placement, previous: Placement, direction: Direction) -> Bool {
   if next.row == previous.row {
     direction.ahead(previous.frame.offset_of(next.frame.center)) > 0.0
   } else {
-    next.row == previous.row + 1 and is_further_across(next, previous, direction)
+    next.row - previous.row == 1 and is_further_across(next, previous, direction)
   }
 }
 

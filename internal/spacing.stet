@@ -14,6 +14,7 @@ pub const margin = 0.05
 // doesn't cover them all. Returns the room that's left.
 pub fn widen(edit positions: [F64], growth: [F64], spare: F64) -> F64 {
   require growth.size == positions.size - 1
+  claim positions.size == old positions.size
 
   total = growth.sum()
   if total <= 0.0 or spare <= 0.0 { return spare }
@@ -81,6 +82,10 @@ pub fn length_demand(plan: Plan, track: Track, options: Options) -> Demand {
 
 // Returns each card's center, measured from the middle of the track.
 pub fn centers(row: Row, plan: Plan, track: Track, options: Options) -> List<F64> {
+  proved require row.start < row.end <= plan.pieces.size
+  claim result.size == row.end - row.start
+  claim never panics
+
   members = plan.members(row)
   gaps = gaps_in(row, plan, track, options)
   var steps = gaps.map(gap => gap.tight)

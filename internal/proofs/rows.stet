@@ -36,3 +36,13 @@ spec fn has_best_end(
       == costs[end].split_groups
         + if end < pieces.size and pieces[end - 1].group == pieces[end].group { 1 } else { 0 }
 }
+
+pub proof fn runs_are_in_order(rows: [Row], count: Int) {
+  require are_runs(rows, count)
+
+  claim every j in 0..rows.size {
+    every i in 0..j { rows[i].end <= rows[j].start }
+  }
+
+  claim every row in rows { row.end <= cards_in(rows, rows.size) }
+}
