@@ -11,7 +11,7 @@ import ./internal/geometry
 import ./internal/input
 import ./internal/layout
 import ./internal/options
-import ./internal/place { place }
+import ./internal/place { a_card_that_fits_is_shown, is_the_most, place }
 import ./internal/polygon
 import ./internal/rules
 import ./internal/stacking
@@ -52,6 +52,22 @@ pub fn arrange(cards: [Card], box: Rect, options: Options = Options {}) -> Arran
 
   claim if succeeds and result is :fits(shown) | :too_many(_, shown) {
     rules.are_copies_of(shown.cards, cards) and rules.are_numbered(shown.cards)
+  }
+
+  // No choice of straight rows holds more of the cards.
+  claim if input.is_ordinary(cards, box, options)
+      and succeeds
+      and result is :fits(shown) | :too_many(_, shown) {
+    is_the_most(shown.cards.size, cards, box, options)
+  }
+
+  // So I'm never told that nothing fits, if my first card does.
+  claim if input.is_ordinary(cards, box, options) and succeeds and result is :too_many(0, _) {
+    cards[0].width > box.width or cards[0].height > box.height
+  } by {
+    if cards[0].width <= box.width and cards[0].height <= box.height {
+      a_card_that_fits_is_shown(0, cards, box, options)
+    }
   }
 
   claim never panics except [report_broken_rules]

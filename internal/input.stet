@@ -40,6 +40,14 @@ pub spec fn is_well_formed(cards: [Card], box: Rect, options: Options) -> Bool {
     and every card in cards { is_good_card(card, options.sliver, largest_coordinate(box)) }
 }
 
+// The prover follows rounding only for numbers that are well short of the extremes that are
+// accepted.
+pub spec fn is_ordinary(cards: [Card], box: Rect, options: Options) -> Bool {
+  is_well_formed(cards, box, options)
+    and 1e-20 <= largest_coordinate(box) <= 1e20
+    and every card in cards { card.width <= 1e20 and card.height <= 1e20 }
+}
+
 pub spec fn largest_coordinate(box: Rect) -> F64 {
   max(max(box.x.abs(), (box.x + box.width).abs()), max(box.y.abs(), (box.y + box.height).abs()))
 }

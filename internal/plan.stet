@@ -2,8 +2,10 @@
 
 import ./card { Card }
 import ./options { Options }
-import ./piece { Piece }
-import ./rows { Room, Row, are_runs, cards_in, runs_are_in_order, split }
+import ./piece { Piece, are_ordinary, is_ordinary_card }
+import ./rows {
+  Room, Row, are_runs, can_hold, cards_in, later_cards_are_ignored, suit, runs_are_in_order, split,
+}
 import ./stacking { Stacking, allowed }
 
 // It has a piece for each card that fits.
@@ -11,10 +13,49 @@ pub type Plan {
   pub readonly stacking: Stacking,
   pub readonly pieces: List<Piece>,
   pub readonly rows: List<Row>,
+  pub readonly room: Room,
 }
   claim are_runs(@rows, @pieces.size) and cards_in(@rows, @rows.size) == @pieces.size
 
 pub fn Plan.members(self, row: Row) -> [Piece] { @pieces[row.start..row.end] }
+
+pub spec fn are_ordinary_cards(cards: [Card], room: Room, options: Options) -> Bool {
+  room.is_ordinary() and every card in cards { is_ordinary_card(card, room, options) }
+}
+
+// Says whether the plan is of the first of these cards, and its rows fit in the room.
+pub spec fn Plan.is_for(self, cards: [Card], room: Room, options: Options) -> Bool {
+  identical(@room, room)
+    and @pieces.size <= cards.size
+    and @fits()
+    and every i, piece in @pieces { piece.stands_for(cards[i], @stacking, room, options) }
+}
+
+pub spec fn Plan.fits(self) -> Bool {
+  @room.is_ordinary()
+    and suit(@pieces, @stacking, @room)
+    and can_hold(@rows, @pieces, @stacking, @room)
+}
+
+// Says whether no straight rows with this stacking can hold more than the first `count` cards.
+pub spec fn is_most(
+  count: Int,
+  cards: [Card],
+  stacking: Stacking,
+  room: Room,
+  options: Options,
+) -> Bool {
+  every rows: List<Row> {
+    if can_hold(rows, pieces_of(cards, stacking, room, options), stacking, room) {
+      cards_in(rows, rows.size) <= count
+    }
+  }
+}
+
+pub spec fn pieces_of(cards: [Card], stacking: Stacking, room: Room, options: Options) -> [Piece] {
+  range_list(0, cards.size)
+    .map(i => Piece.of(cards[i], options.selected == i, stacking, room, options))
+}
 
 pub fn Plan.shortest_length(self) -> F64 {
   @pieces.map(piece => piece.length).min() else panic("the plan has no cards")
@@ -23,26 +64,63 @@ pub fn Plan.shortest_length(self) -> F64 {
 // Returns the plan that shows the most cards, in the fewest rows, with the most room to spare.
 pub fn best_plan(cards: [Card], room: Room, options: Options) -> Plan {
   claim result.pieces.size <= cards.size
+  claim if are_ordinary_cards(cards, room, options) {
+    result.is_for(cards, room, options) and every stacking: Stacking {
+      if stacking.is_allowed(options.on_top) {
+        is_most(result.pieces.size, cards, stacking, room, options)
+      }
+    }
+  }
+
   claim never panics
 
   plans = allowed(options.on_top).map(stacking => plan_for(cards, stacking, room, options))
-  plans.min_by(plan => {
-    kept_length = plan.pieces.sum(piece => piece.kept_length)
-    kept_depth = plan.pieces.sum(piece => piece.kept_depth)
-    (-plan.pieces.size, plan.rows.size, kept_length, kept_depth)
-  }) else panic("no stacking is allowed")
+  best = plans.min_by(plan => plan.rank()) else panic("no stacking is allowed")
+  prove if are_ordinary_cards(cards, room, options) {
+    every plan in plans { plan.fits() }
+  }
+
+  prove if are_ordinary_cards(cards, room, options) {
+    every plan in plans { plan.pieces.size <= best.pieces.size }
+  }
+
+  best
+}
+
+fn Plan.rank(self) -> (Int, Size, F64, F64) {
+  claim result.0 == -@pieces.size
+
+  // `min_by` would pass over a plan whose rank has a NaN.
+  claim if are_ordinary(@pieces) { result.2 >= 0.0 and result.3 >= 0.0 }
+  claim never panics
+
+  kept_length = @pieces.sum(piece => piece.kept_length)
+  kept_depth = @pieces.sum(piece => piece.kept_depth)
+  (-@pieces.size, @rows.size, kept_length, kept_depth)
 }
 
 fn plan_for(cards: [Card], stacking: Stacking, room: Room, options: Options) -> Plan {
   claim result.pieces.size <= cards.size
+  claim if are_ordinary_cards(cards, room, options) {
+    result.is_for(cards, room, options)
+      and is_most(result.pieces.size, cards, stacking, room, options)
+  }
+
   claim never panics
 
   var pieces = List.filled_by(
     cards.size,
     i => Piece.of(cards[i], options.selected == i, stacking, room, options),
   )
+  prove identical(pieces[..], pieces_of(cards, stacking, room, options))
+  prove if are_ordinary_cards(cards, room, options) {
+    every i, piece in pieces { piece.stands_for(cards[i], stacking, room, options) }
+  }
+
+  prove if are_ordinary_cards(cards, room, options) { suit(pieces, stacking, room) }
   rows = split(pieces, stacking, room)
   proof runs_are_in_order(rows, pieces.size)
+  proof later_cards_are_ignored(rows, pieces, cards_in(rows, rows.size), stacking, room)
   pieces.truncate(rows.last()?.end else 0)
-  Plan { stacking, pieces, rows }
+  Plan { stacking, pieces, rows, room }
 }

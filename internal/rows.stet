@@ -3,10 +3,18 @@
 
 part proofs/rows
 
-import ./piece { Piece, deepest, deepest_kept, tight_step }
+import ./piece {
+  Piece, are_ordinary, deepest, deepest_kept, depth_of, depths_after_one_more,
+  depths_are_the_greatest, kept_depth_of, next_center, tight_step,
+}
 import ./stacking { Stacking }
 
-pub data Room { length: F64, depth: F64 }
+// Proofs measure rounding against `scale`, which is the box's largest coordinate.
+pub data Room { length: F64, depth: F64, scale: ProofOnly<F64> }
+
+pub spec fn Room.is_ordinary(self) -> Bool {
+  1e-20 <= @scale <= 1e20 and 0.0 <= @length <= 2.1 * @scale and 0.0 <= @depth <= 2.1 * @scale
+}
 
 // The cards in `start..end`.
 pub data Row { start: Size, end: Size }
@@ -23,19 +31,96 @@ pub spec fn cards_in(rows: [Row], count: Int) -> Int {
   if 0 < count <= rows.size { rows[count - 1].end } else { 0 }
 }
 
+// Says whether these rows fit in the room, when they're straight and as tight as they can be.
+pub spec fn can_hold(rows: [Row], pieces: [Piece], stacking: Stacking, room: Room) -> Bool {
+  are_runs(rows, pieces.size) and every i, row in rows {
+    fit_along(pieces, row.start, row.end, stacking, room)
+      and bottom_of(pieces[row.start..row.end], depth_used(rows, i, pieces, stacking), stacking)
+        <= room.depth
+  }
+}
+
+pub spec fn fit_along(
+  pieces: [Piece],
+  start: Int,
+  end: Int,
+  stacking: Stacking,
+  room: Room,
+) -> Bool {
+  0 <= start <= end <= pieces.size
+    and every i in start..end { last_fits(pieces[start..i + 1], stacking, room) }
+}
+
+pub spec fn last_fits(members: [Piece], stacking: Stacking, room: Room) -> Bool {
+  last = members.last() else return true
+  not is_too_large(last, room)
+    and (members.size == 1 or not last_center(members, stacking) + last.length / 2.0 > room.length)
+}
+
+pub spec fn last_center(members: [Piece], stacking: Stacking) -> F64 {
+  last = members.last() else return 0.0
+  if members.size == 1 { return last.length / 2.0 }
+
+  step = tight_step(members[members.size - 2], last, stacking.in_row)
+  next_center(last_center(members[..members.size - 1], stacking), step, last)
+}
+
+// The depth that the first `count` rows leave no other row.
+pub spec fn depth_used(rows: [Row], count: Int, pieces: [Piece], stacking: Stacking) -> F64 {
+  if not 0 < count <= rows.size { return 0.0 }
+
+  row = rows[count - 1]
+  if not row.start <= row.end <= pieces.size { return 0.0 }
+  used_with(pieces[row.start..row.end], depth_used(rows, count - 1, pieces, stacking), stacking)
+}
+
+pub spec fn used_with(members: [Piece], used: F64, stacking: Stacking) -> F64 {
+  kept = used + kept_depth_of(members)
+  if stacking.between_rows is :later { kept } else { max(kept, depth_of(members)) }
+}
+
+pub spec fn bottom_of(members: [Piece], used: F64, stacking: Stacking) -> F64 {
+  if stacking.between_rows is :later {
+    used + depth_of(members)
+  } else {
+    used_with(members, used, stacking)
+  }
+}
+
+// A row that's tucked under others lines up on its bottom edge, and keeps no more than its depth.
+pub spec fn suit(pieces: [Piece], stacking: Stacking, room: Room) -> Bool {
+  are_ordinary(pieces) and 0.0 <= room.depth <= 1e21 and every piece in pieces {
+    stacking.between_rows is :later or piece.kept_depth <= piece.depth
+  }
+}
+
 // Returns rows that hold as many of the pieces as any rows can, starting with the first.
 pub fn split(pieces: [Piece], stacking: Stacking, room: Room) -> List<Row> {
   claim are_runs(result, pieces.size)
+  claim if suit(pieces, stacking, room) { can_hold(result, pieces, stacking, room) }
+  claim every rows: List<Row> {
+    if suit(pieces, stacking, room) and can_hold(rows, pieces, stacking, room) {
+      cards_in(rows, rows.size) <= cards_in(result, result.size)
+    }
+  }
+
   claim never panics
 
   if pieces.is_empty() { return [] }
   if furthest_end(pieces, 0, stacking, room) == pieces.size {
+    prove if suit(pieces, stacking, room) {
+      bottom_of(pieces[0..pieces.size], 0.0, stacking) <= room.depth
+    } by {
+      one_row_fits_across(pieces[0..pieces.size], stacking, room)
+    }
+
     return [Row { start: 0, end: pieces.size }]
   }
 
   shallowest = shallowest_rows(pieces, stacking, room)
   count = shallowest.last()?.end else return []
   tidiest = tidiest_rows(pieces[..count], stacking, room)
+  proof later_cards_are_ignored(tidiest, pieces, count, stacking, room)
   if fit_across(pieces, tidiest, stacking, room) { tidiest } else { shallowest }
 }
 
@@ -44,13 +129,18 @@ fn furthest_end(pieces: [Piece], start: Size, stacking: Stacking, room: Room) ->
   proved require start < pieces.size
   claim start <= result <= pieces.size
   claim every i in start..result { not is_too_large(pieces[i], room) }
+  claim fit_along(pieces, start, result, stacking, room)
+  claim result == pieces.size or not last_fits(pieces[start..result + 1], stacking, room)
   claim result > start or is_too_large(pieces[start], room)
 
   var center = pieces[start].length / 2.0
   for i in start..pieces.size {
+    invariant identical(center, last_center(pieces[start..max(i, start + 1)], stacking))
+    invariant fit_along(pieces, start, i, stacking, room)
+
     piece = pieces[i]
     if i > start {
-      center += tight_step(pieces[i - 1], piece, stacking.in_row)
+      center = next_center(center, tight_step(pieces[i - 1], piece, stacking.in_row), piece)
       if center + piece.length / 2.0 > room.length { return i }
     }
 
@@ -80,10 +170,23 @@ fn depth_after(used: F64, depth: F64, kept_depth: F64, stacking: Stacking, room:
 
 fn fit_across(pieces: [Piece], rows: [Row], stacking: Stacking, room: Room) -> Bool {
   proved require are_runs(rows, pieces.size)
+  claim if result {
+    every i, row in rows {
+      bottom_of(pieces[row.start..row.end], depth_used(rows, i, pieces, stacking), stacking)
+        <= room.depth
+    }
+  }
+
   claim never panics
 
   var used = 0.0
-  for row in rows {
+  for at, row in rows {
+    invariant identical(used, depth_used(rows, at, pieces, stacking))
+    invariant every i in 0..at {
+      bottom_of(pieces[rows[i].start..rows[i].end], depth_used(rows, i, pieces, stacking), stacking)
+        <= room.depth
+    }
+
     members = pieces[row.start..row.end]
     used =
       depth_after(used, deepest(members), deepest_kept(members), stacking, room) else return false
@@ -99,21 +202,38 @@ data Break { used: F64, previous: Size }
 // Filling each row in turn isn't enough, since two deep cards take less room in one row than in
 // two. So this finds the least depth that reaches each break.
 fn shallowest_rows(pieces: [Piece], stacking: Stacking, room: Room) -> List<Row> {
-  claim are_runs(result, pieces.size)
+  claim can_hold(result, pieces, stacking, room)
   claim every i in 0..cards_in(result, result.size) { not is_too_large(pieces[i], room) }
+  claim every rows: List<Row> {
+    if suit(pieces, stacking, room) and can_hold(rows, pieces, stacking, room) {
+      cards_in(rows, rows.size) <= cards_in(result, result.size)
+    }
+  }
+
   claim never panics
 
   var breaks: List<Break> = [Break { used: 0.0, previous: 0 }]
   for start in 0..pieces.size {
-    invariant are_linked(breaks, pieces, room)
+    invariant are_linked(breaks, start, pieces, stacking, room)
+    invariant if suit(pieces, stacking, room) { are_least(breaks, start, pieces, stacking, room) }
 
     before = breaks.get(start)?.used else break
     var depth = 0.0, kept_depth = 0.0
     for last in start..furthest_end(pieces, start, stacking, room) {
-      invariant are_linked(breaks, pieces, room) and last < breaks.size
+      invariant are_linked(breaks, start + 1, pieces, stacking, room) and last < breaks.size
+      invariant identical(before, breaks[start].used)
+      invariant identical(depth, depth_of(pieces[start..last]))
+        and identical(kept_depth, kept_depth_of(pieces[start..last]))
+      invariant if suit(pieces, stacking, room) {
+        are_least(breaks, start, pieces, stacking, room) and every end in start + 1..last + 1 {
+          has_tried(breaks, start, end, pieces, stacking, room)
+        }
+      }
 
+      proof depths_after_one_more(pieces, start, last)
       depth = max(depth, pieces[last].depth)
       kept_depth = max(kept_depth, pieces[last].kept_depth)
+      proof longer_rows_are_no_shallower(pieces, start, last + 1, before, stacking, room)
       used = depth_after(before, depth, kept_depth, stacking, room) else break
       if last + 1 == breaks.size {
         breaks.push(Break { used, previous: start })
@@ -131,6 +251,15 @@ fn shallowest_rows(pieces: [Piece], stacking: Stacking, room: Room) -> List<Row>
     end = breaks[end].previous
   }
 
+  proof linked_rows_fit(rows.reversed(), breaks, pieces, stacking, room)
+  prove every other: List<Row> {
+    if suit(pieces, stacking, room) and can_hold(other, pieces, stacking, room) {
+      cards_in(other, other.size) < breaks.size
+    }
+  } by {
+    no_rows_beat_the_breaks(other, other.size, breaks, pieces, stacking, room)
+  }
+
   rows.reversed()
 }
 
@@ -143,6 +272,7 @@ Cost is Ordered
 fn tidiest_rows(pieces: [Piece], stacking: Stacking, room: Room) -> List<Row> {
   proved require every piece in pieces { not is_too_large(piece, room) }
   claim are_runs(result, pieces.size) and cards_in(result, result.size) == pieces.size
+  claim every row in result { fit_along(pieces, row.start, row.end, stacking, room) }
   claim never panics
 
   // For each start, the least that the cards from there on can cost, and the length they need.
@@ -177,13 +307,14 @@ fn tidiest_rows(pieces: [Piece], stacking: Stacking, room: Room) -> List<Row> {
   var rows = List<Row>(), start = 0
   while start < pieces.size {
     invariant are_runs(rows, pieces.size) and cards_in(rows, rows.size) == start
+    invariant every row in rows { fit_along(pieces, row.start, row.end, stacking, room) }
 
     even_rest = length_left[start] - length_left[start] / F64(costs[start].rows)
     var ends = List<Size>()
     spec best = best_ends[start]
     prove has_best_end(start, best, costs, pieces, stacking, room)
     for end in reverse start + 1..furthest_end(pieces, start, stacking, room) + 1 {
-      invariant every kept in ends { start < kept <= pieces.size }
+      invariant every kept in ends { start < kept <= furthest_end(pieces, start, stacking, room) }
       invariant end > best or ends.size > 0
 
       if cost_of_break(pieces, costs, end) == costs[start] { ends.push(end) }

@@ -2,7 +2,7 @@
 // the spare room then goes to one wish after another until it runs out.
 
 import ./options { Options }
-import ./piece { Piece, greatest, step_showing }
+import ./piece { Piece, greatest, next_center, step_showing }
 import ./plan { Plan }
 import ./rows { Row }
 import ./track { Track }
@@ -94,7 +94,7 @@ pub fn centers(row: Row, plan: Plan, track: Track, options: Options) -> List<F64
   // Where many cards end at one place, rounding can leave the last of them short of the first.
   var reach = positions[0] + members[0].length / 2.0
   for i, step in steps {
-    positions.push(positions[i] + step)
+    positions.push(next_center(positions[i], step, members[i + 1]))
     reach = max(reach, positions[i + 1] + members[i + 1].length / 2.0)
   }
 

@@ -8,8 +8,15 @@ pub type OnTop = later | earlier
 // rows are on top, and the bottom edge if earlier ones are.
 pub data Stacking { in_row: OnTop, between_rows: OnTop }
 
+pub spec fn Stacking.is_allowed(self, on_top: OnTop?) -> Bool {
+  if on_top is some(fixed) { @in_row == fixed and @between_rows == fixed }
+}
+
 // Returns the stackings that the caller allows, with the most usual one first.
 pub fn allowed(on_top: OnTop?) -> List<Stacking> {
+  claim every stacking: Stacking { result.has(stacking) == stacking.is_allowed(on_top) }
+  claim result.size > 0
+
   if on_top is some(fixed) { return [Stacking { in_row: fixed, between_rows: fixed }] }
   OnTop.all.flat_map(in_row => OnTop.all.map(between_rows => Stacking { in_row, between_rows }))
 }

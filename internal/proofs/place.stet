@@ -1,4 +1,4 @@
-// Why the cards that `place` returns are in order.
+// Why the cards that `place` returns are in order, and as many as can fit.
 
 part of place
 
@@ -42,4 +42,50 @@ proof fn rows_give_the_order(placed: [Placement], plan: Plan) {
   claim are_numbered(placed) and are_layered(placed)
 
   runs_are_in_order(plan.rows, plan.pieces.size)
+}
+
+proof fn room_is_ordinary(cards: [Card], box: Rect, options: Options) {
+  spec room = room_in(box, options)
+  spec sides = options.direction.sides(box.width, box.height)
+  claim if is_ordinary(cards, box, options) {
+    are_ordinary_cards(cards, room, options)
+      and has_slack(sides.0, room.length, room.scale)
+      and has_slack(sides.1, room.depth, room.scale)
+  }
+
+  if is_ordinary(cards, box, options) {
+    side_has_slack(box.x, box.width, largest_coordinate(box))
+    side_has_slack(box.y, box.height, largest_coordinate(box))
+  }
+}
+
+spec fn has_slack(side: F64, room: F64, scale: F64) -> Bool {
+  0.0 <= side <= room <= 2.1 * scale and room <= side + scale * 2.6e-13
+}
+
+proof fn side_has_slack(start: F64, side: F64, scale: F64) {
+  require 1e-20 <= scale <= 1e20, side >= 0.0, start.abs() <= scale, (start + side).abs() <= scale
+
+  claim has_slack(side, side + scale * 1e-12 / 4.0, scale)
+
+  if side > 1e21 { prove start + side >= start + 1e21 }
+  prove side <= 1e21
+  prove side <= 2.01 * scale
+}
+
+pub proof fn a_card_that_fits_is_shown(count: Int, cards: [Card], box: Rect, options: Options) {
+  require is_ordinary(cards, box, options), is_the_most(count, cards, box, options)
+  require cards.size > 0, cards[0].width <= box.width, cards[0].height <= box.height
+
+  claim count > 0
+
+  room_is_ordinary(cards, box, options)
+  spec on_top = options.on_top else :later
+  spec stacking = Stacking { in_row: on_top, between_rows: on_top }
+  spec room = room_in(box, options)
+  spec pieces = pieces_of(cards, stacking, room, options)
+  prove pieces[0].stands_for(cards[0], stacking, room, options)
+  one_row_fits_across(pieces[0..1], stacking, room)
+  prove is_most(count, cards, stacking, room, options)
+  prove can_hold([Row { start: 0, end: 1 }], pieces, stacking, room)
 }
