@@ -81,7 +81,7 @@ pub fn bands_of(plan: Plan, track: Track, depth: F64, options: Options) -> List<
       if gaps[i].wish == wish { max(gaps[i].relaxed - (lines[i + 1] - lines[i]), 0.0) } else { 0.0 }
     })
 
-    spare = widen(edit lines, growth, spare)
+    spare = widen(edit lines, growth, spare, plan.room.scale)
   }
 
   for i, line in lines { bands[i].baseline = line }

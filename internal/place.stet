@@ -10,7 +10,7 @@ import ./input { is_ordinary, largest_coordinate, tolerance_in }
 import ./layout { Placement, are_layered }
 import ./options { Options }
 import ./plan { Plan, are_ordinary_cards, best_plan, is_most, pieces_of }
-import ./rows { Room, Row, can_hold, cards_in, one_row_fits_across, runs_are_in_order }
+import ./rows { Room, Row, can_hold, cards_in, has_slack, one_row_fits_across, runs_are_in_order }
 import ./rules { are_numbered, are_copies_of }
 import ./spacing { centers }
 import ./stacking { Stacking }

@@ -7,6 +7,7 @@ import ./rows {
   Room, Row, are_runs, can_hold, cards_in, later_cards_are_ignored, suit, runs_are_in_order, split,
 }
 import ./stacking { Stacking, allowed }
+import ./track { Track }
 
 // It has a piece for each card that fits.
 pub type Plan {
@@ -123,4 +124,14 @@ fn plan_for(cards: [Card], stacking: Stacking, room: Room, options: Options) -> 
   proof later_cards_are_ignored(rows, pieces, cards_in(rows, rows.size), stacking, room)
   pieces.truncate(rows.last()?.end else 0)
   Plan { stacking, pieces, rows, room }
+}
+
+// Says whether the cards are to go in straight rows, at a scale where rounding can be followed.
+pub spec fn Plan.is_straight(self, track: Track, options: Options) -> Bool {
+  @fits()
+    and @pieces.size <= 10_000_000
+    and track.is_line_in(@room)
+    and 0.0 <= options.spread <= 1.0
+    and 0.0 <= options.group_gap <= 1.0
+    and 0.0 <= options.lift <= 1.0
 }

@@ -16,6 +16,10 @@ pub spec fn Room.is_ordinary(self) -> Bool {
   1e-20 <= @scale <= 1e20 and 0.0 <= @length <= 2.1 * @scale and 0.0 <= @depth <= 2.1 * @scale
 }
 
+pub spec fn has_slack(side: F64, room: F64, scale: F64) -> Bool {
+  0.0 <= side <= room <= 2.1 * scale and room <= side + scale * 2.6e-13
+}
+
 // The cards in `start..end`.
 pub data Row { start: Size, end: Size }
 

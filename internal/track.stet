@@ -8,6 +8,7 @@ import math { pi }
 import ./geometry { Point }
 import ./piece { deepest, deepest_kept, greatest }
 import ./plan { Plan }
+import ./rows { Room, has_slack }
 
 pub data Track {
   length: F64,
@@ -25,6 +26,11 @@ pub type Arc {
 }
 
 pub fn Track.straight(length: F64) -> Track { Track { length, middle: length / 2.0 } }
+
+// Says whether it's a line as long as the box, which the room is a little longer than.
+pub spec fn Track.is_line_in(self, room: Room) -> Bool {
+  @arc is none and identical(@middle, @length / 2.0) and has_slack(@length, room.length, room.scale)
+}
 
 // What the caller's box and options allow an arc.
 pub data Limits { length: F64, sweep: F64, lift: F64, lead: F64 }

@@ -59,10 +59,6 @@ proof fn room_is_ordinary(cards: [Card], box: Rect, options: Options) {
   }
 }
 
-spec fn has_slack(side: F64, room: F64, scale: F64) -> Bool {
-  0.0 <= side <= room <= 2.1 * scale and room <= side + scale * 2.6e-13
-}
-
 proof fn side_has_slack(start: F64, side: F64, scale: F64) {
   require 1e-20 <= scale <= 1e20, side >= 0.0, start.abs() <= scale, (start + side).abs() <= scale
 
