@@ -11,7 +11,7 @@ import ./internal/geometry
 import ./internal/input
 import ./internal/layout
 import ./internal/options
-import ./internal/place { a_card_that_fits_is_shown, is_the_most, place }
+import ./internal/place { a_card_that_fits_is_shown, asks_for_lines, is_the_most, place }
 import ./internal/polygon
 import ./internal/rules
 import ./internal/stacking
@@ -70,7 +70,9 @@ pub fn arrange(cards: [Card], box: Rect, options: Options = Options {}) -> Arran
     }
   }
 
+  // Nothing but the check below can panic, and for straight rows it always passes.
   claim never panics except [report_broken_rules]
+  claim before report_broken_rules() { not asks_for_lines(cards, box, options) }
 
   input.validate(cards, box, options)
   shown = layout.stack(place(cards, box, options), options.direction, input.tolerance_in(box))

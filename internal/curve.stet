@@ -24,6 +24,7 @@ const least_slant = 0.5
 
 pub fn choose_track(plan: Plan, room: Room, options: Options) -> Track {
   proved require plan.rows.size > 0
+  claim if options.max_sweep() == 0.0 { identical(result, Track.straight(room.length)) }
   claim never panics
 
   straight = Track.straight(room.length)
@@ -42,6 +43,8 @@ pub fn choose_track(plan: Plan, room: Room, options: Options) -> Track {
   span = min(straight_length.most, room.length) - plan.shortest_length()
   var sweep = limits.sweep * min((most_cards + 1.0) / (full_hand + 1.0), 1.0)
   while sweep >= least_sweep {
+    invariant limits.sweep != 0.0 or not sweep >= least_sweep
+
     // The length that the cards want depends on the radius, so that's settled first.
     longest_arc = Track.bent(span / sweep, F64.infinity(), plan, limits)
     length = length_demand(plan, longest_arc, options)

@@ -1,6 +1,6 @@
 // Points and rectangles. As on a screen, y grows downward and a positive angle turns clockwise.
 
-part proofs/geometry
+part proofs/geometry, proofs/upright
 
 import vectors { Vec2 }
 

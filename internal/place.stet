@@ -1,24 +1,36 @@
 // Turns the cards that fit into positions in the box.
 
-part proofs/place
+part proofs/place, proofs/straight
 
-import ./bands { bands_of }
+import ./bands { Band, are_banded, bands_of, kept_between, members_are_ordinary, row_depth }
 import ./card { Card }
 import ./curve { choose_track }
-import ./geometry { Frame, Rect }
-import ./input { is_ordinary, largest_coordinate, tolerance_in }
+import ./direction { Direction }
+import ./geometry {
+  Frame, Point, Rect, upright_is_clear, upright_is_inside, upright_offset, upright_part,
+  upright_point,
+}
+import ./input { is_good_card, is_on_side, is_ordinary, largest_coordinate, tolerance_in }
 import ./layout { Placement, are_layered }
 import ./options { Options }
+import ./piece { Piece, depths_are_the_greatest, is_enough, needed, tight_step }
 import ./plan { Plan, are_ordinary_cards, best_plan, is_most, pieces_of }
+import ./proofs/spans {
+  Axis, Span, centers_are_in_order, edges_are_in_order, following_carries_on, region_is_clear,
+  region_is_in_range, span_is_in_box,
+}
 import ./rows { Room, Row, can_hold, cards_in, has_slack, one_row_fits_across, runs_are_in_order }
-import ./rules { are_numbered, are_copies_of }
-import ./spacing { centers }
-import ./stacking { Stacking }
+import ./rules { are_copies_of, are_kept, are_numbered, follows, is_copy_of, is_placement_of }
+import ./spacing { are_spaced, centers, is_on_line, product_keeps_order }
+import ./stacking { OnTop, Stacking }
+import ./track { Track }
 
 // Places as many cards as fit, starting with the first.
 pub fn place(cards: [Card], box: Rect, options: Options) -> List<Placement> {
+  spec is_straight = asks_for_lines(cards, box, options)
   claim are_copies_of(result, cards) and are_numbered(result) and are_layered(result)
   claim if is_ordinary(cards, box, options) { is_the_most(result.size, cards, box, options) }
+  claim if is_straight { are_kept(result, cards, box, options.direction) }
   claim never panics
 
   (length, depth) = options.direction.sides(box.width, box.height)
@@ -30,32 +42,91 @@ pub fn place(cards: [Card], box: Rect, options: Options) -> List<Placement> {
 
   track = choose_track(plan, Room { ..room, length, depth }, options)
   bands = bands_of(plan, track, depth, options)
+  prove if is_straight {
+    plan.is_straight(track, options) and are_banded(bands, plan, depth)
+  }
+
   var placed = List<Placement>()
+  spec var alongs = range_list(0, 0).map(_ => 0.0)
   for number, row in plan.rows {
     invariant placed.size == cards_in(plan.rows, number)
     invariant are_copies_of(placed, cards) and are_in_their_rows(placed, plan)
 
+    invariant alongs.size == placed.size
+    invariant if is_straight { are_on_lines(placed, alongs, bands, plan, box, options) }
+
     band = bands[number]
-    for at, along in centers(row, plan, track, options) {
+    row_centers = centers(row, plan, track, options)
+    prove if is_straight {
+      are_spaced(row_centers, plan.members(row), plan.stacking.in_row, length, room.scale)
+    }
+
+    for at, along in row_centers {
       invariant placed.size == row.start + at
       invariant are_copies_of(placed, cards) and are_in_their_rows(placed, plan)
+
+      invariant alongs.size == placed.size
+        and (at == 0 or identical(alongs[placed.size - 1], row_centers[at - 1]))
+      invariant if is_straight { are_on_lines(placed, alongs, bands, plan, box, options) }
 
       index = placed.size
       card = cards[index]
       piece = plan.pieces[index]
-      lift = if piece.is_selected { min(piece.depth * options.lift, band.headroom) } else { 0.0 }
-      drop = piece.depth / 2.0 - plan.stacking.rise(piece.depth) - lift
-      (point, turn) = track.pose(along, band.baseline, drop)
-      center = options.direction.point_in_box(point, box)
-      frame = Frame(center, card.width, card.height, options.direction.angle_in_box(turn))
+      frame = frame_for(card, piece, along, band, plan, track, box, options)
       region = card.region().map(part => frame.part(part))
       layer = plan.stacking.layer(index, row, plan.pieces.size)
+      prove if is_straight { is_at(frame, along, piece, band, plan, box, options) }
+      prove if is_straight { is_on_line(along, piece.length, length, room.scale) }
+      prove if is_straight and at == 0 and index > 0 { placed[index - 1].row != number } by {
+        runs_are_in_order(plan.rows, plan.pieces.size)
+      }
+
+      prove if is_straight and at > 0 {
+        alongs[index - 1] + tight_step(plan.pieces[index - 1], piece, plan.stacking.in_row)
+          <= along + room.scale * 1.8e-13
+      } by {
+        prove identical(plan.members(row)[at - 1], plan.pieces[index - 1])
+          and identical(plan.members(row)[at], piece)
+      }
+
       placed.push(Placement { frame, region, row: number, layer })
+      spec alongs = alongs + [along]
     }
   }
 
   proof rows_give_the_order(placed, plan)
+  prove if is_straight { are_kept(placed, cards, box, options.direction) } by {
+    straight_rows_keep_the_rules(placed, alongs, bands, plan, cards, box, options)
+  }
+
   placed
+}
+
+fn frame_for(
+  card: Card,
+  piece: Piece,
+  along: F64,
+  band: Band,
+  plan: Plan,
+  track: Track,
+  box: Rect,
+  options: Options,
+) -> Frame {
+  claim identical(result.width, card.width) and identical(result.height, card.height)
+  claim if track.arc is none
+      and identical(track.middle, axis_along(box, options.direction).length / 2.0) {
+    is_at(result, along, piece, band, plan, box, options)
+  } by {
+    cases options.direction
+  }
+
+  claim never panics
+
+  lift = if piece.is_selected { min(piece.depth * options.lift, band.headroom) } else { 0.0 }
+  drop = piece.depth / 2.0 - plan.stacking.rise(piece.depth) - lift
+  (point, turn) = track.pose(along, band.baseline, drop)
+  center = options.direction.point_in_box(point, box)
+  Frame(center, card.width, card.height, options.direction.angle_in_box(turn))
 }
 
 pub fn room_in(box: Rect, options: Options) -> Room {
@@ -72,5 +143,14 @@ pub spec fn is_the_most(count: Int, cards: [Card], box: Rect, options: Options) 
     if stacking.is_allowed(options.on_top) {
       is_most(count, cards, stacking, room_in(box, options), options)
     }
+  }
+}
+
+// Says whether the options rule out an arc, in a call whose rounding the prover can follow.
+pub spec fn asks_for_lines(cards: [Card], box: Rect, options: Options) -> Bool {
+  is_ordinary(cards, box, options) and cards.size <= 10_000_000 and match options.curve {
+    :line => true
+    :auto => options.direction is :down | :up
+    :arc(sweep) => sweep == 0.0
   }
 }

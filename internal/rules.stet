@@ -46,7 +46,7 @@ fn are_first_of(placed: [Placement], cards: [Card]) -> Bool {
     and every i, placement in placed { is_placement_of(placement, cards[i]) }
 }
 
-fn is_placement_of(placement: Placement, card: Card) -> Bool {
+internal fn is_placement_of(placement: Placement, card: Card) -> Bool {
   placement.frame.width == card.width
     and placement.frame.height == card.height
     and placement.region == card.region().map(region => placement.frame.part(region))
@@ -56,7 +56,7 @@ fn are_in_order(placed: [Placement], direction: Direction) -> Bool {
   every i in 1..placed.size { follows(placed[i], placed[i - 1], direction) }
 }
 
-fn follows(next: Placement, previous: Placement, direction: Direction) -> Bool {
+internal fn follows(next: Placement, previous: Placement, direction: Direction) -> Bool {
   if next.row == previous.row {
     direction.ahead(previous.frame.offset_of(next.frame.center)) > 0.0
   } else {

@@ -2,30 +2,6 @@
 
 part of geometry
 
-pub proof fn upright_offset(frame: Frame, point: Point) {
-  spec x = point.x - frame.center.x
-  spec y = point.y - frame.center.y
-
-  require frame.angle == 0.0, x.is_finite(), y.is_finite()
-
-  claim frame.offset_of(point).x == x and frame.offset_of(point).y == y
-
-  upright_axis(frame.angle)
-  upright_dot(frame.x_axis.x, frame.x_axis.y, x, y)
-}
-
-proof fn upright_axis(angle: F64) {
-  require angle == 0.0
-
-  claim angle.cos() == 1.0 and angle.sin() == 0.0
-}
-
-proof fn upright_dot(cos: F64, sin: F64, x: F64, y: F64) {
-  require cos == 1.0, sin == 0.0, x.is_finite(), y.is_finite()
-
-  claim x * cos + y * sin == x and x * -sin + y * cos == y
-}
-
 proof fn offset_undoes_drawing(frame: Frame, spot: Point, scale: F64) {
   require frame.is_at_scale(scale), spot.x.abs() <= scale, spot.y.abs() <= scale
 
