@@ -151,31 +151,19 @@ pub fn bands_of(plan: Plan, track: Track, depth: F64, options: Options) -> List<
   }
 
   tight_lines = bands.map(band => band.baseline)
-  prove identical(tight_lines[..], baselines(tight))
   lines = spread_lines(tight_lines, gaps, spare - first_lift, plan.room.scale)
   prove if is_straight {
     is_widened(lines, 0.0, baselines(tight), spare - first_lift, error_after(3, scale))
   } by {
-    room_is_set_aside(tight, reach, first_lift, plan, depth, options)
-    prove every i, gap in gaps { gap.is_between(plan.rows[i], plan.rows[i + 1], plan) }
     prove every i, row in plan.rows { i < row.end }
-    prove plan.rows.size <= plan.pieces.size
   }
 
-  for i, line in lines {
-    invariant bands.size == tight.size
-    invariant every k in 0..bands.size {
-      identical(bands[k], if k < i { Band { ..tight[k], baseline: lines[k] } } else { tight[k] })
-    }
-
-    bands[i].baseline = line
-  }
+  for i, line in lines { bands[i].baseline = line }
 
   spec spread = bands
   spec spread_reach = greatest_of(bottoms(bands))
   top = max((depth - extent(bands)) / 2.0, first_lift)
   for i, edit band in bands {
-    invariant bands.size == tight.size
     invariant every k in i..bands.size { identical(bands[k], spread[k]) }
     invariant if track.arc is none {
       every k in 0..i { bands[k].is_moved(k, tight, lines, gaps, top) }
@@ -223,12 +211,10 @@ fn spread_lines(
   var lines = tight, spare = first_spare
   prove if is_straight {
     is_widened(lines, spare, was_tight, spare, error_after(0, scale))
-  } by {
-    widening_starts(lines, spare, scale)
   }
 
   for turn, wish in Wish.all {
-    invariant lines.size == was_tight.size
+    // Each wish adds a little rounding, but no more for many rows than for a few.
     invariant if is_straight {
       is_widened(lines, spare, was_tight, first_spare, error_after(turn, scale))
     }
@@ -274,9 +260,6 @@ fn tight_bands(plan: Plan, track: Track, gaps: [Gap]) -> List<Band> {
 
   var bands = List<Band>()
   for i, row in plan.rows {
-    invariant bands.size == i
-    invariant if is_straight { are_tight_bands(bands, plan) }
-
     depth = deepest(plan.members(row))
     rise = plan.stacking.rise(depth)
     (above, below) = track.reach(rise, depth - rise)

@@ -182,9 +182,6 @@ pub proof fn inside_means_every_spot(
 
   claim box.holds(frame.drawn_at(spot), tolerance)
 
-  spec corners = frame.corners()
-  prove box.holds(corners[0], tolerance) and box.holds(corners[1], tolerance)
-  prove box.holds(corners[2], tolerance) and box.holds(corners[3], tolerance)
   spec half = Point { x: frame.width / 2.0, y: frame.height / 2.0 }
   spec axis = frame.x_axis
   spot_in_range(frame, spot, 0.0, scale)
@@ -252,15 +249,5 @@ pub proof fn part_turns_with_its_frame(frame: Frame, part: Rect, spot: Point, sc
   }
 
   offsets_add(frame.center.x, frame.x_axis.x, -frame.x_axis.y, middle, spot, scale)
-  spec cos = frame.x_axis.x
-  spec sin = frame.x_axis.y
-  prove identical(
-    frame.part(part).drawn_at(spot).x,
-    frame.center.x + cos * middle.x + -sin * middle.y + cos * spot.x + -sin * spot.y,
-  )
-  prove identical(
-    frame.drawn_at(on_frame).x,
-    frame.center.x + cos * (middle.x + spot.x) + -sin * (middle.y + spot.y),
-  )
   offsets_add(frame.center.y, frame.x_axis.y, frame.x_axis.x, middle, spot, scale)
 }

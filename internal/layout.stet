@@ -43,7 +43,6 @@ pub fn stack(take cards: List<Placement>, direction: Direction, tolerance: F64) 
 
   var draw_order = List<Size>.filled(cards.size, 0)
   for index, card in cards {
-    invariant draw_order.size == cards.size
     invariant every i in 0..index { draw_order[cards[i].layer] == i }
 
     draw_order[card.layer] = index

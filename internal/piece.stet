@@ -154,11 +154,7 @@ pub fn greatest<T: Any>(items: [T], length_of: fn(T) -> F64) -> F64 {
   claim identical(result, greatest_of(items.map(length_of)))
 
   var found = 0.0
-  for i, item in items {
-    invariant identical(found, greatest_of(items[..i].map(length_of)))
-
-    found = max(found, length_of(item))
-  }
+  for item in items { found = max(found, length_of(item)) }
 
   found
 }

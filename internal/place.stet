@@ -42,9 +42,6 @@ pub fn place(cards: [Card], box: Rect, options: Options) -> List<Placement> {
 
   track = choose_track(plan, Room { ..room, length, depth }, options)
   bands = bands_of(plan, track, depth, options)
-  prove if is_straight {
-    plan.is_straight(track, options) and are_banded(bands, plan, depth)
-  }
 
   var placed = List<Placement>()
   spec var alongs = range_list(0, 0).map(_ => 0.0)
@@ -63,7 +60,6 @@ pub fn place(cards: [Card], box: Rect, options: Options) -> List<Placement> {
 
     for at, along in row_centers {
       invariant placed.size == row.start + at
-      invariant are_copies_of(placed, cards) and are_in_their_rows(placed, plan)
 
       invariant alongs.size == placed.size
         and (at == 0 or identical(alongs[placed.size - 1], row_centers[at - 1]))
@@ -77,16 +73,10 @@ pub fn place(cards: [Card], box: Rect, options: Options) -> List<Placement> {
       layer = plan.stacking.layer(index, row, plan.pieces.size)
       prove if is_straight { is_at(frame, along, piece, band, plan, box, options) }
       prove if is_straight { is_on_line(along, piece.length, length, room.scale) }
-      prove if is_straight and at == 0 and index > 0 { placed[index - 1].row != number } by {
-        runs_are_in_order(plan.rows, plan.pieces.size)
-      }
 
       prove if is_straight and at > 0 {
         alongs[index - 1] + tight_step(plan.pieces[index - 1], piece, plan.stacking.in_row)
           <= along + room.scale * 1.8e-13
-      } by {
-        prove identical(plan.members(row)[at - 1], plan.pieces[index - 1])
-          and identical(plan.members(row)[at], piece)
       }
 
       placed.push(Placement { frame, region, row: number, layer })
@@ -116,8 +106,6 @@ fn frame_for(
   claim if track.arc is none
       and identical(track.middle, axis_along(box, options.direction).length / 2.0) {
     is_at(result, along, piece, band, plan, box, options)
-  } by {
-    cases options.direction
   }
 
   claim never panics

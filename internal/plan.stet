@@ -118,9 +118,7 @@ fn plan_for(cards: [Card], stacking: Stacking, room: Room, options: Options) -> 
     every i, piece in pieces { piece.stands_for(cards[i], stacking, room, options) }
   }
 
-  prove if are_ordinary_cards(cards, room, options) { suit(pieces, stacking, room) }
   rows = split(pieces, stacking, room)
-  proof runs_are_in_order(rows, pieces.size)
   proof later_cards_are_ignored(rows, pieces, cards_in(rows, rows.size), stacking, room)
   pieces.truncate(rows.last()?.end else 0)
   Plan { stacking, pieces, rows, room }

@@ -124,7 +124,6 @@ pub fn split(pieces: [Piece], stacking: Stacking, room: Room) -> List<Row> {
   shallowest = shallowest_rows(pieces, stacking, room)
   count = shallowest.last()?.end else return []
   tidiest = tidiest_rows(pieces[..count], stacking, room)
-  proof later_cards_are_ignored(tidiest, pieces, count, stacking, room)
   if fit_across(pieces, tidiest, stacking, room) { tidiest } else { shallowest }
 }
 
@@ -284,9 +283,6 @@ fn tidiest_rows(pieces: [Piece], stacking: Stacking, room: Room) -> List<Row> {
   var length_left = List.filled(pieces.size + 1, 0.0)
   spec var best_ends = range_list(0, pieces.size)
   for start in reverse 0..pieces.size {
-    invariant best_ends.size == pieces.size
-      and costs.size == pieces.size + 1
-      and length_left.size == pieces.size + 1
     invariant every i in start..pieces.size + 1 { is_bounded(costs[i], pieces.size - i) }
     invariant every i in start..pieces.size {
       has_best_end(i, best_ends[i], costs, pieces, stacking, room)
@@ -311,12 +307,10 @@ fn tidiest_rows(pieces: [Piece], stacking: Stacking, room: Room) -> List<Row> {
   var rows = List<Row>(), start = 0
   while start < pieces.size {
     invariant are_runs(rows, pieces.size) and cards_in(rows, rows.size) == start
-    invariant every row in rows { fit_along(pieces, row.start, row.end, stacking, room) }
 
     even_rest = length_left[start] - length_left[start] / F64(costs[start].rows)
     var ends = List<Size>()
     spec best = best_ends[start]
-    prove has_best_end(start, best, costs, pieces, stacking, room)
     for end in reverse start + 1..furthest_end(pieces, start, stacking, room) + 1 {
       invariant every kept in ends { start < kept <= furthest_end(pieces, start, stacking, room) }
       invariant end > best or ends.size > 0

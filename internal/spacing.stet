@@ -37,16 +37,6 @@ pub fn widen(edit positions: [F64], growth: [F64], spare: F64, scale: ProofOnly<
   var before = 0.0
   for gap, extra in growth {
     invariant identical(before, growth[..gap].sum()) and positions.size == old positions.size
-    invariant every i in 0..positions.size {
-      identical(
-        positions[i],
-        if 0 < i <= gap {
-          (old positions)[i] + growth[..i].sum() * fraction
-        } else {
-          (old positions)[i]
-        },
-      )
-    }
 
     before += extra
     positions[gap + 1] += before * fraction
@@ -191,13 +181,12 @@ pub fn centers(row: Row, plan: Plan, track: Track, options: Options) -> List<F64
   prove if is_straight {
     are_tight(tight, spare, scale) and is_widened(tight, spare, tight, spare, error_after(0, scale))
   } by {
-    prove is_tight_row(tight, reach, members, plan.stacking, plan.room)
     tight_row_is_in_range(tight, reach, members, track.length, plan.stacking, plan.room)
     widening_starts(tight, spare, scale)
   }
 
   for turn, wish in Wish.all {
-    invariant positions.size == members.size and steps.size == gaps.size
+    // Each wish adds a little rounding, but no more for a long row than for a short one.
     invariant if is_straight {
       is_widened(positions, spare, tight, first_spare, error_after(turn, scale))
     }
@@ -254,7 +243,6 @@ fn tight_positions(members: [Piece], steps: [F64], plan: Plan) -> (List<F64>, F6
   var reach = positions[0] + members[0].length / 2.0
   proof first_card_is_tight(members, steps, plan.stacking, plan.room)
   for i, step in steps {
-    invariant positions.size == i + 1
     invariant if is_straight {
       is_tight_row(positions, reach, members, plan.stacking, plan.room)
         and positions[i] <= last_center(members[..i + 1], plan.stacking)
@@ -283,11 +271,6 @@ fn growth_for(wish: Wish, gaps: [Gap], edit steps: List<F64>) -> List<F64> {
 
   var growth = List.filled(gaps.size, 0.0)
   for i, gap in gaps {
-    invariant growth.size == gaps.size and steps.size == gaps.size
-    invariant if is_ordinary {
-      is_growth(growth) and every step in steps { 0.0 <= step <= 1e22 }
-    }
-
     if gap.step_for(wish) is some(wanted) and wanted > steps[i] {
       prove if is_ordinary { wanted <= 3e21 }
       growth[i] = wanted - steps[i]

@@ -304,8 +304,6 @@ proof fn line_stays_below(above: F64, line: F64, top: F64) {
   require 0.0 <= above <= line <= 1e21, 0.0 <= top <= 1e21
 
   claim line + top - above >= 0.0
-
-  sum_keeps_order(line, top, line, top)
 }
 
 proof fn free_is_not_negative(first: F64, second: F64, under_lift: F64, scale: F64) {
@@ -408,5 +406,4 @@ proof fn line_adds_nothing(track: Track, clearance: F64) {
   claim track.row_step(clearance) == clearance
 
   prove identical(track.row_step(clearance), (clearance + 0.0) / 1.0)
-  prove clearance + 0.0 == clearance
 }

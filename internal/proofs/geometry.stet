@@ -37,9 +37,6 @@ proof fn turning_undoes_offset(cos: F64, sin: F64, center: Point, point: Point, 
   spec y = (point.x - center.x) * -sin + (point.y - center.y) * cos
   claim (point.x - (center.x + cos * x + -sin * y)).abs() <= scale * 3e-14
   claim (point.y - (center.y + sin * x + cos * y)).abs() <= scale * 3e-14
-
-  prove (point.x - (center.x + cos * x - sin * y)).abs() <= scale * 1e-14
-  prove center.x + cos * x + -sin * y == center.x + cos * x - sin * y
 }
 
 proof fn near_points_have_near_offsets(frame: Frame, a: Point, b: Point, scale: F64) {
@@ -120,9 +117,6 @@ proof fn sums_keep_order(start: F64, a: F64, b: F64, more_a: F64, more_b: F64) {
   require start.abs() <= 1e20, -1e21 <= a <= more_a <= 1e21, -1e21 <= b <= more_b <= 1e21
 
   claim start + a + b <= start + more_a + more_b
-
-  prove start + a <= start + more_a
-  prove start + a + b <= start + more_a + b
 }
 
 proof fn between_ends(factor: F64, x: F64, half: F64) {

@@ -22,10 +22,7 @@ pub proof fn depths_are_the_greatest(pieces: [Piece]) {
   claim pieces.size == 0 or any piece in pieces { piece.depth == depth_of(pieces) }
   claim pieces.size == 0 or any piece in pieces { piece.kept_depth == kept_depth_of(pieces) }
 
-  if pieces.size > 0 {
-    depths_are_the_greatest(pieces[..pieces.size - 1])
-    depths_after_one_more(pieces, 0, pieces.size - 1)
-  }
+  if pieces.size > 0 { depths_are_the_greatest(pieces[..pieces.size - 1]) }
 }
 
 proof fn lengths_are_kept(card: Card, stacking: Stacking, room: Room, options: Options) {
@@ -50,16 +47,11 @@ proof fn lengths_are_kept(card: Card, stacking: Stacking, room: Room, options: O
   sliver_shows(sides.0, shorter, options.sliver, room.scale)
   sliver_shows(sides.1, shorter, options.sliver, room.scale)
   trimming_keeps_enough(sides.0 * options.sliver, sides.0, room.length, room.scale)
-  trimming_keeps_enough(sides.1 * options.sliver, sides.1, room.depth, room.scale)
   if card.face is :up(region) {
     spec start = direction.sides(region.x, region.y)
     spec size = direction.sides(region.width, region.height)
-    spec along = needed(start.0, size.0, sides.0, direction.is_reversed, stacking.in_row)
-    spec across = needed(start.1, size.1, sides.1, false, stacking.between_rows)
     region_is_on_side(start.0, size.0, sides.0, direction.is_reversed, stacking.in_row)
     region_is_on_side(start.1, size.1, sides.1, false, stacking.between_rows)
-    trimming_keeps_enough(max(sides.0 * options.sliver, along), sides.0, room.length, room.scale)
-    trimming_keeps_enough(max(sides.1 * options.sliver, across), sides.1, room.depth, room.scale)
   }
 }
 
@@ -78,9 +70,6 @@ proof fn sliver_shows(side: F64, shorter: F64, sliver: F64, scale: F64) {
   require not shorter * sliver < 16.0 * (scale * 1e-12)
 
   claim scale * 1.59e-11 <= side * sliver <= side <= 2.0 * side and side >= 1e-32
-
-  prove shorter * sliver <= side * sliver
-  prove side * sliver <= side * 1.0
 }
 
 proof fn region_is_on_side(start: F64, size: F64, side: F64, is_reversed: Bool, on_top: OnTop) {
@@ -90,7 +79,6 @@ proof fn region_is_on_side(start: F64, size: F64, side: F64, is_reversed: Bool, 
   claim wanted <= 2.0 * side
   claim is_reversed or on_top is :later or wanted <= side
 
-  prove start + size <= 1.1 * side
   prove start <= start + size and size <= start + size
 }
 

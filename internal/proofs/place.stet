@@ -63,10 +63,6 @@ proof fn side_has_slack(start: F64, side: F64, scale: F64) {
   require 1e-20 <= scale <= 1e20, side >= 0.0, start.abs() <= scale, (start + side).abs() <= scale
 
   claim has_slack(side, side + scale * 1e-12 / 4.0, scale)
-
-  if side > 1e21 { prove start + side >= start + 1e21 }
-  prove side <= 1e21
-  prove side <= 2.01 * scale
 }
 
 pub proof fn a_card_that_fits_is_shown(count: Int, cards: [Card], box: Rect, options: Options) {

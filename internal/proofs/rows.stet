@@ -90,11 +90,8 @@ proof fn longer_rows_are_no_shallower(
       bottom_of(short, used, stacking) <= bottom_of(pieces[start..further], used, stacking)
     } by {
       depths_are_the_greatest(pieces[start..further])
-      prove every i in 0..short.size { identical(short[i], pieces[start..further][i]) }
       prove depth_of(short) <= depth_of(pieces[start..further])
       prove kept_depth_of(short) <= kept_depth_of(pieces[start..further])
-      sum_keeps_order(used, depth_of(short), used, depth_of(pieces[start..further]))
-      sum_keeps_order(used, kept_depth_of(short), used, kept_depth_of(pieces[start..further]))
     }
   }
 }
@@ -146,7 +143,6 @@ proof fn no_rows_beat_the_breaks(
   if count > 0 {
     no_rows_beat_the_breaks(rows, count - 1, breaks, pieces, stacking, room)
     spec row = rows[count - 1]
-    prove has_tried(breaks, row.start, row.end, pieces, stacking, room)
     less_used_leaves_more(
       pieces[row.start..row.end],
       breaks[row.start].used,
@@ -183,11 +179,6 @@ pub proof fn later_cards_are_ignored(
 
   prove every i in 0..rows.size + 1 {
     identical(depth_used(rows, i, pieces[..count], stacking), depth_used(rows, i, pieces, stacking))
-  }
-
-  prove every row in rows {
-    fit_along(pieces[..count], row.start, row.end, stacking, room)
-      == fit_along(pieces, row.start, row.end, stacking, room)
   }
 }
 

@@ -55,11 +55,6 @@ proof fn first_card_is_tight(members: [Piece], steps: [F64], stacking: Stacking,
     is_tight_row([half], half + half, members, stacking, room)
       and half <= last_center(members[..1], stacking)
   }
-
-  if can_be_tight(members, steps, stacking, room) {
-    prove last_fits(members[..1], stacking, room)
-    halves_fit(members[0].length, room.length, room.scale)
-  }
 }
 
 proof fn halves_fit(side: F64, room: F64, scale: F64) {
@@ -151,7 +146,6 @@ proof fn next_is_no_further(
 
   halves_fit(side, room, scale)
   sum_keeps_order(center, step, planned, planned_step)
-  sum_keeps_order(center, planned_step, center, step)
   sum_keeps_order(next, side / 2.0, planned_next, side / 2.0)
 }
 

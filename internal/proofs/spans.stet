@@ -88,7 +88,7 @@ proof fn ends_are_close_enough(center: F64, side: F64, low: F64, high: F64, scal
 proof fn position_is_near(span: Span, axis: Axis, scale: F64) {
   require axis.is_at_scale(scale), span.is_at_scale(scale)
 
-  claim axis.position_of(span).abs() <= 5.0 * scale by { cases axis.is_reversed }
+  claim axis.position_of(span).abs() <= 5.0 * scale
 }
 
 // Two spans are as far apart in the box as they are from where the rows begin.
@@ -207,8 +207,6 @@ pub proof fn region_is_in_range(start: F64, size: F64, side: F64, scale: F64) {
   require 1e-20 <= scale <= 1e20, 0.0 <= side <= 2.1 * scale, is_on_side(start, size, side)
 
   claim 0.0 <= start <= 2.2 * scale <= 1e21 and 0.0 <= size <= 2.2 * scale
-
-  prove start <= start + size and size <= start + size
 }
 
 spec fn is_region(

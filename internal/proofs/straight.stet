@@ -228,9 +228,7 @@ proof fn card_is_in_band(card: Placement, index: Int, bands: [Band], plan: Plan)
   claim is_in_band(plan.pieces[index], card.row, bands, plan)
 
   spec row = plan.rows[card.row]
-  members_are_ordinary(row, plan)
   depths_are_the_greatest(plan.members(row))
-  prove identical(plan.members(row)[index - row.start], plan.pieces[index])
 }
 
 proof fn card_has_spans(
@@ -271,7 +269,6 @@ proof fn card_has_spans(
     direction,
   )
 
-  product_keeps_order(piece.depth, piece.depth, options.lift)
   on_line_is_within(along, piece.length, piece.kept_length, length, scale)
   in_band_is_within(
     band,
@@ -293,9 +290,7 @@ proof fn on_line_is_within(along: F64, side: F64, kept: F64, length: F64, scale:
     is_on_line(along, side, length, scale)
   require side > 0.0, scale * 1.5e-11 <= kept <= 2.0 * side
 
-  claim Span { center: length / 2.0 + along, side, kept }.is_within(length, scale) by {
-    cases along >= 0.0
-  }
+  claim Span { center: length / 2.0 + along, side, kept }.is_within(length, scale)
 }
 
 spec fn lifted(baseline: F64, side: F64, kept: F64, lift: F64, on_top: OnTop) -> Span {
@@ -562,7 +557,6 @@ proof fn spans_keep_the_rules(
   }
 
   prove every i in 1..placed.size { follows(placed[i], placed[i - 1], direction) } by {
-    prove is_stacked_after(placed[i], placed[i - 1], plan)
     card_follows(
       along[i - 1],
       across[i - 1],
@@ -584,7 +578,6 @@ proof fn spans_keep_the_rules(
     if upper.layer > lower.layer {
       spec first = min(i, j)
       spec second = max(i, j)
-      prove is_stacked_after(placed[second], placed[first], plan)
       if upper.row == lower.row {
         row_mates_are_in_order(placed, along, across, stacking, scale, first, second)
       } else {

@@ -10,7 +10,6 @@ pub proof fn upright_offset(frame: Frame, point: Point) {
 
   claim frame.offset_of(point).x == x and frame.offset_of(point).y == y
 
-  upright_axis(frame.angle)
   upright_dot(frame.x_axis.x, frame.x_axis.y, x, y)
 }
 
@@ -40,7 +39,6 @@ pub proof fn upright_point(frame: Frame, x: F64, y: F64) {
   claim frame.point_at(x, y).x == frame.center.x + x
     and frame.point_at(x, y).y == frame.center.y + y
 
-  upright_axis(frame.angle)
   upright_sum(frame.x_axis.x, frame.x_axis.y, frame.center, x, y)
 }
 
@@ -127,8 +125,6 @@ proof fn upright_reach(
   claim (side + other * sin + same * cos) / 2.0 == (side + same) / 2.0
 
   prove same * cos == same and other * sin == 0.0
-  prove side + same * cos + other * sin == side + same
-  prove side + other * sin + same * cos == side + same
 }
 
 pub proof fn upright_part(frame: Frame, part: Rect) {

@@ -8,10 +8,6 @@ proof fn nothing_is_widened(positions: [F64], spare: F64, scale: F64) {
   }
 
   if are_positions(positions, spare, scale) {
-    prove every i in 0..positions.size {
-      positions[i] + spare <= positions[i] + spare + scale * 1e-14
-    }
-
     prove every i in 1..positions.size {
       positions[i] + positions[i - 1] <= positions[i] + positions[i - 1] + scale * 1e-14
     }
@@ -34,7 +30,6 @@ proof fn shifts_widen(now: [F64], was: [F64], growth: [F64], spare: F64, scale: 
 
   if are_positions(was, spare, scale) and is_growth(growth) {
     running_sums_grow(growth, growth.size)
-    prove identical(total, growth[..growth.size].sum())
     fraction_is_affordable(total, spare, scale)
     prove every i in 0..now.size { is_shift(growth[..i].sum() * fraction, left, spare, scale) } by {
       shift_is_affordable(growth[..i].sum(), total, fraction, left, spare, scale)
@@ -73,14 +68,7 @@ proof fn running_sums_grow(growth: [F64], count: Int) {
     running_sums_grow(growth, count - 1)
     spec before = growth[..count - 1].sum()
     prove identical(growth[..count].sum(), before + growth[count - 1])
-    sum_stays_in_range(before, growth[count - 1], count)
   }
-}
-
-proof fn sum_stays_in_range(before: F64, extra: F64, count: Int) {
-  require 0 < count <= 10_000_000, 0.0 <= before <= F64(count - 1) * 2e22, 0.0 <= extra <= 1e22
-
-  claim before <= before + extra <= F64(count) * 2e22
 }
 
 proof fn fraction_is_affordable(total: F64, spare: F64, scale: F64) {
@@ -102,7 +90,7 @@ proof fn fraction_is_affordable(total: F64, spare: F64, scale: F64) {
 proof fn quotient_is_undone(spare: F64, total: F64) {
   require 0.0 <= spare <= 4e20, 1e-36 <= total <= 1e30
 
-  claim total * (spare / total) <= spare * 1.0000000000000007 + 1e-36 by { cases total <= 100.0 }
+  claim total * (spare / total) <= spare * 1.0000000000000007 + 1e-36
 }
 
 spec fn is_shift(shift: F64, left: F64, spare: F64, scale: F64) -> Bool {
@@ -122,7 +110,6 @@ proof fn shift_is_affordable(
 
   claim is_shift(before * fraction, left, spare, scale)
 
-  product_keeps_order(before, total, fraction)
   sum_keeps_order(before * fraction, left, total * fraction, left)
 }
 
@@ -130,8 +117,6 @@ pub proof fn product_keeps_order(a: F64, b: F64, fraction: F64) {
   require 0.0 <= a <= b <= 1e30, 0.0 <= fraction <= 1.0
 
   claim 0.0 <= a * fraction <= b * fraction <= b
-
-  prove b * fraction <= b * 1.0
 }
 
 proof fn shift_spends_spare(now: F64, was: F64, shift: F64, left: F64, spare: F64, scale: F64) {
@@ -171,11 +156,6 @@ pub proof fn widening_starts(tight: [F64], spare: F64, scale: F64) {
   require are_tight(tight, spare, scale)
 
   claim is_widened(tight, spare, tight, spare, error_after(0, scale))
-
-  spec error = error_after(0, scale)
-  prove 0.0 <= error <= scale
-  prove every i in 0..tight.size { tight[i] + spare <= tight[i] + spare + error }
-  prove every i in 1..tight.size { tight[i] + tight[i - 1] <= tight[i] + tight[i - 1] + error }
 }
 
 pub proof fn widened_is_in_range(
@@ -192,7 +172,6 @@ pub proof fn widened_is_in_range(
   claim are_positions(now, spare, scale) and 0.0 <= error_after(wishes, scale) <= scale * 1.6e-13
 
   spec error = error_after(wishes, scale)
-  prove 0.0 <= error <= scale * 1.6e-13
   prove every i in 0..now.size { 0.0 <= now[i] <= 6.0 * scale } by {
     position_is_in_range(now[i], spare, tight[i], first_spare, error, scale)
   }
@@ -212,7 +191,6 @@ proof fn position_is_in_range(
 
   claim now <= 4.5 * scale
 
-  if now > 1e21 { prove now + spare >= 1e21 + spare }
   prove now <= 1e21
 }
 
@@ -263,10 +241,8 @@ proof fn error_grows(wishes: Int, scale: F64) {
   require 1e-20 <= scale <= 1e20, 0 <= wishes < 5
 
   claim error_after(wishes, scale) + scale * 2.4e-14
-      <= error_after(wishes + 1, scale)
-      <= scale * 1.6e-13 by {
-    cases wishes
-  }
+    <= error_after(wishes + 1, scale)
+    <= scale * 1.6e-13
 }
 
 proof fn errors_add(a: F64, b: F64, c: F64, error: F64, next: F64, scale: F64) {
@@ -277,8 +253,6 @@ proof fn errors_add(a: F64, b: F64, c: F64, error: F64, next: F64, scale: F64) {
   require b.abs() <= 11.0 * scale, c.abs() <= 5.0 * scale, a <= b + scale * 1e-14, b <= c + error
 
   claim a <= c + next
-
-  prove b + scale * 1e-14 <= c + next
 }
 
 proof fn gap_errors_add(
