@@ -46,6 +46,7 @@ pub fn arrange(cards: [Card], box: Rect, options: Options = Options {}) -> Arran
     }
   }
 
+  // On an arc, this holds only because it's checked below.
   claim if succeeds and result is :fits(shown) | :too_many(_, shown) {
     rules.are_kept(shown.cards, cards, box, options.direction)
   }
@@ -70,7 +71,7 @@ pub fn arrange(cards: [Card], box: Rect, options: Options = Options {}) -> Arran
     }
   }
 
-  // Nothing but the check below can panic, and for straight rows it always passes.
+  // Nothing but the check below can panic, and it passes if the options rule out an arc.
   claim never panics except [report_broken_rules]
   claim before report_broken_rules() { not asks_for_lines(cards, box, options) }
 

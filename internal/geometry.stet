@@ -35,18 +35,18 @@ pub type Frame {
 pub Frame is Equal
 
 // Where a renderer draws a spot on the frame. A spot is measured from the center, before turning.
-pub spec fn Frame.drawn_at(self, spot: Point) -> Point {
+internal spec fn Frame.drawn_at(self, spot: Point) -> Point {
   (cos, sin) = (@angle.cos(), @angle.sin())
   Point { x: @center.x + cos * spot.x + -sin * spot.y, y: @center.y + sin * spot.x + cos * spot.y }
 }
 
 // Says whether a spot is at least `margin` inside every edge.
-pub spec fn Frame.has(self, spot: Point, margin: F64) -> Bool {
+internal spec fn Frame.has(self, spot: Point, margin: F64) -> Bool {
   spot.x.abs() <= @width / 2.0 - margin and spot.y.abs() <= @height / 2.0 - margin
 }
 
 // The claims on turned frames allow for rounding in proportion to a `scale` that no number exceeds.
-pub spec fn Frame.is_at_scale(self, scale: F64) -> Bool {
+internal spec fn Frame.is_at_scale(self, scale: F64) -> Bool {
   1e-20 <= scale <= 1e20
     and is_unit(@angle.cos(), @angle.sin())
     and @center.x.abs() <= scale

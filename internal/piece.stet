@@ -174,7 +174,8 @@ pub fn tight_step(first: Piece, second: Piece, on_top: OnTop) -> F64 {
   step_showing(lower.kept_length, lower, upper)
 }
 
-// Returns a card's center, given the one before it. Rounding mustn't move it back past 0.
+// Returns a card's center, given the one before it. However many cards start at the row's start,
+// rounding can't then move one back past it.
 pub fn next_center(center: F64, step: F64, piece: Piece) -> F64 {
   max(center + step, piece.length / 2.0)
 }

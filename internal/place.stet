@@ -2,27 +2,19 @@
 
 part proofs/place, proofs/straight
 
-import ./bands { Band, are_banded, bands_of, kept_between, members_are_ordinary, row_depth }
+import ./bands { Band, bands_of }
 import ./card { Card }
 import ./curve { choose_track }
-import ./direction { Direction }
-import ./geometry {
-  Frame, Point, Rect, upright_is_clear, upright_is_inside, upright_offset, upright_part,
-  upright_point,
-}
-import ./input { is_good_card, is_on_side, is_ordinary, largest_coordinate, tolerance_in }
+import ./geometry { Frame, Rect }
+import ./input { is_ordinary, largest_coordinate, tolerance_in }
 import ./layout { Placement, are_layered }
 import ./options { Options }
-import ./piece { Piece, depths_are_the_greatest, is_enough, needed, tight_step }
-import ./plan { Plan, are_ordinary_cards, best_plan, is_most, pieces_of }
-import ./proofs/spans {
-  Axis, Span, centers_are_in_order, edges_are_in_order, following_carries_on, region_is_clear,
-  region_is_in_range, span_is_in_box,
-}
-import ./rows { Room, Row, can_hold, cards_in, has_slack, one_row_fits_across, runs_are_in_order }
-import ./rules { are_copies_of, are_kept, are_numbered, follows, is_copy_of, is_placement_of }
-import ./spacing { are_spaced, centers, is_on_line, product_keeps_order }
-import ./stacking { OnTop, Stacking }
+import ./piece { Piece, tight_step }
+import ./plan { Plan, best_plan, is_most }
+import ./rows { Room, cards_in }
+import ./rules { are_copies_of, are_kept, are_numbered }
+import ./spacing { are_spaced, centers, is_on_line }
+import ./stacking { Stacking }
 import ./track { Track }
 
 // Places as many cards as fit, starting with the first.
@@ -34,7 +26,6 @@ pub fn place(cards: [Card], box: Rect, options: Options) -> List<Placement> {
   claim never panics
 
   (length, depth) = options.direction.sides(box.width, box.height)
-
   room = room_in(box, options)
   proof room_is_ordinary(cards, box, options)
   plan = best_plan(cards, room, options)
@@ -44,11 +35,10 @@ pub fn place(cards: [Card], box: Rect, options: Options) -> List<Placement> {
   bands = bands_of(plan, track, depth, options)
 
   var placed = List<Placement>()
-  spec var alongs = range_list(0, 0).map(_ => 0.0)
+  spec var alongs: [F64] = []  // Where each card is on its track.
   for number, row in plan.rows {
     invariant placed.size == cards_in(plan.rows, number)
     invariant are_copies_of(placed, cards) and are_in_their_rows(placed, plan)
-
     invariant alongs.size == placed.size
     invariant if is_straight { are_on_lines(placed, alongs, bands, plan, box, options) }
 
@@ -60,7 +50,6 @@ pub fn place(cards: [Card], box: Rect, options: Options) -> List<Placement> {
 
     for at, along in row_centers {
       invariant placed.size == row.start + at
-
       invariant alongs.size == placed.size
         and (at == 0 or identical(alongs[placed.size - 1], row_centers[at - 1]))
       invariant if is_straight { are_on_lines(placed, alongs, bands, plan, box, options) }
@@ -73,7 +62,6 @@ pub fn place(cards: [Card], box: Rect, options: Options) -> List<Placement> {
       layer = plan.stacking.layer(index, row, plan.pieces.size)
       prove if is_straight { is_at(frame, along, piece, band, plan, box, options) }
       prove if is_straight { is_on_line(along, piece.length, length, room.scale) }
-
       prove if is_straight and at > 0 {
         alongs[index - 1] + tight_step(plan.pieces[index - 1], piece, plan.stacking.in_row)
           <= along + room.scale * 1.8e-13

@@ -124,7 +124,8 @@ fn plan_for(cards: [Card], stacking: Stacking, room: Room, options: Options) -> 
   Plan { stacking, pieces, rows, room }
 }
 
-// Says whether the cards are to go in straight rows, at a scale where rounding can be followed.
+// Says whether the cards are to go in straight rows, at a scale where rounding can be followed. The
+// limit on their number keeps the sum in `widen` small enough for the prover to divide by.
 pub spec fn Plan.is_straight(self, track: Track, options: Options) -> Bool {
   @fits()
     and @pieces.size <= 10_000_000

@@ -1,7 +1,7 @@
 // Decides how many cards fit, and where one row ends and the next begins. It supposes that the rows
 // are straight and as tight as their regions allow, which is the least room that they can take.
 
-part proofs/rows
+part fitting, proofs/rows
 
 import ./piece {
   Piece, are_ordinary, deepest, deepest_kept, depth_of, depths_after_one_more,
@@ -16,87 +16,13 @@ pub spec fn Room.is_ordinary(self) -> Bool {
   1e-20 <= @scale <= 1e20 and 0.0 <= @length <= 2.1 * @scale and 0.0 <= @depth <= 2.1 * @scale
 }
 
+// Says whether the room is the side of the box, and at most a quarter of the tolerance more.
 pub spec fn has_slack(side: F64, room: F64, scale: F64) -> Bool {
   0.0 <= side <= room <= 2.1 * scale and room <= side + scale * 2.6e-13
 }
 
 // The cards in `start..end`.
 pub data Row { start: Size, end: Size }
-
-// Says whether the rows follow on from each other, from the first of `count` cards.
-pub spec fn are_runs(rows: [Row], count: Int) -> Bool {
-  every i, row in rows {
-    row.start == cards_in(rows, i) and row.start < row.end <= count
-  }
-}
-
-// The number of cards in the first `count` rows.
-pub spec fn cards_in(rows: [Row], count: Int) -> Int {
-  if 0 < count <= rows.size { rows[count - 1].end } else { 0 }
-}
-
-// Says whether these rows fit in the room, when they're straight and as tight as they can be.
-pub spec fn can_hold(rows: [Row], pieces: [Piece], stacking: Stacking, room: Room) -> Bool {
-  are_runs(rows, pieces.size) and every i, row in rows {
-    fit_along(pieces, row.start, row.end, stacking, room)
-      and bottom_of(pieces[row.start..row.end], depth_used(rows, i, pieces, stacking), stacking)
-        <= room.depth
-  }
-}
-
-pub spec fn fit_along(
-  pieces: [Piece],
-  start: Int,
-  end: Int,
-  stacking: Stacking,
-  room: Room,
-) -> Bool {
-  0 <= start <= end <= pieces.size
-    and every i in start..end { last_fits(pieces[start..i + 1], stacking, room) }
-}
-
-pub spec fn last_fits(members: [Piece], stacking: Stacking, room: Room) -> Bool {
-  last = members.last() else return true
-  not is_too_large(last, room)
-    and (members.size == 1 or not last_center(members, stacking) + last.length / 2.0 > room.length)
-}
-
-pub spec fn last_center(members: [Piece], stacking: Stacking) -> F64 {
-  last = members.last() else return 0.0
-  if members.size == 1 { return last.length / 2.0 }
-
-  step = tight_step(members[members.size - 2], last, stacking.in_row)
-  next_center(last_center(members[..members.size - 1], stacking), step, last)
-}
-
-// The depth that the first `count` rows leave no other row.
-pub spec fn depth_used(rows: [Row], count: Int, pieces: [Piece], stacking: Stacking) -> F64 {
-  if not 0 < count <= rows.size { return 0.0 }
-
-  row = rows[count - 1]
-  if not row.start <= row.end <= pieces.size { return 0.0 }
-  used_with(pieces[row.start..row.end], depth_used(rows, count - 1, pieces, stacking), stacking)
-}
-
-pub spec fn used_with(members: [Piece], used: F64, stacking: Stacking) -> F64 {
-  kept = used + kept_depth_of(members)
-  if stacking.between_rows is :later { kept } else { max(kept, depth_of(members)) }
-}
-
-pub spec fn bottom_of(members: [Piece], used: F64, stacking: Stacking) -> F64 {
-  if stacking.between_rows is :later {
-    used + depth_of(members)
-  } else {
-    used_with(members, used, stacking)
-  }
-}
-
-// A row that's tucked under others lines up on its bottom edge, and keeps no more than its depth.
-pub spec fn suit(pieces: [Piece], stacking: Stacking, room: Room) -> Bool {
-  are_ordinary(pieces) and 0.0 <= room.depth <= 1e21 and every piece in pieces {
-    stacking.between_rows is :later or piece.kept_depth <= piece.depth
-  }
-}
 
 // Returns rows that hold as many of the pieces as any rows can, starting with the first.
 pub fn split(pieces: [Piece], stacking: Stacking, room: Room) -> List<Row> {
@@ -281,6 +207,8 @@ fn tidiest_rows(pieces: [Piece], stacking: Stacking, room: Room) -> List<Row> {
   // For each start, the least that the cards from there on can cost, and the length they need.
   var costs = List.filled(pieces.size + 1, Cost { rows: 0, split_groups: 0 })
   var length_left = List.filled(pieces.size + 1, 0.0)
+
+  // Remembering the end that gave each cost shows that the second loop finds one.
   spec var best_ends = range_list(0, pieces.size)
   for start in reverse 0..pieces.size {
     invariant every i in start..pieces.size + 1 { is_bounded(costs[i], pieces.size - i) }

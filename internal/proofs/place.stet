@@ -2,6 +2,9 @@
 
 part of place
 
+import ../plan { are_ordinary_cards, pieces_of }
+import ../rows { Row, can_hold, has_slack, one_row_fits_across, runs_are_in_order }
+
 spec fn are_in_their_rows(placed: [Placement], plan: Plan) -> Bool {
   every index, card in placed { is_in_its_row(card, index, plan) }
 }

@@ -1,7 +1,25 @@
 // Why straight rows keep the rules. It reads each card as a span along its row and a span across,
 // and leaves the arithmetic to spans.stet.
+//
+// The check allows for rounding of 1e-12 of the scale. The room's slack takes 2.6e-13 of that,
+// widening takes 1.6e-13, and each later step rounds the total up to leave room for its own.
 
 part of place
+
+import ../bands { are_banded, kept_between, members_are_ordinary, row_depth }
+import ../direction { Direction }
+import ../geometry {
+  Point, upright_is_clear, upright_is_inside, upright_offset, upright_part, upright_point,
+}
+import ../input { is_good_card, is_on_side }
+import ../piece { depths_are_the_greatest, is_enough, needed }
+import ../rules { follows, is_copy_of, is_placement_of }
+import ../spacing { product_keeps_order }
+import ../stacking { OnTop }
+import ./spans {
+  Axis, Span, centers_are_in_order, edges_are_in_order, following_carries_on, region_is_clear,
+  region_is_in_range, span_is_in_box,
+}
 
 spec fn lift_of(piece: Piece, band: Band, options: Options) -> F64 {
   if piece.is_selected { min(piece.depth * options.lift, band.headroom) } else { 0.0 }

@@ -25,7 +25,7 @@ proof fn upright_dot(cos: F64, sin: F64, x: F64, y: F64) {
   claim x * cos + y * sin == x and x * -sin + y * cos == y
 }
 
-pub spec fn Frame.is_upright(self) -> Bool {
+internal spec fn Frame.is_upright(self) -> Bool {
   @angle == 0.0
     and @center.x.abs() <= 1e22
     and @center.y.abs() <= 1e22
