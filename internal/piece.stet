@@ -177,5 +177,6 @@ pub fn tight_step(first: Piece, second: Piece, on_top: OnTop) -> F64 {
 // Returns a card's center, given the one before it. However many cards start at the row's start,
 // rounding can't then move one back past it.
 pub fn next_center(center: F64, step: F64, piece: Piece) -> F64 {
-  max(center + step, piece.length / 2.0)
+  // This is in the hottest loop, where `max` would spend a tenth of the time looking for NaNs.
+  if center + step < piece.length / 2.0 { piece.length / 2.0 } else { center + step }
 }

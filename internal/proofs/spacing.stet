@@ -133,8 +133,12 @@ proof fn next_is_no_further(
   room: F64,
   scale: F64,
 ) {
-  spec next = max(center + step, side / 2.0)
-  spec planned_next = max(planned + planned_step, side / 2.0)
+  spec next = if center + step < side / 2.0 { side / 2.0 } else { center + step }
+  spec planned_next = if planned + planned_step < side / 2.0 {
+    side / 2.0
+  } else {
+    planned + planned_step
+  }
 
   require 1e-20 <= scale <= 1e20, 0.0 < side <= room <= 2.1 * scale
   require 0.0 <= center <= planned,
