@@ -1,7 +1,7 @@
 # Notes
 
 ## Open questions
-None.
+- Should a selection be held back if it would show less of the card? When there's too little room to clear it, its neighbor and the row that covers it move off as far as they can. With several rows, or on an arc, that can slide other cards over it. In about one random scene in a thousand less of it shows, by as much as a fifth. For now it opens anyway, and its region stays uncovered.
 
 ## Rules that must always hold
 1. My cards stay in the order that I gave them.
@@ -16,8 +16,9 @@ None.
 
 ## Other rules
 - When not all of the cards fit, the layout has the longest run from the first that does.
-- A face-down card has no required region, and keeps a sliver.
-- A selection uses only spare room, and never adds a row or pushes a card out.
+- A face-down card has no required region, and keeps a sliver. On an arc, it keeps a little more for the bend, as every card does, and strips are measured on the circle through the innermost point of any region.
+- A selection uses only spare room, and never adds a row or pushes a card out. Given enough room, nothing covers any of the selected card.
+- Cards that fit exactly aren't turned away for rounding. The exception is a single row of many thousands of cards of mixed lengths, which can lose its last card if it fits only to twelve digits.
 - The count of cards that fit is for straight rows in which both edges of the cards are in order, with one stacking for all the cards in rows and one for the rows. A curve never changes it. So a narrow card never sits wholly inside a wide neighbor, even if that would save room.
 - Cards are rectangles. A point on an edge is on the card, and so is a point in a corner that the caller draws rounded. The edge of a card that lies over another belongs to the upper one, for picking and for letting go.
 - A new card goes in the nearest row, after each card whose strip of that row the point is more than halfway along. So does a dragged card that's let go over another card or over none, even just off its own raised edge.

@@ -68,20 +68,36 @@ As a row gets tighter, face-down cards close first, then face-up cards, then the
 Arranging a hand of 13 took 3 µs, 1,000 cards took 3 ms, and 10,000 took under a second. The time grows with the square of the number shown, so 50,000 took 11 s.
 
 ## What's proved, checked and tested
-**Proved**
-- `pick` returns a card that covers the point, with no card above it that does, and returns none only if no card covers it. It never panics. The test of whether one card covers a point is only tested.
+Where it says *ordinary sizes*, the box's largest coordinate is from 10⁻²⁰ to 10²⁰, and no card is larger than 10²⁰. Beyond that, the prover can't follow the rounding.
+
+**Proved for any input**
+- `arrange` fails for malformed input, and for nothing else. Which `Problem` it gives is only tested.
+- The layout has your cards from the first, at their own sizes and with their own regions. Rows are numbered in order from 0, and the draw order has each card once.
 - The count in the result is the number of cards in its layout, and the result is `:fits` exactly when that's all of them.
+- Nothing in `arrange` can panic but the check that's described below.
+- `pick` returns a card that covers the point, with no card above it that does, and returns none only if no card covers it. It never panics.
 - A card that's let go at a point that it covers, and that no card above it covers, goes back at its own index. Those are the points where `pick` gives that card.
 - `drop_index` and `move_index` return an index that you can insert at, and `move_index` never panics for a card of the layout and a finite point. For a new card, or one that's let go anywhere else, that it's the right index is only tested.
 
-**Checked on every call.** `arrange` panics rather than return a layout that breaks one of these. The geometry that the check uses is only tested.
-- The cards are yours, at their own sizes, and each is further along its row than the one before, or in the next row.
-- Every card is inside the box, and no card covers a region. Both allow for rounding of 10⁻¹² times the box's largest coordinate.
-- The draw order has each card once.
+**Proved for ordinary sizes**
+- If the options rule out an arc, the check below always passes. So the cards are in order and inside the box, every region is uncovered, and `arrange` never panics. That's with `curve: :line` or `:arc(0.0)`, or `:auto` in a vertical row, for up to ten million cards, whichever is selected. It doesn't cover `:auto` in a horizontal row, which is the default.
+- No allowed stacking and no choice of straight rows holds more cards than the count, on any curve. This goes by the package's own measure of the least room that a row takes, and it's only tested that the measure asks for no more than it has to. Apart from that measure, the count is 0 only if there are no cards, or the first is larger than the box.
+- An upright card covers just the points that are within half its width and half its height of its center. A turned card covers the points where it's drawn and no others, to within 10⁻¹³ of the largest number involved.
+- The check's geometry means what it should, to within a rounding. A card that it finds inside the box has no part outside, a region that it finds clear shares no point with the other card, and a region's frame is where that region is drawn.
+- For turned cards, the last two take it as given that an angle's sine and cosine make a vector of length 1. That's only tested.
 
-**Only tested,** by examples and on random scenes
-- That check never fails.
-- The count is as high as any stacking and any choice of straight rows allows, by comparison with a search of them all. NOTES.md says which layouts those are.
+**Checked on every call.** `arrange` panics rather than return a layout that breaks one of these. Where an arc is allowed, or sizes aren't ordinary, it's only tested that this never happens.
+- Each card is further along its row than the one before, or it's in the next row, and the edge that it lines up on is further across.
+- Every card is inside the box, and no card covers a region. Both allow for rounding of 10⁻¹² times the box's largest coordinate.
+
+**Only tested,** by examples and on random scenes with lines and arcs, in all four directions
+- On an arc, every card is in order with all the others, and not just with the one before it.
+- Face-down cards are squeezed first, with mixed sizes, groups and a selection. The gaps between groups close after them.
+- A selected card's neighbor moves off it when its row has room to give, and in a large box all of it shows.
+- A selection leaves every card in its row, and a corner of each one showing.
 - The exposed shapes agree with `pick`.
-- Face-down cards are squeezed first, and a selection leaves every card in its row.
-- The choice of curve, the gaps between groups and the opening around the selected card.
+- The choice of curve, and of where the rows break.
+
+The count is also compared with a search of every stacking and every choice of rows, for small hands that run right. NOTES.md says which layouts those are.
+
+The proofs' lemmas are in internal/proofs/. To read a module without them, run `stet doc internal/place.stet --code`.
