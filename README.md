@@ -68,7 +68,7 @@ As a row gets tighter, face-down cards close first, then face-up cards, then the
 Arranging a hand of 13 took 3 µs, 1,000 cards took 3 ms, and 10,000 took under a second. The time grows with the square of the number shown, so 50,000 took 11 s.
 
 ## What's proved, checked and tested
-Where it says *ordinary sizes*, the box's largest coordinate is from 10⁻²⁰ to 10²⁰, and no card is larger than 10²⁰. Beyond that, the prover can't follow the rounding.
+Where it says *ordinary sizes*, the box's largest coordinate is from 10⁻²⁰ to 10²⁰, and no card or point goes beyond 10²⁰. Beyond that, the prover can't follow the rounding.
 
 **Proved for any input**
 - `arrange` fails for malformed input, and for nothing else. Which `Problem` it gives is only tested.
