@@ -4,20 +4,7 @@
 import cardfan { Card, Options, Rect, arrange }
 import random
 import ./helpers { box_of, faces, fitted }
-import ./scenes { Scene, between, outline, random_scene }
-
-fn scaled_rect(rect: Rect, x: F64, y: F64) -> Rect {
-  Rect { x: rect.x * x, y: rect.y * y, width: rect.width * x, height: rect.height * y }
-}
-
-fn scaled(card: Card, x: F64, y: F64) -> Card {
-  face = match card.face {
-    :up(region) => cardfan.Face.up(scaled_rect(region, x, y))
-    :down => :down
-  }
-
-  Card { ..card, width: card.width * x, height: card.height * y, face }
-}
+import ./scenes { Scene, between, outline, random_scene, scaled, scaled_rect }
 
 test "the unit of length doesn't matter" (seed: u64) {
   scene = random_scene(seed)

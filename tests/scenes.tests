@@ -71,6 +71,46 @@ pub fn random_scene(seed: u64) -> Scene {
   Scene { cards, box, options }
 }
 
+// A few kinds of card whose lengths are all small whole numbers, so that ties are common.
+pub fn whole_scene(seed: u64) -> Scene {
+  var rng = random.new(seed)
+  kinds = List.filled_by(1 + rng.below(3), _ => whole_card(edit rng))
+  cards = List.filled_by(1 + rng.below(20), _ => {
+    card = one_of(edit rng, kinds)
+    Card { ..card, face: if rng.below(4) == 0 { :down } else { card.face } }
+  })
+
+  box = Rect { width: F64(8 + rng.below(16)), height: F64(8 + rng.below(24)) }
+  options = Options { ..random_scene(seed).options, selected: none, sliver: 0.125 }
+  Scene { cards, box, options }
+}
+
+fn whole_card(edit rng: random.Rng) -> Card {
+  (width, height) = (1 + rng.below(8), 1 + rng.below(8))
+  (x, y) = (rng.below(width), rng.below(height))
+  region = Rect {
+    x: F64(x),
+    y: F64(y),
+    width: F64(1 + rng.below(width - x)),
+    height: F64(1 + rng.below(height - y)),
+  }
+
+  Card.face_up(F64(width), F64(height), region)
+}
+
+pub fn scaled_rect(rect: Rect, x: F64, y: F64) -> Rect {
+  Rect { x: rect.x * x, y: rect.y * y, width: rect.width * x, height: rect.height * y }
+}
+
+pub fn scaled(card: Card, x: F64, y: F64) -> Card {
+  face = match card.face {
+    :up(region) => cardfan.Face.up(scaled_rect(region, x, y))
+    :down => :down
+  }
+
+  Card { ..card, width: card.width * x, height: card.height * y, face }
+}
+
 pub type Shape = one_line | lines | one_arc | arcs
 
 fn shape_of(layout: Layout) -> Shape? {
