@@ -23,8 +23,9 @@
 - Cards are rectangles. A point on an edge is on the card, and so is a point in a corner that the caller draws rounded. The edge of a card that lies over another belongs to the upper one, for picking and for letting go.
 - A new card goes in the nearest row, after each card whose strip of that row the point is more than halfway along. So does a dragged card that's let go over another card or over none, even just off its own raised edge.
 - A row's cards line up at the top, or at the bottom if earlier rows are on top. In a vertical row, that's the left or the right.
-- When the stacking is left open, it's the one that shows the most cards, then takes the fewest rows, and then needs the least of each card to show. So it can change as cards are added.
+- When the stacking is left open, it's the one that shows the most cards, then takes the fewest rows, and then needs the least of each card to show. So it can change as cards are added. On a tie, later cards are on top.
 - There are as few rows as the box's length allows. They break between groups where that takes no extra row, and are otherwise about even. If cards of mixed depths don't fit that way, the rows are whichever take the least depth.
+- A layout looks the same in any unit and wherever its box is, since choices that differ only by rounding count as a tie.
 - Groups are runs of neighbors. Cards are never sorted into them.
 - The rows are centered across the box, and overlap only when they have to. Room for a lift is set aside even when nothing is selected.
 - An arc bulges upward, or to the left in a vertical row. It's flattened until it leaves two thirds of the spare room that a line would have. A row of fewer than 11 cards gets only part of the greatest angle.

@@ -96,7 +96,7 @@ Where it says *ordinary sizes*, the box's largest coordinate is from 10⁻²⁰ 
 - A selected card's neighbor moves off it when its row has room to give, and in a large box all of it shows.
 - A selection leaves every card in its row, and a corner of each one showing.
 - The exposed shapes agree with `pick`.
-- The choice of curve, and of where the rows break.
+- The choice of curve, of stacking and of where the rows break, and that none of them depends on the unit or on where the box is.
 
 The count is also compared with a search of every stacking and every choice of rows, for small hands that run right. NOTES.md says which layouts those are.
 

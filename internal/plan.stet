@@ -2,9 +2,10 @@
 
 import ./card { Card }
 import ./options { Options }
-import ./piece { Piece, are_ordinary, is_ordinary_card }
+import ./piece { Piece, is_ordinary_card }
 import ./rows {
   Room, Row, are_runs, can_hold, cards_in, later_cards_are_ignored, suit, runs_are_in_order, split,
+  tie_margin,
 }
 import ./stacking { Stacking, allowed }
 import ./track { Track }
@@ -62,7 +63,8 @@ pub fn Plan.shortest_length(self) -> F64 {
   @pieces.map(piece => piece.length).min() else panic("the plan has no cards")
 }
 
-// Returns the plan that shows the most cards, in the fewest rows, with the most room to spare.
+// Returns the plan that shows the most cards, in the fewest rows, with the most room to spare. On
+// a tie, it has the more usual stacking.
 pub fn best_plan(cards: [Card], room: Room, options: Options) -> Plan {
   claim result.pieces.size <= cards.size
   claim if are_ordinary_cards(cards, room, options) {
@@ -75,30 +77,32 @@ pub fn best_plan(cards: [Card], room: Room, options: Options) -> Plan {
 
   claim never panics
 
-  plans = allowed(options.on_top).map(stacking => plan_for(cards, stacking, room, options))
-  best = plans.min_by(plan => plan.rank()) else panic("no stacking is allowed")
-  prove if are_ordinary_cards(cards, room, options) {
-    every plan in plans { plan.fits() }
+  var plans = allowed(options.on_top).map(stacking => plan_for(cards, stacking, room, options))
+  var best = 0
+  for i in 1..plans.size {
+    invariant best < plans.size
+    invariant every plan in plans[..i] { plan.pieces.size <= plans[best].pieces.size }
+
+    if plans[i].is_better_than(plans[best]) { best = i }
   }
 
-  prove if are_ordinary_cards(cards, room, options) {
-    every plan in plans { plan.pieces.size <= best.pieces.size }
-  }
-
-  best
+  plans.swap_remove(best)
 }
 
-fn Plan.rank(self) -> (Int, Size, F64, F64) {
-  claim result.0 == -@pieces.size
-
-  // `min_by` would pass over a plan whose rank has a NaN.
-  claim if are_ordinary(@pieces) { result.2 >= 0.0 and result.3 >= 0.0 }
+fn Plan.is_better_than(self, other: Plan) -> Bool {
+  claim if @pieces.size != other.pieces.size { result == (@pieces.size > other.pieces.size) }
   claim never panics
 
-  kept_length = @pieces.sum(piece => piece.kept_length)
-  kept_depth = @pieces.sum(piece => piece.kept_depth)
-  (-@pieces.size, @rows.size, kept_length, kept_depth)
+  if @pieces.size != other.pieces.size { return @pieces.size > other.pieces.size }
+  if @rows.size != other.rows.size { return @rows.size < other.rows.size }
+
+  length_saved = other.kept_length() - @kept_length()
+  if length_saved.abs() > tie_margin(@room.length, @pieces.size) { return length_saved > 0.0 }
+  other.kept_depth() - @kept_depth() > tie_margin(@room.depth, @pieces.size)
 }
+
+fn Plan.kept_length(self) -> F64 { @pieces.sum(piece => piece.kept_length) }
+fn Plan.kept_depth(self) -> F64 { @pieces.sum(piece => piece.kept_depth) }
 
 fn plan_for(cards: [Card], stacking: Stacking, room: Room, options: Options) -> Plan {
   claim result.pieces.size <= cards.size

@@ -21,6 +21,10 @@ pub spec fn has_slack(side: F64, room: F64, scale: F64) -> Bool {
   0.0 <= side <= room <= 2.1 * scale and room <= side + scale * 2.6e-13
 }
 
+// Returns how far apart rounding can put two sums over `count` cards, along a side of the room.
+// Choices that are this close are a tie, or a layout would flicker as its box moved.
+pub fn tie_margin(side: F64, count: Size) -> F64 { side * F64(count) * 1e-12 }
+
 // The cards in `start..end`.
 pub data Row { start: Size, end: Size }
 
@@ -47,10 +51,14 @@ pub fn split(pieces: [Piece], stacking: Stacking, room: Room) -> List<Row> {
     return [Row { start: 0, end: pieces.size }]
   }
 
-  shallowest = shallowest_rows(pieces, stacking, room)
+  shallowest = shallowest_rows(pieces, stacking, room, margin: 0.0)
   count = shallowest.last()?.end else return []
   tidiest = tidiest_rows(pieces[..count], stacking, room)
-  if fit_across(pieces, tidiest, stacking, room) { tidiest } else { shallowest }
+  if fit_across(pieces, tidiest, stacking, room) { return tidiest }
+
+  // The count needs the exact search, but that lets rounding break the ties.
+  steady = shallowest_rows(pieces, stacking, room, tie_margin(room.depth, count))
+  if steady.last()?.end == count { steady } else { shallowest }
 }
 
 // Returns the end of the longest row that begins at `start` and fits in the room by itself.
@@ -129,12 +137,13 @@ fn fit_across(pieces: [Piece], rows: [Row], stacking: Stacking, room: Room) -> B
 data Break { used: F64, previous: Size }
 
 // Filling each row in turn isn't enough, since two deep cards take less room in one row than in
-// two. So this finds the least depth that reaches each break.
-fn shallowest_rows(pieces: [Piece], stacking: Stacking, room: Room) -> List<Row> {
+// two. So this finds the least depth that reaches each break, ignoring gains of up to `margin`.
+fn shallowest_rows(pieces: [Piece], stacking: Stacking, room: Room, margin: F64) -> List<Row> {
+  spec is_exact = suit(pieces, stacking, room) and margin == 0.0
   claim can_hold(result, pieces, stacking, room)
   claim every i in 0..cards_in(result, result.size) { not is_too_large(pieces[i], room) }
   claim every rows: List<Row> {
-    if suit(pieces, stacking, room) and can_hold(rows, pieces, stacking, room) {
+    if is_exact and can_hold(rows, pieces, stacking, room) {
       cards_in(rows, rows.size) <= cards_in(result, result.size)
     }
   }
@@ -144,7 +153,7 @@ fn shallowest_rows(pieces: [Piece], stacking: Stacking, room: Room) -> List<Row>
   var breaks: List<Break> = [Break { used: 0.0, previous: 0 }]
   for start in 0..pieces.size {
     invariant are_linked(breaks, start, pieces, stacking, room)
-    invariant if suit(pieces, stacking, room) { are_least(breaks, start, pieces, stacking, room) }
+    invariant if is_exact { are_least(breaks, start, pieces, stacking, room) }
 
     before = breaks.get(start)?.used else break
     var depth = 0.0, kept_depth = 0.0
@@ -153,7 +162,7 @@ fn shallowest_rows(pieces: [Piece], stacking: Stacking, room: Room) -> List<Row>
       invariant identical(before, breaks[start].used)
       invariant identical(depth, depth_of(pieces[start..last]))
         and identical(kept_depth, kept_depth_of(pieces[start..last]))
-      invariant if suit(pieces, stacking, room) {
+      invariant if is_exact {
         are_least(breaks, start, pieces, stacking, room) and every end in start + 1..last + 1 {
           has_tried(breaks, start, end, pieces, stacking, room)
         }
@@ -166,7 +175,7 @@ fn shallowest_rows(pieces: [Piece], stacking: Stacking, room: Room) -> List<Row>
       used = depth_after(before, depth, kept_depth, stacking, room) else break
       if last + 1 == breaks.size {
         breaks.push(Break { used, previous: start })
-      } else if used < breaks[last + 1].used {
+      } else if is_gain(used, breaks[last + 1].used, margin) {
         breaks[last + 1] = Break { used, previous: start }
       }
     }
@@ -182,7 +191,7 @@ fn shallowest_rows(pieces: [Piece], stacking: Stacking, room: Room) -> List<Row>
 
   proof linked_rows_fit(rows.reversed(), breaks, pieces, stacking, room)
   prove every other: List<Row> {
-    if suit(pieces, stacking, room) and can_hold(other, pieces, stacking, room) {
+    if is_exact and can_hold(other, pieces, stacking, room) {
       cards_in(other, other.size) < breaks.size
     }
   } by {
@@ -190,6 +199,12 @@ fn shallowest_rows(pieces: [Piece], stacking: Stacking, room: Room) -> List<Row>
   }
 
   rows.reversed()
+}
+
+fn is_gain(used: F64, best: F64, margin: F64) -> Bool {
+  claim if margin == 0.0 { result == (used < best) }
+
+  used + margin < best
 }
 
 data Cost { rows: Int, split_groups: Int }
@@ -247,7 +262,12 @@ fn tidiest_rows(pieces: [Piece], stacking: Stacking, room: Room) -> List<Row> {
     }
 
     // On a tie, the earlier row is the longer.
-    end = ends.min_by(end => (length_left[end] - even_rest).abs()) else panic("no end has the cost")
+    var end = ends.first() else panic("no end has the cost")
+    for other in ends {
+      gain = (length_left[end] - even_rest).abs() - (length_left[other] - even_rest).abs()
+      if gain > tie_margin(room.length, pieces.size) { end = other }
+    }
+
     rows.push(Row { start, end })
     start = end
   }
