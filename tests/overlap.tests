@@ -1,7 +1,9 @@
 // How the room across the box is shared among rows.
 
-import cardfan { Card, Options, Rect }
+import cardfan { Card, Direction, Options, Rect }
 import ./helpers { box_of, face, fitted, tops }
+import ./scenes { Scene, scene_of }
+import ./strips { across, edge_middle, needed, side_along }
 
 // The box is one card wide, so each card has a row to itself.
 fn tops_in(cards: [Card], depth: F64, options: Options) -> List<F64> {
@@ -29,4 +31,72 @@ test "short rows use the room beside a tall one, whichever are on top" {
 test "no rows overlap in a box that's as deep as all of them" {
   whole = Card.face_up(100.0, 140.0, Rect { width: 100.0, height: 140.0 })
   expect tops_in([face, whole, face], 420.0, Options { lift: 0.0 }) == [0.0, 140.0, 280.0]
+}
+
+// A straight row, measured across the box from the edge that it lines up on.
+data Tier {
+  start: F64,  // It's 0 for the row that's at the bottom of the pile.
+  depth: F64,
+  least: F64,  // What its regions and slivers need.
+  shown: F64,  // It's over `depth` if the row on top of it has parted from it.
+  has_selected: Bool,
+}
+
+// Returns the rows from the bottom of the pile to the top. No card may be lifted.
+fn tiers_of(scene: Scene) -> List<Tier> {
+  (options, layout) = (scene.options, scene.layout())
+  rows = layout.draw_order.chunks_by(index => layout.cards[index].row)
+  is_near_edge = layout.cards[rows[0][0]].row == 0
+  inward = across(options.direction, 0.0) * if is_near_edge { 1.0 } else { -1.0 }
+  edges =
+    rows.map(row => edge_middle(layout.cards[row[0]], options.direction, is_near_edge).dot(inward))
+
+  List.filled_by(rows.size, i => {
+    cards = rows[i].map(index => scene.cards[index])
+    depth = cards.map(card => side_along(card, inward)).max() else panic("empty row")
+    Tier {
+      start: edges[i] - edges[0],
+      depth,
+      least: cards.map(card => needed(card, inward, options.sliver)).max() else panic("empty row"),
+      shown: if i + 1 < rows.size { edges[i + 1] - edges[i] } else { depth },
+      has_selected: rows[i].any(index => options.selected == index),
+    }
+  })
+}
+
+fn Tier.is_covered(self) -> Bool { @shown < @depth - 1e-6 }
+fn Tier.has_air(self) -> Bool { @shown > @depth + 1e-6 }
+fn Tier.has_room_to_give(self) -> Bool { @shown > @least + 1e-6 }
+
+// Says whether a row has to be as covered as it is: some row above it has reached the side of the
+// box, and no row beneath that one could give way.
+fn has_to_be_covered(at: Size, tiers: [Tier], scene: Scene, could_give: fn(Size) -> Bool) -> Bool {
+  side = if scene.options.direction is :right | :left { scene.box.height } else { scene.box.width }
+  lift = scene.options.lift * max(tiers[0].depth, tiers[tiers.size - 1].depth)
+  any above in at + 1..tiers.size {
+    tiers[above].start + tiers[above].depth + lift >= side - 1e-6
+      and every i in 0..above { not could_give(i) }
+  }
+}
+
+fn scene_of_lines(direction: Direction, lift: F64, seed: u64) -> Scene {
+  scene = scene_of(:lines, direction, seed)
+  Scene { ..scene, options: Options { ..scene.options, lift, curve: :line } }
+}
+
+test "straight rows overlap only when they have to" (seed: u64) {
+  scene = scene_of_lines(each(Direction.all), each(0.0, 0.15), seed).unselected()
+  tiers = tiers_of(scene)
+  for at, tier in tiers {
+    if tier.is_covered() {
+      expect has_to_be_covered(at, tiers, scene, i => tiers[i].has_air())
+    }
+  }
+}
+
+test "the selected card's row is covered only when no other row could give way" (seed: u64) {
+  scene = scene_of_lines(each(Direction.all), 0.0, seed)
+  tiers = tiers_of(scene)
+  at = tiers.find_where(tier => tier.has_selected and tier.is_covered()) else return
+  expect has_to_be_covered(at, tiers, scene, i => i != at and tiers[i].has_room_to_give())
 }
