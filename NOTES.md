@@ -27,7 +27,7 @@
 - There are as few rows as the box's length allows. They break between groups where that takes no extra row, and are otherwise about even. If cards of mixed depths don't fit that way, the rows are whichever take the least depth.
 - A layout looks the same in any unit and wherever its box is, since choices that differ only by rounding count as a tie.
 - Groups are runs of neighbors. Cards are never sorted into them.
-- The rows are centered across the box, and overlap only when they have to. Room for a lift is set aside even when nothing is selected.
+- The rows are centered across the box, and overlap only when they have to. An arc's bend, the opening around a selected card and the first row's lift get their room first, and the lift does even when nothing is selected.
 - An arc bulges upward, or to the left in a vertical row. It's flattened until it leaves two thirds of the spare room that a line would have. A row of fewer than 11 cards gets only part of the greatest angle.
 - On an arc, each row is centered, and `align` moves the whole fan.
 - The selected card keeps its layer, and selecting it doesn't change the curve. Selecting a card that didn't fit does nothing, and an index past the last card is refused.

@@ -94,6 +94,7 @@ Where it says *ordinary sizes*, the box's largest coordinate is from 10⁻²⁰ 
 - On an arc, every card is in order with all the others, and not just with the one before it.
 - Face-down cards are squeezed first, with mixed sizes, groups and a selection. The gaps between groups close after them.
 - A selected card's neighbor moves off it when its row has room to give, and in a large box all of it shows.
+- Straight rows overlap only when they have to, and the selected card's row is the last to be covered.
 - A selection leaves every card in its row, and a corner of each one showing.
 - The exposed shapes agree with `pick`.
 - The choice of curve, of stacking and of where the rows break, and that none of them depends on the unit or on where the box is.

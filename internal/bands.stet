@@ -4,15 +4,11 @@ part proofs/bands
 
 import ./options { Options }
 import ./piece {
-  are_ordinary, deepest, deepest_kept, depth_of, depths_are_the_greatest, greatest,
-  greatest_is_greatest, greatest_of, kept_depth_of,
+  are_ordinary, deepest, deepest_kept, depth_of, depths_are_the_greatest, greatest, kept_depth_of,
 }
 import ./plan { Plan }
 import ./rows { Row, bottom_of, depth_used, has_slack, last_fits, sum_keeps_order }
-import ./spacing {
-  Demand, are_positions, are_tight, error_after, is_growth, is_widened, margin, product_keeps_order,
-  widen, widened_is_in_range, widening_adds_up, widening_starts,
-}
+import ./spacing { Demand, margin }
 import ./stacking { OnTop }
 import ./track { Track }
 
@@ -26,13 +22,15 @@ pub data Band {
 // What's wanted of the distance from one row's baseline to the next one's.
 data Gap {
   tight: F64,
+  clear: F64,  // At this, the rows no longer overlap.
   relaxed: F64,
   under_lift: F64,  // How much of it a card that's lifted from the second row has to leave.
-  wish: Wish,
+  is_lower_selected: Bool,
+  is_upper_selected: Bool,
 }
 
 // In the order that they're granted.
-type Wish = uncover_selected | part_from_selected | spread
+type Wish = uncover_selected | part_from_selected | uncover | spread
 
 fn Gap.between(first: Row, second: Row, plan: Plan, track: Track, options: Options) -> Gap {
   proved require first.start < first.end <= second.start < second.end <= plan.pieces.size
@@ -40,11 +38,8 @@ fn Gap.between(first: Row, second: Row, plan: Plan, track: Track, options: Optio
     members_are_ordinary(first, plan)
     members_are_ordinary(second, plan)
     spec lower = plan.members(plan.stacking.between_rows.lower_first(first, second).0)
-    spec wanted = depth_of(lower) * (1.0 + margin) + depth_of(plan.members(second)) * options.lift
-    wanted_is_in_range(depth_of(lower), depth_of(plan.members(second)), options.lift)
     line_adds_nothing(track, kept_depth_of(lower))
     line_adds_nothing(track, depth_of(lower))
-    line_adds_nothing(track, wanted)
   }
 
   claim never panics
@@ -54,16 +49,22 @@ fn Gap.between(first: Row, second: Row, plan: Plan, track: Track, options: Optio
   clear = deepest(plan.members(lower))
   Gap {
     tight: track.row_step(tight),
+    clear: track.row_step(clear),
     relaxed: track.row_step(clear * (1.0 + margin) + full_lift(second, plan, options)),
     // There's no sense in lifting a card further under the row before it.
     under_lift: track.row_step(if lower == first { tight } else { clear }),
-    wish: if has_selected(plan, lower) {
-      :uncover_selected
-    } else if has_selected(plan, upper) {
-      :part_from_selected
-    } else {
-      :spread
-    },
+    is_lower_selected: has_selected(plan, lower),
+    is_upper_selected: has_selected(plan, upper),
+  }
+}
+
+// Returns the distance that a wish wants, which is the least if the wish isn't about this gap.
+fn Gap.step_for(self, wish: Wish) -> F64 {
+  match wish {
+    :uncover_selected => if @is_lower_selected { @relaxed } else { @tight }
+    :part_from_selected => if @is_upper_selected { @relaxed } else { @tight }
+    :uncover => @clear
+    :spread => @relaxed
   }
 }
 
@@ -136,119 +137,125 @@ pub fn bands_of(plan: Plan, track: Track, depth: F64, options: Options) -> List<
   claim never panics
 
   gaps = gaps_of(plan, track, options)
-  var bands = tight_bands(plan, track, gaps)
-  spec tight = bands
-  spec reach = greatest_of(bottoms(bands))
-  spare = max(depth - extent(bands), 0.0)
+  tight = tight_bands(plan, track, gaps)
 
   // This is set aside even when nothing is selected, so that a selection doesn't shift the row.
+  spare = max(depth - extent(tight), 0.0)
   first_lift = min(full_lift(plan.rows[0], plan, options), spare / F64(plan.rows.size))
-  prove if is_straight {
-    is_set_aside(first_lift, reach, depth, scale)
-      and are_tight(baselines(tight), spare - first_lift, scale)
-  } by {
-    room_is_set_aside(tight, reach, first_lift, plan, depth, options)
-  }
+  wanted = spread_bands(tight, gaps, depth - first_lift, plan.stacking.between_rows)
+  top = max((depth - extent(wanted)) / 2.0, first_lift)
+  lines = held_lines(wanted.map(band => band.baseline + top), tight, gaps, plan, depth)
 
-  tight_lines = bands.map(band => band.baseline)
-  lines = spread_lines(tight_lines, gaps, spare - first_lift, plan.room.scale)
-  prove if is_straight {
-    is_widened(lines, 0.0, baselines(tight), spare - first_lift, error_after(3, scale))
-  } by {
-    prove every i, row in plan.rows { i < row.end }
-  }
-
-  for i, line in lines { bands[i].baseline = line }
-
-  spec spread = bands
-  spec spread_reach = greatest_of(bottoms(bands))
-  top = max((depth - extent(bands)) / 2.0, first_lift)
-  for i, edit band in bands {
-    invariant every k in i..bands.size { identical(bands[k], spread[k]) }
-    invariant if track.arc is none {
-      every k in 0..i { bands[k].is_moved(k, tight, lines, gaps, top) }
-    }
-
-    band.baseline += top
-    band.headroom = band.baseline - band.above
-    if i > 0 {
-      free = max(lines[i] - lines[i - 1] - gaps[i - 1].under_lift, 0.0)
-      band.headroom = min(band.headroom, free * track.slant())
-    }
-  }
-
+  bands = List.filled_by(lines.size, i => band_at(i, lines, tight, gaps, track))
   prove if is_straight { are_banded(bands, plan, depth) } by {
-    prove every k in 0..tight.size {
-      identical(spread[k].baseline + spread[k].below, lines[k] + tight[k].below)
-    }
-
-    moved_bands_fit(bands, tight, lines, gaps, reach, spread, spread_reach, first_lift, plan, depth)
+    held_bands_fit(bands, lines, tight, gaps, plan, track, depth)
   }
 
   bands
 }
 
-// Moves the rows' baselines apart, as far as `spare` allows.
-fn spread_lines(
-  take tight: List<F64>,
-  gaps: [Gap],
-  first_spare: F64,
-  scale: ProofOnly<F64>,
-) -> List<F64> {
-  proved require gaps.size == tight.size - 1
-  spec was_tight = old tight
-  spec is_straight = are_tight(was_tight, first_spare, scale)
-    and first_spare >= 0.0
-    and gaps.size <= 10_000_000
-    and every gap in gaps { 0.0 <= gap.relaxed <= 1e21 }
-  claim result.size == was_tight.size
+fn band_at(i: Size, lines: [F64], tight: [Band], gaps: [Gap], track: Track) -> Band {
+  proved require i < lines.size, lines.size == tight.size == gaps.size + 1
+
+  var headroom = lines[i] - tight[i].above
+  if i > 0 {
+    free = max(lines[i] - lines[i - 1] - gaps[i - 1].under_lift, 0.0)
+    headroom = min(headroom, free * track.slant())
+  }
+
+  Band { ..tight[i], baseline: lines[i], headroom }
+}
+
+// Rounding builds up over thousands of rows, so this holds each baseline between its limits.
+fn held_lines(wanted: [F64], tight: [Band], gaps: [Gap], plan: Plan, depth: F64) -> List<F64> {
+  proved require wanted.size == tight.size == gaps.size + 1
+  spec is_straight = are_straight_bands(tight, gaps, plan, depth)
+  claim result.size == tight.size
   claim if is_straight {
-    is_widened(result, 0.0, was_tight, first_spare, error_after(3, scale))
+    every i in 0..result.size { is_held(i, result, tight, plan, depth) }
   }
 
   claim never panics
 
-  var lines = tight, spare = first_spare
-  prove if is_straight {
-    is_widened(lines, spare, was_tight, spare, error_after(0, scale))
-  }
-
-  for turn, wish in Wish.all {
-    // Each wish adds a little rounding, but no more for many rows than for a few.
+  var lines = copy wanted
+  for i in reverse 0..tight.size {
+    invariant lines.size == tight.size
     invariant if is_straight {
-      is_widened(lines, spare, was_tight, first_spare, error_after(turn, scale))
+      every k in i..lines.size { is_held(k, lines, tight, plan, depth) }
     }
 
-    growth = List.filled_by(gaps.size, i => {
-      if gaps[i].wish == wish { max(gaps[i].relaxed - (lines[i + 1] - lines[i]), 0.0) } else { 0.0 }
-    })
-
+    var latest = depth - tight[i].below
+    if i < gaps.size { latest = min(latest, lines[i + 1] - gaps[i].tight) }
     spec was = lines
-    spec was_spare = spare
-    prove if is_straight { are_positions(was, was_spare, scale) and is_growth(growth) } by {
-      widened_is_in_range(was, was_spare, was_tight, first_spare, turn, scale)
-      prove every i in 0..gaps.size { 0.0 <= growth[i] <= 1e22 } by {
-        growth_is_in_range(gaps[i].relaxed, was[i], was[i + 1], scale)
-      }
-    }
-
-    spare = widen(edit lines, growth, spare, scale)
-    prove if is_straight {
-      is_widened(lines, spare, was_tight, first_spare, error_after(turn + 1, scale))
-    } by {
-      widening_adds_up(lines, spare, was, was_spare, was_tight, first_spare, turn, scale)
-    }
-  }
-
-  prove if is_straight {
-    is_widened(lines, 0.0, was_tight, first_spare, error_after(3, scale))
-  } by {
-    prove every line in lines { line + 0.0 <= line + spare } by {
-      sum_keeps_order(line, 0.0, line, spare)
+    lines[i] = max(if wanted[i] < latest { wanted[i] } else { latest }, tight[i].baseline)
+    prove if is_straight { is_held(i, lines, tight, plan, depth) } by {
+      next_line_is_held(i, lines, was, latest, wanted[i], tight, gaps, plan, depth)
     }
   }
 
   lines
+}
+
+// Moves the rows apart, as far as they wish and `room` allows.
+fn spread_bands(tight: [Band], gaps: [Gap], room: F64, on_top: OnTop) -> List<Band> {
+  proved require gaps.size == tight.size - 1
+  claim result.size == tight.size
+  claim never panics
+
+  steps = match on_top {
+    :later => steps_up_pile(tight, gaps, room)
+    :earlier => steps_up_pile(tight.reversed(), gaps.reversed(), room).reversed()
+  }
+
+  var bands = copy tight
+  for i, step in steps {
+    bands[i + 1].baseline = max(bands[i + 1].above, bands[i].baseline + step)
+  }
+
+  bands
+}
+
+// Returns the distances between rows that are listed from the bottom of the pile to the top.
+fn steps_up_pile(bands: [Band], gaps: [Gap], room: F64) -> List<F64> {
+  proved require gaps.size == bands.size - 1
+  claim result.size == gaps.size
+  claim never panics
+
+  limits = bands[1..].map(band => room - band.above - band.below)
+  var steps = gaps.map(gap => gap.tight)
+  for wish in Wish.all {
+    growth = List.filled_by(gaps.size, i => max(gaps[i].step_for(wish) - steps[i], 0.0))
+    grow(edit steps, growth, limits)
+  }
+
+  steps
+}
+
+// Adds the same fraction of its `growth` to each step, until a running sum of them meets its limit.
+// That stops only the steps in that sum, since shallow rows have room to part beside a deep one.
+fn grow(edit steps: [F64], growth: [F64], limits: [F64]) {
+  proved require steps.size == growth.size == limits.size
+  claim never panics
+
+  var from = 0, before = 0.0
+  while from < steps.size {
+    decreases steps.size - from
+
+    var to = steps.size, fraction = 1.0, sum = before, wanted = 0.0
+    for i in from..steps.size {
+      sum += steps[i]
+      wanted += growth[i]
+      spare = max(limits[i] - sum, 0.0)
+      if spare < wanted * fraction { (to, fraction) = (i + 1, spare / wanted) }
+    }
+
+    for i in from..to {
+      steps[i] += growth[i] * fraction
+      before += steps[i]
+    }
+
+    from = to
+  }
 }
 
 fn tight_bands(plan: Plan, track: Track, gaps: [Gap]) -> List<Band> {
@@ -278,7 +285,6 @@ fn tight_bands(plan: Plan, track: Track, gaps: [Gap]) -> List<Band> {
 
 // The last row isn't always the one that reaches furthest.
 fn extent(bands: [Band]) -> F64 {
-  claim identical(result, greatest_of(bottoms(bands)))
   claim never panics
 
   greatest(bands, band => band.baseline + band.below)

@@ -132,7 +132,7 @@ pub spec fn kept_depth_of(pieces: [Piece]) -> F64 {
   greatest_of(pieces.map(piece => piece.kept_depth))
 }
 
-pub spec fn greatest_of(lengths: [F64]) -> F64 {
+spec fn greatest_of(lengths: [F64]) -> F64 {
   last = lengths.last() else return 0.0
   max(greatest_of(lengths[..lengths.size - 1]), last)
 }

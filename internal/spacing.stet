@@ -15,7 +15,7 @@ pub const margin = 0.05
 
 // Widens each gap between `positions` by its `growth`, or by the same fraction of each if `spare`
 // doesn't cover them all. Returns the room that's left.
-pub fn widen(edit positions: [F64], growth: [F64], spare: F64, scale: ProofOnly<F64>) -> F64 {
+fn widen(edit positions: [F64], growth: [F64], spare: F64, scale: ProofOnly<F64>) -> F64 {
   require growth.size == positions.size - 1
   claim positions.size == old positions.size
   claim if are_positions(old positions, spare, scale) and is_growth(growth) {
@@ -46,18 +46,18 @@ pub fn widen(edit positions: [F64], growth: [F64], spare: F64, scale: ProofOnly<
   max(spare - total, 0.0)
 }
 
-pub spec fn are_positions(positions: [F64], spare: F64, scale: F64) -> Bool {
+spec fn are_positions(positions: [F64], spare: F64, scale: F64) -> Bool {
   1e-20 <= scale <= 1e20
     and -scale <= spare <= 3.0 * scale
     and every position in positions { 0.0 <= position <= 6.0 * scale }
 }
 
-pub spec fn is_growth(growth: [F64]) -> Bool {
+spec fn is_growth(growth: [F64]) -> Bool {
   growth.size <= 10_000_000 and every extra in growth { 0.0 <= extra <= 1e22 }
 }
 
 // Says whether no gap has closed, and nothing has moved further than the room that was spent.
-pub spec fn is_widened(now: [F64], spare: F64, was: [F64], was_spare: F64, error: F64) -> Bool {
+spec fn is_widened(now: [F64], spare: F64, was: [F64], was_spare: F64, error: F64) -> Bool {
   now.size == was.size
     and min(was_spare, 0.0) <= spare <= was_spare
     and every i in 0..now.size {

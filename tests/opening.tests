@@ -111,6 +111,21 @@ fn band_at(scene: Scene, index: Size) -> Band? {
   Band { shown: offset.dot(inward), least }
 }
 
+// Says whether a row can't make room for the card at `index`, since it's at or above one that lies
+// over that card's row and already reaches as far across the box as any.
+fn is_cut_off(row: Size, index: Size, scene: Scene) -> Bool {
+  direction = scene.options.direction
+  layout = scene.layout()
+  is_near_edge = layout.cards[layout.draw_order[0]].row == 0
+  up = if is_near_edge { 1 } else { -1 }
+  inward = across(direction, 0.0) * F64(up)
+  reaches = layout.cards.map(card => edge_middle(card, direction, not is_near_edge).dot(inward))
+  furthest = reaches.max() else panic("no cards")
+  any i, card in layout.cards {
+    layout.cards[index].row * up < card.row * up <= row * up and reaches[i] > furthest - 1e-3
+  }
+}
+
 test "the row that covers a selected card moves off it, if another row has room to give" (
   seed: u64,
 ) {
@@ -126,6 +141,7 @@ test "the row that covers a selected card moves off it, if another row has room 
     card.row != cards[index].row
       and band_at(scene, i) is some(band)
       and band.shown > band.least + 1e-3
+      and not is_cut_off(card.row, index, scene)
   }
 
   if has_room {

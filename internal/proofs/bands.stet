@@ -2,15 +2,11 @@
 
 part of bands
 
-spec fn baselines(bands: [Band]) -> [F64] { bands.map(band => band.baseline) }
-spec fn bottoms(bands: [Band]) -> [F64] { bands.map(band => band.baseline + band.below) }
-
 spec fn Gap.is_between(self, first: Row, second: Row, plan: Plan) -> Bool {
   lower = if plan.stacking.between_rows is :later { first } else { second }
   lower.start <= lower.end <= plan.pieces.size
     and @tight == kept_depth_of(plan.members(lower))
     and 0.0 <= @tight <= @under_lift <= 1e21
-    and 0.0 <= @relaxed <= 1e21
 }
 
 spec fn are_gaps_of(gaps: [Gap], plan: Plan) -> Bool {
@@ -108,250 +104,173 @@ proof fn next_band_is_tight(band: Band, bands: [Band], gaps: [Gap], plan: Plan) 
   prove band.is_tight(i, plan)
 }
 
-spec fn is_set_aside(lift: F64, reach: F64, depth: F64, scale: F64) -> Bool {
-  0.0 <= reach <= 2.1 * scale
-    and reach <= depth + scale * 2.6e-13
-    and 0.0 <= lift <= max(depth - reach, 0.0) <= 2.1 * scale
+spec fn are_straight_bands(tight: [Band], gaps: [Gap], plan: Plan, depth: F64) -> Bool {
+  plan.fits()
+    and has_slack(depth, plan.room.depth, plan.room.scale)
+    and are_gaps_of(gaps, plan)
+    and tight.size == plan.rows.size
+    and are_tight_bands(tight, plan)
 }
 
-proof fn room_is_set_aside(
+// Says whether a row's baseline keeps it in the box, and far enough from the next row's.
+spec fn is_held(i: Int, lines: [F64], tight: [Band], plan: Plan, depth: F64) -> Bool {
+  scale = plan.room.scale
+  0 <= i < lines.size == tight.size
+    and tight[i].baseline <= lines[i] <= 3.0 * scale
+    and lines[i] + tight[i].below <= depth + scale * 4e-13
+    and if i + 1 < lines.size {
+      lines[i] + kept_between(plan, i + 1) <= lines[i + 1] + scale * 1e-14
+    }
+}
+
+proof fn next_line_is_held(
+  i: Int,
+  lines: [F64],
+  was: [F64],
+  latest: F64,
+  wanted: F64,
   tight: [Band],
-  reach: F64,
-  lift: F64,
+  gaps: [Gap],
   plan: Plan,
   depth: F64,
-  options: Options,
 ) {
+  require are_straight_bands(tight, gaps, plan, depth),
+    0 <= i < lines.size,
+    lines.size == was.size == tight.size
+  require i == gaps.size
+    or is_held(i + 1, was, tight, plan, depth) and identical(lines[i + 1], was[i + 1])
+  require identical(
+    latest,
+    if i < gaps.size {
+      min(depth - tight[i].below, was[i + 1] - gaps[i].tight)
+    } else {
+      depth - tight[i].below
+    },
+  )
+  require identical(lines[i], max(if wanted < latest { wanted } else { latest }, tight[i].baseline))
+
+  claim is_held(i, lines, tight, plan, depth)
+
   spec scale = plan.room.scale
-  spec spare = max(depth - reach, 0.0)
-
-  require plan.fits(), has_slack(depth, plan.room.depth, scale), 0.0 <= options.lift <= 1.0
-  require tight.size == plan.rows.size > 0,
-    are_tight_bands(tight, plan),
-    identical(reach, greatest_of(bottoms(tight)))
-  require identical(lift, min(row_depth(plan, 0) * options.lift, spare / F64(plan.rows.size)))
-
-  claim is_set_aside(lift, reach, depth, scale) and are_tight(baselines(tight), spare - lift, scale)
-  claim spare - lift >= 0.0 and every band in tight { band.baseline + band.below <= reach }
-
-  prove every i, band in tight { band.is_tight(i, plan) }
-  greatest_is_greatest(bottoms(tight), plan.room.depth)
-  members_are_ordinary(plan.rows[0], plan)
-  product_keeps_order(row_depth(plan, 0), row_depth(plan, 0), options.lift)
-  share_is_no_more(depth, reach, plan.rows.size, row_depth(plan, 0) * options.lift, scale)
-}
-
-proof fn share_is_no_more(depth: F64, reach: F64, count: Size, wanted: F64, scale: F64) {
-  require 1e-20 <= scale <= 1e20,
-    0.0 <= depth <= 2.1 * scale,
-    0.0 <= reach <= 2.1 * scale,
-    count > 0,
-    wanted >= 0.0
-
-  spec spare = max(depth - reach, 0.0)
-  spec lift = min(wanted, spare / F64(count))
-  claim 0.0 <= lift <= spare <= 2.1 * scale <= 2.2 * scale
-    and -scale * 1e-12 <= 0.0 <= spare - lift <= spare
-
-  prove F64(count) >= 1.0
-  prove 0.0 <= spare / F64(count) <= spare / 1.0
-}
-
-proof fn growth_is_in_range(wanted: F64, first: F64, second: F64, scale: F64) {
-  require 1e-20 <= scale <= 1e20,
-    0.0 <= wanted <= 1e21,
-    0.0 <= first <= 6.0 * scale,
-    0.0 <= second <= 6.0 * scale
-
-  claim 0.0 <= max(wanted - (second - first), 0.0) <= 1e22
-}
-
-// What the last loop of `bands_of` makes of a straight row's band.
-spec fn Band.is_moved(
-  self,
-  number: Int,
-  tight: [Band],
-  lines: [F64],
-  gaps: [Gap],
-  top: F64,
-) -> Bool {
-  if not (0 <= number < tight.size and tight.size == lines.size == gaps.size + 1) { return false }
-
-  to_top = @baseline - tight[number].above
-  identical(@baseline, lines[number] + top)
-    and identical(
-      @headroom,
-      if number == 0 {
-        to_top
-      } else {
-        min(to_top, max(lines[number] - lines[number - 1] - gaps[number - 1].under_lift, 0.0) * 1.0)
-      },
+  spec band = tight[i]
+  prove band.is_tight(i, plan)
+  prove 0.0 <= band.baseline <= plan.room.depth and 0.0 <= band.below <= plan.room.depth
+  if i < gaps.size {
+    prove tight[i + 1].is_tight(i + 1, plan)
+      and gaps[i].is_between(plan.rows[i], plan.rows[i + 1], plan)
+    prove gaps[i].tight == kept_between(plan, i + 1)
+    prove latest <= depth - band.below and latest <= lines[i + 1] - gaps[i].tight
+    prove band.baseline <= lines[i] and (lines[i] == band.baseline or lines[i] <= latest)
+    held_line_is_clear(
+      lines[i],
+      lines[i + 1],
+      band.baseline,
+      tight[i + 1].baseline,
+      kept_between(plan, i + 1),
+      gaps[i].tight,
+      scale,
     )
-}
-
-proof fn moved_bands_fit(
-  bands: [Band],
-  tight: [Band],
-  lines: [F64],
-  gaps: [Gap],
-  reach: F64,
-  spread: [Band],
-  spread_reach: F64,
-  lift: F64,
-  plan: Plan,
-  depth: F64,
-) {
-  spec scale = plan.room.scale
-  spec spare = max(depth - reach, 0.0) - lift
-  spec top = max((depth - spread_reach) / 2.0, lift)
-  spec error = error_after(3, scale)
-
-  require plan.fits(), has_slack(depth, plan.room.depth, scale), are_gaps_of(gaps, plan)
-  require bands.size == tight.size == spread.size == plan.rows.size, are_tight_bands(tight, plan)
-  require identical(reach, greatest_of(bottoms(tight))),
-    identical(spread_reach, greatest_of(bottoms(spread)))
-  require is_set_aside(lift, reach, depth, scale), are_tight(baselines(tight), spare, scale)
-  require is_widened(lines, 0.0, baselines(tight), spare, error)
-  require every k in 0..tight.size {
-    identical(spread[k].baseline + spread[k].below, lines[k] + tight[k].below)
   }
 
-  require every k, band in bands { band.is_moved(k, tight, lines, gaps, top) }
+  prove latest <= depth - band.below
+  prove band.baseline <= lines[i] and (lines[i] == band.baseline or lines[i] <= latest)
+  held_line_is_inside(lines[i], band.baseline, band.below, depth, plan.room.depth, scale)
+}
+
+proof fn held_line_is_inside(line: F64, tight: F64, below: F64, depth: F64, room: F64, scale: F64) {
+  require 1e-20 <= scale <= 1e20, has_slack(depth, room, scale)
+  require 0.0 <= below <= room, 0.0 <= tight <= room, tight + below <= room
+  require tight <= line, line == tight or line <= depth - below
+
+  claim line <= 3.0 * scale and line + below <= depth + scale * 4e-13 by { cases line == tight }
+}
+
+proof fn held_line_is_clear(
+  a: F64,
+  b: F64,
+  tight_a: F64,
+  tight_b: F64,
+  kept: F64,
+  step: F64,
+  scale: F64,
+) {
+  require 1e-20 <= scale <= 1e20, 0.0 <= kept <= 1e21, step == kept
+  require 0.0 <= tight_a <= 3.0 * scale, tight_a + kept <= tight_b <= b <= 3.0 * scale
+  require tight_a <= a, a == tight_a or a <= b - step
+
+  claim a + kept <= b + scale * 1e-14 by { cases a == tight_a }
+
+  prove kept <= tight_a + kept
+}
+
+proof fn held_bands_fit(
+  bands: [Band],
+  lines: [F64],
+  tight: [Band],
+  gaps: [Gap],
+  plan: Plan,
+  track: Track,
+  depth: F64,
+) {
+  require are_straight_bands(tight, gaps, plan, depth), track.arc is none
+  require bands.size == lines.size == tight.size
+  require every i in 0..lines.size { is_held(i, lines, tight, plan, depth) }
+  require every i, band in bands { identical(band, band_at(i, lines, tight, gaps, track)) }
 
   claim are_banded(bands, plan, depth)
 
-  widened_is_in_range(lines, 0.0, baselines(tight), spare, 3, scale)
-  prove every i, band in tight { band.is_tight(i, plan) }
-  greatest_is_greatest(bottoms(tight), plan.room.depth)
-  prove every k in 0..tight.size { lines[k] + tight[k].below <= 9.0 * scale } by {
-    bottom_is_in_range(lines[k], tight[k].below, scale)
-  }
-
-  greatest_is_greatest(bottoms(spread), 9.0 * scale)
-  top_is_in_range(depth, spread_reach, lift, scale)
+  spec scale = plan.room.scale
   prove every k, band in bands {
     band.is_inside(row_depth(plan, k), plan.stacking.between_rows, depth, scale)
   } by {
-    prove tight[k].is_tight(k, plan) and band.is_moved(k, tight, lines, gaps, top)
-    prove identical(bottoms(tight)[k], tight[k].baseline + tight[k].below)
-      and identical(bottoms(spread)[k], lines[k] + tight[k].below)
-    prove identical(baselines(tight)[k], tight[k].baseline)
-    band_ends_in_box(
-      lines[k],
-      tight[k].baseline,
-      tight[k].below,
-      row_depth(plan, k),
-      reach,
-      spread_reach,
-      lift,
-      depth,
-      error,
-      scale,
-    )
+    prove tight[k].is_tight(k, plan) and is_held(k, lines, tight, plan, depth)
+    prove identical(band, band_at(k, lines, tight, gaps, track))
     if k > 0 {
+      prove tight[k - 1].is_tight(k - 1, plan) and is_held(k - 1, lines, tight, plan, depth)
+      prove gaps[k - 1].is_between(plan.rows[k - 1], plan.rows[k], plan)
       free_is_not_negative(lines[k - 1], lines[k], gaps[k - 1].under_lift, scale)
     }
 
-    prove 0.0 <= band.headroom <= band.baseline - tight[k].above by {
-      line_stays_below(tight[k].above, lines[k], top)
-    }
-
+    prove 0.0 <= band.headroom <= band.baseline - tight[k].above
     band_starts_in_box(band.baseline, tight[k].above, row_depth(plan, k), band.headroom, scale)
+    band_ends_in_box(band.baseline, tight[k].below, row_depth(plan, k), depth, scale)
   }
 
   prove every k in 1..bands.size {
     bands[k].is_clear_of(bands[k - 1], kept_between(plan, k), scale)
   } by {
-    prove bands[k].is_moved(k, tight, lines, gaps, top)
-      and bands[k - 1].is_moved(k - 1, tight, lines, gaps, top)
+    prove identical(bands[k], band_at(k, lines, tight, gaps, track))
+      and identical(bands[k - 1], band_at(k - 1, lines, tight, gaps, track))
+    prove tight[k - 1].is_tight(k - 1, plan) and is_held(k - 1, lines, tight, plan, depth)
     prove gaps[k - 1].is_between(plan.rows[k - 1], plan.rows[k], plan)
-    prove identical(baselines(tight)[k], tight[k].baseline)
-      and identical(baselines(tight)[k - 1], tight[k - 1].baseline)
     prove bands[k].is_inside(row_depth(plan, k), plan.stacking.between_rows, depth, scale)
     free_is_not_negative(lines[k - 1], lines[k], gaps[k - 1].under_lift, scale)
-    line_stays_below(tight[k].above, lines[k], top)
     lift_is_harmless(
       lines[k - 1],
       lines[k],
-      tight[k - 1].baseline,
-      tight[k].baseline,
       kept_between(plan, k),
       gaps[k - 1].under_lift,
       bands[k].headroom,
-      top,
-      error,
       scale,
     )
   }
 }
 
-proof fn bottom_is_in_range(line: F64, below: F64, scale: F64) {
-  require 1e-20 <= scale <= 1e20, 0.0 <= line <= 6.0 * scale, 0.0 <= below <= 2.1 * scale
-
-  claim 0.0 <= line + below <= 9.0 * scale
-}
-
-proof fn top_is_in_range(depth: F64, reach: F64, lift: F64, scale: F64) {
-  require 1e-20 <= scale <= 1e20,
-    0.0 <= depth <= 2.1 * scale,
-    0.0 <= reach <= 9.0 * scale,
-    0.0 <= lift <= 2.1 * scale
-
-  claim 0.0 <= max((depth - reach) / 2.0, lift) <= 2.1 * scale <= 1e21
-}
-
-proof fn line_stays_below(above: F64, line: F64, top: F64) {
-  require 0.0 <= above <= line <= 1e21, 0.0 <= top <= 1e21
-
-  claim line + top - above >= 0.0
-}
-
 proof fn free_is_not_negative(first: F64, second: F64, under_lift: F64, scale: F64) {
   require 1e-20 <= scale <= 1e20,
-    0.0 <= first <= 6.0 * scale,
-    0.0 <= second <= 6.0 * scale,
+    0.0 <= first <= 3.0 * scale,
+    0.0 <= second <= 3.0 * scale,
     0.0 <= under_lift <= 1e21
 
   claim max(second - first - under_lift, 0.0) * 1.0 >= 0.0 and second <= 1e21
 }
 
-proof fn band_ends_in_box(
-  line: F64,
-  tight: F64,
-  below: F64,
-  row_depth: F64,
-  reach: F64,
-  spread_reach: F64,
-  lift: F64,
-  depth: F64,
-  error: F64,
-  scale: F64,
-) {
-  require 1e-20 <= scale <= 1e20, 0.0 <= depth <= 2.1 * scale, 0.0 <= error <= scale * 1.6e-13
-  require is_set_aside(lift, reach, depth, scale),
-    0.0 <= below <= 2.1 * scale,
-    below == row_depth or below == 0.0
-  require 0.0 <= tight <= line <= 6.0 * scale,
-    tight + below <= reach,
-    line + below <= spread_reach <= 9.0 * scale
-  require line + 0.0 <= tight + (max(depth - reach, 0.0) - lift) + error
+proof fn band_ends_in_box(baseline: F64, below: F64, row_depth: F64, depth: F64, scale: F64) {
+  require 1e-20 <= scale <= 1e20, 0.0 <= depth <= 2.1 * scale, 0.0 <= baseline <= 3.0 * scale
+  require 0.0 <= below <= 2.1 * scale, baseline + below <= depth + scale * 4e-13
 
-  spec baseline = line + max((depth - spread_reach) / 2.0, lift)
-  claim 0.0 <= baseline <= 3.0 * scale and line <= 1e21
-  claim baseline + (if below == row_depth { row_depth } else { 0.0 }) <= depth + scale * 5e-13
+  claim if below == row_depth { baseline + row_depth <= depth + scale * 5e-13 }
   claim baseline + 0.0 <= depth + scale * 5e-13
-
-  spec spare = max(depth - reach, 0.0)
-  prove reach + spare <= depth + scale * 2.7e-13
-  prove 0.0 <= spare - lift <= spare
-  prove line + lift + below <= depth + scale * 4.8e-13
-  if depth - spread_reach >= 0.0 {
-    prove line + (depth - spread_reach) / 2.0 + below <= depth + scale * 4.8e-13
-  } else {
-    prove (depth - spread_reach) / 2.0 <= 0.0
-  }
-
-  prove baseline + below <= depth + scale * 4.8e-13
 }
 
 proof fn band_starts_in_box(baseline: F64, above: F64, row_depth: F64, headroom: F64, scale: F64) {
@@ -362,42 +281,18 @@ proof fn band_starts_in_box(baseline: F64, above: F64, row_depth: F64, headroom:
   claim if above == row_depth { row_depth + headroom <= baseline + scale * 1e-14 }
 }
 
-proof fn lift_is_harmless(
-  a: F64,
-  b: F64,
-  tight_a: F64,
-  tight_b: F64,
-  kept: F64,
-  under_lift: F64,
-  headroom: F64,
-  top: F64,
-  error: F64,
-  scale: F64,
-) {
-  require 1e-20 <= scale <= 1e20, 0.0 <= error <= scale * 1.6e-13, 0.0 <= top <= 2.1 * scale
-  require 0.0 <= a <= 6.0 * scale,
-    0.0 <= b <= 6.0 * scale,
-    0.0 <= tight_a <= 2.2 * scale,
-    0.0 <= tight_b <= 2.2 * scale
-  require 0.0 <= kept <= under_lift <= 1e21,
-    tight_a + kept <= tight_b,
-    tight_b + a <= b + tight_a + error
+proof fn lift_is_harmless(a: F64, b: F64, kept: F64, under_lift: F64, headroom: F64, scale: F64) {
+  require 1e-20 <= scale <= 1e20, 0.0 <= a <= 3.0 * scale, 0.0 <= b <= 3.0 * scale
+  require 0.0 <= kept <= under_lift <= 1e21, a + kept <= b + scale * 1e-14
   require 0.0 <= headroom <= 3.0 * scale, headroom <= max(b - a - under_lift, 0.0) * 1.0
 
-  claim kept <= 4.2 * scale and a + top + kept + headroom <= b + top + scale * 2e-13
+  claim kept <= 4.2 * scale and a + kept + headroom <= b + scale * 2e-13
 
-  prove kept <= tight_a + kept
-  prove kept <= 2.2 * scale
-  prove a + kept <= b + scale * 1.7e-13
+  prove kept <= a + kept
+  prove kept <= 3.1 * scale
   prove b - a - under_lift <= b - a - kept
-  prove (b - a).abs() <= 6.1 * scale
-  prove a + kept + headroom <= b + scale * 1.8e-13 by { cases headroom > 0.0 }
-}
-
-proof fn wanted_is_in_range(lower: F64, second: F64, lift: F64) {
-  require 0.0 <= lower <= 1e20, 0.0 <= second <= 1e20, 0.0 <= lift <= 1.0
-
-  claim 0.0 <= lower * (1.0 + margin) + second * lift <= 1e21
+  prove (b - a).abs() <= 3.1 * scale
+  prove a + kept + headroom <= b + scale * 2e-13 by { cases headroom > 0.0 }
 }
 
 proof fn line_adds_nothing(track: Track, clearance: F64) {

@@ -92,12 +92,3 @@ proof fn trimming_keeps_enough(wanted: F64, side: F64, total: F64, scale: F64) {
   prove (total + (wanted - total * F64.epsilon())) - total
     >= wanted - (wanted + scale) * 2e-15 + wanted * 1e-15
 }
-
-pub proof fn greatest_is_greatest(lengths: [F64], limit: F64) {
-  require limit >= 0.0, every length in lengths { length <= limit }
-
-  claim 0.0 <= greatest_of(lengths) <= limit
-    and every length in lengths { length <= greatest_of(lengths) }
-
-  if lengths.size > 0 { greatest_is_greatest(lengths[..lengths.size - 1], limit) }
-}

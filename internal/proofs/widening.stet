@@ -142,23 +142,23 @@ proof fn shifts_keep_gap(
 }
 
 // The rounding that's allowed for once this many wishes have had their turn.
-pub spec fn error_after(wishes: Int, scale: F64) -> F64 {
+spec fn error_after(wishes: Int, scale: F64) -> F64 {
   F64(min(max(wishes, 0), 5) + 1) * (scale * 2.5e-14)
 }
 
-pub spec fn are_tight(positions: [F64], spare: F64, scale: F64) -> Bool {
+spec fn are_tight(positions: [F64], spare: F64, scale: F64) -> Bool {
   1e-20 <= scale <= 1e20
     and -scale * 1e-12 <= spare <= 2.2 * scale
     and every position in positions { 0.0 <= position <= 2.2 * scale }
 }
 
-pub proof fn widening_starts(tight: [F64], spare: F64, scale: F64) {
+proof fn widening_starts(tight: [F64], spare: F64, scale: F64) {
   require are_tight(tight, spare, scale)
 
   claim is_widened(tight, spare, tight, spare, error_after(0, scale))
 }
 
-pub proof fn widened_is_in_range(
+proof fn widened_is_in_range(
   now: [F64],
   spare: F64,
   tight: [F64],
@@ -194,7 +194,7 @@ proof fn position_is_in_range(
   prove now <= 1e21
 }
 
-pub proof fn widening_adds_up(
+proof fn widening_adds_up(
   now: [F64],
   spare: F64,
   was: [F64],
