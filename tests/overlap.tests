@@ -1,7 +1,7 @@
 // How the room across the box is shared among rows.
 
 import cardfan { Card, Direction, Options, Rect }
-import ./helpers { box_of, face, fitted, tops }
+import ./helpers { back, box_of, face, fitted, tops }
 import ./scenes { Scene, scene_of }
 import ./strips { across, edge_middle, needed, side_along }
 
@@ -31,6 +31,13 @@ test "short rows use the room beside a tall one, whichever are on top" {
 test "no rows overlap in a box that's as deep as all of them" {
   whole = Card.face_up(100.0, 140.0, Rect { width: 100.0, height: 140.0 })
   expect tops_in([face, whole, face], 420.0, Options { lift: 0.0 }) == [0.0, 140.0, 280.0]
+}
+
+test "rows of face-down cards are squeezed all the way before a face-up row is" {
+  cards = [back, back, face, face]
+  options = Options { lift: 0.0 }
+  expect tops_in(cards, 400.0, options) == [0.0, 60.0, 120.0, 260.0]
+  expect tops_in(cards, 250.0, options) == [0.0, 4.2, 8.4, 110.0]
 }
 
 // A straight row, measured across the box from the edge that it lines up on.
