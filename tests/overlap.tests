@@ -1,6 +1,7 @@
 // How the room across the box is shared among rows.
 
 import cardfan { Card, Direction, Options, Rect }
+import random
 import ./helpers { back, box_of, face, fitted, tops }
 import ./scenes { Scene, scene_of }
 import ./strips { across, edge_middle, needed, side_along }
@@ -47,6 +48,7 @@ data Tier {
   least: F64,  // What its regions and slivers need.
   shown: F64,  // It's over `depth` if the row on top of it has parted from it.
   has_selected: Bool,
+  is_face_down: Bool,  // All of its cards are.
 }
 
 // Returns the rows from the bottom of the pile to the top. No card may be lifted.
@@ -67,6 +69,7 @@ fn tiers_of(scene: Scene) -> List<Tier> {
       least: cards.map(card => needed(card, inward, options.sliver)).max() else panic("empty row"),
       shown: if i + 1 < rows.size { edges[i + 1] - edges[i] } else { depth },
       has_selected: rows[i].any(index => options.selected == index),
+      is_face_down: cards.all(card => card.face is :down),
     }
   })
 }
@@ -106,4 +109,25 @@ test "the selected card's row is covered only when no other row could give way" 
   tiers = tiers_of(scene)
   at = tiers.find_where(tier => tier.has_selected and tier.is_covered()) else return
   expect has_to_be_covered(at, tiers, scene, i => i != at and tiers[i].has_room_to_give())
+}
+
+// A whole row is seldom face down by chance, so this turns a run of the cards over.
+fn with_a_run_face_down(scene: Scene, seed: u64) -> Scene {
+  var rng = random.new(seed), turned = copy scene
+  start = rng.below(scene.cards.size)
+  for i in start..=rng.between(start, scene.cards.size - 1) { turned.cards[i].face = :down }
+  turned
+}
+
+test "a face-up row is covered only when no face-down row could give way" (seed: u64) {
+  scene = with_a_run_face_down(scene_of_lines(each(Direction.all), 0.0, seed), seed)
+  tiers = tiers_of(scene)
+  for at, tier in tiers {
+    if tier.is_face_down or not tier.is_covered() { continue }
+
+    expect has_to_be_covered(at, tiers, scene, i => {
+      is_beside_selected = tiers[i].has_selected or tiers[i + 1].has_selected
+      tiers[i].is_face_down and tiers[i].has_room_to_give() and not is_beside_selected
+    })
+  }
 }
