@@ -9,7 +9,7 @@
 3. Nothing covers the part of a card that I have to read.
 4. If my cards don't all fit, I'm told how many do. That many really fit, and one more doesn't.
 5. Picking a point gives the card that I see there, and so do the exposed shapes.
-6. No face-up card is squeezed while a face-down card in its row has room to give. The gaps between groups and beside the selected card don't count as room to give.
+6. No face-up card is squeezed while a face-down card in its row has room to give, and no row with a face-up card is covered while a row of face-down ones could give way. The gaps between groups and beside the selected card don't count as room to give.
 7. Selecting a card never hides another, or moves one to a different row.
 8. If I let go of a card on any part of it that I can see, my cards stay in the same order.
 9. A dragged card always gets an index at which I can put it back.

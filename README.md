@@ -63,7 +63,7 @@ demo/main.stet is a longer example, which draws nine layouts: `stet run demo/mai
 | `group_gap` | 0.25 | The extra fraction that shows between groups. |
 | `lift` | 0.15 | How far the selected card slides out, as a fraction of its side across the row. |
 
-As a row gets tighter, face-down cards close first, then face-up cards, then the gaps between groups, and then the opening around the selected card. When even the regions don't fit, a row is added.
+As a row gets tighter, face-down cards close first, then face-up cards, then the gaps between groups, and then the opening around the selected card. When even the regions don't fit, a row is added. Rows close up in the same way: those that are all face down first, and those around the selected card last.
 
 Arranging a hand of 13 took 3 µs, 1,000 cards took 3 ms, and 10,000 took under a second. The time grows with the square of the number shown, so 50,000 took 11 s.
 
@@ -94,7 +94,7 @@ Where it says *ordinary sizes*, the box's largest coordinate is from 10⁻²⁰ 
 - On an arc, every card is in order with all the others, and not just with the one before it.
 - Face-down cards are squeezed first, with mixed sizes, groups and a selection. The gaps between groups close after them.
 - A selected card's neighbor moves off it when its row has room to give, and in a large box all of it shows.
-- Straight rows overlap only when they have to, and the selected card's row is the last to be covered.
+- Straight rows overlap only when they have to, those that are all face down first, and the selected card's last.
 - A selection leaves every card in its row, and a corner of each one showing.
 - The exposed shapes agree with `pick`.
 - The choice of curve, of stacking and of where the rows break, and that none of them depends on the unit or on where the box is.

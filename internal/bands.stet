@@ -25,12 +25,13 @@ data Gap {
   clear: F64,  // At this, the rows no longer overlap.
   relaxed: F64,
   under_lift: F64,  // How much of it a card that's lifted from the second row has to leave.
+  is_lower_face_down: Bool,  // All of its cards are.
   is_lower_selected: Bool,
   is_upper_selected: Bool,
 }
 
 // In the order that they're granted.
-type Wish = uncover_selected | part_from_selected | uncover | spread
+type Wish = uncover_selected | part_from_selected | uncover_face_up | uncover_face_down | spread
 
 fn Gap.between(first: Row, second: Row, plan: Plan, track: Track, options: Options) -> Gap {
   proved require first.start < first.end <= second.start < second.end <= plan.pieces.size
@@ -53,6 +54,7 @@ fn Gap.between(first: Row, second: Row, plan: Plan, track: Track, options: Optio
     relaxed: track.row_step(clear * (1.0 + margin) + full_lift(second, plan, options)),
     // There's no sense in lifting a card further under the row before it.
     under_lift: track.row_step(if lower == first { tight } else { clear }),
+    is_lower_face_down: plan.members(lower).all(piece => piece.is_face_down),
     is_lower_selected: has_selected(plan, lower),
     is_upper_selected: has_selected(plan, upper),
   }
@@ -63,7 +65,8 @@ fn Gap.step_for(self, wish: Wish) -> F64 {
   match wish {
     :uncover_selected => if @is_lower_selected { @relaxed } else { @tight }
     :part_from_selected => if @is_upper_selected { @relaxed } else { @tight }
-    :uncover => @clear
+    :uncover_face_up => if @is_lower_face_down { @tight } else { @clear }
+    :uncover_face_down => if @is_lower_face_down { @clear } else { @tight }
     :spread => @relaxed
   }
 }
