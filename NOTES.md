@@ -1,7 +1,8 @@
 # Notes
 
 ## Open questions
-- Should a selection be held back if it would show less of the card? When there's too little room to clear it, its neighbor and the row that covers it move off as far as they can. With several rows, or on an arc, that can slide other cards over it. In about one random scene in a thousand less of it shows, by as much as a fifth. For now it opens anyway, and its region stays uncovered.
+- Should a selection be held back if it would show less of the card? When there's too little room to clear it, its neighbor and the row that covers it move off as far as they can. With several rows, or on an arc, that can slide other cards over it. In about one random scene in a thousand less of it shows, by as much as half. For example, take photos of 150 × 100 (L) and 100 × 150 (P), with a caption of 60 × 20 at the bottom left. With L L P L P in a box of 240 × 170, selecting the last hides a third of what showed of it. For now it opens anyway, and its region stays uncovered.
+- May a narrow card sit wholly inside a wide neighbor, if more cards then fit? For now it may not, which keeps both edges in order but can cost many cards. Take one card of 200 × 100 and then six of 70 × 100, each with a region of 20 × 40 at the top left, in a box of 200 × 100. The count is 2, though all seven regions would show if the narrow cards lay on the wide one.
 
 ## Rules that must always hold
 1. My cards stay in the order that I gave them.

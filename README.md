@@ -80,7 +80,7 @@ Where it says *ordinary sizes*, the box's largest coordinate is from 10⁻²⁰ 
 - `drop_index` and `move_index` return an index that you can insert at, and `move_index` never panics for a card of the layout and a finite point. For a new card, or one that's let go anywhere else, that it's the right index is only tested.
 
 **Proved for ordinary sizes**
-- If the options rule out an arc, the check below always passes. So the cards are in order and inside the box, every region is uncovered, and `arrange` never panics. That's with `curve: :line` or `:arc(0.0)`, or `:auto` in a vertical row, for up to ten million cards, whichever is selected. It doesn't cover `:auto` in a horizontal row, which is the default.
+- If the options rule out an arc, the check below always passes. So the cards are in order and inside the box, every region is uncovered, and `arrange` never panics. That's with `curve: :line` or `:arc(0.0)`, or `:auto` in a vertical row, for up to ten million cards, whichever is selected. It doesn't cover `:auto` in a horizontal row, which is the default. That the check itself overlooks no card and no pair of cards is only tested.
 - No allowed stacking and no choice of straight rows holds more cards than the count, on any curve. This goes by the package's own measure of the least room that a row takes, and it's only tested that the measure asks for no more than it has to. Apart from that measure, the count is 0 only if there are no cards, or the first is larger than the box.
 - An upright card covers just the points that are within half its width and half its height of its center. A turned card covers the points where it's drawn and no others, to within 10⁻¹³ of the largest number involved.
 - The check's geometry means what it should, to within a rounding. A card that it finds inside the box has no part outside, a region that it finds clear shares no point with the other card, and a region's frame is where that region is drawn.
@@ -94,7 +94,7 @@ Where it says *ordinary sizes*, the box's largest coordinate is from 10⁻²⁰ 
 - On an arc, every card is in order with all the others, and not just with the one before it.
 - Face-down cards are squeezed first, with mixed sizes, groups and a selection. The gaps between groups close after them.
 - A selected card's neighbor moves off it when its row has room to give, and in a large box all of it shows.
-- Straight rows overlap only when they have to, those that are all face down first, and the selected card's last.
+- Straight rows overlap only when they have to. Rows that are all face down are covered first, and the selected card's row last.
 - A selection leaves every card in its row, and a corner of each one showing.
 - The exposed shapes agree with `pick`.
 - The choice of curve, of stacking and of where the rows break, and that none of them depends on the unit or on where the box is.
