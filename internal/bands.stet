@@ -40,7 +40,6 @@ fn Gap.between(first: Row, second: Row, plan: Plan, track: Track, options: Optio
     members_are_ordinary(second, plan)
     spec lower = plan.members(plan.stacking.between_rows.lower_first(first, second).0)
     line_adds_nothing(track, kept_depth_of(lower))
-    line_adds_nothing(track, depth_of(lower))
   }
 
   claim never panics
@@ -182,7 +181,6 @@ fn held_lines(wanted: [F64], tight: [Band], gaps: [Gap], plan: Plan, depth: F64)
 
   var lines = copy wanted
   for i in reverse 0..tight.size {
-    invariant lines.size == tight.size
     invariant if is_straight {
       every k in i..lines.size { is_held(k, lines, tight, plan, depth) }
     }

@@ -39,7 +39,6 @@ pub fn place(cards: [Card], box: Rect, options: Options) -> List<Placement> {
   for number, row in plan.rows {
     invariant placed.size == cards_in(plan.rows, number)
     invariant are_copies_of(placed, cards) and are_in_their_rows(placed, plan)
-    invariant alongs.size == placed.size
     invariant if is_straight { are_on_lines(placed, alongs, bands, plan, box, options) }
 
     band = bands[number]

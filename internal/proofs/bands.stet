@@ -182,7 +182,7 @@ proof fn held_line_is_inside(line: F64, tight: F64, below: F64, depth: F64, room
   require 0.0 <= below <= room, 0.0 <= tight <= room, tight + below <= room
   require tight <= line, line == tight or line <= depth - below
 
-  claim line <= 3.0 * scale and line + below <= depth + scale * 4e-13 by { cases line == tight }
+  claim line <= 3.0 * scale and line + below <= depth + scale * 4e-13
 }
 
 proof fn held_line_is_clear(
@@ -198,9 +198,7 @@ proof fn held_line_is_clear(
   require 0.0 <= tight_a <= 3.0 * scale, tight_a + kept <= tight_b <= b <= 3.0 * scale
   require tight_a <= a, a == tight_a or a <= b - step
 
-  claim a + kept <= b + scale * 1e-14 by { cases a == tight_a }
-
-  prove kept <= tight_a + kept
+  claim a + kept <= b + scale * 1e-14
 }
 
 proof fn held_bands_fit(

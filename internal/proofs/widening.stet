@@ -6,12 +6,6 @@ proof fn nothing_is_widened(positions: [F64], spare: F64, scale: F64) {
   claim if are_positions(positions, spare, scale) {
     is_widened(positions, spare, positions, spare, scale * 1e-14)
   }
-
-  if are_positions(positions, spare, scale) {
-    prove every i in 1..positions.size {
-      positions[i] + positions[i - 1] <= positions[i] + positions[i - 1] + scale * 1e-14
-    }
-  }
 }
 
 proof fn shifts_widen(now: [F64], was: [F64], growth: [F64], spare: F64, scale: F64) {
