@@ -1,8 +1,7 @@
 # Notes
 
 ## Open questions
-- Should a selection be held back if it would show less of the card? When there's too little room to clear it, its neighbor and the row that covers it move off as far as they can. With several rows, or on an arc, that can slide other cards over it. In about one random scene in a thousand less of it shows, by as much as half. For example, take photos of 150 × 100 (L) and 100 × 150 (P), with a caption of 60 × 20 at the bottom left. With L L P L P in a box of 240 × 170, selecting the last hides a third of what showed of it. For now it opens anyway, and its region stays uncovered.
-- May a narrow card sit wholly inside a wide neighbor, if more cards then fit? For now it may not, which keeps both edges in order but can cost many cards. Take one card of 200 × 100 and then six of 70 × 100, each with a region of 20 × 40 at the top left, in a box of 200 × 100. The count is 2, though all seven regions would show if the narrow cards lay on the wide one.
+- On an arc, should an opening at the pointer use more of the box than a selection can? The ticket keeps the resting layout's curve, so for now the room ends where that arc does. It's long enough for one selection at most. So even in a large box, hovering beside a selected card closes up the others a little, and the space for a dragged card can fall short if the regions are most of a card's length.
 
 ## Rules that must always hold
 1. My cards stay in the order that I gave them.
@@ -10,17 +9,22 @@
 3. Nothing covers the part of a card that I have to read.
 4. If my cards don't all fit, I'm told how many do. That many really fit, and one more doesn't.
 5. Picking a point gives the card that I see there, and so do the exposed shapes.
-6. No face-up card is squeezed while a face-down card in its row has room to give, and no row with a face-up card is covered while a row of face-down ones could give way. The gaps between groups and beside the selected card don't count as room to give.
+6. No face-up card is squeezed while a face-down card in its row has room to give, and no row with a face-up card is covered while a row of face-down ones could give way. The gaps between groups and beside the selected or hovered card don't count as room to give. In a row that's open at the pointer, each side of the opening counts separately.
 7. Selecting a card never hides another, or moves one to a different row.
 8. If I let go of a card on any part of it that I can see, my cards stay in the same order.
 9. A dragged card always gets an index at which I can put it back.
+10. Hovering never changes what's under my pointer: picking there gives what it gave at rest, even if that's no card.
+11. A card lands where I was shown: letting go at the pointer gives the same index in the opened layout as at rest.
+12. Wherever my pointer is, the same cards show in the same rows, in order, inside the box and with their regions uncovered.
 
 ## Other rules
 - When not all of the cards fit, the layout has the longest run from the first that does.
 - A face-down card has no required region, and keeps a sliver. On an arc, it keeps a little more for the bend, as every card does, and strips are measured on the circle through the innermost point of any region.
 - A selection uses only spare room, and never adds a row or pushes a card out. Given enough room, nothing covers any of the selected card.
+- A selection opens even where less of its card then shows. That can happen with several rows or on an arc, when there's too little room to clear it.
 - Cards that fit exactly aren't turned away for rounding. The exception is a single row of many thousands of cards of mixed lengths, which can lose its last card if it fits only to twelve digits.
-- The count of cards that fit is for straight rows in which both edges of the cards are in order, with one stacking for all the cards in rows and one for the rows. A curve never changes it. So a narrow card never sits wholly inside a wide neighbor, even if that would save room.
+- The count of cards that fit is for straight rows in which both edges of the cards are in order, with one stacking for all the cards in rows and one for the rows. A curve never changes it.
+- A narrow card never lies wholly inside a wide neighbor, even if more cards would then fit.
 - Cards are rectangles. A point on an edge is on the card, and so is a point in a corner that the caller draws rounded. The edge of a card that lies over another belongs to the upper one, for picking and for letting go.
 - A new card goes in the nearest row, after each card whose strip of that row the point is more than halfway along. So does a dragged card that's let go over another card or over none, even just off its own raised edge.
 - A row's cards line up at the top, or at the bottom if earlier rows are on top. In a vertical row, that's the left or the right.
@@ -34,3 +38,16 @@
 - The selected card keeps its layer, and selecting it doesn't change the curve. Selecting a card that didn't fit does nothing, and an index past the last card is refused.
 - A box with no area is accepted, and shows no cards.
 - To keep floats meaningful, coordinates are within 1e100 of 0, a card's sides are from 1e-100 to 1e100, and a sliver of its shorter side is at least 1.6e-11 times the box's largest coordinate. Anything else is refused.
+
+## Rules for the pointer
+The *resting layout* is the one for the same input without a pointer, selection included.
+- The hovered card is the one that picking gives in the resting layout. If that's none, or the selected card, nothing moves.
+- A hovered card keeps its place along its row, and its neighbors part from it as widely as for a selection. If the one that covers it runs out of room, it slides the other way to make up the difference. It lifts, and the rows part, as for a selection.
+- While a card is dragged, none is hovered, and the two that it would land between part until the space is half as long as the shorter one. They move equally, and if one runs out of room, the other goes further. On an arc, that space is measured where it's narrowest.
+- Nothing moves if the dragged card would land at either end of a row or go back at its own index, or if the pointer is outside the box. The box's edge is inside it.
+- A dragged card of the hand stays in the layout. One that didn't fit counts as new.
+- Each lift, slide or parting stops short only where the room ends, or where going on would change the answer at the pointer. One that's stopped doesn't hold the others back. If a hovered card can't both lift and rise with its row, the lift comes first.
+- The row's other cards slide with their spacing unchanged until they reach the end of the room, and then close up in the usual order. A gap that's already wider than an opening needs isn't narrowed to it.
+- A selected card stays lifted, by as much as the rows now have room for. Its opening closes after the gaps between groups and before the pointer's.
+- The count, rows, stacking and curve are the resting layout's.
+- A pointer that isn't finite, or a dragged index past the last card, is refused.
