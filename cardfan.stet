@@ -11,7 +11,7 @@ import ./internal/geometry
 import ./internal/input
 import ./internal/layout
 import ./internal/options
-import ./internal/place { a_card_that_fits_is_shown, asks_for_lines, is_the_most, place }
+import ./internal/place { Hand, a_card_that_fits_is_shown, asks_for_lines, is_the_most }
 import ./internal/polygon
 import ./internal/rules
 import ./internal/stacking
@@ -76,7 +76,8 @@ pub fn arrange(cards: [Card], box: Rect, options: Options = Options {}) -> Arran
   claim before report_broken_rules() { not asks_for_lines(cards, box, options) }
 
   input.validate(cards, box, options)
-  shown = layout.stack(place(cards, box, options), options.direction, input.tolerance_in(box))
+  hand = Hand(cards, box, options)
+  shown = layout.stack(hand.place(hand.at_rest()), options.direction, input.tolerance_in(box))
   if not rules.are_kept(shown.cards, cards, box, options.direction) { report_broken_rules() }
 
   if shown.cards.size == cards.size { :fits(shown) } else { :too_many(shown.cards.size, shown) }

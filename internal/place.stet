@@ -2,7 +2,7 @@
 
 part proofs/place, proofs/straight
 
-import ./bands { Band, bands_of }
+import ./bands { Band, are_banded, bands_of }
 import ./card { Card }
 import ./curve { choose_track }
 import ./geometry { Frame, Rect }
@@ -17,53 +17,145 @@ import ./spacing { are_spaced, centers, is_on_line }
 import ./stacking { Stacking }
 import ./track { Track }
 
-// Places as many cards as fit, starting with the first.
-pub fn place(cards: [Card], box: Rect, options: Options) -> List<Placement> {
-  spec is_straight = asks_for_lines(cards, box, options)
-  claim are_copies_of(result, cards) and are_numbered(result) and are_layered(result)
-  claim if is_ordinary(cards, box, options) { is_the_most(result.size, cards, box, options) }
-  claim if is_straight { are_kept(result, cards, box, options.direction) }
+// The cards that fit, with the rows and the curve that were chosen for them.
+pub type Hand {
+  pub readonly cards: [Card],  // All of the caller's, though only the plan's are shown.
+  pub readonly box: Rect,
+  pub readonly options: Options,
+  pub readonly plan: Plan,
+  pub readonly track: Track,
+}
+  claim @plan.pieces.size <= @cards.size
+  claim if asks_for_lines(@cards, @box, @options) {
+    is_on_lines(@plan, @track, @cards, @box, @options)
+  }
+
+// Where a hand's cards are on their tracks, and where those are in the box.
+pub data Positions {
+  centers: List<List<F64>>,  // For each row, measured from the middle of the track.
+  lifts: List<F64>,          // How far each card lifts, if its band has the headroom.
+  bands: List<Band>,
+}
+
+// Takes as many cards as fit, starting with the first.
+pub fn Hand.new(cards: [Card], box: Rect, options: Options) -> Hand {
+  claim identical(result.cards, cards)
+    and identical(result.box, box)
+    and identical(result.options, options)
+  claim if is_ordinary(cards, box, options) {
+    is_the_most(result.plan.pieces.size, cards, box, options)
+  }
+
   claim never panics
 
   (length, depth) = options.direction.sides(box.width, box.height)
   room = room_in(box, options)
   proof room_is_ordinary(cards, box, options)
   plan = best_plan(cards, room, options)
-  if plan.rows.is_empty() { return [] }
+  track = if plan.rows.is_empty() {
+    Track.straight(length)
+  } else {
+    choose_track(plan, Room { ..room, length, depth }, options)
+  }
 
-  track = choose_track(plan, Room { ..room, length, depth }, options)
-  bands = bands_of(plan, track, depth, options)
+  Hand { cards, box, options, plan, track }
+}
 
+// Returns the side of the box that's across the rows.
+pub fn Hand.depth(self) -> F64 { @options.direction.across(@box.width, @box.height) }
+
+// Returns where the cards are when there's no pointer.
+pub fn Hand.at_rest(self) -> Positions {
+  claim @allows(result)
+  claim never panics
+
+  Positions {
+    centers: @plan.rows.map(row => centers(row, @plan, @track, @options)),
+    lifts: @plan.pieces.map(piece => if piece.is_selected {
+      piece.depth * @options.lift
+    } else {
+      0.0
+    }),
+    bands: if @plan.rows.is_empty() { [] } else { bands_of(@plan, @track, @depth(), @options) },
+  }
+}
+
+// Says whether there's a position for each card, and on a line, whether it's a safe one.
+pub spec fn Hand.allows(self, positions: Positions) -> Bool {
+  positions.centers.size == positions.bands.size == @plan.rows.size
+    and positions.lifts.size == @plan.pieces.size
+    and every i, row in @plan.rows { positions.centers[i].size == row.end - row.start }
+    and if asks_for_lines(@cards, @box, @options) {
+      are_banded(positions.bands, @plan, @depth())
+        and every lift in positions.lifts { lift >= 0.0 }
+        and every i, row in @plan.rows {
+          are_spaced(
+            positions.centers[i],
+            @plan.members(row),
+            @plan.stacking.in_row,
+            @track.length,
+            @plan.room.scale,
+          )
+        }
+    }
+}
+
+pub fn Hand.place(self, positions: Positions) -> List<Placement> {
+  proved require @allows(positions)
+  spec is_straight = asks_for_lines(@cards, @box, @options)
+  claim result.size == @plan.pieces.size
+  claim are_copies_of(result, @cards) and are_numbered(result) and are_layered(result)
+  claim if is_straight { are_kept(result, @cards, @box, @options.direction) }
+  claim never panics
+
+  Hand { cards, box, options, plan, track } = self
+  Positions { lifts, bands, .. } = positions
   var placed = List<Placement>()
   spec var alongs: [F64] = []  // Where each card is on its track.
   for number, row in plan.rows {
     invariant placed.size == cards_in(plan.rows, number)
     invariant are_copies_of(placed, cards) and are_in_their_rows(placed, plan)
-    invariant if is_straight { are_on_lines(placed, alongs, bands, plan, box, options) }
+    invariant if is_straight {
+      are_on_lines(placed, alongs, lifts, bands, plan, box, options)
+    }
 
     band = bands[number]
-    row_centers = centers(row, plan, track, options)
+    row_centers = positions.centers[number]
     prove if is_straight {
-      are_spaced(row_centers, plan.members(row), plan.stacking.in_row, length, room.scale)
+      are_spaced(
+        row_centers,
+        plan.members(row),
+        plan.stacking.in_row,
+        track.length,
+        plan.room.scale,
+      )
     }
 
     for at, along in row_centers {
       invariant placed.size == row.start + at
       invariant alongs.size == placed.size
         and (at == 0 or identical(alongs[placed.size - 1], row_centers[at - 1]))
-      invariant if is_straight { are_on_lines(placed, alongs, bands, plan, box, options) }
+      invariant if is_straight {
+        are_on_lines(placed, alongs, lifts, bands, plan, box, options)
+      }
 
       index = placed.size
       card = cards[index]
       piece = plan.pieces[index]
-      frame = frame_for(card, piece, along, band, plan, track, box, options)
+      frame = frame_for(card, piece, along, lifts[index], band, plan, track, box, options)
       region = card.region().map(part => frame.part(part))
       layer = plan.stacking.layer(index, row, plan.pieces.size)
-      prove if is_straight { is_at(frame, along, piece, band, plan, box, options) }
-      prove if is_straight { is_on_line(along, piece.length, length, room.scale) }
+      prove if is_straight {
+        is_at(frame, along, lifts[index], piece, band, plan, box, options)
+      }
+
+      prove if is_straight {
+        is_on_line(along, piece.length, track.length, plan.room.scale)
+      }
+
       prove if is_straight and at > 0 {
         alongs[index - 1] + tight_step(plan.pieces[index - 1], piece, plan.stacking.in_row)
-          <= along + room.scale * 1.8e-13
+          <= along + plan.room.scale * 1.8e-13
       }
 
       placed.push(Placement { frame, region, row: number, layer })
@@ -73,7 +165,7 @@ pub fn place(cards: [Card], box: Rect, options: Options) -> List<Placement> {
 
   proof rows_give_the_order(placed, plan)
   prove if is_straight { are_kept(placed, cards, box, options.direction) } by {
-    straight_rows_keep_the_rules(placed, alongs, bands, plan, cards, box, options)
+    straight_rows_keep_the_rules(placed, alongs, lifts, bands, plan, cards, box, options)
   }
 
   placed
@@ -83,6 +175,7 @@ fn frame_for(
   card: Card,
   piece: Piece,
   along: F64,
+  lift: F64,
   band: Band,
   plan: Plan,
   track: Track,
@@ -92,13 +185,12 @@ fn frame_for(
   claim identical(result.width, card.width) and identical(result.height, card.height)
   claim if track.arc is none
       and identical(track.middle, axis_along(box, options.direction).length / 2.0) {
-    is_at(result, along, piece, band, plan, box, options)
+    is_at(result, along, lift, piece, band, plan, box, options)
   }
 
   claim never panics
 
-  lift = if piece.is_selected { min(piece.depth * options.lift, band.headroom) } else { 0.0 }
-  drop = piece.depth / 2.0 - plan.stacking.rise(piece.depth) - lift
+  drop = piece.depth / 2.0 - plan.stacking.rise(piece.depth) - min(lift, band.headroom)
   (point, turn) = track.pose(along, band.baseline, drop)
   center = options.direction.point_in_box(point, box)
   Frame(center, card.width, card.height, options.direction.angle_in_box(turn))

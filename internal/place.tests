@@ -2,6 +2,11 @@
 
 import ./input { validate }
 
+fn place(cards: [Card], box: Rect, options: Options) -> List<Placement> {
+  hand = Hand(cards, box, options)
+  hand.place(hand.at_rest())
+}
+
 test "rounding doesn't push a card out of a long row whose edges line up" {
   // Each card should end where the one under it does, but falls short by a rounding.
   var cards = List.filled_by(30_000, i => Card.face_down(10.0 + 0.3 * F64(30_000 - i), 1.0))

@@ -6,7 +6,7 @@
 
 part of place
 
-import ../bands { are_banded, kept_between, members_are_ordinary, row_depth }
+import ../bands { kept_between, members_are_ordinary, row_depth }
 import ../direction { Direction }
 import ../geometry {
   Point, upright_is_clear, upright_is_inside, upright_offset, upright_part, upright_point,
@@ -21,16 +21,20 @@ import ./spans {
   region_is_in_range, span_is_in_box,
 }
 
-spec fn lift_of(piece: Piece, band: Band, options: Options) -> F64 {
-  if piece.is_selected { min(piece.depth * options.lift, band.headroom) } else { 0.0 }
+// What's known of a hand whose options rule out an arc.
+spec fn is_on_lines(plan: Plan, track: Track, cards: [Card], box: Rect, options: Options) -> Bool {
+  plan.is_for(cards, room_in(box, options), options)
+    and plan.is_straight(track, options)
+    and identical(track.length, axis_along(box, options.direction).length)
+    and has_slack(axis_across(box, options.direction).length, plan.room.depth, plan.room.scale)
 }
 
 spec fn span_along(along: F64, piece: Piece, length: F64) -> Span {
   Span { center: length / 2.0 + along, side: piece.length, kept: piece.kept_length }
 }
 
-spec fn span_across(piece: Piece, band: Band, plan: Plan, options: Options) -> Span {
-  drop = piece.depth / 2.0 - plan.stacking.rise(piece.depth) - lift_of(piece, band, options)
+spec fn span_across(lift: F64, piece: Piece, band: Band, plan: Plan) -> Span {
+  drop = piece.depth / 2.0 - plan.stacking.rise(piece.depth) - min(lift, band.headroom)
   Span { center: band.baseline + drop, side: piece.depth, kept: piece.kept_depth }
 }
 
@@ -66,6 +70,7 @@ spec fn spans_frame(
 spec fn is_at(
   frame: Frame,
   along: F64,
+  lift: F64,
   piece: Piece,
   band: Band,
   plan: Plan,
@@ -75,7 +80,7 @@ spec fn is_at(
   length = axis_along(box, options.direction).length
   spans_frame(
     span_along(along, piece, length),
-    span_across(piece, band, plan, options),
+    span_across(lift, piece, band, plan),
     frame,
     box,
     options.direction,
@@ -86,16 +91,26 @@ spec fn is_at(
 spec fn are_on_lines(
   placed: [Placement],
   alongs: [F64],
+  lifts: [F64],
   bands: [Band],
   plan: Plan,
   box: Rect,
   options: Options,
 ) -> Bool {
   length = axis_along(box, options.direction).length
-  placed.size == alongs.size <= plan.pieces.size
+  placed.size == alongs.size <= lifts.size == plan.pieces.size
     and every i, card in placed {
       card.row < bands.size
-        and is_at(card.frame, alongs[i], plan.pieces[i], bands[card.row], plan, box, options)
+        and is_at(
+          card.frame,
+          alongs[i],
+          lifts[i],
+          plan.pieces[i],
+          bands[card.row],
+          plan,
+          box,
+          options,
+        )
         and is_on_line(alongs[i], plan.pieces[i].length, length, plan.room.scale)
     }
     and every i in 1..placed.size {
@@ -149,6 +164,7 @@ spec fn are_spans_of(
 proof fn straight_rows_keep_the_rules(
   placed: [Placement],
   alongs: [F64],
+  lifts: [F64],
   bands: [Band],
   plan: Plan,
   cards: [Card],
@@ -161,16 +177,17 @@ proof fn straight_rows_keep_the_rules(
 
   require is_ordinary(cards, box, options), plan.is_for(cards, room_in(box, options), options)
   require are_banded(bands, plan, axis_across(box, direction).length),
-    placed.size == plan.pieces.size
+    placed.size == plan.pieces.size,
+    every lift in lifts { lift >= 0.0 }
   require are_copies_of(placed, cards),
     are_in_their_rows(placed, plan),
-    are_on_lines(placed, alongs, bands, plan, box, options)
+    are_on_lines(placed, alongs, lifts, bands, plan, box, options)
 
   claim are_kept(placed, cards, box, direction)
 
   spec along = range_list(0, placed.size).map(i => span_along(alongs[i], plan.pieces[i], length))
   spec across = range_list(0, placed.size)
-    .map(i => span_across(plan.pieces[i], bands[placed[i].row], plan, options))
+    .map(i => span_across(lifts[i], plan.pieces[i], bands[placed[i].row], plan))
   room_is_ordinary(cards, box, options)
   rows_give_the_order(placed, plan)
   prove identical(plan.room.scale, scale)
@@ -186,6 +203,7 @@ proof fn straight_rows_keep_the_rules(
       placed[i],
       cards[i],
       alongs[i],
+      lifts[i],
       plan.pieces[i],
       bands[placed[i].row],
       row_depth(plan, placed[i].row),
@@ -222,11 +240,12 @@ proof fn straight_rows_keep_the_rules(
     rows_are_in_order(
       plan.pieces[i],
       plan.pieces[j],
+      lifts[i],
+      lifts[j],
       placed[j].row,
       bands,
       plan,
       axis_across(box, direction).length,
-      options,
     )
   }
 
@@ -253,6 +272,7 @@ proof fn card_has_spans(
   placement: Placement,
   card: Card,
   along: F64,
+  lift: F64,
   piece: Piece,
   band: Band,
   band_depth: F64,
@@ -269,17 +289,17 @@ proof fn card_has_spans(
     identical(plan.room.scale, scale),
     0.0 <= length <= 2.1 * scale,
     0.0 <= depth <= 2.1 * scale
-  require 0.0 <= options.lift <= 1.0,
+  require lift >= 0.0,
     is_good_card(card, options.sliver, scale),
     piece.stands_for(card, plan.stacking, plan.room, options)
   require is_copy_of(placement, card),
-    is_at(placement.frame, along, piece, band, plan, box, options)
+    is_at(placement.frame, along, lift, piece, band, plan, box, options)
   require is_on_line(along, piece.length, length, scale), piece.depth <= band_depth
   require band.is_inside(band_depth, plan.stacking.between_rows, depth, scale)
 
   claim are_spans_of(
     span_along(along, piece, length),
-    span_across(piece, band, plan, options),
+    span_across(lift, piece, band, plan),
     placement,
     card,
     plan.stacking,
@@ -293,7 +313,7 @@ proof fn card_has_spans(
     band_depth,
     piece.depth,
     piece.kept_depth,
-    lift_of(piece, band, options),
+    min(lift, band.headroom),
     plan.stacking.between_rows,
     depth,
     scale,
@@ -407,20 +427,24 @@ proof fn step_shows_enough(step: F64, kept: F64, lower: F64, upper: F64, scale: 
 proof fn rows_are_in_order(
   first: Piece,
   second: Piece,
+  first_lift: F64,
+  second_lift: F64,
   number: Int,
   bands: [Band],
   plan: Plan,
   depth: F64,
-  options: Options,
 ) {
   spec scale = plan.room.scale
   spec on_top = plan.stacking.between_rows
 
-  require are_banded(bands, plan, depth), 0 < number < bands.size, 0.0 <= options.lift <= 1.0
+  require are_banded(bands, plan, depth),
+    0 < number < bands.size,
+    first_lift >= 0.0,
+    second_lift >= 0.0
   require is_in_band(first, number - 1, bands, plan), is_in_band(second, number, bands, plan)
 
-  spec a = span_across(first, bands[number - 1], plan, options)
-  spec b = span_across(second, bands[number], plan, options)
+  spec a = span_across(first_lift, first, bands[number - 1], plan)
+  spec b = span_across(second_lift, second, bands[number], plan)
 
   require a.is_at_scale(scale), b.is_at_scale(scale)
 
@@ -429,10 +453,8 @@ proof fn rows_are_in_order(
   prove bands[number - 1].is_inside(row_depth(plan, number - 1), on_top, depth, scale)
   prove bands[number].is_inside(row_depth(plan, number), on_top, depth, scale)
   prove bands[number].is_clear_of(bands[number - 1], kept_between(plan, number), scale)
-  product_keeps_order(first.depth, first.depth, options.lift)
-  product_keeps_order(second.depth, second.depth, options.lift)
-  spec a_lift = lift_of(first, bands[number - 1], options)
-  spec b_lift = lift_of(second, bands[number], options)
+  spec a_lift = min(first_lift, bands[number - 1].headroom)
+  spec b_lift = min(second_lift, bands[number].headroom)
   lifted_is_near(bands[number - 1].baseline, a.side, a.kept, a_lift, on_top, scale)
   lifted_is_near(bands[number].baseline, b.side, b.kept, b_lift, on_top, scale)
   lifted_spans_are_in_order(
