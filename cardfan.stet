@@ -10,8 +10,10 @@ import ./internal/direction
 import ./internal/geometry
 import ./internal/input
 import ./internal/layout
+import ./internal/opening
 import ./internal/options
 import ./internal/place { Hand, a_card_that_fits_is_shown, asks_for_lines, is_the_most }
+import ./internal/pointer as pointing
 import ./internal/polygon
 import ./internal/rules
 import ./internal/stacking
@@ -27,6 +29,8 @@ pub type Direction = direction.Direction
 pub type OnTop = stacking.OnTop
 pub type Curve = options.Curve
 pub type Align = options.Align
+pub type Pointer = pointing.Pointer
+pub type Dragged = pointing.Dragged
 pub type Layout = layout.Layout
 pub type Placement = layout.Placement
 pub type Problem = input.Problem
@@ -34,11 +38,16 @@ pub type Problem = input.Problem
 // `too_many` says how many cards, from the first, can be shown, and has a layout of just those.
 pub type Arrangement = fits(Layout) | too_many(Size, Layout)
 
-// Lays the cards out in the box, in order and with every region uncovered. It fails only if the
-// input is malformed.
-pub fn arrange(cards: [Card], box: Rect, options: Options = Options {}) -> Arrangement
-    fails Problem {
-  claim succeeds == input.is_well_formed(cards, box, options)
+// Lays the cards out in the box, in order and with every region uncovered. With a pointer, they
+// open around it. It fails only if the input is malformed.
+pub fn arrange(
+  cards: [Card],
+  box: Rect,
+  options: Options = Options {},
+  pointer: Pointer? = none,
+) -> Arrangement fails Problem {
+  claim succeeds
+    == (input.is_well_formed(cards, box, options) and input.is_good_pointer(pointer, cards.size))
   claim if succeeds {
     match result {
       :fits(shown) => shown.cards.size == cards.size
@@ -76,8 +85,8 @@ pub fn arrange(cards: [Card], box: Rect, options: Options = Options {}) -> Arran
   claim before report_broken_rules() { not asks_for_lines(cards, box, options) }
 
   input.validate(cards, box, options)
-  hand = Hand(cards, box, options)
-  shown = layout.stack(hand.place(hand.at_rest()), options.direction, input.tolerance_in(box))
+  input.validate_pointer(pointer, cards.size)
+  shown = opening.lay_out(Hand(cards, box, options), pointer)
   if not rules.are_kept(shown.cards, cards, box, options.direction) { report_broken_rules() }
 
   if shown.cards.size == cards.size { :fits(shown) } else { :too_many(shown.cards.size, shown) }

@@ -4,6 +4,7 @@ import math { pi }
 import ./card { Card }
 import ./geometry { Point, Rect }
 import ./options { Options }
+import ./pointer { Pointer }
 
 // Lengths are multiplied together, and beyond these the products would overflow or vanish.
 const longest = 1e100
@@ -50,6 +51,14 @@ pub spec fn is_ordinary(cards: [Card], box: Rect, options: Options) -> Bool {
 
 pub spec fn largest_coordinate(box: Rect) -> F64 {
   max(max(box.x.abs(), (box.x + box.width).abs()), max(box.y.abs(), (box.y + box.height).abs()))
+}
+
+pub spec fn is_good_pointer(pointer: Pointer?, count: Int) -> Bool {
+  if pointer is some(given) {
+    given.at.x.is_finite()
+      and given.at.y.is_finite()
+      and if given.dragged is some(:card(index)) { index < count }
+  }
 }
 
 spec fn is_good_box(box: Rect) -> Bool {
@@ -106,6 +115,15 @@ pub fn validate(cards: [Card], box: Rect, options: Options) fails Problem {
       fail :too_small(index)
     }
   }
+}
+
+pub fn validate_pointer(pointer: Pointer?, count: Size) fails Problem {
+  claim succeeds == is_good_pointer(pointer, count)
+  claim never panics
+
+  given = pointer else return
+  if not (given.at.x.is_finite() and given.at.y.is_finite()) { fail :bad_option("pointer") }
+  if given.dragged is some(:card(index)) and index >= count { fail :bad_option("dragged") }
 }
 
 fn is_on_card(region: Rect, card: Card) -> Bool {

@@ -3,6 +3,7 @@
 import math { pi }
 import ./direction { Direction }
 import ./geometry { Frame, Point }
+import ./pointer { Pointer }
 import ./polygon { Polygon }
 
 // Where one card goes, in the coordinates that the box was given in.
@@ -16,6 +17,8 @@ pub data Placement {
 pub type Layout {
   pub readonly cards: List<Placement>,  // In the order that they were given.
   pub readonly draw_order: List<Size>,  // Indexes of `cards`, from the bottom to the top.
+  pub readonly hovered: Size? = none,   // The card at a pointer that isn't dragging one.
+  pub readonly landing: Size? = none,   // The index that a dragged card gets if it's let go.
   direction: Direction,
   tolerance: F64,
 } where is_stacking_order(draw_order, cards)
@@ -121,6 +124,30 @@ pub fn Layout.move_index(self, dragged: Size, point: Point) -> Size {
 
   index = @drop_index(point)
   if index > dragged { index - 1 } else { index }
+}
+
+// Returns the card that a pointer is on, or if it's dragging one, the index for letting go.
+internal fn Layout.answer_at(self, pointer: Pointer) -> Size? {
+  proved require pointer.at.x.is_finite() and pointer.at.y.is_finite()
+
+  match pointer.dragged {
+    none => @pick(pointer.at)
+    some(:card(index)) if index < @cards.size => @move_index(index, pointer.at)
+    some(_) => @drop_index(pointer.at)
+  }
+}
+
+// Returns the same cards, with the answer at the pointer filled in.
+internal fn Layout.answering(take self, pointer: Pointer) -> Layout {
+  proved require pointer.at.x.is_finite() and pointer.at.y.is_finite()
+  claim result.answer_at(pointer) == (old self).answer_at(pointer)
+
+  answer = @answer_at(pointer)
+  if pointer.dragged is none {
+    Layout { ..self, hovered: answer }
+  } else {
+    Layout { ..self, landing: answer }
+  }
 }
 
 spec fn Layout.is_seen_at(self, index: Size, point: Point) -> Bool {

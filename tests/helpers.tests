@@ -1,4 +1,4 @@
-import cardfan { Card, Layout, Options, Point, Rect, arrange }
+import cardfan { Card, Layout, Options, Point, Pointer, Rect, arrange }
 
 pub const corner = Rect { width: 20.0, height: 40.0 }
 pub const face = Card.face_up(100.0, 140.0, corner)
@@ -8,6 +8,15 @@ pub fn faces(count: Size) -> List<Card> { List.filled(count, face) }
 pub fn box_of(width: F64, height: F64) -> Rect { Rect { width, height } }
 pub fn at(x: F64, y: F64) -> Point { Point { x, y } }
 
+pub const line = Options { curve: :line }
+
+pub fn hover(x: F64, y: F64) -> Pointer { Pointer { at: at(x, y) } }
+pub fn drag_new(x: F64, y: F64) -> Pointer { Pointer { at: at(x, y), dragged: :new_card } }
+
+pub fn drag(index: Size, x: F64, y: F64) -> Pointer {
+  Pointer { at: at(x, y), dragged: :card(index) }
+}
+
 // The layout of cards that are expected to fit.
 pub fn fitted(cards: [Card], box: Rect, options: Options = Options {}) -> Layout {
   :fits(layout) = arrange(cards, box, options) else panic("the cards don't fit")
@@ -15,8 +24,13 @@ pub fn fitted(cards: [Card], box: Rect, options: Options = Options {}) -> Layout
 }
 
 // The layout of however many fit.
-pub fn shown(cards: [Card], box: Rect, options: Options = Options {}) -> Layout {
-  match arrange(cards, box, options) {
+pub fn shown(
+  cards: [Card],
+  box: Rect,
+  options: Options = Options {},
+  pointer: Pointer? = none,
+) -> Layout {
+  match arrange(cards, box, options, pointer) {
     :fits(layout) | :too_many(_, layout) => layout
   }
 }
