@@ -43,7 +43,7 @@
 The *resting layout* is the one for the same input without a pointer, selection included.
 - The hovered card is the one that picking gives in the resting layout. If that's none, or the selected card, nothing moves.
 - A hovered card keeps its place along its row, and its neighbors part from it as widely as for a selection. If the one that covers it runs out of room, it slides the other way to make up the difference. It lifts, and the rows part, as for a selection.
-- While a card is dragged, none is hovered, and the two that it would land between part until the space is half as long as the shorter one. They move equally, and if one runs out of room, the other goes further. On an arc, that space is measured where it's narrowest.
+- While a card is dragged, none is hovered, and the two that it would land between part until the space is half as long as the shorter one. They move equally, and if one runs out of room, the other goes further. On an arc, that space is a wedge, which is measured at its narrow end.
 - Nothing moves if the dragged card would land at either end of a row or go back at its own index, or if the pointer is outside the box. The box's edge is inside it.
 - A dragged card of the hand stays in the layout. One that didn't fit counts as new.
 - Each lift, slide or parting stops short only where the room ends, or where going on would change the answer at the pointer. One that's stopped doesn't hold the others back. If a hovered card can't both lift and rise with its row, the lift comes first.

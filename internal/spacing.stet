@@ -67,12 +67,17 @@ spec fn is_widened(now: [F64], spare: F64, was: [F64], was_spare: F64, error: F6
 }
 
 // In the order that they're granted, so the last is the first to be squeezed.
-type Wish = uncover_selected | part_from_selected | part_groups | spread_face_up | spread_face_down
+pub type Wish =
+  | uncover_selected
+  | part_from_selected
+  | part_groups
+  | spread_face_up
+  | spread_face_down
 
 // Two neighbors, and the distances between their centers that might be wanted.
-data Gap { lower: Piece, upper: Piece, tight: F64, relaxed: F64, clear: F64, group_gap: F64 }
+pub data Gap { lower: Piece, upper: Piece, tight: F64, relaxed: F64, clear: F64, group_gap: F64 }
 
-fn gaps_in(row: Row, plan: Plan, track: Track, options: Options) -> List<Gap> {
+pub fn gaps_in(row: Row, plan: Plan, track: Track, options: Options) -> List<Gap> {
   proved require row.start < row.end <= plan.pieces.size
   claim result.size == row.end - row.start - 1
   claim if plan.is_straight(track, options) {
@@ -110,7 +115,7 @@ fn Gap.between(lower: Piece, upper: Piece, track: Track, options: Options) -> Ga
 }
 
 // Returns the distance that a wish wants, or none if the wish isn't about this gap.
-fn Gap.step_for(self, wish: Wish) -> F64? {
+pub fn Gap.step_for(self, wish: Wish) -> F64? {
   match wish {
     :uncover_selected => if @lower.is_selected { @clear } else { none }
     :part_from_selected => if @upper.is_selected { @clear } else { none }

@@ -90,6 +90,15 @@ pub fn Track.overhang(self, length: F64) -> F64 {
   (arc.longest - length) / 2.0 * (@stretch() - 1.0)
 }
 
+// Returns the step that leaves `space` between two cards of these lengths, at their corners that
+// are `drop` below the baseline.
+pub fn Track.step_leaving(self, space: F64, first: F64, second: F64, drop: F64) -> F64 {
+  arc = @arc else return (first + second) / 2.0 + space
+  radius = arc.baseline_radius - drop
+  between = 2.0 * (space / 2.0 / radius.hypot(min(first, second) / 2.0)).asin()
+  ((first / 2.0).atan2(radius) + between + (second / 2.0).atan2(radius)) * arc.radius
+}
+
 // Returns the least fraction of the distance between two rows that really lies between their cards.
 // Rows are stacked straight down, so toward the ends of an arc they're closer together.
 pub fn Track.slant(self) -> F64 {

@@ -1,0 +1,67 @@
+// Parts the two cards that a dragged card would land between.
+
+import ./layout { Layout }
+import ./place { Hand, Positions }
+import ./pointer { Pointer }
+import ./sliding { Side }
+
+pub type Drag {
+  row: Size,
+  before: Side,
+  after: Side,
+  distance: F64,  // How much further apart the two get, with the room that there is.
+}
+
+// Returns none if nothing should move. `landing` is the index for letting go at the pointer.
+pub fn Drag.of(
+  pointer: Pointer,
+  landing: Size,
+  shown: Layout,
+  resting: Positions,
+  hand: Hand,
+) -> Drag? {
+  if not hand.box.holds(pointer.at, 0.0) { return none }
+
+  // A card of the hand is still in the layout, though its index counts it as removed.
+  var next = Int(landing)
+  if pointer.dragged is some(:card(index)) and index < shown.cards.size {
+    if landing == index { return none }
+    if landing > index { next += 1 }
+  }
+
+  number = (try shown.cards.get(next)).row
+  row = hand.plan.rows[number]
+  if next == row.start { return none }
+
+  at = next - row.start
+  centers = resting.centers[number]
+  before = Side(at - 1, :back, row, centers, hand)
+  after = Side(at, :ahead, row, centers, hand)
+  wanted = step_for_landing(next, hand) - (centers[at] - centers[at - 1])
+  Drag { row: number, before, after, distance: max(min(wanted, before.room() + after.room()), 0.0) }
+}
+
+// Returns the step to the card at `next` that leaves a space half as long as the shorter card.
+fn step_for_landing(next: Size, hand: Hand) -> F64 {
+  (first, second) = (hand.plan.pieces[next - 1], hand.plan.pieces[next])
+  depth = min(first.depth, second.depth)
+  space = min(first.length, second.length) / 2.0
+  hand.track.step_leaving(
+    space,
+    first.length,
+    second.length,
+    depth - hand.plan.stacking.rise(depth),
+  )
+}
+
+// Returns where the cards are when the two have gone this share of the way.
+pub fn Drag.positions(self, share: F64, resting: Positions, hand: Hand) -> Positions {
+  distance = @distance * share
+  back = min(max(distance / 2.0, distance - @after.room()), @before.room())
+
+  var opened = copy resting
+  row = hand.plan.rows[@row]
+  @before.push(edit opened.centers[@row], back, row, hand)
+  @after.push(edit opened.centers[@row], distance - back, row, hand)
+  opened
+}

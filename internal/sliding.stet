@@ -1,0 +1,111 @@
+// Slides the cards of one row away from an opening. They keep their spacing until they reach the
+// end of the track, and then give up their wishes in the opposite order to how they got them.
+
+import ./options { Options }
+import ./piece { Piece, tight_step }
+import ./place { Hand }
+import ./rows { Row }
+import ./spacing { Gap, Wish, gaps_in }
+
+pub type Way = back | ahead
+
+// The cards of a row that an opening pushes one way. They and their gaps are listed from the
+// nearest.
+pub type Side {
+  way: Way,
+  free: F64,               // The room beyond the furthest card.
+  slack: List<List<F64>>,  // What each gap can give up, for each wish in the order of closing.
+  count: Size,
+}
+
+// Returns the side whose nearest card is at `nearest` in its row.
+pub fn Side.new(nearest: Size, way: Way, row: Row, resting: [F64], hand: Hand) -> Side {
+  members = hand.plan.members(row)
+  all_gaps = gaps_in(row, hand.plan, hand.track, hand.options)
+  all_steps = List.filled_by(all_gaps.size, i => resting[i + 1] - resting[i])
+  (gaps, steps, last) = match way {
+    :back => (all_gaps[..nearest].reversed(), all_steps[..nearest].reversed(), 0)
+    :ahead => (copy all_gaps[nearest..], copy all_steps[nearest..], members.size - 1)
+  }
+
+  outward = if way is :back { -resting[last] } else { resting[last] }
+  free = max(hand.track.length / 2.0 - (outward + members[last].length / 2.0), 0.0)
+  Side { way, free, slack: slack_in(gaps, steps), count: gaps.size + 1 }
+}
+
+// Splits each step into what each wish added to it.
+fn slack_in(gaps: [Gap], steps: [F64]) -> List<List<F64>> {
+  var granted = gaps.map(gap => gap.tight), slack = List<List<F64>>()
+  for wish in Wish.all {
+    var growth = List.filled(gaps.size, 0.0)
+    for i, gap in gaps {
+      if gap.step_for(wish) is some(wanted) {
+        growth[i] = max(min(wanted, steps[i]) - granted[i], 0.0)
+        granted[i] += growth[i]
+      }
+    }
+
+    slack.push(growth)
+  }
+
+  slack.reversed()
+}
+
+// Returns how far the nearest card can go.
+pub fn Side.room(self) -> F64 { @free + @slack.sum(gaps => gaps.sum()) }
+
+// Returns how far each card goes when the nearest goes `distance`.
+fn Side.shifts(self, distance: F64) -> List<F64> {
+  var shifts = List.filled(@count, distance), excess = distance - @free
+  for gaps in @slack {
+    total = gaps.sum()
+    if excess <= 0.0 or total <= 0.0 { continue }
+
+    fraction = min(excess / total, 1.0)
+    var closed = 0.0
+    for i, slack in gaps {
+      closed += slack
+      shifts[i + 1] -= closed * fraction
+    }
+
+    excess -= total
+  }
+
+  shifts
+}
+
+// Moves the nearest card by `distance`, and the others out of its way.
+pub fn Side.push(self, edit centers: [F64], distance: F64, row: Row, hand: Hand) {
+  members = hand.plan.members(row)
+  for i, shift in reverse @shifts(distance) {
+    match @way {
+      :back => move_back(edit centers, @count - 1 - i, shift, members, hand)
+      :ahead => move_ahead(edit centers, centers.size - @count + i, shift, members, hand)
+    }
+  }
+}
+
+// Rounding builds up along a long row, so these two hold a card between its limits.
+fn move_back(edit centers: [F64], at: Size, shift: F64, members: [Piece], hand: Hand) {
+  var earliest = members[at].length / 2.0 - hand.track.length / 2.0
+  if at > 0 {
+    earliest = max(earliest, centers[at - 1] + least_step(members[at - 1], members[at], hand))
+  }
+
+  wanted = centers[at] - shift
+  centers[at] = min(if wanted > earliest { wanted } else { earliest }, centers[at])
+}
+
+fn move_ahead(edit centers: [F64], at: Size, shift: F64, members: [Piece], hand: Hand) {
+  var latest = hand.track.length / 2.0 - members[at].length / 2.0
+  if at + 1 < centers.size {
+    latest = min(latest, centers[at + 1] - least_step(members[at], members[at + 1], hand))
+  }
+
+  wanted = centers[at] + shift
+  centers[at] = max(if wanted < latest { wanted } else { latest }, centers[at])
+}
+
+fn least_step(first: Piece, second: Piece, hand: Hand) -> F64 {
+  tight_step(first, second, hand.plan.stacking.in_row) + hand.track.padding()
+}

@@ -1,0 +1,90 @@
+// How a hand opens for a dragged card.
+
+import cardfan { Card, Layout, Options, Pointer, Rect }
+import ./helpers { at, back, box_of, corner, drag, drag_new, face, faces, lefts, line, shown, tops }
+
+fn roomy(pointer: Pointer?) -> Layout { shown(faces(5), box_of(600.0, 220.0), line, pointer) }
+fn filled(pointer: Pointer?) -> Layout { shown(faces(5), box_of(300.0, 220.0), line, pointer) }
+
+test "the two cards that it would land between part equally, and nothing lifts" {
+  layout = roomy(drag_new(290.0, 100.0))
+  expect layout.landing == 3 and layout.hovered is none
+  expect lefts(layout) == [100.0, 150.0, 200.0, 350.0, 400.0] and tops(layout) == [40.0; 5]
+}
+
+test "a card of the hand stays in the layout, and its index counts it as removed" {
+  (first, last) = (roomy(drag(0, 290.0, 100.0)), roomy(drag(4, 290.0, 100.0)))
+  expect first.landing == 2 and first.cards == roomy(drag_new(290.0, 100.0)).cards
+  expect last.landing == 3 and last.cards == first.cards
+}
+
+test "nothing moves for its own index, for either end, or from outside the box" {
+  (pointer, landing) = each(
+    (drag(2, 290.0, 100.0), 2),
+    (drag(2, 240.0, 100.0), 2),
+    (drag(2, 310.0, 100.0), 2),
+    (drag_new(440.0, 100.0), 5),
+    (drag(0, 440.0, 100.0), 4),
+    (drag_new(160.0, 100.0), 0),
+    (drag_new(290.0, -50.0), 3),
+  )
+  expect roomy(pointer).landing == landing and roomy(pointer).cards == roomy(none).cards
+}
+
+test "the box's edge is inside it" {
+  expect roomy(drag_new(290.0, each(0.0, 220.0))).cards == roomy(drag_new(290.0, 100.0)).cards
+}
+
+test "nothing moves where one row ends and the next begins" {
+  box = box_of(170.0, 400.0)
+  layout = shown(faces(6), box, line, each(drag_new(165.0, 100.0), drag_new(2.0, 300.0)))
+  expect layout.landing == 3 and layout.cards == shown(faces(6), box, line).cards
+}
+
+test "if one runs out of room, the other goes further" {
+  layout = filled(drag_new(70.0, 100.0))
+  expect layout.landing == 1 and lefts(layout) == [0.0, 140.0, 160.0, 180.0, 200.0]
+  expect lefts(filled(drag_new(210.0, 100.0))) == [0.0, 20.0, 40.0, 60.0, 200.0]
+}
+
+test "they stop where the card would land somewhere else" {
+  layout = filled(drag_new(30.0, 100.0))
+  expect layout.landing == 1 and layout.drop_index(at(30.0, 100.0)) == 1
+  expect lefts(layout)[0] == 0.0 and 59.99 <= lefts(layout)[1] < 60.0
+}
+
+test "they stop before another row shows at the pointer" {
+  // The second row rests at 50, 100 and 150, and would part by 50 each way.
+  cards = faces(11) + List.filled(3, Card { ..face, group: 1 })
+  layout = shown(cards, box_of(300.0, 200.0), line, drag_new(170.0, 100.0))
+  expect layout.landing == 13 and layout.drop_index(at(170.0, 100.0)) == 13
+  expect lefts(layout)[11..].map(left => left.round_to(2)) == [20.0, 70.0, 180.0]
+}
+
+test "the space is half as long as the shorter card" {
+  cards = [face, Card.face_up(60.0, 140.0, corner)]
+  expect lefts(shown(cards, box_of(310.0, 140.0), line)) == [100.0, 150.0]
+  expect lefts(shown(cards, box_of(310.0, 140.0), line, drag_new(160.0, 70.0))) == [60.0, 190.0]
+}
+
+test "two cards that are already that far apart stay where they are" {
+  cards = [face, Card { ..face, group: 1 }]
+  (box, options) = (box_of(600.0, 140.0), Options { ..line, spread: 1.0, group_gap: 1.0 })
+  expect shown(cards, box, options, drag_new(300.0, 70.0)).cards == shown(cards, box, options).cards
+}
+
+test "each side closes up by itself, face-down cards first" {
+  // Each side gives 50. That's 47 from the back and 3 from a face, or else 25 from each face.
+  cards = [back, face, face, face, face, face]
+  layout = shown(cards, box_of(350.0, 140.0), line, drag_new(150.0, 70.0))
+  expect lefts(layout) == [0.0, 3.0, 50.0, 200.0, 225.0, 250.0]
+}
+
+test "on an arc, the space is measured between the inner corners" {
+  box = box_of(1000.0, 400.0)
+  layout = shown(faces(13), box, pointer: drag_new(each(300.0, 500.0), 200.0))
+  next = try layout.landing
+  (first, second) = (layout.cards[next - 1].frame, layout.cards[next].frame)
+  expect first.angle < second.angle
+  expect (second.corners()[3] - first.corners()[2]).length().is_near(50.0, 1e-9)
+}
