@@ -1,6 +1,7 @@
 // Opens a hand around the pointer, as far as it can without changing the answer there.
 
 import ./dragging { Drag }
+import ./hovering { Hover, Move, Shares }
 import ./input { tolerance_in }
 import ./layout { Layout, stack }
 import ./place { Hand, Positions }
@@ -8,6 +9,9 @@ import ./pointer { Pointer }
 
 // A move that's cut short stops within this share of where it has to.
 const finest = 1.0 / 1_048_576.0
+
+// One move can free another, as on an arc, so they take turns.
+const turns = 4
 
 pub fn lay_out(hand: Hand, pointer: Pointer?) -> Layout {
   resting = hand.at_rest()
@@ -23,9 +27,60 @@ fn layout_of(hand: Hand, positions: Positions) -> Layout {
 // Returns none if nothing moves.
 fn opened(shown: Layout, resting: Positions, hand: Hand, pointer: Pointer) -> Layout? {
   answer = try shown.answer_at(pointer)
-  if pointer.dragged is none { return none }
+  if pointer.dragged is none {
+    if hand.options.selected == answer { return none }
+    opened_for_hover(
+      Hover(answer, shown.cards[answer].row, resting, hand),
+      answer,
+      resting,
+      hand,
+      pointer,
+    )
+  } else {
+    opened_for_drag(
+      try Drag.of(pointer, answer, shown, resting, hand),
+      answer,
+      resting,
+      hand,
+      pointer,
+    )
+  }
+}
 
-  drag = try Drag.of(pointer, answer, shown, resting, hand)
+fn opened_for_hover(
+  hover: Hover,
+  answer: Size,
+  resting: Positions,
+  hand: Hand,
+  pointer: Pointer,
+) -> Layout? {
+  whole = if_answers(answer, hover.positions([1.0; 3], resting, hand), hand, pointer)
+  if whole is not none { return whole }
+
+  var shares: Shares = [0.0; 3]
+  for _ in 0..turns {
+    before = shares
+    for move in 0..Move.all.size {
+      shares[move] = furthest(shares[move], share => {
+        var tried = copy shares
+        tried[move] = share
+        if_answers(answer, hover.positions(tried, resting, hand), hand, pointer) is not none
+      })
+    }
+
+    if shares == before { break }
+  }
+
+  if_answers(answer, hover.positions(shares, resting, hand), hand, pointer)
+}
+
+fn opened_for_drag(
+  drag: Drag,
+  answer: Size,
+  resting: Positions,
+  hand: Hand,
+  pointer: Pointer,
+) -> Layout? {
   share = furthest(
     0.0,
     tried => if_answers(answer, drag.positions(tried, resting, hand), hand, pointer) is not none,

@@ -15,11 +15,20 @@ pub type Side {
   way: Way,
   free: F64,               // The room beyond the furthest card.
   slack: List<List<F64>>,  // What each gap can give up, for each wish in the order of closing.
+  widening: F64,           // What the nearest gap is to gain before any of them close.
   count: Size,
 }
 
-// Returns the side whose nearest card is at `nearest` in its row.
-pub fn Side.new(nearest: Size, way: Way, row: Row, resting: [F64], hand: Hand) -> Side {
+// Returns the side whose nearest card is at `nearest` in its row. The step from that card to the
+// next is to be at least `opening`, which is the last thing to close.
+pub fn Side.new(
+  nearest: Size,
+  way: Way,
+  row: Row,
+  resting: [F64],
+  hand: Hand,
+  opening: F64 = 0.0,
+) -> Side {
   members = hand.plan.members(row)
   all_gaps = gaps_in(row, hand.plan, hand.track, hand.options)
   all_steps = List.filled_by(all_gaps.size, i => resting[i + 1] - resting[i])
@@ -30,12 +39,16 @@ pub fn Side.new(nearest: Size, way: Way, row: Row, resting: [F64], hand: Hand) -
 
   outward = if way is :back { -resting[last] } else { resting[last] }
   free = max(hand.track.length / 2.0 - (outward + members[last].length / 2.0), 0.0)
-  Side { way, free, slack: slack_in(gaps, steps), count: gaps.size + 1 }
+  widening = if steps.first() is some(step) { max(opening - step, 0.0) } else { 0.0 }
+  Side { way, free, slack: slack_in(gaps, steps, opening), widening, count: gaps.size + 1 }
 }
 
-// Splits each step into what each wish added to it.
-fn slack_in(gaps: [Gap], steps: [F64]) -> List<List<F64>> {
-  var granted = gaps.map(gap => gap.tight), slack = List<List<F64>>()
+// Splits each step into what the opening adds to it, and then what each wish added.
+fn slack_in(gaps: [Gap], steps: [F64], opening: F64) -> List<List<F64>> {
+  var granted = gaps.map(gap => gap.tight)
+  if not gaps.is_empty() { granted[0] = max(granted[0], opening) }
+
+  var slack: List<List<F64>> = [List.filled_by(gaps.size, i => granted[i] - gaps[i].tight)]
   for wish in Wish.all {
     var growth = List.filled(gaps.size, 0.0)
     for i, gap in gaps {
@@ -52,11 +65,12 @@ fn slack_in(gaps: [Gap], steps: [F64]) -> List<List<F64>> {
 }
 
 // Returns how far the nearest card can go.
-pub fn Side.room(self) -> F64 { @free + @slack.sum(gaps => gaps.sum()) }
+pub fn Side.room(self) -> F64 { max(@free + @slack.sum(gaps => gaps.sum()) - @widening, 0.0) }
 
 // Returns how far each card goes when the nearest goes `distance`.
 fn Side.shifts(self, distance: F64) -> List<F64> {
-  var shifts = List.filled(@count, distance), excess = distance - @free
+  var shifts = List.filled_by(@count, i => if i == 0 { distance } else { distance + @widening })
+  var excess = distance + @widening - @free
   for gaps in @slack {
     total = gaps.sum()
     if excess <= 0.0 or total <= 0.0 { continue }

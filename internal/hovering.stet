@@ -1,0 +1,54 @@
+// Parts a hovered card's neighbors from it, and lifts it.
+
+import ./place { Hand, Positions }
+import ./sliding { Side, Way }
+import ./spacing { gaps_in }
+
+// The pointer can cut each of these short without the others. Where they compete, the earlier one
+// wins.
+pub type Move = uncover | slide | lift
+
+// The share of each move that has been made, by its position in `Move.all`.
+pub type Shares = [F64; 3]
+
+pub type Hover {
+  index: Size,
+  row: Size,
+  own: Side,     // The card itself, and those of its row that are under it.
+  cover: Side?,  // Those that are over it.
+  uncover: F64,  // How far those go, with the room that there is.
+  slide: F64,    // How far the card goes the other way, to make up the difference.
+}
+
+pub fn Hover.new(index: Size, number: Size, resting: Positions, hand: Hand) -> Hover {
+  row = hand.plan.rows[number]
+  centers = resting.centers[number]
+  gaps = gaps_in(row, hand.plan, hand.track, hand.options)
+  at = index - row.start
+  on_top = hand.plan.stacking.in_row
+  (under, over) = on_top.lower_first(at - 1, at)  // The gaps on each side.
+  (down, up) = on_top.lower_first(Way.back, :ahead)
+
+  own = Side(at, down, row, centers, hand, opening: gaps.get(under)?.clear else 0.0)
+  gap = gaps.get(over)
+    else return Hover { index, row: number, own, cover: none, uncover: 0.0, slide: 0.0 }
+
+  cover = Side(if up is :ahead { at + 1 } else { at - 1 }, up, row, centers, hand)
+  wanted = max(gap.clear - (centers[over + 1] - centers[over]), 0.0)
+  uncover = min(wanted, cover.room())
+  Hover { index, row: number, own, cover, uncover, slide: min(wanted - uncover, own.room()) }
+}
+
+// Returns where the cards are when each move has gone its share of the way. The cards that are
+// under the hovered one can't change what's picked, so they always go as far as they can.
+pub fn Hover.positions(self, shares: Shares, resting: Positions, hand: Hand) -> Positions {
+  var opened = copy resting
+  row = hand.plan.rows[@row]
+  if @cover is some(cover) {
+    cover.push(edit opened.centers[@row], @uncover * shares[Int(Move.uncover)], row, hand)
+  }
+
+  @own.push(edit opened.centers[@row], @slide * shares[Int(Move.slide)], row, hand)
+  opened.lifts[@index] = hand.plan.pieces[@index].depth * hand.options.lift * shares[Int(Move.lift)]
+  opened
+}

@@ -1,0 +1,86 @@
+// How a hand opens around a hovered card.
+
+import cardfan { Card, Layout, Options, Pointer }
+import ./helpers { at, back, box_of, face, faces, hover, lefts, line, shown, tops }
+
+fn roomy(pointer: Pointer?, selected: Size? = none) -> Layout {
+  shown(faces(5), box_of(600.0, 220.0), Options { ..line, selected }, pointer)
+}
+
+fn filled(cards: [Card], pointer: Pointer?, selected: Size? = none) -> Layout {
+  shown(cards, box_of(300.0, 220.0), Options { ..line, selected }, pointer)
+}
+
+test "a hovered card keeps its place and lifts, and its neighbors part from it" {
+  expect lefts(roomy(none)) == [150.0, 200.0, 250.0, 300.0, 350.0]
+    and tops(roomy(none)) == [40.0; 5]
+  layout = roomy(hover(360.0, 100.0))
+  expect layout.hovered == 4 and lefts(layout) == [95.0, 145.0, 195.0, 245.0, 350.0]
+  expect tops(layout) == [40.0, 40.0, 40.0, 40.0, 19.0]
+}
+
+test "it doesn't lift off the pointer, and its neighbors part all the same" {
+  layout = roomy(hover(260.0, 175.0))
+  expect layout.hovered == 2 and layout.pick(at(260.0, 175.0)) == 2
+  expect lefts(layout) == [95.0, 145.0, 250.0, 355.0, 405.0] and 35.0 <= tops(layout)[2] <= 35.01
+}
+
+test "a pointer on a card's very corner holds it down, and stops nothing else" {
+  layout = roomy(hover(250.0, 180.0))
+  expect lefts(layout) == [95.0, 145.0, 250.0, 355.0, 405.0] and tops(layout) == [40.0; 5]
+}
+
+test "nothing moves for a pointer that's on no card" {
+  expect roomy(hover(260.0, 30.0)) == roomy(none)
+}
+
+test "it slides if the neighbor that covers it runs out of room" {
+  expect lefts(filled(faces(5), none)) == [0.0, 50.0, 100.0, 150.0, 200.0]
+  layout = filled(faces(5), hover(160.0, 100.0))
+  expect layout.hovered == 3 and lefts(layout) == [0.0, 20.0, 40.0, 95.0, 200.0]
+}
+
+test "it doesn't slide off the pointer, and lifts all the same" {
+  layout = filled(faces(5), hover(198.0, 100.0))
+  expect layout.pick(at(198.0, 100.0)) == 3
+  expect 98.0 <= lefts(layout)[3] <= 98.01 and tops(layout)[3] == 19.0
+}
+
+test "it's the same with earlier cards on top" {
+  // The regions are at the end of each card's length, so card 1 shows from 200 to 150.
+  options = Options { ..line, direction: :left }
+  layout = shown(faces(5), box_of(300.0, 220.0), options, hover(160.0, 100.0))
+  expect layout.hovered == 1 and lefts(layout) == [200.0, 95.0, 40.0, 20.0, 0.0]
+}
+
+test "the other cards close up face-down first" {
+  layout = filled([face, face, back, face, face], hover(10.0, 100.0))
+  expect lefts(layout) == [0.0, 105.0, 151.0, 154.0, 200.0]
+}
+
+test "a selected card stays lifted and open" {
+  expect lefts(roomy(none, 0)) == [122.5, 227.5, 277.5, 327.5, 377.5]
+  layout = roomy(hover(340.0, 100.0), 0)
+  expect layout.hovered == 3 and lefts(layout) == [67.5, 172.5, 222.5, 327.5, 432.5]
+  expect tops(layout) == [19.0, 40.0, 40.0, 19.0, 40.0]
+}
+
+test "nothing moves when the selected card is hovered" {
+  layout = roomy(hover(150.0, 100.0), 0)
+  expect layout.hovered == 0 and layout.cards == roomy(none, 0).cards
+}
+
+test "a selection's opening closes after the gaps between groups, and before the pointer's" {
+  // They rest at 0, 105, 180 and 230. Card 1 keeps 20 for its region, and 25 for the group's end.
+  cards = [face, face, Card { ..face, group: 1 }, Card { ..face, group: 1 }]
+  (box, options) = (box_of(330.0, 220.0), Options { ..line, selected: 0 })
+  expect lefts(shown(cards, box, options, hover(300.0, 100.0))) == [0.0, 105.0, 125.0, 230.0]
+  expect lefts(shown(cards, box, options, hover(200.0, 100.0))) == [0.0, 20.0, 125.0, 230.0]
+}
+
+test "a gap between groups that's wider than the opening keeps its width" {
+  cards = [face, Card { ..face, group: 1 }, Card { ..face, group: 1 }]
+  (box, options) = (box_of(600.0, 220.0), Options { ..line, group_gap: 1.0, align: :end })
+  expect lefts(shown(cards, box, options)) == [300.0, 450.0, 500.0]
+  expect lefts(shown(cards, box, options, hover(460.0, 100.0))) == [245.0, 395.0, 500.0]
+}
