@@ -19,6 +19,14 @@ pub data Band {
   headroom: F64 = 0.0,  // How far one can be lifted without harm.
 }
 
+// How far the rows have parted around a hovered card's row. The shares are from 0 to 1.
+pub data Parting {
+  row: Size,
+  share: F64,      // Of the opening that a selection in that row would get.
+  resting: F64,    // That row's baseline without a pointer.
+  own_share: F64,  // Of the way from there to where the parting would take it.
+}
+
 // What's wanted of the distance from one row's baseline to the next one's.
 data Gap {
   tight: F64,
@@ -130,8 +138,14 @@ pub spec fn kept_between(plan: Plan, number: Int) -> F64 {
   if 0 <= lower < plan.rows.size { kept_depth_of(plan.members(plan.rows[lower])) } else { 0.0 }
 }
 
-pub fn bands_of(plan: Plan, track: Track, depth: F64, options: Options) -> List<Band> {
-  proved require plan.rows.size > 0
+pub fn bands_of(
+  plan: Plan,
+  track: Track,
+  depth: F64,
+  options: Options,
+  parting: Parting? = none,
+) -> List<Band> {
+  proved require plan.rows.size > 0, if parting is some(hovered) { hovered.row < plan.rows.size }
   spec scale = plan.room.scale
   spec is_straight = plan.is_straight(track, options) and has_slack(depth, plan.room.depth, scale)
   claim result.size == plan.rows.size
@@ -144,10 +158,14 @@ pub fn bands_of(plan: Plan, track: Track, depth: F64, options: Options) -> List<
   // This is set aside even when nothing is selected, so that a selection doesn't shift the row.
   spare = max(depth - extent(tight), 0.0)
   first_lift = min(full_lift(plan.rows[0], plan, options), spare / F64(plan.rows.size))
-  wanted = spread_bands(tight, gaps, depth - first_lift, plan.stacking.between_rows)
+  wanted = spread_bands(tight, gaps, depth - first_lift, plan.stacking.between_rows, parting)
   top = max((depth - extent(wanted)) / 2.0, first_lift)
-  lines = held_lines(wanted.map(band => band.baseline + top), tight, gaps, plan, depth)
+  var wanted_lines = wanted.map(band => band.baseline + top)
+  if parting is some(Parting { row, resting, own_share, .. }) {
+    wanted_lines[row] = resting + (wanted_lines[row] - resting) * own_share
+  }
 
+  lines = held_lines(wanted_lines, tight, gaps, plan, depth)
   bands = List.filled_by(lines.size, i => band_at(i, lines, tight, gaps, track))
   prove if is_straight { are_banded(bands, plan, depth) } by {
     held_bands_fit(bands, lines, tight, gaps, plan, track, depth)
@@ -198,14 +216,27 @@ fn held_lines(wanted: [F64], tight: [Band], gaps: [Gap], plan: Plan, depth: F64)
 }
 
 // Moves the rows apart, as far as they wish and `room` allows.
-fn spread_bands(tight: [Band], gaps: [Gap], room: F64, on_top: OnTop) -> List<Band> {
+fn spread_bands(
+  tight: [Band],
+  gaps: [Gap],
+  room: F64,
+  on_top: OnTop,
+  parting: Parting?,
+) -> List<Band> {
   proved require gaps.size == tight.size - 1
   claim result.size == tight.size
   claim never panics
 
+  // The hovered card's row is uncovered first, and then parted from the row under it.
+  var firsts = List<(Int, F64)>()
+  if parting is some(Parting { row, share, .. }) {
+    in_pile = if on_top is :later { row } else { gaps.size - row }
+    firsts = [(in_pile, share), (in_pile - 1, share)]
+  }
+
   steps = match on_top {
-    :later => steps_up_pile(tight, gaps, room)
-    :earlier => steps_up_pile(tight.reversed(), gaps.reversed(), room).reversed()
+    :later => steps_up_pile(tight, gaps, room, firsts)
+    :earlier => steps_up_pile(tight.reversed(), gaps.reversed(), room, firsts).reversed()
   }
 
   var bands = copy tight
@@ -216,14 +247,25 @@ fn spread_bands(tight: [Band], gaps: [Gap], room: F64, on_top: OnTop) -> List<Ba
   bands
 }
 
-// Returns the distances between rows that are listed from the bottom of the pile to the top.
-fn steps_up_pile(bands: [Band], gaps: [Gap], room: F64) -> List<F64> {
+// Returns the distances between rows that are listed from the bottom of the pile to the top. Each
+// of `firsts` is a gap that comes before any wish, and the share of its relaxing that it's to get.
+fn steps_up_pile(bands: [Band], gaps: [Gap], room: F64, firsts: [(Int, F64)]) -> List<F64> {
   proved require gaps.size == bands.size - 1
   claim result.size == gaps.size
   claim never panics
 
   limits = bands[1..].map(band => room - band.above - band.below)
   var steps = gaps.map(gap => gap.tight)
+  for (at, share) in firsts {
+    growth = List.filled_by(gaps.size, i => if i == at {
+      (gaps[i].relaxed - gaps[i].tight) * share
+    } else {
+      0.0
+    })
+
+    grow(edit steps, growth, limits)
+  }
+
   for wish in Wish.all {
     growth = List.filled_by(gaps.size, i => max(gaps[i].step_for(wish) - steps[i], 0.0))
     grow(edit steps, growth, limits)

@@ -1,15 +1,16 @@
-// Parts a hovered card's neighbors from it, and lifts it.
+// Parts a hovered card's neighbors from it, along its row and across, and lifts it.
 
+import ./bands { Parting, bands_of }
 import ./place { Hand, Positions }
 import ./sliding { Side, Way }
 import ./spacing { gaps_in }
 
 // The pointer can cut each of these short without the others. Where they compete, the earlier one
-// wins.
-pub type Move = uncover | slide | lift
+// wins. The other rows part before the card lifts, since that decides how far it can.
+pub type Move = uncover | part_rows | slide | lift | shift_own_row
 
 // The share of each move that has been made, by its position in `Move.all`.
-pub type Shares = [F64; 3]
+pub type Shares = [F64; 5]
 
 pub type Hover {
   index: Size,
@@ -50,5 +51,13 @@ pub fn Hover.positions(self, shares: Shares, resting: Positions, hand: Hand) -> 
 
   @own.push(edit opened.centers[@row], @slide * shares[Int(Move.slide)], row, hand)
   opened.lifts[@index] = hand.plan.pieces[@index].depth * hand.options.lift * shares[Int(Move.lift)]
+  parting = Parting {
+    row: @row,
+    share: shares[Int(Move.part_rows)],
+    resting: resting.bands[@row].baseline,
+    own_share: shares[Int(Move.shift_own_row)],
+  }
+
+  opened.bands = bands_of(hand.plan, hand.track, hand.depth(), hand.options, parting)
   opened
 }

@@ -54,10 +54,10 @@ fn opened_for_hover(
   hand: Hand,
   pointer: Pointer,
 ) -> Layout? {
-  whole = if_answers(answer, hover.positions([1.0; 3], resting, hand), hand, pointer)
+  whole = if_answers(answer, hover.positions([1.0; 5], resting, hand), hand, pointer)
   if whole is not none { return whole }
 
-  var shares: Shares = [0.0; 3]
+  var shares: Shares = [0.0; 5]
   for _ in 0..turns {
     before = shares
     for move in 0..Move.all.size {

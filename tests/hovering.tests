@@ -1,6 +1,6 @@
 // How a hand opens around a hovered card.
 
-import cardfan { Card, Layout, Options, Pointer }
+import cardfan { Card, Layout, Options, Pointer, Rect }
 import ./helpers { at, back, box_of, face, faces, hover, lefts, line, shown, tops }
 
 fn roomy(pointer: Pointer?, selected: Size? = none) -> Layout {
@@ -83,4 +83,49 @@ test "a gap between groups that's wider than the opening keeps its width" {
   (box, options) = (box_of(600.0, 220.0), Options { ..line, group_gap: 1.0, align: :end })
   expect lefts(shown(cards, box, options)) == [300.0, 450.0, 500.0]
   expect lefts(shown(cards, box, options, hover(460.0, 100.0))) == [245.0, 395.0, 500.0]
+}
+
+// Three rows of three, whose tops rest at 21, 111 and 201.
+fn in_rows(pointer: Pointer?, selected: Size? = none) -> Layout {
+  shown(faces(9), box_of(140.0, 341.0), Options { ..line, selected }, pointer)
+}
+
+test "the rows part as for a selection" {
+  expect tops(in_rows(none)) == [21.0, 21.0, 21.0, 111.0, 111.0, 111.0, 201.0, 201.0, 201.0]
+
+  first = in_rows(hover(30.0, 40.0))
+  expect first.hovered == 1 and lefts(first) == lefts(in_rows(none))
+  expect tops(first) == [21.0, 0.0, 21.0, 161.0, 161.0, 161.0, 201.0, 201.0, 201.0]
+
+  second = in_rows(hover(30.0, 130.0))
+  expect second.hovered == 4 and lefts(second) == lefts(in_rows(none))
+  expect tops(second) == [21.0, 21.0, 21.0, 61.0, 61.0, 61.0, 201.0, 201.0, 201.0]
+}
+
+test "a selection's row gives way to the hovered one, and its card stays lifted" {
+  layout = in_rows(hover(30.0, 170.0), 1)
+  expect layout.hovered == 4
+  expect tops(layout) == [21.0, 0.0, 21.0, 61.0, 61.0, 61.0, 201.0, 201.0, 201.0]
+}
+
+test "the hovered row stops at the pointer, and the others part all the same" {
+  (box, options) = (box_of(100.0, 440.0), Options { ..line, lift: 0.0 })
+  expect tops(shown(faces(4), box, options)) == [0.0, 100.0, 200.0, 300.0]
+  expect tops(shown(faces(4), box, Options { ..options, selected: 1 }))
+    == [0.0, 113.0, 260.0, 300.0]
+  layout = shown(faces(4), box, options, hover(50.0, 105.0))
+  expect layout.pick(at(50.0, 105.0)) == 1
+  expect tops(layout).map(top => top.round_to(2)) == [0.0, 105.0, 260.0, 300.0]
+}
+
+test "a row stops before its shallow card reaches a pointer that's below it" {
+  cards = [(200.0, 300.0), (100.0, 30.0), (100.0, 100.0), (100.0, 100.0)].map(((width, height)) => {
+    Card.face_up(width, height, Rect { width, height: 20.0 })
+  })
+
+  (box, options) = (box_of(200.0, 300.0), Options { ..line, lift: 0.0, on_top: :later })
+  expect tops(shown(cards, box, options))[1] < 150.0
+  expect tops(shown(cards, box, options, hover(20.0, 100.0))) == [0.0, 180.0, 180.0, 200.0]
+  layout = shown(cards, box, options, hover(20.0, 190.0))
+  expect layout.pick(at(20.0, 190.0)) == 0 and 159.99 <= tops(layout)[1] < 160.0
 }
