@@ -1,10 +1,10 @@
 // Input at the edges of what's accepted. `arrange` checks each layout that it makes, and panics if
 // one breaks a rule, so these only have to get it to try.
 
-import cardfan { Card, Options, Rect, arrange }
+import cardfan { Card, Options, Pointer, Rect, arrange }
 import random
 import ./helpers { box_of, faces, fitted }
-import ./scenes { Scene, between, outline, random_scene, scaled, scaled_rect }
+import ./scenes { Gesture, Scene, between, outline, random_scene, scaled, scaled_rect }
 
 test "the unit of length doesn't matter" (seed: u64) {
   scene = random_scene(seed)
@@ -13,6 +13,16 @@ test "the unit of length doesn't matter" (seed: u64) {
   frames = Scene { ..scene, cards, box: scaled_rect(scene.box, by, by) }.layout().cards
     .map(card => card.frame)
   expect frames.map(frame => frame.center / by)
+    == scene.layout().cards.map(card => card.frame.center)
+}
+
+test "the unit of length doesn't matter to a pointer" (seed: u64) {
+  scene = random_scene(seed).with_pointer(each(:hover, :drag_new, :drag_own), seed)
+  by = (2.0).powi(each(-300, 300))
+  cards = scene.cards.map(card => scaled(card, by, by))
+  pointer = scene.pointer.map(given => Pointer { ..given, at: given.at * by })
+  layout = Scene { ..scene, cards, box: scaled_rect(scene.box, by, by), pointer }.layout()
+  expect layout.cards.map(card => card.frame.center / by)
     == scene.layout().cards.map(card => card.frame.center)
 }
 
@@ -25,7 +35,8 @@ test "cards of wildly different sizes can share a box that's far from the origin
   })
 
   box = Rect { ..scene.box, x: each(0.0, 1e6) }
-  expect arrange(cards, box, scene.options) succeeds
+  pointer = Scene { ..scene, cards, box }.with_pointer(each(Gesture.all), seed).pointer
+  expect arrange(cards, box, scene.options, pointer) succeeds
 }
 
 test "cards may be as thin as needles, either way" (seed: u64) {
@@ -37,7 +48,8 @@ test "cards may be as thin as needles, either way" (seed: u64) {
     scaled(card, thinning.pow(x), thinning.pow(y))
   })
 
-  expect arrange(cards, scene.box, scene.options) succeeds
+  pointer = Scene { ..scene, cards }.with_pointer(each(Gesture.all), seed).pointer
+  expect arrange(cards, scene.box, scene.options, pointer) succeeds
 }
 
 // Shrinks the box to the last digit that still shows as many cards, and says whether it then does.
@@ -102,6 +114,13 @@ test "a scene with any one number in it is either refused or laid out" (seed: u6
   for card in scene.layout().cards {
     expect outline(card).all(corner => corner.x.is_finite() and corner.y.is_finite())
   }
+}
+
+test "any pointer is either refused or answered" (seed: u64, pointer: Pointer) {
+  scene = random_scene(seed)
+  _ = arrange(scene.cards, scene.box, scene.options, pointer) catch _ { return }
+  layout = Scene { ..scene, pointer }.layout()
+  expect (layout.landing is none) == (pointer.dragged is none)
 }
 
 test "a box may be far larger than its cards" {

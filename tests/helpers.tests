@@ -35,6 +35,16 @@ pub fn shown(
   }
 }
 
+// What a game would be told if it clicked there, or let go.
+pub fn answer_at(layout: Layout, pointer: Pointer) -> Size? {
+  dragged = pointer.dragged else return layout.pick(pointer.at)
+  if dragged is :card(index) and index < layout.cards.size {
+    layout.move_index(index, pointer.at)
+  } else {
+    layout.drop_index(pointer.at)
+  }
+}
+
 pub fn lefts(layout: Layout) -> List<F64> {
   layout.cards.map(card => card.frame.corners()[0].x.round_to(6))
 }

@@ -1,12 +1,13 @@
 // Rule 1, judged by where the cards are drawn, in every direction and on every curve.
 
 import cardfan { Direction }
-import ./scenes { Shape, random_scene, scene_of }
+import ./scenes { Gesture, Shape, random_scene, scene_of }
 import ./strips { across, ahead, edge_middle }
 
 test "every card is further across than the cards of all the rows before it" (seed: u64) {
   direction = each(Direction.all)
-  cards = scene_of(each(:lines, :arcs), direction, seed).layout().cards
+  scene = scene_of(each(:lines, :arcs), direction, seed).with_pointer(each(Gesture.all), seed)
+  cards = scene.layout().cards
   for earlier in cards {
     for later in cards.filter(card => card.row > earlier.row) {
       // Rows line up on the edge that shows.
@@ -20,7 +21,7 @@ test "every card is further across than the cards of all the rows before it" (se
 
 test "every card is further along than all the cards before it in its row" (seed: u64) {
   direction = each(Direction.all)
-  scene = scene_of(each(Shape.all), direction, seed)
+  scene = scene_of(each(Shape.all), direction, seed).with_pointer(each(Gesture.all), seed)
   for row in scene.layout().cards.chunks_by(card => card.row) {
     for i, earlier in row {
       for later in row[i + 1..] {

@@ -1,15 +1,15 @@
 // The rules in NOTES.md, on random scenes.
 
-import cardfan { Options, arrange }
+import cardfan { Direction, Options, arrange }
 import random
-import ./helpers { at }
-import ./helpers { back, box_of, face, lefts, shown }
+import ./helpers { answer_at, at, back, box_of, face, lefts, rows_of, shown }
 import ./scenes {
-  Scene, between, depth_in, drawn_at, outline, painted_at, random_scene, shows_at_a_corner,
+  Gesture, Scene, Shape, between, depth_in, drawn_at, outline, painted_at, random_scene, scene_of,
+  shows_at_a_corner,
 }
 
 test "every card is drawn inside the box" (seed: u64) {
-  scene = random_scene(seed)
+  scene = random_scene(seed).with_pointer(each(Gesture.all), seed)
   for card in scene.layout().cards {
     for corner in outline(card) {
       expect scene.box.x - 1e-8 <= corner.x <= scene.box.x + scene.box.width + 1e-8
@@ -19,7 +19,7 @@ test "every card is drawn inside the box" (seed: u64) {
 }
 
 test "no card is drawn over a region's corners, edges or middle" (seed: u64) {
-  scene = random_scene(seed)
+  scene = random_scene(seed).with_pointer(each(Gesture.all), seed)
   layout = scene.layout()
   outlines = layout.cards.map(outline)
   for layer, index in layout.draw_order {
@@ -34,12 +34,12 @@ test "no card is drawn over a region's corners, edges or middle" (seed: u64) {
 }
 
 test "every card shows at a corner, even face down" (seed: u64) {
-  layout = random_scene(seed).layout()
+  layout = random_scene(seed).with_pointer(each(Gesture.all), seed).layout()
   for index in 0..layout.cards.size { expect shows_at_a_corner(layout, index) }
 }
 
 test "picking gives the card that was painted last" (seed: u64) {
-  layout = random_scene(seed).layout()
+  layout = random_scene(seed).with_pointer(each(Gesture.all), seed).layout()
   var rng = random.new(seed)
   for card in layout.cards {
     x = between(edit rng, -0.3, 1.3) * card.frame.width
@@ -50,7 +50,7 @@ test "picking gives the card that was painted last" (seed: u64) {
 }
 
 test "a point is in one piece of the picked card's exposed shape, and in no other's" (seed: u64) {
-  layout = random_scene(seed).layout()
+  layout = random_scene(seed).with_pointer(each(Gesture.all), seed).layout()
   shapes = List.filled_by(layout.cards.size, index => layout.exposed(index))
   var rng = random.new(seed)
   for card in layout.cards {
@@ -83,6 +83,27 @@ test "selecting a card leaves every card in its row and at its layer" (seed: u64
   opened = scene.layout()
   expect opened.cards.map(card => card.row) == closed.cards.map(card => card.row)
   expect opened.draw_order == closed.draw_order
+}
+
+test "hovering never changes what's under the pointer" (seed: u64) {
+  scene = scene_of(each(Shape.all), each(Direction.all), seed).with_pointer(:hover, seed)
+  (resting, opened, point) = (scene.at_rest().layout(), scene.layout(), (try scene.pointer).at)
+  expect opened.pick(point) == resting.pick(point) and opened.hovered == resting.pick(point)
+  expect opened.landing is none
+}
+
+test "a card lands where it was shown" (seed: u64) {
+  any_scene = scene_of(each(Shape.all), each(Direction.all), seed)
+  scene = any_scene.with_pointer(each(:drag_new, :drag_own), seed)
+  (resting, opened, pointer) = (scene.at_rest().layout(), scene.layout(), try scene.pointer)
+  expect opened.hovered is none and opened.landing == answer_at(resting, pointer)
+  expect answer_at(opened, pointer) == answer_at(resting, pointer)
+}
+
+test "wherever the pointer is, the same cards show in the same rows and layers" (seed: u64) {
+  scene = random_scene(seed).with_pointer(each(:hover, :drag_new, :drag_own), seed)
+  (resting, opened) = (scene.at_rest().layout(), scene.layout())
+  expect rows_of(opened) == rows_of(resting) and opened.draw_order == resting.draw_order
 }
 
 test "in straight rows, both edges of the cards are in order, and so are the rows" (seed: u64) {

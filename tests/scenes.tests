@@ -1,19 +1,51 @@
 // Random inputs, and geometry to judge the results by that shares nothing with the package's.
 
-import cardfan { Align, Card, Curve, Direction, Layout, OnTop, Options, Placement, Point, Rect }
+import cardfan {
+  Align, Card, Curve, Direction, Layout, OnTop, Options, Placement, Point, Pointer, Rect,
+}
 import math { pi }
 import random
 import ./helpers { at, shown }
 
-pub data Scene { cards: List<Card>, box: Rect, options: Options }
+pub data Scene { cards: List<Card>, box: Rect, options: Options, pointer: Pointer? = none }
 
-pub fn Scene.layout(self) -> Layout { shown(@cards, @box, @options) }
+pub fn Scene.layout(self) -> Layout { shown(@cards, @box, @options, @pointer) }
 
 pub fn Scene.selecting(self, selected: Size?) -> Scene {
   Scene { ..self, options: Options { ..@options, selected } }
 }
 
 pub fn Scene.unselected(self) -> Scene { @selecting(none) }
+
+pub fn Scene.at_rest(self) -> Scene { Scene { ..self, pointer: none } }
+
+pub type Gesture = no_pointer | hover | drag_new | drag_own
+
+// Adds a pointer that's on or near a card. Moves are cut short near edges, so it's often by one.
+pub fn Scene.with_pointer(self, gesture: Gesture, seed: u64) -> Scene {
+  var rng = random.new(seed ^ 0x5eed)
+  placed = @at_rest().layout().cards
+  var point = @box.center()
+  if not placed.is_empty() {
+    card = one_of(edit rng, placed)
+    (x, y) = (random_share(edit rng), random_share(edit rng))
+    point = drawn_at(card, x * card.frame.width, y * card.frame.height)
+  }
+
+  pointer: Pointer? = match gesture {
+    :no_pointer => none
+    :hover => Pointer { at: point }
+    :drag_new => Pointer { at: point, dragged: :new_card }
+    :drag_own => Pointer { at: point, dragged: :card(rng.below(@cards.size)) }
+  }
+
+  Scene { ..self, pointer }
+}
+
+fn random_share(edit rng: random.Rng) -> F64 {
+  (low, high) = one_of(edit rng, [(-0.1, 1.1), (0.0, 1.0), (0.0, 0.1), (0.9, 1.0)])
+  if rng.below(10) == 0 { F64(rng.below(2)) } else { between(edit rng, low, high) }
+}
 
 pub fn between(edit rng: random.Rng, low: F64, high: F64) -> F64 {
   low + (high - low) * rng.float()

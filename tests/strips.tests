@@ -108,7 +108,7 @@ pub fn strips_of(scene: Scene) -> List<Strip> {
 // The radius of the circle through the innermost point of any region, or none for straight rows.
 fn radius_of(scene: Scene) -> F64? {
   direction = scene.options.direction
-  layout = scene.unselected().layout()
+  layout = scene.unselected().at_rest().layout()
   first = try layout.cards.min_by(card => card.frame.angle)
   last = try layout.cards.max_by(card => card.frame.angle)
   if first.frame.angle == last.frame.angle { return none }
