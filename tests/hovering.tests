@@ -129,3 +129,28 @@ test "a row stops before its shallow card reaches a pointer that's below it" {
   layout = shown(cards, box, options, hover(20.0, 190.0))
   expect layout.pick(at(20.0, 190.0)) == 0 and 159.99 <= tops(layout)[1] < 160.0
 }
+
+const fan: List<Card> =
+  List.filled(13, Card.face_up(70.0, 100.0, Rect { width: 16.0, height: 30.0 }))
+
+test "a sweep across a fan hovers every card in turn, either way" {
+  (width, height) = each((360, 160.0), (1000, 300.0))
+  is_backward = each(false, true)
+  var seen = List<Size>()
+  for step in 0..=width {
+    pointer = hover(F64(if is_backward { width - step } else { step }), height / 2.0)
+    layout = shown(fan, box_of(F64(width), height), pointer: pointer)
+    if layout.pick(pointer.at) is some(index) { seen.push(index) }
+  }
+
+  seen.dedup()
+  expect seen == List<Size>.filled_by(13, i => if is_backward { 12 - i } else { i })
+}
+
+test "in a roomy fan, a card that's hovered at its region keeps its angle, and all of it shows" {
+  (box, index) = (box_of(1000.0, 300.0), each(0..13))
+  card = shown(fan, box).cards[index]
+  layout = shown(fan, box, pointer: Pointer { at: (try card.region).center })
+  expect layout.hovered == index and layout.cards[index].frame.angle == card.frame.angle
+  expect layout.exposed(index).sum(piece => piece.area()).is_near(7000.0, 1e-9)
+}
