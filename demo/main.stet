@@ -1,6 +1,7 @@
-// Prints an SVG picture of what the package can do. Each scene is some cards, a box and options.
+// Prints an SVG picture of what the package can do. Each scene is some cards, a box and options,
+// and the last two have a pointer.
 
-import cardfan { Card, Layout, Options, Placement, Rect }
+import cardfan { Card, Layout, Options, Placement, Point, Pointer, Rect }
 import markup
 import math { pi }
 
@@ -12,12 +13,14 @@ data Scene {
   items: List<Item>,
   box: Rect,
   options: Options = Options {},
+  pointer: Pointer? = none,
   tinted: Size? = none,  // A card whose exposed shape is drawn.
 }
 
 const ranks: List<Text> = ["A", "2", "3", "4", "5", "6", "7", "8", "9", "10", "J", "Q", "K"]
 const suits: List<Text> = ["♠", "♥", "♣", "♦"]
 const colors: List<Text> = ["#3d6fb4", "#c2553f", "#7a5aa6", "#b8862b", "#2b8a8a"]
+const ghost_paper = "#8fae9d"
 const back = Item { card: Card.face_down(70.0, 100.0), paper: "#7391c9" }
 
 // The cards of a deck are numbered from 0 to 51, a suit at a time.
@@ -89,6 +92,18 @@ fn scenes() -> List<Scene> {
     },
     Scene { title: "A few cards", items: hand[..4], box: box(520.0, 600.0, 260.0, 240.0) },
     Scene { title: "Too many", items: deck, box: box(800.0, 600.0, 380.0, 130.0) },
+    Scene {
+      title: "Hovering",
+      items: hand,
+      box: box(20.0, 880.0, 570.0, 190.0),
+      pointer: Pointer { at: Point { x: 280.0, y: 960.0 } },
+    },
+    Scene {
+      title: "Dragging the ghost",
+      items: hand,
+      box: box(610.0, 880.0, 570.0, 190.0),
+      pointer: Pointer { at: Point { x: 930.0, y: 960.0 }, dragged: :card(2) },
+    },
   ]
 }
 
@@ -119,15 +134,33 @@ fn draw_exposed(layout: Layout, index: Size) -> List<Html> {
   shapes
 }
 
+// Returns what the layout says about the pointer, to go after a title.
+fn answer_in(layout: Layout) -> Text {
+  if layout.hovered is some(index) { return ": the pointer is on card {index}" }
+  if layout.landing is some(index) { return ": it would land at {index}" }
+  ""
+}
+
 fn draw_scene(scene: Scene) -> Html {
   cards = scene.items.map(item => item.card)
-  (title, layout) = match cardfan.arrange(cards, scene.box, scene.options) {
-    :fits(layout) => (scene.title, layout)
+  (title, layout) = match cardfan.arrange(cards, scene.box, scene.options, scene.pointer) {
+    :fits(layout) => (scene.title + answer_in(layout), layout)
     :too_many(count, layout) => ("{scene.title}: {count} of {cards.size} can be shown", layout)
   }
 
-  var shapes = layout.draw_order.map(index => draw_card(scene.items[index], layout.cards[index]))
+  var shapes = layout.draw_order.map(index => {
+    is_ghost = scene.pointer is some(pointer) and pointer.dragged == :card(index)
+    item = scene.items[index]
+    draw_card(
+      if is_ghost { Item { ..item, paper: ghost_paper } } else { item },
+      layout.cards[index],
+    )
+  })
+
   if scene.tinted is some(index) { shapes.append(draw_exposed(layout, index)) }
+  if scene.pointer is some(pointer) {
+    shapes.push("<circle cx='{pointer.at.x}' cy='{pointer.at.y}' r='4' fill='#fc0' stroke='#223'/>")
+  }
 
   area = scene.box
   """
@@ -139,8 +172,8 @@ fn draw_scene(scene: Scene) -> Html {
 
 fn picture() -> Html {
   """
-    <svg xmlns='http://www.w3.org/2000/svg' viewBox='0 0 1200 860' font-family='sans-serif' font-size='11'>
-    <rect width='1200' height='860' fill='#1d4a34'/>
+    <svg xmlns='http://www.w3.org/2000/svg' viewBox='0 0 1200 1090' font-family='sans-serif' font-size='11'>
+    <rect width='1200' height='1090' fill='#1d4a34'/>
     {scenes().map(draw_scene)}
     </svg>
     """
