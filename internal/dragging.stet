@@ -1,44 +1,39 @@
 // Parts the two cards that a dragged card would land between.
 
-import ./layout { Layout }
 import ./place { Hand, Positions }
 import ./pointer { Pointer }
 import ./sliding { Side }
 
 pub type Drag {
-  row: Size,
   before: Side,
   after: Side,
   distance: F64,  // How much further apart the two get, with the room that there is.
 }
 
 // Returns none if nothing should move. `landing` is the index for letting go at the pointer.
-pub fn Drag.of(
-  pointer: Pointer,
-  landing: Size,
-  shown: Layout,
-  resting: Positions,
-  hand: Hand,
-) -> Drag? {
+pub fn Drag.of(pointer: Pointer, landing: Size, resting: Positions, hand: Hand) -> Drag? {
   if not hand.box.holds(pointer.at, 0.0) { return none }
 
   // A card of the hand is still in the layout, though its index counts it as removed.
+  count = hand.plan.pieces.size
   var next = Int(landing)
-  if pointer.dragged is some(:card(index)) and index < shown.cards.size {
+  if pointer.dragged is some(:card(index)) and index < count {
     if landing == index { return none }
     if landing > index { next += 1 }
   }
 
-  number = (try shown.cards.get(next)).row
+  if next >= count { return none }
+
+  number = hand.plan.row_of(next)
   row = hand.plan.rows[number]
   if next == row.start { return none }
 
   at = next - row.start
   centers = resting.centers[number]
-  before = Side(at - 1, :back, row, centers, hand)
-  after = Side(at, :ahead, row, centers, hand)
+  before = Side(next - 1, :back, resting, hand)
+  after = Side(next, :ahead, resting, hand)
   wanted = step_for_landing(next, hand) - (centers[at] - centers[at - 1])
-  Drag { row: number, before, after, distance: max(min(wanted, before.room() + after.room()), 0.0) }
+  Drag { before, after, distance: max(min(wanted, before.room() + after.room()), 0.0) }
 }
 
 // Returns the step to the card at `next` that leaves a space half as long as the shorter card.
@@ -60,8 +55,7 @@ pub fn Drag.positions(self, share: F64, resting: Positions, hand: Hand) -> Posit
   back = min(max(distance / 2.0, distance - @after.room()), @before.room())
 
   var opened = copy resting
-  row = hand.plan.rows[@row]
-  @before.push(edit opened.centers[@row], back, row, hand)
-  @after.push(edit opened.centers[@row], distance - back, row, hand)
+  @before.push(edit opened, back, hand)
+  @after.push(edit opened, distance - back, hand)
   opened
 }

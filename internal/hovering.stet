@@ -21,7 +21,11 @@ pub type Hover {
   slide: F64,    // How far the card goes the other way, to make up the difference.
 }
 
-pub fn Hover.new(index: Size, number: Size, resting: Positions, hand: Hand) -> Hover {
+// Returns none if nothing should move.
+pub fn Hover.of(index: Size, resting: Positions, hand: Hand) -> Hover? {
+  if hand.options.selected == index { return none }
+
+  number = hand.plan.row_of(index)
   row = hand.plan.rows[number]
   centers = resting.centers[number]
   gaps = gaps_in(row, hand.plan, hand.track, hand.options)
@@ -30,11 +34,11 @@ pub fn Hover.new(index: Size, number: Size, resting: Positions, hand: Hand) -> H
   (under, over) = on_top.lower_first(at - 1, at)  // The gaps on each side.
   (down, up) = on_top.lower_first(Way.back, :ahead)
 
-  own = Side(at, down, row, centers, hand, opening: gaps.get(under)?.clear else 0.0)
+  own = Side(index, down, resting, hand, opening: gaps.get(under)?.clear else 0.0)
   gap = gaps.get(over)
     else return Hover { index, row: number, own, cover: none, uncover: 0.0, slide: 0.0 }
 
-  cover = Side(if up is :ahead { at + 1 } else { at - 1 }, up, row, centers, hand)
+  cover = Side(if up is :ahead { index + 1 } else { index - 1 }, up, resting, hand)
   wanted = max(gap.clear - (centers[over + 1] - centers[over]), 0.0)
   uncover = min(wanted, cover.room())
   Hover { index, row: number, own, cover, uncover, slide: min(wanted - uncover, own.room()) }
@@ -44,12 +48,11 @@ pub fn Hover.new(index: Size, number: Size, resting: Positions, hand: Hand) -> H
 // under the hovered one can't change what's picked, so they always go as far as they can.
 pub fn Hover.positions(self, shares: Shares, resting: Positions, hand: Hand) -> Positions {
   var opened = copy resting
-  row = hand.plan.rows[@row]
   if @cover is some(cover) {
-    cover.push(edit opened.centers[@row], @uncover * shares[Int(Move.uncover)], row, hand)
+    cover.push(edit opened, @uncover * shares[Int(Move.uncover)], hand)
   }
 
-  @own.push(edit opened.centers[@row], @slide * shares[Int(Move.slide)], row, hand)
+  @own.push(edit opened, @slide * shares[Int(Move.slide)], hand)
   opened.lifts[@index] = hand.plan.pieces[@index].depth * hand.options.lift * shares[Int(Move.lift)]
   parting = Parting {
     row: @row,

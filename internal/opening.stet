@@ -10,88 +10,69 @@ import ./pointer { Pointer }
 // A move that's cut short stops within this share of where it has to.
 const finest = 1.0 / 1_048_576.0
 
-// One move can free another, as on an arc, so they take turns.
+// One move can free another, as when a lift lets a row come down, so they take turns. In a narrow
+// spot they could free each other a little at a time for far too long.
 const turns = 4
 
 pub fn lay_out(hand: Hand, pointer: Pointer?) -> Layout {
   resting = hand.at_rest()
   shown = layout_of(hand, resting)
   given = pointer else return shown
-  (opened(shown, resting, hand, given) else shown).answering(given)
+  opened = if shown.answer_at(given) is some(answer) {
+    Search { hand, resting, pointer: given, answer }.opened()
+  } else {
+    none
+  }
+
+  (opened else shown).answering(given)
 }
 
 fn layout_of(hand: Hand, positions: Positions) -> Layout {
   stack(hand.place(positions), hand.options.direction, tolerance_in(hand.box))
 }
 
+// The answer is the resting layout's: the hovered card, or the index for letting go.
+type Search { hand: read Hand, resting: read Positions, pointer: Pointer, answer: Size }
+
 // Returns none if nothing moves.
-fn opened(shown: Layout, resting: Positions, hand: Hand, pointer: Pointer) -> Layout? {
-  answer = try shown.answer_at(pointer)
-  if pointer.dragged is none {
-    if hand.options.selected == answer { return none }
-    opened_for_hover(
-      Hover(answer, shown.cards[answer].row, resting, hand),
-      answer,
-      resting,
-      hand,
-      pointer,
-    )
+fn Search.opened(self) -> Layout? {
+  if @pointer.dragged is none {
+    @for_hover(try Hover.of(@answer, @resting, @hand))
   } else {
-    opened_for_drag(
-      try Drag.of(pointer, answer, shown, resting, hand),
-      answer,
-      resting,
-      hand,
-      pointer,
-    )
+    @for_drag(try Drag.of(@pointer, @answer, @resting, @hand))
   }
 }
 
-fn opened_for_hover(
-  hover: Hover,
-  answer: Size,
-  resting: Positions,
-  hand: Hand,
-  pointer: Pointer,
-) -> Layout? {
-  whole = if_answers(answer, hover.positions([1.0; 5], resting, hand), hand, pointer)
+fn Search.for_hover(self, hover: Hover) -> Layout? {
+  whole = @attempt(hover.positions([1.0; 5], @resting, @hand))
   if whole is not none { return whole }
 
   var shares: Shares = [0.0; 5]
   for _ in 0..turns {
     before = shares
-    for move in 0..Move.all.size {
-      shares[move] = furthest(shares[move], share => {
+    for move in Move.all {
+      shares[Int(move)] = furthest(shares[Int(move)], share => {
         var tried = copy shares
-        tried[move] = share
-        if_answers(answer, hover.positions(tried, resting, hand), hand, pointer) is not none
+        tried[Int(move)] = share
+        @attempt(hover.positions(tried, @resting, @hand)) is not none
       })
     }
 
     if shares == before { break }
   }
 
-  if_answers(answer, hover.positions(shares, resting, hand), hand, pointer)
+  @attempt(hover.positions(shares, @resting, @hand))
 }
 
-fn opened_for_drag(
-  drag: Drag,
-  answer: Size,
-  resting: Positions,
-  hand: Hand,
-  pointer: Pointer,
-) -> Layout? {
-  share = furthest(
-    0.0,
-    tried => if_answers(answer, drag.positions(tried, resting, hand), hand, pointer) is not none,
-  )
-  if_answers(answer, drag.positions(share, resting, hand), hand, pointer)
+fn Search.for_drag(self, drag: Drag) -> Layout? {
+  share = furthest(0.0, tried => @attempt(drag.positions(tried, @resting, @hand)) is not none)
+  @attempt(drag.positions(share, @resting, @hand))
 }
 
-// Returns the layout at these positions, if it has this answer at the pointer.
-fn if_answers(answer: Size, positions: Positions, hand: Hand, pointer: Pointer) -> Layout? {
-  layout = layout_of(hand, positions)
-  if layout.answer_at(pointer) == answer { layout } else { none }
+// Returns the layout at these positions, if it keeps the answer.
+fn Search.attempt(self, positions: Positions) -> Layout? {
+  layout = layout_of(@hand, positions)
+  if layout.answer_at(@pointer) == @answer { layout } else { none }
 }
 
 // Given a share of a move that's allowed, returns all of it, or else one that can't go any further.

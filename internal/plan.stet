@@ -21,6 +21,11 @@ pub type Plan {
 
 pub fn Plan.members(self, row: Row) -> [Piece] { @pieces[row.start..row.end] }
 
+// Returns the number of the row that holds a card.
+pub fn Plan.row_of(self, index: Size) -> Size {
+  @rows.find_where(row => index < row.end) else panic("no row holds the card")
+}
+
 pub spec fn are_ordinary_cards(cards: [Card], room: Room, options: Options) -> Bool {
   room.is_ordinary() and every card in cards { is_ordinary_card(card, room, options) }
 }

@@ -1,10 +1,8 @@
 // Slides the cards of one row away from an opening. They keep their spacing until they reach the
 // end of the track, and then give up their wishes in the opposite order to how they got them.
 
-import ./options { Options }
 import ./piece { Piece, tight_step }
-import ./place { Hand }
-import ./rows { Row }
+import ./place { Hand, Positions }
 import ./spacing { Gap, Wish, gaps_in }
 
 pub type Way = back | ahead
@@ -12,35 +10,40 @@ pub type Way = back | ahead
 // The cards of a row that an opening pushes one way. They and their gaps are listed from the
 // nearest.
 pub type Side {
+  row: Size,
   way: Way,
+  count: Size,
   free: F64,               // The room beyond the furthest card.
   slack: List<List<F64>>,  // What each gap can give up, for each wish in the order of closing.
   widening: F64,           // What the nearest gap is to gain before any of them close.
-  count: Size,
 }
 
-// Returns the side whose nearest card is at `nearest` in its row. The step from that card to the
-// next is to be at least `opening`, which is the last thing to close.
-pub fn Side.new(
-  nearest: Size,
-  way: Way,
-  row: Row,
-  resting: [F64],
-  hand: Hand,
-  opening: F64 = 0.0,
-) -> Side {
+// Returns the side that starts with the card at `index`. The step from that card to the next is to
+// be at least `opening`, which is the last thing to close.
+pub fn Side.new(index: Size, way: Way, resting: Positions, hand: Hand, opening: F64 = 0.0) -> Side {
+  number = hand.plan.row_of(index)
+  row = hand.plan.rows[number]
+  nearest = index - row.start
+  centers = resting.centers[number]
   members = hand.plan.members(row)
   all_gaps = gaps_in(row, hand.plan, hand.track, hand.options)
-  all_steps = List.filled_by(all_gaps.size, i => resting[i + 1] - resting[i])
+  all_steps = List.filled_by(all_gaps.size, i => centers[i + 1] - centers[i])
   (gaps, steps, last) = match way {
     :back => (all_gaps[..nearest].reversed(), all_steps[..nearest].reversed(), 0)
     :ahead => (copy all_gaps[nearest..], copy all_steps[nearest..], members.size - 1)
   }
 
-  outward = if way is :back { -resting[last] } else { resting[last] }
+  outward = if way is :back { -centers[last] } else { centers[last] }
   free = max(hand.track.length / 2.0 - (outward + members[last].length / 2.0), 0.0)
   widening = if steps.first() is some(step) { max(opening - step, 0.0) } else { 0.0 }
-  Side { way, free, slack: slack_in(gaps, steps, opening), widening, count: gaps.size + 1 }
+  Side {
+    row: number,
+    way,
+    count: gaps.size + 1,
+    free,
+    slack: slack_in(gaps, steps, opening),
+    widening,
+  }
 }
 
 // Splits each step into what the opening adds to it, and then what each wish added.
@@ -89,8 +92,9 @@ fn Side.shifts(self, distance: F64) -> List<F64> {
 }
 
 // Moves the nearest card by `distance`, and the others out of its way.
-pub fn Side.push(self, edit centers: [F64], distance: F64, row: Row, hand: Hand) {
-  members = hand.plan.members(row)
+pub fn Side.push(self, edit positions: Positions, distance: F64, hand: Hand) {
+  members = hand.plan.members(hand.plan.rows[@row])
+  edit centers = positions.centers[@row]
   for i, shift in reverse @shifts(distance) {
     match @way {
       :back => move_back(edit centers, @count - 1 - i, shift, members, hand)
