@@ -80,6 +80,29 @@ pub fn arrange(
     }
   }
 
+  // Without a pointer it's the resting layout, and with one it has the same rows and layers.
+  spec resting = opening.resting_layout(Hand(cards, box, options))
+  claim if succeeds and result is :fits(shown) | :too_many(_, shown) {
+    rules.are_stacked_alike(shown.cards, resting.cards)
+      and (pointer is not none or identical(shown, resting))
+  }
+
+  // Hovering never changes what's under the pointer, and a card lands where it was shown. These
+  // hold because an opening is used only once it has been found to keep the answer.
+  claim if succeeds
+      and result is :fits(shown) | :too_many(_, shown)
+      and pointer is some(Pointer { at, dragged }) {
+    match dragged {
+      none => shown.hovered == shown.pick(at) == resting.pick(at) and shown.landing is none
+      some(:card(index)) if index < shown.cards.size => shown.landing == shown.move_index(index, at)
+        and shown.landing == resting.move_index(index, at)
+        and shown.hovered is none
+      some(_) => shown.landing == shown.drop_index(at)
+        and shown.landing == resting.drop_index(at)
+        and shown.hovered is none
+    }
+  }
+
   // Nothing but the check below can panic, and it passes if the options rule out an arc.
   claim never panics except [report_broken_rules]
   claim before report_broken_rules() { not asks_for_lines(cards, box, options) }

@@ -1,5 +1,6 @@
 // Parts the two cards that a dragged card would land between.
 
+import ./moves { Shares }
 import ./place { Hand, Positions }
 import ./pointer { Pointer }
 import ./sliding { Side }
@@ -10,8 +11,14 @@ pub type Drag {
   distance: F64,  // How much further apart the two get, with the room that there is.
 }
 
+pub spec fn Drag.is_in(self, hand: Hand) -> Bool { @before.is_in(hand) and @after.is_in(hand) }
+
 // Returns none if nothing should move. `landing` is the index for letting go at the pointer.
 pub fn Drag.of(pointer: Pointer, landing: Size, resting: Positions, hand: Hand) -> Drag? {
+  proved require landing <= hand.plan.pieces.size, hand.allows(resting)
+  claim if result is some(drag) { drag.is_in(hand) }
+  claim never panics
+
   if not hand.box.holds(pointer.at, 0.0) { return none }
 
   // A card of the hand is still in the layout, though its index counts it as removed.
@@ -49,9 +56,13 @@ fn step_for_landing(next: Size, hand: Hand) -> F64 {
   )
 }
 
-// Returns where the cards are when the two have gone this share of the way.
-pub fn Drag.positions(self, share: F64, resting: Positions, hand: Hand) -> Positions {
-  distance = @distance * share
+// Returns where the cards are when the two have gone their share of the way.
+pub fn Drag.positions(self, shares: Shares, resting: Positions, hand: Hand) -> Positions {
+  proved require @is_in(hand), hand.allows(resting)
+  claim hand.allows(result)
+  claim never panics
+
+  distance = @distance * shares.of(:part_cards)
   back = min(max(distance / 2.0, distance - @after.room()), @before.room())
 
   var opened = copy resting

@@ -1,16 +1,10 @@
 // Parts a hovered card's neighbors from it, along its row and across, and lifts it.
 
 import ./bands { Parting, bands_of }
+import ./moves { Shares }
 import ./place { Hand, Positions }
 import ./sliding { Side, Way }
 import ./spacing { gaps_in }
-
-// The pointer can cut each of these short without the others. Where they compete, the earlier one
-// wins. The other rows part before the card lifts, since that decides how far it can.
-pub type Move = uncover | part_rows | slide | lift | shift_own_row
-
-// The share of each move that has been made, by its position in `Move.all`.
-pub type Shares = [F64; 5]
 
 pub type Hover {
   index: Size,
@@ -21,8 +15,19 @@ pub type Hover {
   slide: F64,    // How far the card goes the other way, to make up the difference.
 }
 
+pub spec fn Hover.is_in(self, hand: Hand) -> Bool {
+  @index < hand.plan.pieces.size
+    and @row < hand.plan.rows.size
+    and @own.is_in(hand)
+    and if @cover is some(cover) { cover.is_in(hand) }
+}
+
 // Returns none if nothing should move.
 pub fn Hover.of(index: Size, resting: Positions, hand: Hand) -> Hover? {
+  proved require index < hand.plan.pieces.size, hand.allows(resting)
+  claim if result is some(hover) { hover.is_in(hand) }
+  claim never panics
+
   if hand.options.selected == index { return none }
 
   number = hand.plan.row_of(index)
@@ -47,18 +52,22 @@ pub fn Hover.of(index: Size, resting: Positions, hand: Hand) -> Hover? {
 // Returns where the cards are when each move has gone its share of the way. The cards that are
 // under the hovered one can't change what's picked, so they always go as far as they can.
 pub fn Hover.positions(self, shares: Shares, resting: Positions, hand: Hand) -> Positions {
+  proved require @is_in(hand), hand.allows(resting)
+  claim hand.allows(result)
+  claim never panics
+
   var opened = copy resting
   if @cover is some(cover) {
-    cover.push(edit opened, @uncover * shares[Int(Move.uncover)], hand)
+    cover.push(edit opened, @uncover * shares.of(:part_cards), hand)
   }
 
-  @own.push(edit opened, @slide * shares[Int(Move.slide)], hand)
-  opened.lifts[@index] = hand.plan.pieces[@index].depth * hand.options.lift * shares[Int(Move.lift)]
+  @own.push(edit opened, @slide * shares.of(:slide), hand)
+  opened.lifts[@index] = hand.lift_of(@index, shares.of(:lift))
   parting = Parting {
     row: @row,
-    share: shares[Int(Move.part_rows)],
+    share: shares.of(:part_rows),
     resting: resting.bands[@row].baseline,
-    own_share: shares[Int(Move.shift_own_row)],
+    own_share: shares.of(:shift_own_row),
   }
 
   opened.bands = bands_of(hand.plan, hand.track, hand.depth(), hand.options, parting)

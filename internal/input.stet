@@ -122,7 +122,7 @@ pub fn validate_pointer(pointer: Pointer?, count: Size) fails Problem {
   claim never panics
 
   given = pointer else return
-  if not (given.at.x.is_finite() and given.at.y.is_finite()) { fail :bad_option("pointer") }
+  if not given.is_finite() { fail :bad_option("pointer") }
   if given.dragged is some(:card(index)) and index >= count { fail :bad_option("dragged") }
 }
 

@@ -41,7 +41,7 @@ pub spec fn are_layered(cards: [Placement]) -> Bool {
 
 pub fn stack(take cards: List<Placement>, direction: Direction, tolerance: F64) -> Layout {
   proved require are_layered(cards)
-  claim identical(result.cards, old cards)
+  claim identical(result.cards, old cards) and result.hovered is none and result.landing is none
   claim never panics
 
   var draw_order = List<Size>.filled(cards.size, 0)
@@ -95,6 +95,7 @@ pub fn Layout.exposed(self, index: Size) -> List<Polygon> {
 pub fn Layout.drop_index(self, point: Point) -> Size {
   require point.x.is_finite() and point.y.is_finite()
   claim result <= @cards.size
+  claim never panics
 
   nearest = @nearest_card(point) else return 0
   near = @cards[nearest]
@@ -128,7 +129,8 @@ pub fn Layout.move_index(self, dragged: Size, point: Point) -> Size {
 
 // Returns the card that a pointer is on, or if it's dragging one, the index for letting go.
 internal fn Layout.answer_at(self, pointer: Pointer) -> Size? {
-  proved require pointer.at.x.is_finite() and pointer.at.y.is_finite()
+  proved require pointer.is_finite()
+  claim never panics
 
   match pointer.dragged {
     none => @pick(pointer.at)
@@ -139,8 +141,7 @@ internal fn Layout.answer_at(self, pointer: Pointer) -> Size? {
 
 // Returns the same cards, with the answer at the pointer filled in.
 internal fn Layout.answering(take self, pointer: Pointer) -> Layout {
-  proved require pointer.at.x.is_finite() and pointer.at.y.is_finite()
-  claim result.answer_at(pointer) == (old self).answer_at(pointer)
+  proved require pointer.is_finite()
 
   answer = @answer_at(pointer)
   if pointer.dragged is none {

@@ -1,11 +1,13 @@
 // Opens a hand around the pointer, as far as it can without changing the answer there.
 
 import ./dragging { Drag }
-import ./hovering { Hover, Move, Shares }
+import ./hovering { Hover }
 import ./input { tolerance_in }
 import ./layout { Layout, stack }
-import ./place { Hand, Positions }
+import ./moves { Move, Shares }
+import ./place { Hand, Positions, rows_are_the_same }
 import ./pointer { Pointer }
+import ./rules { are_stacked_alike }
 
 // A move that's cut short stops within this share of where it has to.
 const finest = 1.0 / 1_048_576.0
@@ -15,76 +17,140 @@ const finest = 1.0 / 1_048_576.0
 const turns = 4
 
 pub fn lay_out(hand: Hand, pointer: Pointer?) -> Layout {
+  proved require if pointer is some(given) { given.is_finite() }
+  spec unopened = resting_layout(hand)
+  claim hand.is_shown_by(result.cards)
+  claim are_stacked_alike(result.cards, unopened.cards) by {
+    rows_are_the_same(result.cards, unopened.cards, hand)
+  }
+
+  claim match pointer {
+    none => identical(result, unopened)
+    some(given) => result.answer_at(given) == unopened.answer_at(given)
+      and (result.hovered, result.landing)
+        == if given.dragged is none {
+          (unopened.answer_at(given), none)
+        } else {
+          (none, unopened.answer_at(given))
+        }
+  }
+
+  claim never panics
+
   resting = hand.at_rest()
   shown = layout_of(hand, resting)
   given = pointer else return shown
-  opened = if shown.answer_at(given) is some(answer) {
-    Search { hand, resting, pointer: given, answer }.opened()
-  } else {
-    none
-  }
-
-  (opened else shown).answering(given)
+  (opened(shown.answer_at(given), given, resting, hand) else shown).answering(given)
 }
 
+pub spec fn resting_layout(hand: Hand) -> Layout { layout_of(hand, hand.at_rest()) }
+
 fn layout_of(hand: Hand, positions: Positions) -> Layout {
+  proved require hand.allows(positions)
+  claim hand.is_shown_by(result.cards) and result.hovered is none and result.landing is none
+  claim never panics
+
   stack(hand.place(positions), hand.options.direction, tolerance_in(hand.box))
 }
 
-// The answer is the resting layout's: the hovered card, or the index for letting go.
-type Search { hand: read Hand, resting: read Positions, pointer: Pointer, answer: Size }
+type Opening = hover(Hover) | drag(Drag)
+
+// Looks for the widest opening that keeps the resting layout's answer at the pointer.
+type Search {
+  opening: Opening,
+  answer: Size,
+  pointer: Pointer,
+  resting: read Positions,
+  hand: read Hand,
+}
+  claim @hand.allows(@resting) and @pointer.is_finite()
+  claim match @opening {
+    :hover(hover) => hover.is_in(@hand)
+    :drag(drag) => drag.is_in(@hand)
+  }
+
+spec fn keeps_answer(found: Layout?, answer: Size?, pointer: Pointer, hand: Hand) -> Bool {
+  if found is some(layout) {
+    hand.is_shown_by(layout.cards)
+      and layout.answer_at(pointer) == answer
+      and layout.hovered is none
+      and layout.landing is none
+  }
+}
 
 // Returns none if nothing moves.
-fn Search.opened(self) -> Layout? {
-  if @pointer.dragged is none {
-    @for_hover(try Hover.of(@answer, @resting, @hand))
+fn opened(at_rest: Size?, pointer: Pointer, resting: Positions, hand: Hand) -> Layout? {
+  proved require hand.allows(resting), pointer.is_finite()
+  proved require if at_rest is some(index) {
+    index < hand.plan.pieces.size
+      or (index == hand.plan.pieces.size and pointer.dragged is not none)
+  }
+
+  claim keeps_answer(result, at_rest, pointer, hand)
+  claim never panics
+
+  answer = try at_rest
+  opening: Opening = if pointer.dragged is none {
+    :hover(try Hover.of(answer, resting, hand))
   } else {
-    @for_drag(try Drag.of(@pointer, @answer, @resting, @hand))
-  }
-}
-
-fn Search.for_hover(self, hover: Hover) -> Layout? {
-  whole = @attempt(hover.positions([1.0; 5], @resting, @hand))
-  if whole is not none { return whole }
-
-  var shares: Shares = [0.0; 5]
-  for _ in 0..turns {
-    before = shares
-    for move in Move.all {
-      shares[Int(move)] = furthest(shares[Int(move)], share => {
-        var tried = copy shares
-        tried[Int(move)] = share
-        @attempt(hover.positions(tried, @resting, @hand)) is not none
-      })
-    }
-
-    if shares == before { break }
+    :drag(try Drag.of(pointer, answer, resting, hand))
   }
 
-  @attempt(hover.positions(shares, @resting, @hand))
+  search = Search { opening, answer, pointer, resting, hand }
+  search.attempt(Shares.whole()) else search.attempt(search.cut_short())
 }
 
-fn Search.for_drag(self, drag: Drag) -> Layout? {
-  share = furthest(0.0, tried => @attempt(drag.positions(tried, @resting, @hand)) is not none)
-  @attempt(drag.positions(share, @resting, @hand))
-}
+// Returns the layout with these shares, if it keeps the answer.
+fn Search.attempt(self, shares: Shares) -> Layout? {
+  claim keeps_answer(result, @answer, @pointer, @hand)
+  claim never panics
 
-// Returns the layout at these positions, if it keeps the answer.
-fn Search.attempt(self, positions: Positions) -> Layout? {
+  positions = match @opening {
+    :hover(hover) => hover.positions(shares, @resting, @hand)
+    :drag(drag) => drag.positions(shares, @resting, @hand)
+  }
+
   layout = layout_of(@hand, positions)
   if layout.answer_at(@pointer) == @answer { layout } else { none }
 }
 
-// Given a share of a move that's allowed, returns all of it, or else one that can't go any further.
-fn furthest(start: F64, is_allowed: fn(F64) -> Bool) -> F64 {
-  if start == 1.0 or is_allowed(1.0) { return 1.0 }
+// Starts at rest, and takes each move as far as it can go.
+fn Search.cut_short(self) -> Shares {
+  claim never panics
 
-  var low = start + finest, high = 1.0
-  if low >= high or not is_allowed(low) { return start }
-  while high - low > finest {
-    middle = (low + high) / 2.0
-    if is_allowed(middle) { low = middle } else { high = middle }
+  var shares = Shares.at_rest()
+  if @opening is :drag(_) { return @furthest(:part_cards, shares) }
+
+  for _ in 0..turns {
+    before = shares
+    for move in Move.all { shares = @furthest(move, shares) }
+    if shares == before { break }
   }
 
-  low
+  shares
+}
+
+// Makes all of a move if that keeps the answer, or else goes on until a little more wouldn't.
+fn Search.furthest(self, move: Move, shares: Shares) -> Shares {
+  claim never panics
+
+  if shares.of(move) == 1.0 or @can_go(1.0, move, shares) { return shares.changed(move, 1.0) }
+
+  var low = shares.of(move) + finest, high = 1.0
+  if low >= high or not @can_go(low, move, shares) { return shares }
+  while high - low > finest {
+    invariant 0.0 <= low <= high <= 1.0
+
+    middle = (low + high) / 2.0
+    if @can_go(middle, move, shares) { low = middle } else { high = middle }
+  }
+
+  shares.changed(move, low)
+}
+
+fn Search.can_go(self, share: F64, move: Move, shares: Shares) -> Bool {
+  proved require 0.0 <= share <= 1.0
+  claim never panics
+
+  @attempt(shares.changed(move, share)) is not none
 }

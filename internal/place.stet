@@ -9,7 +9,7 @@ import ./geometry { Frame, Rect }
 import ./input { is_ordinary, largest_coordinate, tolerance_in }
 import ./layout { Placement, are_layered }
 import ./options { Options }
-import ./piece { Piece, tight_step }
+import ./piece { Piece, are_ordinary, tight_step }
 import ./plan { Plan, best_plan, is_most }
 import ./rows { Room, cards_in }
 import ./rules { are_copies_of, are_kept, are_numbered }
@@ -64,6 +64,15 @@ pub fn Hand.new(cards: [Card], box: Rect, options: Options) -> Hand {
 // Returns the side of the box that's across the rows.
 pub fn Hand.depth(self) -> F64 { @options.direction.across(@box.width, @box.height) }
 
+// Returns this share of how far a card lifts when it has the headroom.
+pub fn Hand.lift_of(self, index: Size, share: F64) -> F64 {
+  proved require index < @plan.pieces.size, 0.0 <= share <= 1.0
+  claim if asks_for_lines(@cards, @box, @options) { result >= 0.0 }
+  claim never panics
+
+  @plan.pieces[index].depth * @options.lift * share
+}
+
 // Returns where the cards are when there's no pointer.
 pub fn Hand.at_rest(self) -> Positions {
   claim @allows(result)
@@ -84,28 +93,35 @@ pub fn Hand.at_rest(self) -> Positions {
 pub spec fn Hand.allows(self, positions: Positions) -> Bool {
   positions.centers.size == positions.bands.size == @plan.rows.size
     and positions.lifts.size == @plan.pieces.size
-    and every i, row in @plan.rows { positions.centers[i].size == row.end - row.start }
+    and every i, row in @plan.rows { @allows_row(positions.centers[i], @plan.members(row)) }
     and if asks_for_lines(@cards, @box, @options) {
-      are_banded(positions.bands, @plan, @depth())
-        and every lift in positions.lifts { lift >= 0.0 }
-        and every i, row in @plan.rows {
-          are_spaced(
-            positions.centers[i],
-            @plan.members(row),
-            @plan.stacking.in_row,
-            @track.length,
-            @plan.room.scale,
-          )
-        }
+      are_banded(positions.bands, @plan, @depth()) and every lift in positions.lifts { lift >= 0.0 }
+    }
+}
+
+pub spec fn Hand.allows_row(self, centers: [F64], members: [Piece]) -> Bool {
+  centers.size == members.size
+    and if asks_for_lines(@cards, @box, @options) {
+      are_ordinary(members)
+        and are_spaced(centers, members, @plan.stacking.in_row, @track.length, @plan.room.scale)
+    }
+}
+
+// Says whether these are the hand's cards in its rows, and on a line, whether they keep the rules.
+pub spec fn Hand.is_shown_by(self, placed: [Placement]) -> Bool {
+  placed.size == @plan.pieces.size
+    and are_copies_of(placed, @cards)
+    and are_numbered(placed)
+    and are_in_their_rows(placed, @plan)
+    and if asks_for_lines(@cards, @box, @options) {
+      are_kept(placed, @cards, @box, @options.direction)
     }
 }
 
 pub fn Hand.place(self, positions: Positions) -> List<Placement> {
   proved require @allows(positions)
   spec is_straight = asks_for_lines(@cards, @box, @options)
-  claim result.size == @plan.pieces.size
-  claim are_copies_of(result, @cards) and are_numbered(result) and are_layered(result)
-  claim if is_straight { are_kept(result, @cards, @box, @options.direction) }
+  claim @is_shown_by(result) and are_layered(result)
   claim never panics
 
   Hand { cards, box, options, plan, track } = self

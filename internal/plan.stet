@@ -23,6 +23,10 @@ pub fn Plan.members(self, row: Row) -> [Piece] { @pieces[row.start..row.end] }
 
 // Returns the number of the row that holds a card.
 pub fn Plan.row_of(self, index: Size) -> Size {
+  proved require index < @pieces.size
+  claim result < @rows.size and @rows[result].start <= index < @rows[result].end
+  claim never panics
+
   @rows.find_where(row => index < row.end) else panic("no row holds the card")
 }
 

@@ -41,6 +41,11 @@ pub spec fn are_numbered(placed: [Placement]) -> Bool {
   }
 }
 
+// Says whether two layouts have as many cards, each in the same row and at the same layer.
+pub spec fn are_stacked_alike(a: [Placement], b: [Placement]) -> Bool {
+  a.size == b.size and every i, card in a { card.row == b[i].row and card.layer == b[i].layer }
+}
+
 fn are_first_of(placed: [Placement], cards: [Card]) -> Bool {
   placed.size <= cards.size
     and every i, placement in placed { is_placement_of(placement, cards[i]) }

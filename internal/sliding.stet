@@ -1,6 +1,8 @@
 // Slides the cards of one row away from an opening. They keep their spacing until they reach the
 // end of the track, and then give up their wishes in the opposite order to how they got them.
 
+part proofs/sliding
+
 import ./piece { Piece, tight_step }
 import ./place { Hand, Positions }
 import ./spacing { Gap, Wish, gaps_in }
@@ -17,10 +19,19 @@ pub type Side {
   slack: List<List<F64>>,  // What each gap can give up, for each wish in the order of closing.
   widening: F64,           // What the nearest gap is to gain before any of them close.
 }
+  claim @count > 0 and every gaps in @slack { gaps.size == @count - 1 }
+
+pub spec fn Side.is_in(self, hand: Hand) -> Bool {
+  @row < hand.plan.rows.size and @count <= hand.plan.rows[@row].end - hand.plan.rows[@row].start
+}
 
 // Returns the side that starts with the card at `index`. The step from that card to the next is to
 // be at least `opening`, which is the last thing to close.
 pub fn Side.new(index: Size, way: Way, resting: Positions, hand: Hand, opening: F64 = 0.0) -> Side {
+  proved require index < hand.plan.pieces.size, hand.allows(resting)
+  claim result.is_in(hand)
+  claim never panics
+
   number = hand.plan.row_of(index)
   row = hand.plan.rows[number]
   nearest = index - row.start
@@ -48,6 +59,10 @@ pub fn Side.new(index: Size, way: Way, resting: Positions, hand: Hand, opening: 
 
 // Splits each step into what the opening adds to it, and then what each wish added.
 fn slack_in(gaps: [Gap], steps: [F64], opening: F64) -> List<List<F64>> {
+  proved require steps.size == gaps.size
+  claim every growth in result { growth.size == gaps.size }
+  claim never panics
+
   var granted = gaps.map(gap => gap.tight)
   if not gaps.is_empty() { granted[0] = max(granted[0], opening) }
 
@@ -72,6 +87,9 @@ pub fn Side.room(self) -> F64 { max(@free + @slack.sum(gaps => gaps.sum()) - @wi
 
 // Returns how far each card goes when the nearest goes `distance`.
 fn Side.shifts(self, distance: F64) -> List<F64> {
+  claim result.size == @count
+  claim never panics
+
   var shifts = List.filled_by(@count, i => if i == 0 { distance } else { distance + @widening })
   var excess = distance + @widening - @free
   for gaps in @slack {
@@ -93,9 +111,15 @@ fn Side.shifts(self, distance: F64) -> List<F64> {
 
 // Moves the nearest card by `distance`, and the others out of its way.
 pub fn Side.push(self, edit positions: Positions, distance: F64, hand: Hand) {
+  proved require @is_in(hand), hand.allows(positions)
+  claim hand.allows(positions)
+  claim never panics
+
   members = hand.plan.members(hand.plan.rows[@row])
   edit centers = positions.centers[@row]
   for i, shift in reverse @shifts(distance) {
+    invariant hand.allows_row(centers, members)
+
     match @way {
       :back => move_back(edit centers, @count - 1 - i, shift, members, hand)
       :ahead => move_ahead(edit centers, centers.size - @count + i, shift, members, hand)
@@ -105,25 +129,51 @@ pub fn Side.push(self, edit positions: Positions, distance: F64, hand: Hand) {
 
 // Rounding builds up along a long row, so these two hold a card between its limits.
 fn move_back(edit centers: [F64], at: Size, shift: F64, members: [Piece], hand: Hand) {
+  proved require at < centers.size, hand.allows_row(centers, members)
+  claim hand.allows_row(centers, members)
+  claim never panics
+
   var earliest = members[at].length / 2.0 - hand.track.length / 2.0
   if at > 0 {
     earliest = max(earliest, centers[at - 1] + least_step(members[at - 1], members[at], hand))
   }
 
   wanted = centers[at] - shift
-  centers[at] = min(if wanted > earliest { wanted } else { earliest }, centers[at])
+  held = if wanted > earliest { wanted } else { earliest }
+  if held < centers[at] {
+    prove if is_on_lines(hand) { has_room_at(held, centers, at, members, hand) } by {
+      held_back_has_room(held, centers, at, members, hand)
+    }
+
+    centers[at] = held
+  }
 }
 
 fn move_ahead(edit centers: [F64], at: Size, shift: F64, members: [Piece], hand: Hand) {
+  proved require at < centers.size, hand.allows_row(centers, members)
+  claim hand.allows_row(centers, members)
+  claim never panics
+
   var latest = hand.track.length / 2.0 - members[at].length / 2.0
   if at + 1 < centers.size {
     latest = min(latest, centers[at + 1] - least_step(members[at], members[at + 1], hand))
   }
 
   wanted = centers[at] + shift
-  centers[at] = max(if wanted < latest { wanted } else { latest }, centers[at])
+  held = if wanted < latest { wanted } else { latest }
+  if held > centers[at] {
+    prove if is_on_lines(hand) { has_room_at(held, centers, at, members, hand) } by {
+      held_ahead_has_room(held, centers, at, members, hand)
+    }
+
+    centers[at] = held
+  }
 }
 
 fn least_step(first: Piece, second: Piece, hand: Hand) -> F64 {
+  claim if hand.track.arc is none {
+    identical(result, tight_step(first, second, hand.plan.stacking.in_row) + 0.0)
+  }
+
   tight_step(first, second, hand.plan.stacking.in_row) + hand.track.padding()
 }

@@ -3,6 +3,7 @@
 part of place
 
 import ../plan { are_ordinary_cards, pieces_of }
+import ../rules { are_stacked_alike }
 import ../rows { Row, can_hold, has_slack, one_row_fits_across, runs_are_in_order }
 
 spec fn are_in_their_rows(placed: [Placement], plan: Plan) -> Bool {
@@ -45,6 +46,15 @@ proof fn rows_give_the_order(placed: [Placement], plan: Plan) {
   claim are_numbered(placed) and are_layered(placed)
 
   runs_are_in_order(plan.rows, plan.pieces.size)
+}
+
+// Two layouts of a hand have each card in the same row, and at the same layer.
+pub proof fn rows_are_the_same(a: [Placement], b: [Placement], hand: Hand) {
+  require hand.is_shown_by(a), hand.is_shown_by(b)
+
+  claim are_stacked_alike(a, b)
+
+  runs_are_in_order(hand.plan.rows, hand.plan.pieces.size)
 }
 
 proof fn room_is_ordinary(cards: [Card], box: Rect, options: Options) {
