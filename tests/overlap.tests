@@ -48,6 +48,7 @@ data Tier {
   least: F64,  // What its regions and slivers need.
   shown: F64,  // It's over `depth` if the row on top of it has parted from it.
   has_selected: Bool,
+  is_opened: Bool,     // It has the selected card or the hovered one.
   is_face_down: Bool,  // All of its cards are.
 }
 
@@ -69,6 +70,7 @@ fn tiers_of(scene: Scene) -> List<Tier> {
       least: cards.map(card => needed(card, inward, options.sliver)).max() else panic("empty row"),
       shown: if i + 1 < rows.size { edges[i + 1] - edges[i] } else { depth },
       has_selected: rows[i].any(index => options.selected == index),
+      is_opened: rows[i].any(index => options.selected == index or layout.hovered == index),
       is_face_down: cards.all(card => card.face is :down),
     }
   })
@@ -128,6 +130,20 @@ test "a face-up row is covered only when no face-down row could give way" (seed:
     expect has_to_be_covered(at, tiers, scene, i => {
       is_beside_selected = tiers[i].has_selected or tiers[i + 1].has_selected
       tiers[i].is_face_down and tiers[i].has_room_to_give() and not is_beside_selected
+    })
+  }
+}
+
+test "face-down rows give way first around a hovered card too" (seed: u64) {
+  resting = with_a_run_face_down(scene_of_lines(each(Direction.all), 0.0, seed), seed)
+  scene = resting.with_pointer(:hover, seed)
+  tiers = tiers_of(scene)
+  is_beside = List.filled_by(tiers.size, i => tiers[i..].first_items(2).any(tier => tier.is_opened))
+  for at, tier in tiers {
+    if tier.is_face_down or not tier.is_covered() { continue }
+
+    expect has_to_be_covered(at, tiers, scene, i => {
+      tiers[i].is_face_down and tiers[i].has_room_to_give() and not is_beside[i]
     })
   }
 }

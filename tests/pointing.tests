@@ -171,6 +171,27 @@ test "across straight rows, a hover matches a selection unless the pointer is at
     or is_on_brink(scene, [inward])
 }
 
+test "the other rows part all the way, unless one is about to reach the pointer" (seed: u64) {
+  direction = each(Direction.all)
+  scene = scene_of(:lines, direction, seed).unselected().with_pointer(:hover, seed)
+  (layout, point) = (scene.layout(), (try scene.pointer).at)
+  index = layout.hovered else return
+  hovered = layout.cards[index]
+  if layout.cards.any(
+    card => card.row != hovered.row
+      and card.layer > hovered.layer
+      and card.frame.distance_to(point) < 0.01
+  ) {
+    return
+  }
+
+  selected = scene.at_rest().selecting(index).layout()
+  for i, card in layout.cards {
+    if card.row == hovered.row { continue }
+    expect (card.frame.center - selected.cards[i].frame.center).length() < 1e-6
+  }
+}
+
 test "on any curve, a hovered card's neighbor moves off it as far as for a selection" (seed: u64) {
   any_scene = scene_of(each(Shape.all), each(Direction.all), seed)
   scene = any_scene.unselected().with_pointer(:hover, seed)
