@@ -46,7 +46,8 @@ The *resting layout* is the one for the same input without a pointer, selection 
 - While a card is dragged, none is hovered, and the two that it would land between part until the space is half as long as the shorter one. They move equally, and if one runs out of room, the other goes further. On an arc, that space is a wedge, which is measured at its narrow end.
 - Nothing moves if the dragged card would land at either end of a row or go back at its own index, or if the pointer is outside the box. The box's edge is inside it.
 - A dragged card of the hand stays in the layout. One that didn't fit counts as new.
-- Each lift, slide or parting stops short only where the room ends, or where going on would change the answer at the pointer. One that's stopped doesn't hold the others back. If a hovered card can't both lift and rise with its row, the lift comes first.
+- Each lift, slide or parting stops short only where the room ends, or where going on would change the answer at the pointer. It may stop a millionth of its length sooner.
+- When hovering, a move that's stopped doesn't hold the others back, and if the card can't both lift and rise with its row, the lift comes first. Where moves free each other a little at a time, they get four turns each, so in a very narrow spot one can stop sooner than it has to. When dragging, both cards stop together.
 - The row's other cards slide with their spacing unchanged until they reach the end of the room, and then close up in the usual order. A gap that's already wider than an opening needs isn't narrowed to it.
 - A selected card stays lifted, by as much as the rows now have room for. Its opening closes after the gaps between groups and before the pointer's.
 - The count, rows, stacking and curve are the resting layout's.

@@ -1,13 +1,13 @@
 # cardfan
 A Stet package that overlaps cards along a line or an arc, so that the corner which identifies each one stays visible. It suits a hand of playing cards, a wallet of passes or a pile of photos.
 
-You give it the cards and a box. It chooses the overlap, the curve, the stacking order and the rows, squeezes face-down cards first, and opens around a selected card. It draws nothing itself.
+You give it the cards and a box. It chooses the overlap, the curve, the stacking order and the rows, squeezes face-down cards first, and opens around a selected card and around the pointer. It draws nothing itself.
 
 ## Use it
 Add it to your project with `stet add PATH/TO/cardfan local/cardfan`, and then:
 
 ```stet
-import local/cardfan { Card, Options, Point, Rect }
+import local/cardfan { Card, Options, Point, Pointer, Rect }
 
 fn main() {
   corner = Rect { width: 20.0, height: 40.0 }  // Where the rank and the suit are.
@@ -31,21 +31,33 @@ fn main() {
   pointer = Point { x: 320.0, y: 100.0 }
   if layout.pick(pointer) is some(index) { Console.print("the pointer is on card {index}") }
   Console.print("a card dropped there would go in at {layout.drop_index(pointer)}")
+
+  // Whenever the pointer moves, arrange again with it, and draw that layout.
+  if cardfan.arrange(hand, box, pointer: Pointer { at: pointer }) is :fits(opened) {
+    if opened.hovered is some(index) { Console.print("card {index} is hovered") }
+  }
+
+  dragging = Pointer { at: pointer, dragged: :card(0) }  // Or :new_card.
+  if cardfan.arrange(hand, box, pointer: dragging) is :fits(opened) {
+    if opened.landing is some(index) { Console.print("card 0 would go back in at {index}") }
+  }
 }
 ```
 
 Lengths are in any one unit, y grows downward, and angles are in radians clockwise. A region is measured from its card's top left corner.
 
-demo/main.stet is a longer example, which draws nine layouts: `stet run demo/main.stet > cards.svg`.
+demo/main.stet is a longer example, which draws eleven layouts, with a hover and a drag among them: `stet run demo/main.stet > cards.svg`.
 
 ## The calls
 | Call | What it gives |
 |-|-|
 | `Card.face_up(width, height, region, group)` | A card whose region must stay readable. The group is optional, and a gap is left wherever it changes. |
 | `Card.face_down(width, height, group)` | A card that only keeps a sliver showing. |
-| `arrange(cards, box, options)` | `:fits(layout)`, or `:too_many(count, layout)` with just the first `count` cards. It fails with a `Problem` for malformed input, such as a region that isn't on its card. |
+| `arrange(cards, box, options, pointer)` | `:fits(layout)`, or `:too_many(count, layout)` with just the first `count` cards. It fails with a `Problem` for malformed input, such as a region that isn't on its card. The last two are optional. |
 | `layout.cards[i]` | The card's `frame` (`center`, `width`, `height`, `angle`, `corners()`), its `region` as a frame, its `row` and its `layer`. |
 | `layout.draw_order` | The cards' indexes, from the bottom to the top. |
+| `layout.hovered` | The index of the card at the pointer. It's none if there's no card there, no pointer, or a drag. |
+| `layout.landing` | During a drag, the index for letting go at the pointer: `drop_index` for a new card, or `move_index` for one of the hand. Otherwise it's none. |
 | `layout.pick(point)` | The index of the topmost card there, or none. |
 | `layout.exposed(i)` | What shows of the card, as convex polygons (`corners`, `area()`) that don't overlap. |
 | `layout.drop_index(point)` | Where to insert a new card that's dropped there. Any finite point will do. |
@@ -65,7 +77,15 @@ demo/main.stet is a longer example, which draws nine layouts: `stet run demo/mai
 
 As a row gets tighter, face-down cards close first, then face-up cards, then the gaps between groups, and then the opening around the selected card. When even the regions don't fit, a row is added. Rows close up in the same way: those that are all face down first, and those around the selected card last.
 
-Arranging a hand of 13 took 3 µs, 1,000 cards took 3 ms, and 10,000 took under a second. The time grows with the square of the number shown, so 50,000 took 11 s.
+## The pointer
+With a `Pointer`, the hand opens from its *resting layout*, which is the one without it. The count, rows, stacking and curve stay the same, and `pick` and `exposed` describe the cards where they now are.
+- **Hovering:** `Pointer { at }`. The card there lifts, and its neighbors and the rows part from it as for a selection. It keeps its place along its row, unless the neighbor that covers it runs out of room.
+- **Dragging:** `Pointer { at, dragged: :new_card }`, or `:card(i)` for one of the hand. The two cards that it would land between part by half a card. A card of the hand stays in the layout, for you to draw as a ghost.
+
+A move stops short where the room ends, or where going on would change the answer at the pointer, so nothing flickers. A selection's opening closes before the pointer's. A pointer that isn't finite fails with `:bad_option("pointer")`, and a dragged index past the last card with `:bad_option("dragged")`. NOTES.md has the details.
+
+## Speed
+Arranging a hand of 13 took 3 µs, 1,000 cards took 3 ms, and 10,000 took under a second. The time grows with the square of the number shown, so 50,000 took 11 s. With a pointer, 52 cards took about 0.1 ms. It takes longer where the pointer cuts moves short, and the slowest of 100,000 random scenes took 0.9 ms.
 
 ## What's proved, checked and tested
 Where it says *ordinary sizes*, the box's largest coordinate is from 10⁻²⁰ to 10²⁰, and no card or point goes beyond 10²⁰. Beyond that, the prover can't follow the rounding.
@@ -74,13 +94,14 @@ Where it says *ordinary sizes*, the box's largest coordinate is from 10⁻²⁰ 
 - `arrange` fails for malformed input, and for nothing else. Which `Problem` it gives is only tested.
 - The layout has your cards from the first, at their own sizes and with their own regions. Rows are numbered in order from 0, and the draw order has each card once.
 - The count in the result is the number of cards in its layout, and the result is `:fits` exactly when that's all of them.
+- A pointer leaves the count as it was, and every card in its row and at its layer.
 - Nothing in `arrange` can panic but the check that's described below.
 - `pick` returns a card that covers the point, with no card above it that does, and returns none only if no card covers it. It never panics.
 - A card that's let go at a point that it covers, and that no card above it covers, goes back at its own index. Those are the points where `pick` gives that card.
 - `drop_index` and `move_index` return an index that you can insert at, and `move_index` never panics for a card of the layout and a finite point. For a new card, or one that's let go anywhere else, that it's the right index is only tested.
 
 **Proved for ordinary sizes**
-- If the options rule out an arc, the check below always passes. So the cards are in order and inside the box, every region is uncovered, and `arrange` never panics. That's with `curve: :line` or `:arc(0.0)`, or `:auto` in a vertical row, for up to ten million cards, whichever is selected. It doesn't cover `:auto` in a horizontal row, which is the default. That the check itself overlooks no card and no pair of cards is only tested.
+- If the options rule out an arc, the check below always passes. So the cards are in order and inside the box, every region is uncovered, and `arrange` never panics. That's with `curve: :line` or `:arc(0.0)`, or `:auto` in a vertical row, for up to ten million cards, whichever is selected and wherever the pointer is. It doesn't cover `:auto` in a horizontal row, which is the default. That the check itself overlooks no card and no pair of cards is only tested.
 - No allowed stacking and no choice of straight rows holds more cards than the count, on any curve. This goes by the package's own measure of the least room that a row takes, and it's only tested that the measure asks for no more than it has to. Apart from that measure, the count is 0 only if there are no cards, or the first is larger than the box.
 - An upright card covers just the points that are within half its width and half its height of its center. A turned card covers the points where it's drawn and no others, to within 10⁻¹³ of the largest number involved.
 - The check's geometry means what it should, to within a rounding. A card that it finds inside the box has no part outside, a region that it finds clear shares no point with the other card, and a region's frame is where that region is drawn.
@@ -90,12 +111,17 @@ Where it says *ordinary sizes*, the box's largest coordinate is from 10⁻²⁰ 
 - Each card is further along its row than the one before, or it's in the next row, and the edge that it lines up on is further across.
 - Every card is inside the box, and no card covers a region. Both allow for rounding of 10⁻¹² times the box's largest coordinate.
 
+An opening is also used only once it has been found to keep the answer at the pointer. Because of that check, these are proved for any input. That the hand opens at all is only tested.
+- When hovering, `pick` at the pointer gives what it gives in the resting layout, even if that's no card, and `hovered` is that answer.
+- When dragging, letting go at the pointer gives the index that it gives in the resting layout, and `landing` is that index.
+
 **Only tested,** by examples and on random scenes with lines and arcs, in all four directions
 - On an arc, every card is in order with all the others, and not just with the one before it.
 - Face-down cards are squeezed first, with mixed sizes, groups and a selection. The gaps between groups close after them.
 - A selected card's neighbor moves off it when its row has room to give, and in a large box all of it shows.
 - Straight rows overlap only when they have to. Rows that are all face down are covered first, and the selected card's row last.
 - A selection leaves every card in its row, and a corner of each one showing.
+- How far a hand opens at the pointer. Along a straight row it's compared with a slow model, and across straight rows with a selection. On an arc, the cards stay on their curve and a hovered card is uncovered as far as a selected one. The space for a dragged card there has only examples.
 - The exposed shapes agree with `pick`.
 - The choice of curve, of stacking and of where the rows break, and that none of them depends on the unit or on where the box is.
 
