@@ -131,21 +131,9 @@ pub fn Hand.place(self, positions: Positions) -> List<Placement> {
   for number, row in plan.rows {
     invariant placed.size == cards_in(plan.rows, number)
     invariant are_copies_of(placed, cards) and are_in_their_rows(placed, plan)
-    invariant if is_straight {
-      are_on_lines(placed, alongs, lifts, bands, plan, box, options)
-    }
 
     band = bands[number]
     row_centers = positions.centers[number]
-    prove if is_straight {
-      are_spaced(
-        row_centers,
-        plan.members(row),
-        plan.stacking.in_row,
-        track.length,
-        plan.room.scale,
-      )
-    }
 
     for at, along in row_centers {
       invariant placed.size == row.start + at
@@ -161,13 +149,6 @@ pub fn Hand.place(self, positions: Positions) -> List<Placement> {
       frame = frame_for(card, piece, along, lifts[index], band, plan, track, box, options)
       region = card.region().map(part => frame.part(part))
       layer = plan.stacking.layer(index, row, plan.pieces.size)
-      prove if is_straight {
-        is_at(frame, along, lifts[index], piece, band, plan, box, options)
-      }
-
-      prove if is_straight {
-        is_on_line(along, piece.length, track.length, plan.room.scale)
-      }
 
       prove if is_straight and at > 0 {
         alongs[index - 1] + tight_step(plan.pieces[index - 1], piece, plan.stacking.in_row)

@@ -118,6 +118,7 @@ pub fn Side.push(self, edit positions: Positions, distance: F64, hand: Hand) {
   members = hand.plan.members(hand.plan.rows[@row])
   edit centers = positions.centers[@row]
   for i, shift in reverse @shifts(distance) {
+    // The furthest card goes first, so the row is safe after each one has moved.
     invariant hand.allows_row(centers, members)
 
     match @way {

@@ -450,7 +450,6 @@ proof fn rows_are_in_order(
 
   claim b.follows(a, on_top, scale)
 
-  prove bands[number - 1].is_inside(row_depth(plan, number - 1), on_top, depth, scale)
   prove bands[number].is_inside(row_depth(plan, number), on_top, depth, scale)
   prove bands[number].is_clear_of(bands[number - 1], kept_between(plan, number), scale)
   spec a_lift = min(first_lift, bands[number - 1].headroom)
