@@ -14,7 +14,6 @@ import ../geometry {
 import ../input { is_good_card, is_on_side }
 import ../piece { depths_are_the_greatest, is_enough, needed }
 import ../rules { follows, is_copy_of, is_placement_of }
-import ../spacing { product_keeps_order }
 import ../stacking { OnTop }
 import ./spans {
   Axis, Span, centers_are_in_order, edges_are_in_order, following_carries_on, region_is_clear,

@@ -107,7 +107,7 @@ proof fn shift_is_affordable(
   sum_keeps_order(before * fraction, left, total * fraction, left)
 }
 
-pub proof fn product_keeps_order(a: F64, b: F64, fraction: F64) {
+proof fn product_keeps_order(a: F64, b: F64, fraction: F64) {
   require 0.0 <= a <= b <= 1e30, 0.0 <= fraction <= 1.0
 
   claim 0.0 <= a * fraction <= b * fraction <= b
