@@ -1,7 +1,7 @@
 # Notes
 
 ## Open questions
-- On an arc, should an opening at the pointer use more of the box than a selection can? The ticket keeps the resting layout's curve, so for now the room ends where that arc does. It's long enough for one selection at most. So even in a large box, hovering beside a selected card closes up the others a little, and the space for a dragged card can fall short if the regions are most of a card's length.
+- Should a tight hand make room for its hovered card to stand upright? The ticket has the card lose all of the angle that's asked for, with no other card moving. But that can put it outside the box, over a region or all of a card, or off the pointer, against rules 2, 3, 10 and 12. Those rules win, so the card turns only as far as they allow, and in a tight hand that can be very little.
 
 ## Rules that must always hold
 1. My cards stay in the order that I gave them.
@@ -16,6 +16,8 @@
 10. Hovering never changes what's under my pointer: picking there gives what it gave at rest, even if that's no card.
 11. A card lands where I was shown: letting go at the pointer gives the same index in the opened layout as at rest.
 12. Wherever my pointer is, the same cards show in the same rows, in order, inside the box and with their regions uncovered.
+13. Straightening a card moves no other card, and leaves its own center where it was.
+14. If I don't ask for straightening, every layout is just as it would be without that option.
 
 ## Other rules
 - When not all of the cards fit, the layout has the longest run from the first that does.
@@ -41,14 +43,23 @@
 
 ## Rules for the pointer
 The *resting layout* is the one for the same input without a pointer, selection included.
-- The hovered card is the one that picking gives in the resting layout. If that's none, or the selected card, nothing moves.
+- The hovered card is the one that picking gives in the resting layout. If that's none, nothing moves. If it's the selected card, nothing moves but for straightening it.
 - A hovered card keeps its place along its row, and its neighbors part from it as widely as for a selection. If the one that covers it runs out of room, it slides the other way to make up the difference. It lifts, and the rows part, as for a selection.
 - While a card is dragged, none is hovered, and the two that it would land between part until the space is half as long as the shorter one. They move equally, and if one runs out of room, the other goes further. On an arc, that space is a wedge, which is measured at its narrow end.
 - Nothing moves if the dragged card would land at either end of a row or go back at its own index, or if the pointer is outside the box. The box's edge is inside it.
 - A dragged card of the hand stays in the layout. One that didn't fit counts as new.
 - Each lift, slide or parting stops short only where the room ends, or where going on would change the answer at the pointer. It may stop a millionth of its length sooner.
+- On an arc, the room for an opening ends where the resting arc does, even in a larger box.
 - When hovering, a move that's stopped doesn't hold the others back, and if the card can't both lift and rise with its row, the lift comes first. Where moves free each other a little at a time, they get four turns each, so in a very narrow spot one can stop sooner than it has to. When dragging, both cards stop together.
 - The row's other cards slide with their spacing unchanged until they reach the end of the room, and then close up in the usual order. A gap that's already wider than an opening needs isn't narrowed to it.
 - A selected card stays lifted, by as much as the rows now have room for. Its opening closes after the gaps between groups and before the pointer's.
 - The count, rows, stacking and curve are the resting layout's.
 - A pointer that isn't finite, or a dragged index past the last card, is refused.
+
+## Rules for straightening
+- The hovered card loses the fraction `straighten` of its angle, even if it's the selected one. It turns about its center once the hand has opened, and its region turns with it. Upright is an angle of 0, in any direction and row.
+- If it would then be outside the box or off the pointer, or a region would be covered or a card hidden, it stops where going on would do one of those. It may stop a millionth of the turn sooner. Only the angle that it ends at counts, and not those on the way.
+- A card with no region, or an empty one, counts as hidden unless one of its corners shows, for half a sliver each way.
+- Anything else may be covered. So a straightened card can lie over part of the selected card, or go partly under its own neighbor.
+- The cards' order goes by where they are before the turn, which moves no center.
+- A `straighten` that isn't from 0 to 1 is refused, with or without a pointer.
