@@ -75,6 +75,7 @@ spec fn are_good_options(options: Options, count: Int) -> Bool {
     and 0.0 < options.sliver <= 1.0
     and 0.0 <= options.group_gap <= 1.0
     and 0.0 <= options.lift <= 1.0
+    and 0.0 <= options.straighten <= 1.0
     and (if options.curve is :arc(sweep) { 0.0 <= sweep <= pi } else { true })
     and (if options.selected is some(index) { index < count } else { true })
 }

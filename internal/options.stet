@@ -22,6 +22,7 @@ pub data Options {
   group_gap: F64 = 0.25,  // The extra share that shows where the group changes, from 0 to 1.
   // How far the selected card slides out, as a fraction of its depth, from 0 to 1.
   lift: F64 = 0.15,
+  straighten: F64 = 0.0,  // The fraction of its angle that the hovered card loses, from 0 to 1.
 }
 
 // Returns the name of an option that's out of range, if there is one.
@@ -30,6 +31,7 @@ internal fn Options.out_of_range(self) -> Text? {
   if not 0.0 < @sliver <= 1.0 { return "sliver" }
   if not 0.0 <= @group_gap <= 1.0 { return "group_gap" }
   if not 0.0 <= @lift <= 1.0 { return "lift" }
+  if not 0.0 <= @straighten <= 1.0 { return "straighten" }
   if not 0.0 <= @max_sweep() <= pi { return "curve" }
   none
 }
