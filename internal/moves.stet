@@ -1,5 +1,8 @@
 // The moves that make up an opening. The pointer can cut each of them short without the others.
 
+// A move that's cut short stops within this share of where it has to.
+const finest = 1.0 / 1_048_576.0
+
 // Where they compete, the earlier one wins. The other rows part before a card lifts, since that
 // decides how far it can.
 pub type Move = part_cards | part_rows | slide | lift | shift_own_row
@@ -21,4 +24,24 @@ pub fn Shares.changed(self, move: Move, share: F64) -> Shares {
   var by_move = @by_move
   by_move[Int(move)] = share
   Shares { by_move }
+}
+
+// Returns 1 if all of a move can be made. Or else it goes on from `start`, until a little more
+// couldn't be.
+pub fn furthest_share(start: F64, can_go: fn(F64) -> Bool) -> F64 {
+  proved require 0.0 <= start <= 1.0
+  claim 0.0 <= result <= 1.0
+
+  if start == 1.0 or can_go(1.0) { return 1.0 }
+
+  var low = start + finest, high = 1.0
+  if low >= high or not can_go(low) { return start }
+  while high - low > finest {
+    invariant 0.0 <= low <= high <= 1.0
+
+    middle = (low + high) / 2.0
+    if can_go(middle) { low = middle } else { high = middle }
+  }
+
+  low
 }

@@ -4,13 +4,10 @@ import ./dragging { Drag }
 import ./hovering { Hover }
 import ./input { tolerance_in }
 import ./layout { Layout, stack }
-import ./moves { Move, Shares }
+import ./moves { Move, Shares, furthest_share }
 import ./place { Hand, Positions, rows_are_the_same }
 import ./pointer { Pointer }
 import ./rules { are_stacked_alike }
-
-// A move that's cut short stops within this share of where it has to.
-const finest = 1.0 / 1_048_576.0
 
 // One move can free another, as when a lift lets a row come down, so they take turns. In a narrow
 // spot they could free each other a little at a time for far too long.
@@ -130,27 +127,11 @@ fn Search.cut_short(self) -> Shares {
   shares
 }
 
-// Makes all of a move if that keeps the answer, or else goes on until a little more wouldn't.
+// Makes as much of a move as keeps the answer.
 fn Search.furthest(self, move: Move, shares: Shares) -> Shares {
   claim never panics
 
-  if shares.of(move) == 1.0 or @can_go(1.0, move, shares) { return shares.changed(move, 1.0) }
-
-  var low = shares.of(move) + finest, high = 1.0
-  if low >= high or not @can_go(low, move, shares) { return shares }
-  while high - low > finest {
-    invariant 0.0 <= low <= high <= 1.0
-
-    middle = (low + high) / 2.0
-    if @can_go(middle, move, shares) { low = middle } else { high = middle }
-  }
-
-  shares.changed(move, low)
-}
-
-fn Search.can_go(self, share: F64, move: Move, shares: Shares) -> Bool {
-  proved require 0.0 <= share <= 1.0
-  claim never panics
-
-  @attempt(shares.changed(move, share)) is not none
+  found =
+    furthest_share(shares.of(move), share => @attempt(shares.changed(move, share)) is not none)
+  shares.changed(move, found)
 }
