@@ -17,6 +17,7 @@ import ./internal/pointer as pointing
 import ./internal/polygon
 import ./internal/rules
 import ./internal/stacking
+import ./internal/straightening
 
 pub type Point = geometry.Point
 pub type Rect = geometry.Rect
@@ -109,9 +110,11 @@ pub fn arrange(
 
   input.validate(cards, box, options)
   input.validate_pointer(pointer, cards.size)
-  shown = opening.lay_out(Hand(cards, box, options), pointer)
-  if not rules.are_kept(shown.cards, cards, box, options.direction) { report_broken_rules() }
+  opened = opening.lay_out(Hand(cards, box, options), pointer)
+  if not rules.are_kept(opened.cards, cards, box, options.direction) { report_broken_rules() }
 
+  // The check tells which way a row runs by its cards' angles, so a card is turned only after it.
+  shown = straightening.straighten(opened, pointer, cards, box, options)
   if shown.cards.size == cards.size { :fits(shown) } else { :too_many(shown.cards.size, shown) }
 }
 

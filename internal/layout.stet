@@ -151,6 +151,13 @@ internal fn Layout.answering(take self, pointer: Pointer) -> Layout {
   }
 }
 
+internal fn Layout.replacing(take self, index: Size, card: Placement) -> Layout {
+  proved require index < @cards.size, card.layer == @cards[index].layer
+
+  @cards[index] = card
+  self
+}
+
 spec fn Layout.is_seen_at(self, index: Size, point: Point) -> Bool {
   card = @cards[index]
   card.frame.covers(point)

@@ -17,6 +17,10 @@ pub fn Scene.selecting(self, selected: Size?) -> Scene {
 
 pub fn Scene.unselected(self) -> Scene { @selecting(none) }
 
+pub fn Scene.straightening(self, straighten: F64) -> Scene {
+  Scene { ..self, options: Options { ..@options, straighten } }
+}
+
 pub fn Scene.at_rest(self) -> Scene { Scene { ..self, pointer: none } }
 
 pub type Gesture = no_pointer | hover | drag_new | drag_own

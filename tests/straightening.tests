@@ -1,14 +1,153 @@
 // How a hovered card is stood upright.
 
-import cardfan { Card, Options, Pointer, Rect, arrange }
-import ./helpers { box_of, drag_new, hover }
+import cardfan { Card, Layout, Options, Point, Pointer, Rect, arrange }
+import ./helpers { at, box_of, drag, drag_new, hover, line }
+import ./scenes { Scene, depth_in, outline }
 
 const card = Card.face_up(70.0, 100.0, Rect { width: 16.0, height: 30.0 })
-const fan: List<Card> = List.filled(13, card)
-const roomy = box_of(1000.0, 300.0)
+
+fn hand(count: Size, box: Rect, pointer: Pointer?, options: Options = Options {}) -> Scene {
+  Scene { cards: List.filled(count, card), box, options, pointer }
+}
+
+fn fan(pointer: Pointer?, options: Options = Options {}) -> Scene {
+  hand(13, box_of(1000.0, 300.0), pointer, options)
+}
+
+// Returns the straightened layout, having checked that only the card at `index` has turned.
+fn turning(scene: Scene, index: Size, fraction: F64 = 1.0) -> Layout {
+  (before, after) = (scene.layout(), scene.straightening(fraction).layout())
+  expect before.hovered == index and after.hovered == index
+  expect after.pick((scene.pointer else panic("there's no pointer")).at) == index
+  expect after.draw_order == before.draw_order
+  expect after.cards[..index] == before.cards[..index]
+  expect after.cards[index + 1..] == before.cards[index + 1..]
+
+  (was, now) = (before.cards[index], after.cards[index])
+  expect now.frame.center == was.frame.center and now.row == was.row and now.layer == was.layer
+  expect now.frame.width == was.frame.width and now.frame.height == was.frame.height
+  after
+}
+
+fn rounded(point: Point) -> (F64, F64) { (point.x.round_to(2), point.y.round_to(2)) }
+fn angle_of(layout: Layout, index: Size) -> F64 { layout.cards[index].frame.angle.round_to(4) }
+
+fn stands_up(scene: Scene, index: Size, center: (F64, F64), from: F64) {
+  frame = turning(scene, index).cards[index].frame
+  expect angle_of(scene.layout(), index) == from
+  expect rounded(frame.center) == center and "{frame.angle}" == "0"
+}
+
+test "the hovered card loses that fraction of its angle" {
+  scene = fan(hover(355.0, 124.0))
+  stands_up(scene, 2, (363.10, 116.29), from: -0.2740)
+  expect [0.0, 0.5, 1.0].map(fraction => angle_of(turning(scene, 2, fraction), 2))
+    == [-0.2740, -0.1370, 0.0]
+}
+
+test "its region, its exposed shape and picking turn with it" {
+  scene = fan(hover(355.0, 124.0))
+  (leaning, upright) = (scene.layout(), turning(scene, 2))
+  region = try upright.cards[2].region
+  expect rounded(upright.cards[2].frame.corners()[0]) == (328.10, 66.29)
+  expect rounded(region.corners()[0]) == (328.10, 66.29) and region.angle == 0.0
+  expect upright.exposed(2).map(piece => piece.corners.map(rounded))
+    == [[(328.10, 66.29), (398.10, 66.29), (398.10, 166.29), (328.10, 166.29)]]
+  expect upright.pick(at(390.0, 70.0)) == 2 and upright.pick(at(320.0, 80.0)) is none
+  expect leaning.pick(at(390.0, 70.0)) is none and leaning.pick(at(320.0, 80.0)) == 2
+}
+
+test "the last card stands up, and so does one in a fan that runs left" {
+  stands_up(fan(hover(696.0, 153.0)), 12, (702.14, 139.55), from: 0.4110)
+  leftward = fan(hover(626.0, 118.0), Options { direction: :left })
+  stands_up(leftward, 2, (636.90, 116.29), from: 0.2740)
+}
+
+test "the selected card turns only while it's the hovered one" {
+  options = Options { selected: 3 }
+  beside = turning(fan(hover(640.0, 122.0), options), 9)
+  expect angle_of(beside, 9) == 0.0 and angle_of(beside, 3) == -0.2508
+
+  scene = fan(hover(385.0, 100.0), options)
+  stands_up(scene, 3, (396.76, 108.06), from: -0.2055)
+  expect scene.layout().cards == scene.at_rest().layout().cards
+}
+
+test "upright is an angle of 0 in a row that runs down" {
+  options = Options { direction: :down, curve: :arc(1.0) }
+  scene = hand(11, box_of(400.0, 1000.0), hover(174.0, 336.0), options)
+  stands_up(scene, 2, (159.09, 353.27), from: 0.2308)
+}
+
+test "a card of the second row stands up" {
+  scene = hand(30, box_of(460.0, 400.0), hover(131.0, 252.0))
+  expect scene.layout().cards[19].row == 1 and scene.layout().cards[29].row == 1
+  stands_up(scene, 19, (152.27, 242.23), from: -0.2132)
+}
+
+test "a card stands up in a wide fan, though its lift has taken it to the right of the next one" {
+  options = Options { curve: :arc(3.0), selected: 11, lift: 1.0 }
+  resting = hand(13, box_of(1500.0, 900.0), none, options)
+  pointer = Pointer { at: resting.layout().cards[11].frame.center }
+  layout = turning(Scene { ..resting, pointer }, 11)
+  expect layout.cards[11].frame.center.x > layout.cards[12].frame.center.x
+  expect angle_of(layout, 11) == 0.0
+}
+
+test "it doesn't turn off the pointer" {
+  scene = fan(hover(256.0, 120.0))
+  layout = turning(scene, 0)
+  expect angle_of(scene.layout(), 0) == -0.4110 and angle_of(layout, 0) == -0.2743
+  expect 0.0 <= depth_in(outline(layout.cards[0]), at(256.0, 120.0)) < 0.001
+  expect angle_of(turning(scene, 0, 0.25), 0) == -0.3083
+}
+
+test "it stops at the edge of the box" {
+  scene = hand(12, box_of(400.0, 220.0), hover(330.0, 190.0), Options { curve: :arc(3.0) })
+  layout = turning(scene, 11)
+  expect angle_of(scene.layout(), 11) == 1.5 and angle_of(layout, 11) == 1.2455
+  expect 219.999 < (try outline(layout.cards[11]).map(corner => corner.y).max()) <= 220.0
+}
+
+fn just_clears(upper: Size, lower: Size, layout: Layout) -> Bool {
+  region = layout.cards[lower].region else panic("it's face down")
+  frame = layout.cards[upper].frame
+  region.is_clear_of(frame, 1e-9) and not region.is_clear_of(frame, -0.001)
+}
+
+test "in a tight hand, it stops at the region of the card under it" {
+  scene = hand(13, box_of(360.0, 160.0), hover(36.0, 56.0))
+  layout = turning(scene, 1)
+  expect angle_of(scene.layout(), 1) == -0.4215 and angle_of(layout, 1) == -0.1590
+  expect just_clears(1, 0, layout)
+}
+
+test "it stops before its own region goes under the next card" {
+  options = Options { curve: :arc(2.0), lift: 0.0 }
+  scene = hand(25, box_of(460.0, 180.0), hover(30.0, 130.0), options)
+  layout = turning(scene, 0)
+  expect angle_of(scene.layout(), 0) == -0.6669 and angle_of(layout, 0) == -0.5251
+  expect just_clears(1, 0, layout)
+}
+
+test "nothing turns without a pointer, when no card is hovered, or during a drag" {
+  pointer: Pointer? = each(none, hover(500.0, 20.0), drag_new(355.0, 124.0), drag(2, 355.0, 124.0))
+  scene = fan(pointer, Options { selected: each(none, 3) })
+  expect scene.straightening(1.0).layout() == scene.layout() and scene.layout().hovered is none
+  expect fan(drag_new(355.0, 124.0)).straightening(1.0).layout().landing == 3
+}
+
+test "nothing turns on a line" {
+  for x in 0..=1000 by 10 {
+    for y in 0..=300 by 20 {
+      scene = fan(hover(F64(x), F64(y)), line)
+      expect scene.straightening(1.0).layout() == scene.layout()
+    }
+  }
+}
 
 test "a straighten that's out of range is refused by name, with or without a pointer" {
+  scene = fan(each(none, hover(355.0, 124.0), drag_new(355.0, 124.0)))
   options = Options { straighten: each(-0.1, 1.1, F64.nan(), F64.infinity()) }
-  pointer: Pointer? = each(none, hover(355.0, 124.0), drag_new(355.0, 124.0))
-  expect arrange(fan, roomy, options, pointer) fails :bad_option("straighten")
+  expect arrange(scene.cards, scene.box, options, scene.pointer) fails :bad_option("straighten")
 }
