@@ -21,7 +21,7 @@ pub fn straighten(
   whole = layout.cards[index].frame.angle * options.straighten
   if whole == 0.0 { return layout }
 
-  turn = Turn { index, card: cards[index], placed: layout.cards, pointer: given.at, box }
+  turn = Turn(index, cards[index], layout.cards, given.at, box, options.sliver)
   share = furthest_share(0.0, share => turn.allows(turn.losing(whole * share)))
   if share == 0.0 { return layout }
 
@@ -29,7 +29,37 @@ pub fn straighten(
   layout.replacing(index, turned)
 }
 
-type Turn { index: Size, card: Card, placed: [Placement], pointer: Point, box: Rect }
+type Turn {
+  index: Size,
+  card: Card,
+  placed: [Placement],
+  pointer: Point,
+  box: Rect,
+  sliver: F64,
+  at_risk: List<List<Frame>>,  // For each card that it could hide, the corners that the rest spare.
+}
+
+fn Turn.new(
+  index: Size,
+  card: Card,
+  placed: [Placement],
+  pointer: Point,
+  box: Rect,
+  sliver: F64,
+) -> Turn {
+  own = placed[index]
+  reach = own.frame.width.hypot(own.frame.height) / 2.0
+  var turn = Turn { index, card, placed, pointer, box, sliver, at_risk: [] }
+  for other in placed {
+    if other.layer < own.layer
+        and not shows_by_region(other)
+        and other.frame.distance_to(own.frame.center) <= reach {
+      turn.at_risk.push(turn.open_corners(other))
+    }
+  }
+
+  turn
+}
 
 // Returns where the card is when it has lost this much of its angle.
 fn Turn.losing(self, angle: F64) -> Placement {
@@ -46,9 +76,29 @@ fn Turn.allows(self, turned: Placement) -> Bool {
     and @placed.all(other => {
       spares_region(turned, other, tolerance) and spares_region(other, turned, tolerance)
     })
+    and @at_risk.all(corners => corners.any(corner => corner.is_clear_of(turned.frame, tolerance)))
+    and (shows_by_region(turned) or not @open_corners(turned).is_empty())
 }
 
 fn spares_region(upper: Placement, lower: Placement, tolerance: F64) -> Bool {
   region = lower.region else return true
   upper.layer <= lower.layer or region.is_clear_of(upper.frame, tolerance)
+}
+
+// A card with no region to keep uncovered has to show at a corner.
+fn shows_by_region(card: Placement) -> Bool {
+  card.region is some(region) and region.width > 0.0 and region.height > 0.0
+}
+
+// Returns a card's corners that nothing covers, unless it's the card that turns. They're only half
+// a sliver each way, since on an arc a sliver narrows toward the pivot.
+fn Turn.open_corners(self, card: Placement) -> List<Frame> {
+  (width, height) = (card.frame.width * @sliver / 2.0, card.frame.height * @sliver / 2.0)
+  (right, bottom) = (card.frame.width - width, card.frame.height - height)
+  tolerance = tolerance_in(@box)
+  [(0.0, 0.0), (right, 0.0), (right, bottom), (0.0, bottom)]
+    .map(((x, y)) => card.frame.part(Rect { x, y, width, height }))
+    .filter(corner => every i, upper in @placed {
+      upper.layer <= card.layer or i == @index or corner.is_clear_of(upper.frame, tolerance)
+    })
 }

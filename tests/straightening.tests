@@ -1,8 +1,8 @@
 // How a hovered card is stood upright.
 
-import cardfan { Card, Layout, Options, Point, Pointer, Rect, arrange }
+import cardfan { Card, Face, Layout, Options, Point, Pointer, Rect, arrange }
 import ./helpers { at, box_of, drag, drag_new, hover, line }
-import ./scenes { Scene, depth_in, outline }
+import ./scenes { Scene, depth_in, drawn_at, outline, shows_at_a_corner }
 
 const card = Card.face_up(70.0, 100.0, Rect { width: 16.0, height: 30.0 })
 
@@ -128,6 +128,31 @@ test "it stops before its own region goes under the next card" {
   layout = turning(scene, 0)
   expect angle_of(scene.layout(), 0) == -0.6669 and angle_of(layout, 0) == -0.5251
   expect just_clears(1, 0, layout)
+}
+
+test "it stops before it hides a small card that's face down, or whose region is empty" {
+  face = each(Face.down, :up(box_of(0.0, 0.0)))
+  var cards = List.filled(8, Card { ..card, face })
+  cards[2] = Card { width: 20.0, height: 20.0, face }
+  scene = Scene {
+    cards,
+    box: box_of(160.0, 200.0),
+    options: Options {},
+    pointer: hover(60.0, 140.0),
+  }
+
+  layout = turning(scene, 3)
+  expect angle_of(scene.layout(), 3) == 0.0405 and angle_of(layout, 3) == 0.0228
+  expect shows_at_a_corner(layout, 2)
+}
+
+test "it stands up over the slivers of face-down cards, if each still shows at a corner" {
+  cards = List.filled(52, Card.face_down(70.0, 100.0))
+  resting = Scene { cards, box: box_of(280.0, 200.0), options: Options {} }
+  pointer = Pointer { at: resting.layout().cards[51].frame.center }
+  layout = turning(Scene { ..resting, pointer }, 51)
+  expect angle_of(resting.layout(), 51) == 0.4676 and angle_of(layout, 51) == 0.0
+  expect every i in 0..52 { shows_at_a_corner(layout, i) }
 }
 
 test "nothing turns without a pointer, when no card is hovered, or during a drag" {
