@@ -77,7 +77,6 @@ fn Turn.allows(self, turned: Placement) -> Bool {
       spares_region(turned, other, tolerance) and spares_region(other, turned, tolerance)
     })
     and @at_risk.all(corners => corners.any(corner => corner.is_clear_of(turned.frame, tolerance)))
-    and (shows_by_region(turned) or not @open_corners(turned).is_empty())
 }
 
 fn spares_region(upper: Placement, lower: Placement, tolerance: F64) -> Bool {

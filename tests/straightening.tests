@@ -155,6 +155,16 @@ test "it stands up over the slivers of face-down cards, if each still shows at a
   expect every i in 0..52 { shows_at_a_corner(layout, i) }
 }
 
+test "a face-down card that's hovered needs no corner of its own to show" {
+  wide = Card.face_up(70.0, 20.0, box_of(14.0, 4.0))
+  cards = [Card.face_down(10.0, 100.0)] + List.filled(11, wide)
+  options = Options { selected: 0, curve: :arc(1.0), on_top: :later, lift: 0.0 }
+  scene = Scene { cards, box: box_of(100.0, 120.0), options, pointer: hover(5.0, 79.0) }
+  layout = turning(scene, 0)
+  expect angle_of(layout, 0) == 0.0 and not shows_at_a_corner(layout, 0)
+  expect layout.exposed(0).sum(piece => piece.area()) > 600.0
+}
+
 test "nothing turns without a pointer, when no card is hovered, or during a drag" {
   pointer: Pointer? = each(none, hover(500.0, 20.0), drag_new(355.0, 124.0), drag(2, 355.0, 124.0))
   scene = fan(pointer, Options { selected: each(none, 3) })
