@@ -1,11 +1,11 @@
 // Puts the pointer at every whole point of two boxes that hold a fan of 13. That's too many layouts
 // for a test's time limit.
 
-import cardfan { Card, Layout, Point, Pointer, Rect }
+import cardfan { Card, Layout, Options, Point, Pointer, Rect }
 
-fn fan(box: Rect, pointer: Pointer?) -> Layout {
+fn fan(box: Rect, pointer: Pointer?, options: Options = Options {}) -> Layout {
   cards = List.filled(13, Card.face_up(70.0, 100.0, Rect { width: 16.0, height: 30.0 }))
-  :fits(layout) = cardfan.arrange(cards, box, pointer: pointer) else panic("the cards don't fit")
+  :fits(layout) = cardfan.arrange(cards, box, options, pointer) else panic("the cards don't fit")
   layout
 }
 
@@ -14,6 +14,11 @@ fn check_point(at: Point, dragged: Size, resting: Layout, box: Rect) {
   picked = resting.pick(at)
   if hovering.hovered != picked or hovering.pick(at) != picked {
     panic("hovering at ({at.x}, {at.y}) changes the card there")
+  }
+
+  upright = fan(box, Pointer { at }, Options { straighten: 1.0 })
+  if upright.hovered != picked or upright.pick(at) != picked {
+    panic("straightening at ({at.x}, {at.y}) changes the card there")
   }
 
   dealing = fan(box, Pointer { at, dragged: :new_card })

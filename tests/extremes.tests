@@ -17,13 +17,14 @@ test "the unit of length doesn't matter" (seed: u64) {
 }
 
 test "the unit of length doesn't matter to a pointer" (seed: u64) {
-  scene = random_scene(seed).with_pointer(each(:hover, :drag_new, :drag_own), seed)
+  any_scene = random_scene(seed).straightening(each(0.0, 1.0))
+  scene = any_scene.with_pointer(each(:hover, :drag_new, :drag_own), seed)
   by = (2.0).powi(each(-300, 300))
   cards = scene.cards.map(card => scaled(card, by, by))
   pointer = scene.pointer.map(given => Pointer { ..given, at: given.at * by })
   layout = Scene { ..scene, cards, box: scaled_rect(scene.box, by, by), pointer }.layout()
-  expect layout.cards.map(card => card.frame.center / by)
-    == scene.layout().cards.map(card => card.frame.center)
+  expect layout.cards.map(card => (card.frame.center / by, card.frame.angle))
+    == scene.layout().cards.map(card => (card.frame.center, card.frame.angle))
 }
 
 test "cards of wildly different sizes can share a box that's far from the origin" (seed: u64) {

@@ -39,7 +39,8 @@ test "every card shows at a corner, even face down" (seed: u64) {
 }
 
 test "picking gives the card that was painted last" (seed: u64) {
-  layout = random_scene(seed).with_pointer(each(Gesture.all), seed).layout()
+  scene = random_scene(seed).straightening(each(0.0, 1.0))
+  layout = scene.with_pointer(each(Gesture.all), seed).layout()
   var rng = random.new(seed)
   for card in layout.cards {
     x = between(edit rng, -0.3, 1.3) * card.frame.width
@@ -50,7 +51,8 @@ test "picking gives the card that was painted last" (seed: u64) {
 }
 
 test "a point is in one piece of the picked card's exposed shape, and in no other's" (seed: u64) {
-  layout = random_scene(seed).with_pointer(each(Gesture.all), seed).layout()
+  scene = random_scene(seed).straightening(each(0.0, 1.0))
+  layout = scene.with_pointer(each(Gesture.all), seed).layout()
   shapes = List.filled_by(layout.cards.size, index => layout.exposed(index))
   var rng = random.new(seed)
   for card in layout.cards {

@@ -1,0 +1,123 @@
+// How far a hovered card turns, on random scenes. It's judged by a slow model of the rules in
+// NOTES.md, which looks at every pair of cards.
+
+import cardfan { Card, Direction, Frame, Options, Placement, Point, Pointer, Rect }
+import random
+import ./helpers { box_of }
+import ./scenes { Gesture, Scene, Shape, between, depth_in, drawn_at, outline, scene_of }
+import ./strips { ahead }
+
+// Random scenes hardly ever have a card that a turn could hide, so this has a small one in a pile.
+fn pile(seed: u64) -> Scene {
+  var rng = random.new(seed)
+  var cards = List.filled(6 + rng.below(6), Card.face_down(70.0, 100.0))
+  small = 1 + rng.below(cards.size - 2)
+  cards[small] = Card.face_down(20.0, 20.0)
+  box = box_of(between(edit rng, 140.0, 220.0), 240.0)
+  scene = Scene { cards, box, options: Options { lift: 0.0 } }
+  at = drawn_at(scene.layout().cards[small + 1], 1.0, between(edit rng, 0.0, 100.0))
+  Scene { ..scene, pointer: Pointer { at } }
+}
+
+fn drawn(card: Placement, part: Rect) -> List<Point> {
+  [(0.0, 0.0), (1.0, 0.0), (1.0, 1.0), (0.0, 1.0)].map(
+    ((x, y)) => drawn_at(card, part.x + part.width * x, part.y + part.height * y)
+  )
+}
+
+fn least(values: [F64]) -> F64 { values.min() else F64.infinity() }
+fn most(values: [F64]) -> F64 { values.max() else -F64.infinity() }
+
+// The widest gap between part of a card and another card. It's negative if they overlap.
+fn gap(lower: Placement, part: Rect, upper: Placement) -> F64 {
+  (below, above) = (drawn(lower, part), outline(upper))
+  axes = [lower.frame.angle, upper.frame.angle].flat_map(
+    angle => Direction.all.map(way => ahead(way, angle))
+  )
+  most(axes.map(axis => least(above.map(p => p.dot(axis))) - most(below.map(p => p.dot(axis)))))
+}
+
+// How far the cards are from covering a card's region, or else its last corner.
+fn room_to_show(index: Size, hovered: Size, placed: [Placement], scene: Scene) -> F64 {
+  (card, lower) = (scene.cards[index], placed[index])
+  uppers = placed.filter(upper => upper.layer > lower.layer)
+  var room = F64.infinity()
+  if card.face is :up(region) {
+    room = least(uppers.map(upper => gap(lower, region, upper)))
+    if region.width * region.height > 0.0 { return room }
+  }
+
+  if index == hovered { return room }
+
+  share = scene.options.sliver / 2.0
+  corners = List.filled_by(4, i => Rect {
+    x: card.width * (1.0 - share) * F64(i % 2),
+    y: card.height * (1.0 - share) * F64(i / 2),
+    width: card.width * share,
+    height: card.height * share,
+  })
+
+  min(room, most(corners.map(corner => least(uppers.map(upper => gap(lower, corner, upper))))))
+}
+
+// How far the layout is from breaking a rule, with its hovered card at this angle.
+fn margin_at(angle: F64, scene: Scene) -> F64 {
+  layout = scene.layout()
+  index = layout.hovered else panic("no card is hovered")
+  pointer = scene.pointer else panic("there's no pointer")
+  var placed = copy layout.cards
+  was = layout.cards[index].frame
+  placed[index].frame = Frame(was.center, was.width, was.height, angle)
+
+  walls = outline(Placement {
+    ..placed[index],
+    frame: Frame(scene.box.center(), scene.box.width, scene.box.height, 0.0),
+  })
+
+  corners = outline(placed[index])
+  rooms = corners.map(corner => depth_in(walls, corner))
+    + List.filled_by(placed.size, i => room_to_show(i, index, placed, scene))
+
+  // Cards that only touch break no rule, whichever way they're rounded.
+  min(depth_in(corners, pointer.at), least(rooms) + 2e-11)
+}
+
+fn turns_as_far_as_it_may(scene: Scene, fraction: F64) {
+  index = scene.layout().hovered else return
+  from = scene.layout().cards[index].frame.angle
+  angle = scene.straightening(fraction).layout().cards[index].frame.angle
+  wanted = from * (1.0 - fraction)
+  expect margin_at(angle, scene) > -1e-8
+  if (angle - wanted).abs() < 1e-15 { return }
+
+  expect min(from, wanted) <= angle <= max(from, wanted)
+  expect margin_at(wanted, scene) < 1e-11
+  expect margin_at(angle + (wanted - from) * 1e-6, scene) < 1e-11
+}
+
+test "a hovered card breaks no rule, and stops short only where going on would" (seed: u64) {
+  scene = scene_of(each(:one_arc, :arcs), each(Direction.all), seed).with_pointer(:hover, seed)
+  turns_as_far_as_it_may(scene, [1.0, 1.0, 0.5, 0.1][Int(seed % 4)])
+}
+
+test "it's the same beside a small card in a pile" (seed: u64) {
+  turns_as_far_as_it_may(pile(seed), 1.0)
+}
+
+test "straightening changes nothing but the hovered card's angle" (seed: u64) {
+  any_scene = scene_of(each(Shape.all), Direction.all[Int(seed % 4)], seed)
+  scene = any_scene.with_pointer(each(Gesture.all), seed)
+  (before, after) = (scene.layout(), scene.straightening(1.0).layout())
+  expect after.hovered == before.hovered and after.landing == before.landing
+  expect after.draw_order == before.draw_order
+  for i, card in after.cards {
+    was = before.cards[i]
+    if after.hovered != i or was.frame.angle == 0.0 {
+      expect card == was
+    } else {
+      frame = Frame(was.frame.center, was.frame.width, was.frame.height, card.frame.angle)
+      region = scene.cards[i].region().map(part => frame.part(part))
+      expect card == Placement { ..was, frame, region }
+    }
+  }
+}
