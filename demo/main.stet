@@ -1,5 +1,5 @@
 // Prints an SVG picture of what the package can do. Each scene is some cards, a box and options,
-// and the last two have a pointer.
+// and the last four have a pointer.
 
 import cardfan { Card, Layout, Options, Placement, Point, Pointer, Rect }
 import markup
@@ -104,6 +104,20 @@ fn scenes() -> List<Scene> {
       box: box(610.0, 880.0, 570.0, 190.0),
       pointer: Pointer { at: Point { x: 930.0, y: 960.0 }, dragged: :card(2) },
     },
+    Scene {
+      title: "Stood upright",
+      items: hand,
+      box: box(20.0, 1110.0, 570.0, 190.0),
+      options: Options { straighten: 1.0 },
+      pointer: Pointer { at: Point { x: 520.0, y: 1220.0 } },
+    },
+    Scene {
+      title: "Straightened halfway",
+      items: hand,
+      box: box(610.0, 1110.0, 570.0, 190.0),
+      options: Options { straighten: 0.5 },
+      pointer: Pointer { at: Point { x: 1110.0, y: 1220.0 } },
+    },
   ]
 }
 
@@ -172,8 +186,8 @@ fn draw_scene(scene: Scene) -> Html {
 
 fn picture() -> Html {
   """
-    <svg xmlns='http://www.w3.org/2000/svg' viewBox='0 0 1200 1090' font-family='sans-serif' font-size='11'>
-    <rect width='1200' height='1090' fill='#1d4a34'/>
+    <svg xmlns='http://www.w3.org/2000/svg' viewBox='0 0 1200 1320' font-family='sans-serif' font-size='11'>
+    <rect width='1200' height='1320' fill='#1d4a34'/>
     {scenes().map(draw_scene)}
     </svg>
     """
