@@ -56,9 +56,19 @@ pub fn arrange(
     }
   }
 
-  // On an arc, this holds only because it's checked below.
+  // Straightening changes only the hovered card's angle, and nothing at all unless it's asked for.
+  spec hand = Hand(cards, box, Options { ..options, straighten: 0.0 })
   claim if succeeds and result is :fits(shown) | :too_many(_, shown) {
-    rules.are_kept(shown.cards, cards, box, options.direction)
+    leaning = opening.lay_out(hand, pointer)
+    rules.are_alike_but_for_angle(shown.cards, leaning.cards, shown.hovered)
+      and if options.straighten == 0.0 or shown.hovered is none { identical(shown, leaning) }
+  }
+
+  // The cards are in order, inside the box and uncovered, and a turn leaves them so. On an arc,
+  // that holds only because it's checked.
+  claim if succeeds and result is :fits(shown) | :too_many(_, shown) {
+    rules.are_kept(opening.lay_out(hand, pointer).cards, cards, box, options.direction)
+      and rules.are_in_view(shown.cards, box)
   }
 
   claim if succeeds and result is :fits(shown) | :too_many(_, shown) {
@@ -82,7 +92,7 @@ pub fn arrange(
   }
 
   // Without a pointer it's the resting layout, and with one it has the same rows and layers.
-  spec resting = opening.resting_layout(Hand(cards, box, options))
+  spec resting = opening.resting_layout(hand)
   claim if succeeds and result is :fits(shown) | :too_many(_, shown) {
     rules.are_stacked_alike(shown.cards, resting.cards)
       and (pointer is not none or identical(shown, resting))
@@ -110,7 +120,9 @@ pub fn arrange(
 
   input.validate(cards, box, options)
   input.validate_pointer(pointer, cards.size)
-  opened = opening.lay_out(Hand(cards, box, options), pointer)
+
+  // The hand opens without knowing of `straighten`, so that can't move any card.
+  opened = opening.lay_out(Hand(cards, box, Options { ..options, straighten: 0.0 }), pointer)
   if not rules.are_kept(opened.cards, cards, box, options.direction) { report_broken_rules() }
 
   // The check tells which way a row runs by its cards' angles, so a card is turned only after it.

@@ -154,6 +154,7 @@ internal fn Layout.answering(take self, pointer: Pointer) -> Layout {
 internal fn Layout.replacing(take self, index: Size, card: Placement) -> Layout {
   proved require index < @cards.size, card.layer == @cards[index].layer
 
+  // allow(slow-guard): it runs once for a layout, and costs less than making one.
   @cards[index] = card
   self
 }

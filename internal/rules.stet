@@ -18,6 +18,24 @@ pub fn are_kept(placed: [Placement], cards: [Card], box: Rect, direction: Direct
     and are_uncovered(placed, tolerance)
 }
 
+// Says whether every card is inside the box, with no card over its region.
+pub spec fn are_in_view(placed: [Placement], box: Rect) -> Bool {
+  every lower in placed {
+    lower.frame.is_inside(box, tolerance_in(box)) and every upper in placed {
+      if upper.layer > lower.layer and lower.region is some(region) {
+        region.is_clear_of(upper.frame, tolerance_in(box))
+      }
+    }
+  }
+}
+
+// Says whether the cards are the same, except that one may have turned about its center.
+pub spec fn are_alike_but_for_angle(a: [Placement], b: [Placement], turned: Size?) -> Bool {
+  are_stacked_alike(a, b) and every i, card in a {
+    identical(card.frame.center, b[i].frame.center) and (turned == i or identical(card, b[i]))
+  }
+}
+
 // Says whether each card has the size and the region of the caller's card at the same index.
 pub spec fn are_copies_of(placed: [Placement], cards: [Card]) -> Bool {
   placed.size <= cards.size and every i, placement in placed { is_copy_of(placement, cards[i]) }

@@ -8,6 +8,7 @@ import ./layout { Layout, Placement }
 import ./moves { furthest_share }
 import ./options { Options }
 import ./pointer { Pointer }
+import ./rules { are_alike_but_for_angle, are_copies_of, are_in_view }
 
 pub fn straighten(
   take layout: Layout,
@@ -16,17 +17,33 @@ pub fn straighten(
   box: Rect,
   options: Options,
 ) -> Layout {
+  spec leaning = old layout
+  proved require are_copies_of(layout.cards, cards)
+  proved require if layout.hovered is some(index) {
+    pointer is some(given) and layout.pick(given.at) == index
+  }
+
+  claim if options.straighten == 0.0 or leaning.hovered is none { identical(result, leaning) }
+  claim are_alike_but_for_angle(result.cards, leaning.cards, leaning.hovered)
+  claim are_copies_of(result.cards, cards)
+  claim if are_in_view(leaning.cards, box) { are_in_view(result.cards, box) }
+  claim result.hovered == leaning.hovered and result.landing == leaning.landing
+  claim if leaning.hovered is some(index) and pointer is some(given) {
+    result.pick(given.at) == index
+  }
+
+  claim never panics
+
   given = pointer else return layout
   index = layout.hovered else return layout
-  whole = layout.cards[index].frame.angle * options.straighten
-  if whole == 0.0 { return layout }
+  angle = layout.cards[index].frame.angle
+  if options.straighten == 0.0 or angle == 0.0 { return layout }
 
+  whole = angle * options.straighten
   turn = Turn(index, cards[index], layout.cards, given.at, box, options.sliver)
   share = furthest_share(0.0, share => turn.allows(turn.losing(whole * share)))
-  if share == 0.0 { return layout }
-
   turned = turn.losing(whole * share)
-  layout.replacing(index, turned)
+  if turn.allows(turned) { layout.replacing(index, turned) } else { layout }
 }
 
 type Turn {
