@@ -61,5 +61,5 @@ The *resting layout* is the one for the same input without a pointer, selection 
 - If it would then be outside the box or off the pointer, or a region would be covered or a card hidden, it stops where going on would do one of those. It may stop a millionth of the turn sooner. Only the angle that it ends at counts, and not those on the way.
 - The hovered card always shows at the pointer. Another that has no region, or an empty one, counts as hidden unless one of its corners shows, for half a sliver each way.
 - Anything else may be covered. So a straightened card can lie over part of the selected card, or go partly under its own neighbor.
-- The cards' order goes by where they are before the turn, which moves no center.
+- The cards' order goes by where they are before the turn, which moves no center. `drop_index` and `move_index` go by the card as it now stands.
 - A `straighten` that isn't from 0 to 1 is refused, with or without a pointer.

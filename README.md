@@ -33,7 +33,8 @@ fn main() {
   Console.print("a card dropped there would go in at {layout.drop_index(pointer)}")
 
   // Whenever the pointer moves, arrange again with it, and draw that layout.
-  if cardfan.arrange(hand, box, pointer: Pointer { at: pointer }) is :fits(opened) {
+  upright = Options { straighten: 1.0 }  // The hovered card loses all of its angle.
+  if cardfan.arrange(hand, box, upright, Pointer { at: pointer }) is :fits(opened) {
     if opened.hovered is some(index) { Console.print("card {index} is hovered") }
   }
 
@@ -46,7 +47,7 @@ fn main() {
 
 Lengths are in any one unit, y grows downward, and angles are in radians clockwise. A region is measured from its card's top left corner.
 
-demo/main.stet is a longer example, which draws eleven layouts, with a hover and a drag among them: `stet run demo/main.stet > cards.svg`.
+demo/main.stet is a longer example, which draws thirteen layouts, with a hover, a drag and a straightened card among them: `stet run demo/main.stet > cards.svg`.
 
 ## The calls
 | Call | What it gives |
@@ -74,18 +75,20 @@ demo/main.stet is a longer example, which draws eleven layouts, with a hover and
 | `sliver` | 0.03 | The fraction that always shows, even face down. |
 | `group_gap` | 0.25 | The extra fraction that shows between groups. |
 | `lift` | 0.15 | How far the selected card slides out, as a fraction of its side across the row. |
+| `straighten` | 0 | The fraction of its angle that the hovered card loses. At 1 it stands upright. |
 
 As a row gets tighter, face-down cards close first, then face-up cards, then the gaps between groups, and then the opening around the selected card. When even the regions don't fit, a row is added. Rows close up in the same way: those that are all face down first, and those around the selected card last.
 
 ## The pointer
 With a `Pointer`, the hand opens from its *resting layout*, which is the one without it. The count, rows, stacking and curve stay the same, and `pick` and `exposed` describe the cards where they now are.
 - **Hovering:** `Pointer { at }`. The card there lifts, and its neighbors and the rows part from it as for a selection. It keeps its place along its row, unless the neighbor that covers it runs out of room.
+- **Straightening:** with `Options { straighten }`, the hovered card then turns about its center toward an angle of 0, even if it's the selected one. No other card moves for it. So it stops short if it would leave the box, come off the pointer, hide a card, cover a region or have its own covered. That's common in a tight hand, and with the pointer near the card's edge.
 - **Dragging:** `Pointer { at, dragged: :new_card }`, or `:card(i)` for one of the hand. The two cards that it would land between part until the space is half as long as the shorter one. A card of the hand stays in the layout, for you to draw as a ghost.
 
 A move stops short where the room ends, or where going on would change the answer at the pointer, so nothing flickers. A selection's opening closes before the pointer's. A pointer that isn't finite fails with `:bad_option("pointer")`, and a dragged index past the last card with `:bad_option("dragged")`. NOTES.md has the details.
 
 ## Speed
-Arranging a hand of 13 took 3 µs, 1,000 cards took 3 ms, and 10,000 took under a second. The time grows with the square of the number shown, so 50,000 took 11 s. With a pointer, 52 cards took about 0.1 ms. It takes longer where the pointer cuts moves short, and the slowest of 100,000 random scenes took 0.9 ms.
+Arranging a hand of 13 took 3 µs, 1,000 cards took 3 ms, and 10,000 took under a second. The time grows with the square of the number shown, so 50,000 took 11 s. With a pointer, 52 cards took about 0.1 ms. It takes longer where the pointer cuts moves short, and the slowest of 100,000 random scenes took 0.9 ms. Straightening added about 5% on an arc, and the slowest scene with it also took under 0.9 ms.
 
 ## What's proved, checked and tested
 Where it says *ordinary sizes*, the box's largest coordinate is from 10⁻²⁰ to 10²⁰, and no card or point goes beyond 10²⁰. Beyond that, the prover can't follow the rounding.
@@ -95,6 +98,7 @@ Where it says *ordinary sizes*, the box's largest coordinate is from 10⁻²⁰ 
 - The layout has your cards from the first, at their own sizes and with their own regions. Rows are numbered in order from 0, and the draw order has each card once.
 - The count in the result is the number of cards in its layout, and the result is `:fits` exactly when that's all of them.
 - A pointer leaves the count as it was, and every card in its row and at its layer.
+- `straighten` changes nothing but the hovered card's angle, and its region with it. At 0, or with no card hovered, it changes nothing at all.
 - Nothing in `arrange` can panic but the check that's described below.
 - `pick` returns a card that covers the point, with no card above it that does, and returns none only if no card covers it. It never panics.
 - A card that's let go at a point that it covers, and that no card above it covers, goes back at its own index. Those are the points where `pick` gives that card.
@@ -108,12 +112,13 @@ Where it says *ordinary sizes*, the box's largest coordinate is from 10⁻²⁰ 
 - For turned cards, the last two take it as given that an angle's sine and cosine make a vector of length 1. That's only tested.
 
 **Checked on every call.** `arrange` panics rather than return a layout that breaks one of these. Where an arc is allowed, or sizes aren't ordinary, it's only tested that this never happens.
-- Each card is further along its row than the one before, or it's in the next row, and the edge that it lines up on is further across.
+- Each card is further along its row than the one before, or it's in the next row, and the edge that it lines up on is further across. That's judged before a card is straightened.
 - Every card is inside the box, and no card covers a region. Both allow for rounding of 10⁻¹² times the box's largest coordinate.
 
-An opening is also used only once it has been found to keep the answer at the pointer. Because of that check, these are proved for any input. That the hand opens at all is only tested.
+An opening is also used only once it has been found to keep the answer at the pointer, and a turn once it has been found to keep that, the box and the regions. Because of those checks, these are proved for any input. That the hand opens or a card turns at all is only tested.
 - When hovering, `pick` at the pointer gives what it gives in the resting layout, even if that's no card, and `hovered` is that answer.
 - When dragging, letting go at the pointer gives the index that it gives in the resting layout, and `landing` is that index.
+- Straightening leaves every card inside the box and every region uncovered, with the same allowance for rounding.
 
 **Only tested,** by examples and on random scenes with lines and arcs, in all four directions
 - On an arc, every card is in order with all the others, and not just with the one before it.
@@ -122,6 +127,7 @@ An opening is also used only once it has been found to keep the answer at the po
 - Straight rows overlap only when they have to. Rows that are all face down are covered first, and the selected card's row last.
 - A selection leaves every card in its row, and a corner of each one showing.
 - How far a hand opens at the pointer. Along a straight row it's compared with a slow model, and across straight rows with a selection. On an arc, the cards stay on their curve and a hovered card is uncovered as far as a selected one. The space for a dragged card there has only examples.
+- How far a hovered card turns, that it hides no card, and that nothing turns on a line. The first two are compared with a slow model.
 - The exposed shapes agree with `pick`.
 - The choice of curve, of stacking and of where the rows break, and that none of them depends on the unit or on where the box is.
 
