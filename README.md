@@ -91,31 +91,33 @@ A move stops short where the room ends, or where going on would change the answe
 Arranging a hand of 13 took 3 µs, 1,000 cards took 3 ms, and 10,000 took under a second. The time grows with the square of the number shown, so 50,000 took 11 s. With a pointer, 52 cards took about 0.1 ms. It takes longer where the pointer cuts moves short, and the slowest of 100,000 random scenes took 0.9 ms. Straightening added about 5% on an arc, and the slowest scene with it also took under 0.9 ms.
 
 ## What's proved, checked and tested
-Where it says *ordinary sizes*, the box's largest coordinate is from 10⁻²⁰ to 10²⁰, and no card or point goes beyond 10²⁰. Beyond that, the prover can't follow the rounding.
+Two things aren't proved anywhere below. One is that `arrange` never panics when an arc is allowed, as it is by default. The other is that any of a card shows besides its region, so a face-down card's sliver is only tested.
 
 **Proved for any input**
-- `arrange` fails for malformed input, and for nothing else. Which `Problem` it gives is only tested.
-- The layout has your cards from the first, at their own sizes and with their own regions. Rows are numbered in order from 0, and the draw order has each card once.
+- `arrange` fails for malformed input, and for nothing else. NOTES.md has the limits on sizes. Which `Problem` it gives is only tested.
+- The layout has your cards, starting with the first, at their own sizes and with their own regions. Rows are numbered in order from 0, and the draw order has each card once.
 - The count in the result is the number of cards in its layout, and the result is `:fits` exactly when that's all of them.
 - A pointer leaves the count as it was, and every card in its row and at its layer.
 - `straighten` changes nothing but the hovered card's angle, and its region with it. At 0, or with no card hovered, it changes nothing at all.
-- Nothing in `arrange` can panic but the check that's described below.
-- `pick` returns a card that covers the point, with no card above it that does, and returns none only if no card covers it. It never panics.
-- A card that's let go at a point that it covers, and that no card above it covers, goes back at its own index. Those are the points where `pick` gives that card.
-- `drop_index` and `move_index` return an index that you can insert at, and `move_index` never panics for a card of the layout and a finite point. For a new card, or one that's let go anywhere else, that it's the right index is only tested.
+- Nothing in `arrange` can panic but its check of the layout, which is described below.
+- `pick` returns the topmost card that covers the point, and none only if no card covers it. It never panics.
+- If you let go of a card where `pick` gives that card, it goes back at its own index.
+- `drop_index` and `move_index` return an index that you can insert at. They never panic, given a finite point and, for `move_index`, a card that's in the layout. For a new card, or one that's let go anywhere else, that it's the right index is only tested. REVIEWS.md has a case where it isn't, with a straightened card in a wide fan.
 
-**Proved for ordinary sizes**
-- If the options rule out an arc, the check below always passes. So the cards are in order and inside the box, every region is uncovered, and `arrange` never panics. That's with `curve: :line` or `:arc(0.0)`, or `:auto` in a vertical row, for up to ten million cards, whichever is selected and wherever the pointer is. It doesn't cover `:auto` in a horizontal row, which is the default. That the check itself overlooks no card and no pair of cards is only tested.
-- No allowed stacking and no choice of straight rows holds more cards than the count, on any curve. This goes by the package's own measure of the least room that a row takes, and it's only tested that the measure asks for no more than it has to. Apart from that measure, the count is 0 only if there are no cards, or the first is larger than the box.
-- An upright card covers just the points that are within half its width and half its height of its center. A turned card covers the points where it's drawn and no others, to within 10⁻¹³ of the largest number involved.
-- The check's geometry means what it should, to within a rounding. A card that it finds inside the box has no part outside, a region that it finds clear shares no point with the other card, and a region's frame is where that region is drawn.
-- For turned cards, the last two take it as given that an angle's sine and cosine make a vector of length 1. That's only tested.
+**Proved for ordinary sizes.** That's when the box's largest coordinate is from 10⁻²⁰ to 10²⁰, and no card or point goes beyond 10²⁰.
+- If the options rule out an arc, `arrange` never panics, the cards are in order and inside the box, and every region is uncovered. That's with `curve: :line` or `:arc(0.0)`, or `:auto` in a vertical row. It holds for up to ten million cards, whichever is selected and wherever the pointer is.
+- The count is 0 only if there are no cards, or the first is larger than the box.
+- No other stacking that you allow, and no other place to break the rows, holds more cards than the count. That compares only straight rows that are packed the package's way, and it's only tested that they're packed as tightly as NOTES.md allows. Other layouts can hold many more, as when narrow cards lie wholly on a wide one.
+- A card covers the points where it's drawn, and no others. For a turned card, that's to within 10⁻¹³ of the largest number involved.
+- To within a rounding, a card that counts as inside the box has no part outside it, and a region that counts as uncovered has no card drawn over it. A region's frame is where that region is drawn.
 
-**Checked on every call.** `arrange` panics rather than return a layout that breaks one of these. Where an arc is allowed, or sizes aren't ordinary, it's only tested that this never happens.
-- Each card is further along its row than the one before, or it's in the next row, and the edge that it lines up on is further across. That's judged before a card is straightened.
+For turned cards, the last two assume that sin² + cos² is 1, to within a rounding. That's only tested.
+
+**Checked on every call, with a panic.** `arrange` panics rather than return a layout that breaks one of these. Where an arc is allowed, or sizes aren't ordinary, it's only tested that this never happens.
+- Each card is further along its row than the one before, or starts the next row, further across the box. That's judged before a card is straightened.
 - Every card is inside the box, and no card covers a region. Both allow for rounding of 10⁻¹² times the box's largest coordinate.
 
-An opening is also used only once it has been found to keep the answer at the pointer, and a turn once it has been found to keep that, the box and the regions. Because of those checks, these are proved for any input. That the hand opens or a card turns at all is only tested.
+**Checked on every call, without a panic.** The hand opens, and a card turns, only if these still hold afterward. So they're proved for any input, but that anything moves at all is only tested.
 - When hovering, `pick` at the pointer gives what it gives in the resting layout, even if that's no card, and `hovered` is that answer.
 - When dragging, letting go at the pointer gives the index that it gives in the resting layout, and `landing` is that index.
 - Straightening leaves every card inside the box and every region uncovered, with the same allowance for rounding.
@@ -125,7 +127,8 @@ An opening is also used only once it has been found to keep the answer at the po
 - Face-down cards are squeezed first, with mixed sizes, groups and a selection. The gaps between groups close after them.
 - A selected card's neighbor moves off it when its row has room to give, and in a large box all of it shows.
 - Straight rows overlap only when they have to. Rows that are all face down are covered first, and the selected card's row last.
-- A selection leaves every card in its row, and a corner of each one showing.
+- A corner of every card shows, even face down, with a selection, a hover or a drag.
+- A selection leaves every card in its row.
 - How far a hand opens at the pointer. Along a straight row it's compared with a slow model, and across straight rows with a selection. On an arc, the cards stay on their curve and a hovered card is uncovered as far as a selected one. The space for a dragged card there has only examples.
 - How far a hovered card turns, that it hides no card, and that nothing turns on a line. The first two are compared with a slow model.
 - The exposed shapes agree with `pick`.
