@@ -91,7 +91,7 @@ A move stops short where the room ends, or where going on would change the answe
 Arranging a hand of 13 took 3 µs, 1,000 cards took 3 ms, and 10,000 took under a second. The time grows with the square of the number shown, so 50,000 took 11 s. With a pointer, 52 cards took about 0.1 ms. It takes longer where the pointer cuts moves short, and the slowest of 100,000 random scenes took 0.9 ms. Straightening added about 5% on an arc, and the slowest scene with it also took under 0.9 ms.
 
 ## What's proved, checked and tested
-Two things aren't proved anywhere below. One is that `arrange` never panics when an arc is allowed, as it is by default. The other is that any of a card shows besides its region, so a face-down card's sliver is only tested.
+Two gaps matter most. When an arc is allowed, as it is by default, it's only tested that `arrange` never panics. And the proofs keep only regions in view, so it's only tested that a face-down card shows at all.
 
 **Proved for any input**
 - `arrange` fails for malformed input, and for nothing else. NOTES.md has the limits on sizes. Which `Problem` it gives is only tested.
