@@ -2,7 +2,7 @@
 
 import cardfan { Card, Layout, Options, Point, Rect }
 import random
-import ./helpers { at, box_of, corner, face, faces, fitted, lefts, tops }
+import ./helpers { at, box_of, corner, drag, face, faces, fitted, lefts, shown, small_face, tops }
 import ./scenes { between, drawn_at, outline, random_scene }
 
 fn tight_hand(card: Card, selected: Size) -> Layout {
@@ -63,6 +63,20 @@ test "over a raised edge, other cards and new ones go by the strips below it" {
   point = at(110.0, 10.0)
   expect layout.move_index(0, point) == 3 and layout.move_index(4, point) == 4
   expect layout.drop_index(point) == 4
+}
+
+test "a card that didn't fit goes in where its landing was shown" {
+  (cards, box) = (List.filled(13, small_face), box_of(200.0, 100.0))
+  (x, index) = each((50.0, 3), (1.0, 0), (199.0, 9))
+  dragging = shown(cards, box, pointer: drag(12, x, 50.0))
+  expect dragging.cards.size == 9 and dragging.landing == index
+  expect dragging.move_index(12, at(x, 50.0)) == index
+  expect shown(cards, box).move_index(12, at(x, 50.0)) == index
+}
+
+test "it goes in at 0 when no card fits" {
+  layout = shown(List.filled(13, small_face), box_of(50.0, 50.0))
+  expect layout.cards.is_empty() and layout.move_index(0, at(10.0, 10.0)) == 0
 }
 
 // Points on and around each card, and the corners of each card and of what shows of it.
