@@ -105,10 +105,10 @@ pub fn arrange(
       and pointer is some(Pointer { at, dragged }) {
     match dragged {
       none => shown.hovered == shown.pick(at) == resting.pick(at) and shown.landing is none
-      some(:card(index)) if index < shown.cards.size => shown.landing == shown.move_index(index, at)
+      some(:card(index)) => shown.landing == shown.move_index(index, at)
         and shown.landing == resting.move_index(index, at)
         and shown.hovered is none
-      some(_) => shown.landing == shown.drop_index(at)
+      some(:new_card) => shown.landing == shown.drop_index(at)
         and shown.landing == resting.drop_index(at)
         and shown.hovered is none
     }

@@ -38,11 +38,10 @@ pub fn shown(
 
 // What a game would be told if it clicked there, or let go.
 pub fn answer_at(layout: Layout, pointer: Pointer) -> Size? {
-  dragged = pointer.dragged else return layout.pick(pointer.at)
-  if dragged is :card(index) and index < layout.cards.size {
-    layout.move_index(index, pointer.at)
-  } else {
-    layout.drop_index(pointer.at)
+  match pointer.dragged {
+    none => layout.pick(pointer.at)
+    some(:card(index)) => layout.move_index(index, pointer.at)
+    some(:new_card) => layout.drop_index(pointer.at)
   }
 }
 
