@@ -12,7 +12,7 @@
 6. No face-up card is squeezed while a face-down card in its row has room to give, and no row with a face-up card is covered while a row of face-down ones could give way. The gaps between groups and beside the selected or hovered card don't count as room to give. In a row that's open at the pointer, each side of the opening counts separately.
 7. Selecting a card never hides another, or moves one to a different row.
 8. If I let go of a card on any part of it that I can see, my cards stay in the same order.
-9. A dragged card always gets an index at which I can put it back.
+9. Any card that I can drag gets an index at which I can put it back, whether or not it fits.
 10. Hovering never changes what's under my pointer: picking there gives what it gave at rest, even if that's no card.
 11. A card lands where I was shown: letting go at the pointer gives the same index in the opened layout as at rest.
 12. Wherever my pointer is, the same cards show in the same rows, in order, inside the box and with their regions uncovered.
@@ -47,7 +47,7 @@ The *resting layout* is the one for the same input without a pointer, selection 
 - A hovered card keeps its place along its row, and its neighbors part from it as widely as for a selection. If the one that covers it runs out of room, it slides the other way to make up the difference. It lifts, and the rows part, as for a selection.
 - While a card is dragged, none is hovered, and the two that it would land between part until the space is half as long as the shorter one. They move equally, and if one runs out of room, the other goes further. On an arc, that space is a wedge, which is measured at its narrow end.
 - Nothing moves if the dragged card would land at either end of a row or go back at its own index, or if the pointer is outside the box. The box's edge is inside it.
-- A dragged card of the hand stays in the layout. One that didn't fit counts as new.
+- A dragged card of the hand stays in the layout. Any card past the layout's last counts as new, both while it's dragged and when it's let go.
 - Each lift, slide or parting stops short only where the room ends, or where going on would change the answer at the pointer. It may stop a millionth of its length sooner.
 - On an arc, the room for an opening ends where the resting arc does, even in a larger box.
 - When hovering, a move that's stopped doesn't hold the others back, and if the card can't both lift and rise with its row, the lift comes first. Where moves free each other a little at a time, they get four turns each, so in a very narrow spot one can stop sooner than it has to. When dragging, both cards stop together.

@@ -62,7 +62,7 @@ demo/main.stet is a longer example, which draws thirteen layouts, with a hover, 
 | `layout.pick(point)` | The index of the topmost card there, or none. |
 | `layout.exposed(i)` | What shows of the card, as convex polygons (`corners`, `area()`) that don't overlap. |
 | `layout.drop_index(point)` | Where to insert a new card that's dropped there. Any finite point will do. |
-| `layout.move_index(i, point)` | Where to put card `i` back, after removing it, when it's dragged to a finite point. It's `i` wherever `pick` gives `i`, so a tap moves nothing. |
+| `layout.move_index(i, point)` | Where to put card `i` back, after removing it, when it's dragged to a finite point. It's `i` wherever `pick` gives `i`, so a tap moves nothing. A card that didn't fit counts as new. |
 
 | Option | Default | Meaning |
 |-|-|-|
@@ -102,7 +102,7 @@ Two gaps matter most. When an arc is allowed, as it is by default, it's only tes
 - Nothing in `arrange` can panic but its check of the layout, which is described below.
 - `pick` returns the topmost card that covers the point, and none only if no card covers it. It never panics.
 - If you let go of a card where `pick` gives that card, it goes back at its own index.
-- `drop_index` and `move_index` return an index that you can insert at. They never panic, given a finite point and, for `move_index`, a card that's in the layout. For a new card, or one that's let go anywhere else, that it's the right index is only tested. REVIEWS.md has a case where it isn't, with a straightened card in a wide fan.
+- `drop_index` and `move_index` return an index that you can insert at. They never panic, given a finite point, and a card that didn't fit gets the index of a new one. For a new card, or one that's let go anywhere else, that it's the right index is only tested. REVIEWS.md has a case where it isn't, with a straightened card in a wide fan.
 
 **Proved for ordinary sizes.** That's when the box's largest coordinate is from 10⁻²⁰ to 10²⁰, and no card or point goes beyond 10²⁰.
 - If the options rule out an arc, `arrange` never panics, the cards are in order and inside the box, and every region is uncovered. That's with `curve: :line` or `:arc(0.0)`, or `:auto` in a vertical row. It holds for up to ten million cards, whichever is selected and wherever the pointer is.

@@ -110,10 +110,11 @@ pub fn Layout.drop_index(self, point: Point) -> Size {
 }
 
 // Like `drop_index`, for a card that's dragged from this layout. Returns the index at which to
-// insert it once it has been removed, which is its own index wherever `pick` gives that card.
+// insert it once it has been removed, which is its own index wherever `pick` gives that card. A
+// card past the layout's last didn't fit, and counts as new.
 pub fn Layout.move_index(self, dragged: Size, point: Point) -> Size {
-  require dragged < @cards.size, point.x.is_finite() and point.y.is_finite()
-  claim result < @cards.size
+  require point.x.is_finite() and point.y.is_finite()
+  claim if dragged < @cards.size { result < @cards.size } else { result == @drop_index(point) }
   claim never panics
 
   // Letting go of a card on any part of it that can be seen leaves the cards in the same order.
@@ -121,7 +122,9 @@ pub fn Layout.move_index(self, dragged: Size, point: Point) -> Size {
 
   // A card can show far outside the strip that `drop_index` goes by, as on a raised edge. Testing
   // `covers` first spares most drags a search of all the cards.
-  if @cards[dragged].frame.covers(point) and @pick(point) == dragged { return dragged }
+  if @cards.get(dragged) is some(card) and card.frame.covers(point) and @pick(point) == dragged {
+    return dragged
+  }
 
   index = @drop_index(point)
   if index > dragged { index - 1 } else { index }
@@ -134,8 +137,8 @@ internal fn Layout.answer_at(self, pointer: Pointer) -> Size? {
 
   match pointer.dragged {
     none => @pick(pointer.at)
-    some(:card(index)) if index < @cards.size => @move_index(index, pointer.at)
-    some(_) => @drop_index(pointer.at)
+    some(:card(index)) => @move_index(index, pointer.at)
+    some(:new_card) => @drop_index(pointer.at)
   }
 }
 
@@ -160,7 +163,7 @@ internal fn Layout.replacing(take self, index: Size, card: Placement) -> Layout 
 }
 
 spec fn Layout.is_seen_at(self, index: Size, point: Point) -> Bool {
-  card = @cards[index]
+  card = @cards.get(index) else return false
   card.frame.covers(point)
     and every other in @cards { other.layer <= card.layer or not other.frame.covers(point) }
 }
