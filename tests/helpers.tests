@@ -4,6 +4,7 @@ pub const corner = Rect { width: 20.0, height: 40.0 }
 pub const face = Card.face_up(100.0, 140.0, corner)
 pub const back = Card.face_down(100.0, 140.0)
 pub const small_face = Card.face_up(70.0, 100.0, Rect { width: 16.0, height: 30.0 })
+pub const small_back = Card.face_down(70.0, 100.0)
 
 pub fn faces(count: Size) -> List<Card> { List.filled(count, face) }
 pub fn box_of(width: F64, height: F64) -> Rect { Rect { width, height } }

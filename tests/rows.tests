@@ -1,5 +1,5 @@
-import cardfan { Card, Rect, arrange }
-import ./helpers { box_of, face, faces, fitted, rows_of, tops }
+import cardfan { Card, Layout, Rect, arrange }
+import ./helpers { box_of, face, faces, fitted, rows_of, small_back, small_face, tops }
 
 test "a row is added only when one won't do" {
   expect rows_of(fitted(faces(4), box_of(160.0, 900.0))) == [0, 0, 0, 0]
@@ -24,10 +24,13 @@ test "deep cards share a row, when filling the first row would leave one out" {
   expect rows_of(fitted([small, large, large], box_of(200.0, 110.0))) == [0, 1, 1]
 }
 
+fn sizes_of(layout: Layout) -> List<Int> {
+  rows_of(layout).chunks_by(row => row).map(row => Int(row.size))
+}
+
 // The size of each row, in a box that holds five cards to a row.
 fn row_sizes(groups: [Int]) -> List<Int> {
-  layout = fitted(groups.map(group => Card { ..face, group }), box_of(180.0, 900.0))
-  rows_of(layout).chunks_by(row => row).map(row => Int(row.size))
+  sizes_of(fitted(groups.map(group => Card { ..face, group }), box_of(180.0, 900.0)))
 }
 
 test "cards are shared evenly among the fewest rows" {
@@ -39,4 +42,31 @@ test "cards are shared evenly among the fewest rows" {
 test "rows break between groups, unless that would take another row" {
   expect row_sizes([1, 1, 2, 2, 2, 2]) == [2, 4]
   expect row_sizes([1, 1, 1, 2, 2, 2, 3, 3, 3]) == [5, 4]
+}
+
+// Each group is so many of one card.
+fn hand_of(groups: [(Size, Card)]) -> List<Card> {
+  var cards = List<Card>()
+  for group, (count, card) in groups { cards.grow_by(count, Card { ..card, group }) }
+  cards
+}
+
+test "in a low box, face-down cards fill the row that has no depth for a region" {
+  (down, up) = (small_back, small_face)
+  grouped = hand_of([(13, down), (4, up), (3, up), (3, up), (3, up)])
+  cards = each(grouped, grouped.map(card => Card { ..card, group: 0 }))
+  expect sizes_of(fitted(cards, box_of(280.0, 120.0))) == [13, 13]
+}
+
+test "in a low box, rows still break between groups" {
+  cards = hand_of([(4, small_back), (3, small_face), (5, small_face)])
+  expect sizes_of(fitted(cards, box_of(190.0, 110.0))) == [4, 8]
+}
+
+test "a low box gets no row that it doesn't need" {
+  (down, up) = (small_back, small_face)
+  cards = hand_of([(12, down), (6, up), (16, down), (6, up), (8, down)])
+  sizes = sizes_of(fitted(cards, box_of(150.0, 180.0)))
+  expect sizes.size == 4 and sizes[..2] == [12, 6]
+  expect 16 < sizes[2] < 22  // So the last break is in the fourth group.
 }
