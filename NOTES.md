@@ -18,6 +18,7 @@
 12. Wherever my pointer is, the same cards show in the same rows, in order, inside the box and with their regions uncovered.
 13. Straightening a card moves no other card, and leaves its own center where it was.
 14. If I don't ask for straightening, every layout is just as it would be without that option.
+15. With cards of one size, no fewer rows would fit, and no choice of as many rows would split fewer groups. That compares rows with the layout's stacking, which is chosen without regard to groups.
 
 ## Other rules
 - When not all of the cards fit, the layout has the longest run from the first that does.
@@ -31,7 +32,8 @@
 - A new card goes in the nearest row, after each card whose strip of that row the point is more than halfway along. So does a dragged card that's let go over another card or over none, even just off its own raised edge.
 - A row's cards line up at the top, or at the bottom if earlier rows are on top. In a vertical row, that's the left or the right.
 - When the stacking is left open, it's the one that shows the most cards, then takes the fewest rows, and then needs the least of each card to show. So it can change as cards are added. On a tie, later cards are on top.
-- There are as few rows as the box's length allows. They break between groups where that takes no extra row, and are otherwise about even. If cards of mixed depths don't fit that way, the rows are whichever take the least depth.
+- When the cards shown are all of one depth, the rows are chosen among all that fit the box both ways: the fewest, then those with the fewest breaks inside a group, and then about even. For that, each row in turn takes as near as it can to an equal share of the length that's left.
+- Cards of mixed depths get the rows that the same rule would choose by the box's length alone. If those are too deep, the rows are whichever take the least depth. That can also happen to cards of one depth, where the best rows overrun the box by just the allowance for rounding, to its last digit.
 - A layout looks the same in any unit and wherever its box is, since choices that differ only by rounding count as a tie.
 - Groups are runs of neighbors. Cards are never sorted into them.
 - The rows are centered across the box, and overlap only when they have to. An arc's bend, the opening around a selected card and the first row's lift get their room first, and the lift does even when nothing is selected.

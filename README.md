@@ -77,7 +77,7 @@ demo/main.stet is a longer example, which draws thirteen layouts, with a hover, 
 | `lift` | 0.15 | How far the selected card slides out, as a fraction of its side across the row. |
 | `straighten` | 0 | The fraction of its angle that the hovered card loses. At 1 it stands upright. |
 
-As a row gets tighter, face-down cards close first, then face-up cards, then the gaps between groups, and then the opening around the selected card. When even the regions don't fit, a row is added. Rows close up in the same way: those that are all face down first, and those around the selected card last.
+As a row gets tighter, face-down cards close first, then face-up cards, then the gaps between groups, and then the opening around the selected card. When even the regions don't fit, a row is added. Cards of one size get the fewest rows that fit, and those split as few groups as they can. Rows close up in the same way: those that are all face down first, and those around the selected card last.
 
 ## The pointer
 With a `Pointer`, the hand opens from its *resting layout*, which is the one without it. The count, rows, stacking and curve stay the same, and `pick` and `exposed` describe the cards where they now are.
@@ -134,6 +134,6 @@ For turned cards, the last two assume that sin² + cos² is 1, to within a round
 - The exposed shapes agree with `pick`.
 - The choice of curve, of stacking and of where the rows break, and that none of them depends on the unit or on where the box is.
 
-The count is also compared with a search of every stacking and every choice of rows, for small hands that run right. NOTES.md says which layouts those are.
+The count is also compared with a search of every stacking and every choice of rows, for small hands that run right. NOTES.md says which layouts those are. For cards of one depth, the number of rows, the groups that they split and their evenness are compared with a search of every choice of rows too.
 
 The proofs' lemmas are in internal/proofs/. To read a module without them, run `stet doc internal/place.stet --code`.

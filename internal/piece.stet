@@ -108,7 +108,7 @@ pub spec fn is_enough(kept: F64, wanted: F64, side: F64, scale: F64) -> Bool {
 
 // Rounds a length down to the digits that `total` has. Adding up such lengths is then exact, where
 // otherwise thousands of equal ones could each round up, and overrun a box that they fit.
-fn trimmed(length: F64, total: F64) -> F64 {
+pub fn trimmed(length: F64, total: F64) -> F64 {
   nearest = (total + length) - total
   below = (total + (length - total * F64.epsilon())) - total
   if nearest <= length { nearest } else { min(below, length) }

@@ -1,11 +1,11 @@
 // Decides how many cards fit, and where one row ends and the next begins. It supposes that the rows
 // are straight and as tight as their regions allow, which is the least room that they can take.
 
-part fitting, proofs/rows
+part fitting, rationing, proofs/rows
 
 import ./piece {
   Piece, are_ordinary, deepest, deepest_kept, depth_of, depths_after_one_more,
-  depths_are_the_greatest, kept_depth_of, next_center, tight_step,
+  depths_are_the_greatest, greatest, kept_depth_of, next_center, tight_step, trimmed,
 }
 import ./stacking { Stacking }
 
@@ -55,6 +55,11 @@ pub fn split(pieces: [Piece], stacking: Stacking, room: Room) -> List<Row> {
   count = shallowest.last()?.end else return []
   tidiest = tidiest_rows(pieces[..count], stacking, room)
   if fit_across(pieces, tidiest, stacking, room) { return tidiest }
+  if have_one_depth(pieces[..count])
+      and rationed_rows(pieces[..count], shallowest.size, stacking, room) is some(rationed)
+      and fit_across(pieces, rationed, stacking, room) {
+    return rationed
+  }
 
   // The count needs the exact search, but that lets rounding break the ties.
   steady = shallowest_rows(pieces, stacking, room, tie_margin(room.depth, count))
@@ -219,9 +224,8 @@ fn tidiest_rows(pieces: [Piece], stacking: Stacking, room: Room) -> List<Row> {
   claim every row in result { fit_along(pieces, row.start, row.end, stacking, room) }
   claim never panics
 
-  // For each start, the least that the cards from there on can cost, and the length they need.
+  // For each start, the least that the cards from there on can cost.
   var costs = List.filled(pieces.size + 1, Cost { rows: 0, split_groups: 0 })
-  var length_left = List.filled(pieces.size + 1, 0.0)
 
   // Remembering the end that gave each cost shows that the second loop finds one.
   spec var best_ends = range_list(0, pieces.size)
@@ -244,14 +248,13 @@ fn tidiest_rows(pieces: [Piece], stacking: Stacking, room: Room) -> List<Row> {
     spec best_ends = best_ends.with_item_at(start, best)
 
     costs[start] = least
-    length_left[start] = length_left[start + 1] + pieces[start].kept_length
   }
 
+  length_left = lengths_left(pieces)
   var rows = List<Row>(), start = 0
   while start < pieces.size {
     invariant are_runs(rows, pieces.size) and cards_in(rows, rows.size) == start
 
-    even_rest = length_left[start] - length_left[start] / F64(costs[start].rows)
     var ends = List<Size>()
     spec best = best_ends[start]
     for end in reverse start + 1..furthest_end(pieces, start, stacking, room) + 1 {
@@ -261,13 +264,7 @@ fn tidiest_rows(pieces: [Piece], stacking: Stacking, room: Room) -> List<Row> {
       if cost_of_break(pieces, costs, end) == costs[start] { ends.push(end) }
     }
 
-    // On a tie, the earlier row is the longer.
-    var end = ends.first() else panic("no end has the cost")
-    for other in ends {
-      gain = (length_left[end] - even_rest).abs() - (length_left[other] - even_rest).abs()
-      if gain > tie_margin(room.length, pieces.size) { end = other }
-    }
-
+    end = evenest_end(ends, start, costs[start].rows, length_left, room)
     rows.push(Row { start, end })
     start = end
   }
@@ -275,14 +272,41 @@ fn tidiest_rows(pieces: [Piece], stacking: Stacking, room: Room) -> List<Row> {
   rows
 }
 
+// For each start, returns the length that the cards from there on need.
+fn lengths_left(pieces: [Piece]) -> List<F64> {
+  var left = List.filled(pieces.size + 1, 0.0)
+  for i in reverse 0..pieces.size { left[i] = left[i + 1] + pieces[i].kept_length }
+  left
+}
+
+// Returns the end that gives a row the nearest to an equal share of the length that's left. On a
+// tie, it's the first of `ends`, so those of longer rows go first.
+fn evenest_end(ends: [Size], start: Size, rows_left: Int, length_left: [F64], room: Room) -> Size {
+  proved require ends.size > 0,
+    start < length_left.size,
+    every end in ends { end < length_left.size }
+  claim ends.has(result)
+  claim never panics
+
+  even_rest = length_left[start] - length_left[start] / F64(rows_left)
+  var end = ends[0]
+  for other in ends {
+    gain = (length_left[end] - even_rest).abs() - (length_left[other] - even_rest).abs()
+    if gain > tie_margin(room.length, length_left.size - 1) { end = other }
+  }
+
+  end
+}
+
 // Returns the cost of a row that ends at `end`, together with all the rows after it.
 fn cost_of_break(pieces: [Piece], costs: [Cost], end: Size) -> Cost {
   proved require 0 < end <= pieces.size < costs.size, is_bounded(costs[end], pieces.size - end)
   claim never panics
 
-  is_split = end < pieces.size and pieces[end - 1].group == pieces[end].group
-  Cost {
-    rows: costs[end].rows + 1,
-    split_groups: costs[end].split_groups + if is_split { 1 } else { 0 },
-  }
+  Cost { rows: costs[end].rows + 1, split_groups: costs[end].split_groups + splits_at(pieces, end) }
+}
+
+// Returns 1 if a row that ends here splits a group, or else 0.
+fn splits_at(pieces: [Piece], end: Size) -> Int {
+  if 0 < end < pieces.size and pieces[end - 1].group == pieces[end].group { 1 } else { 0 }
 }

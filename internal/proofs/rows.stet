@@ -1,4 +1,4 @@
-// What the two searches for rows keep true as they go.
+// What the searches for rows keep true as they go.
 
 part of rows
 
@@ -209,6 +209,10 @@ spec fn has_best_end(
     and costs[start].split_groups
       == costs[end].split_groups
         + if end < pieces.size and pieces[end - 1].group == pieces[end].group { 1 } else { 0 }
+}
+
+spec fn are_slots(slots: [Slot]) -> Bool {
+  every i, slot in slots { slot.group_start <= i and slot.row_end <= slots.size }
 }
 
 pub proof fn runs_are_in_order(rows: [Row], count: Int) {
