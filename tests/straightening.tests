@@ -1,6 +1,7 @@
 // How a hovered card is stood upright.
 
 import cardfan { Card, Face, Layout, Options, Point, Pointer, Rect, arrange }
+import math { pi }
 import ./helpers { at, box_of, drag, drag_new, hover, line }
 import ./scenes { Scene, depth_in, drawn_at, outline, shows_at_a_corner }
 
@@ -163,6 +164,19 @@ test "a face-down card that's hovered needs no corner of its own to show" {
   layout = turning(scene, 0)
   expect angle_of(layout, 0) == 0.0 and not shows_at_a_corner(layout, 0)
   expect layout.exposed(0).sum(piece => piece.area()) > 600.0
+}
+
+const half_circle = Options { curve: :arc(pi) }
+
+test "a card that's let go on a straightened one lands beside it" {
+  layout = turning(hand(13, box_of(400.0, 300.0), hover(120.0, 240.0), half_circle), 0)
+  expect layout.drop_index(at(120.0, 240.0)) == 0 and layout.move_index(10, at(120.0, 240.0)) == 0
+}
+
+test "so it does in a roomy box, where that card is fully upright" {
+  (count, height, point) = each((11, 300.0, at(402.0, 220.0)), (13, 700.0, at(346.0, 416.0)))
+  layout = turning(hand(count, box_of(1000.0, height), Pointer { at: point }, half_circle), 0)
+  expect angle_of(layout, 0) == 0.0 and layout.drop_index(point) == 0
 }
 
 test "nothing turns without a pointer, when no card is hovered, or during a drag" {
