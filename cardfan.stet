@@ -64,6 +64,11 @@ pub fn arrange(
       and if options.straighten == 0.0 or shown.hovered is none { identical(shown, leaning) }
   }
 
+  // Straightening never changes where a card lands, unless it's let go on itself.
+  claim if succeeds and result is :fits(shown) | :too_many(_, shown) {
+    layout.lands_as_in(shown, opening.lay_out(hand, pointer))
+  }
+
   // The cards are in order, inside the box and uncovered, and a turn leaves them so. On an arc,
   // that holds only because it's checked.
   claim if succeeds and result is :fits(shown) | :too_many(_, shown) {

@@ -162,6 +162,19 @@ internal fn Layout.replacing(take self, index: Size, card: Placement) -> Layout 
   self
 }
 
+// Says whether any card that's let go anywhere gets the same index as in `other`, except that it
+// keeps its own wherever it shows.
+pub spec fn lands_as_in(layout: Layout, other: Layout) -> Bool {
+  every point: Point {
+    if point.x.is_finite() and point.y.is_finite() {
+      layout.drop_index(point) == other.drop_index(point) and every dragged: Size {
+        layout.move_index(dragged, point)
+          == if layout.pick(point) == dragged { dragged } else { other.move_index(dragged, point) }
+      }
+    }
+  }
+}
+
 spec fn Layout.is_seen_at(self, index: Size, point: Point) -> Bool {
   card = @cards.get(index) else return false
   card.frame.covers(point)

@@ -121,3 +121,21 @@ test "straightening changes nothing but the hovered card's angle" (seed: u64) {
     }
   }
 }
+
+test "straightening changes where a card lands only if it's let go on itself" (seed: u64) {
+  scene = scene_of(each(:one_arc, :arcs), each(Direction.all), seed).with_pointer(:hover, seed)
+  (before, after) = (scene.layout(), scene.straightening(1.0).layout())
+  index = after.hovered else return
+  var rng = random.new(seed)
+  for card in [before.cards[index], after.cards[index], after.cards[rng.below(after.cards.size)]] {
+    for _ in 0..10 {
+      (x, y) = (between(edit rng, -0.3, 1.3), between(edit rng, -0.3, 1.3))
+      point = drawn_at(card, x * card.frame.width, y * card.frame.height)
+      expect after.drop_index(point) == before.drop_index(point)
+      for dragged in 0..scene.cards.size {
+        expect after.move_index(dragged, point)
+          == if after.pick(point) == dragged { dragged } else { before.move_index(dragged, point) }
+      }
+    }
+  }
+}
