@@ -19,6 +19,7 @@
 13. Straightening a card moves no other card, and leaves its own center where it was.
 14. If I don't ask for straightening, every layout is just as it would be without that option.
 15. With cards of one size, no fewer rows would fit, and no choice of as many rows would split fewer groups. That compares rows with the layout's stacking, which is chosen without regard to groups.
+16. Straightening never changes where a card lands, unless I let it go on itself.
 
 ## Other rules
 - When not all of the cards fit, the layout has the longest run from the first that does.
@@ -63,5 +64,6 @@ The *resting layout* is the one for the same input without a pointer, selection 
 - If it would then be outside the box or off the pointer, or a region would be covered or a card hidden, it stops where going on would do one of those. It may stop a millionth of the turn sooner. Only the angle that it ends at counts, and not those on the way.
 - The hovered card always shows at the pointer. Another that has no region, or an empty one, counts as hidden unless one of its corners shows, for half a sliver each way.
 - Anything else may be covered. So a straightened card can lie over part of the selected card, or go partly under its own neighbor.
-- The cards' order goes by where they are before the turn, which moves no center. `drop_index` and `move_index` go by the card as it now stands.
+- The cards' order goes by where they are before the turn, which moves no center. So does letting go: at every point, a new card or one of the hand gets the index that it would with `straighten` at 0. But a card that's let go on any part of it that now shows keeps its own index.
+- Picking and the exposed shapes describe the turned card.
 - A `straighten` that isn't from 0 to 1 is refused, with or without a pointer.

@@ -82,7 +82,7 @@ As a row gets tighter, face-down cards close first, then face-up cards, then the
 ## The pointer
 With a `Pointer`, the hand opens from its *resting layout*, which is the one without it. The count, rows, stacking and curve stay the same, and `pick` and `exposed` describe the cards where they now are.
 - **Hovering:** `Pointer { at }`. The card there lifts, and its neighbors and the rows part from it as for a selection. It keeps its place along its row, unless the neighbor that covers it runs out of room.
-- **Straightening:** with `Options { straighten }`, the hovered card then turns about its center toward an angle of 0, even if it's the selected one. No other card moves for it. So it stops short if it would leave the box, come off the pointer, hide a card, cover a region or have its own covered. That's common in a tight hand, and with the pointer near the card's edge.
+- **Straightening:** with `Options { straighten }`, the hovered card then turns about its center toward an angle of 0, even if it's the selected one. No other card moves for it. So it stops short if it would leave the box, come off the pointer, hide a card, cover a region or have its own covered. That's common in a tight hand, and with the pointer near the card's edge. Letting go still goes by where the card was before it turned, except that any card keeps its index wherever it now shows.
 - **Dragging:** `Pointer { at, dragged: :new_card }`, or `:card(i)` for one of the hand. The two cards that it would land between part until the space is half as long as the shorter one. A card of the hand stays in the layout, for you to draw as a ghost.
 
 A move stops short where the room ends, or where going on would change the answer at the pointer, so nothing flickers. A selection's opening closes before the pointer's. A pointer that isn't finite fails with `:bad_option("pointer")`, and a dragged index past the last card with `:bad_option("dragged")`. NOTES.md has the details.
@@ -102,7 +102,8 @@ Two gaps matter most. When an arc is allowed, as it is by default, it's only tes
 - Nothing in `arrange` can panic but its check of the layout, which is described below.
 - `pick` returns the topmost card that covers the point, and none only if no card covers it. It never panics.
 - If you let go of a card where `pick` gives that card, it goes back at its own index.
-- `drop_index` and `move_index` return an index that you can insert at. They never panic, given a finite point, and a card that didn't fit gets the index of a new one. For a new card, or one that's let go anywhere else, that it's the right index is only tested. REVIEWS.md has a case where it isn't, with a straightened card in a wide fan.
+- `drop_index` and `move_index` return an index that you can insert at. They never panic, given a finite point, and a card that didn't fit gets the index of a new one. For a new card, or one that's let go anywhere else, that it's the right index is only tested.
+- `straighten` never changes the index for letting go, at any point, except that a card keeps its own wherever `pick` now gives it.
 
 **Proved for ordinary sizes.** That's when the box's largest coordinate is from 10⁻²⁰ to 10²⁰, and no card or point goes beyond 10²⁰.
 - If the options rule out an arc, `arrange` never panics, the cards are in order and inside the box, and every region is uncovered. That's with `curve: :line` or `:arc(0.0)`, or `:auto` in a vertical row. It holds for up to ten million cards, whichever is selected and wherever the pointer is.

@@ -21,7 +21,9 @@ pub type Layout {
   pub readonly landing: Size? = none,   // The index that a dragged card gets if it's let go.
   direction: Direction,
   tolerance: F64,
+  unturned: Box<Layout>? = none,  // If the hovered card was straightened, the layout before that.
 } where is_stacking_order(draw_order, cards)
+  claim if @unturned is some(before) { before.cards.size == @cards.size and @hovered is not none }
 
 pub Layout is Equal
 
@@ -91,9 +93,16 @@ pub fn Layout.exposed(self, index: Size) -> List<Polygon> {
 
 // Returns the index at which to insert a new card that's dropped at a point, which may be anywhere.
 // It goes in the nearest row, after each card whose exposed strip the point is more than halfway
-// along.
+// along. That's judged before any card was straightened.
 pub fn Layout.drop_index(self, point: Point) -> Size {
   require point.x.is_finite() and point.y.is_finite()
+  claim result <= @cards.size
+  claim never panics
+
+  @before_turn().index_by_strips(point)
+}
+
+fn Layout.index_by_strips(self, point: Point) -> Size {
   claim result <= @cards.size
   claim never panics
 
@@ -120,14 +129,20 @@ pub fn Layout.move_index(self, dragged: Size, point: Point) -> Size {
   // Letting go of a card on any part of it that can be seen leaves the cards in the same order.
   claim if @is_seen_at(dragged, point) { result == dragged }
 
-  // A card can show far outside the strip that `drop_index` goes by, as on a raised edge. Testing
-  // `covers` first spares most drags a search of all the cards.
-  if @cards.get(dragged) is some(card) and card.frame.covers(point) and @pick(point) == dragged {
-    return dragged
-  }
+  // A card can show far outside the strip that `drop_index` goes by, as on a raised edge.
+  if @picks(dragged, point) or @before_turn().picks(dragged, point) { return dragged }
 
   index = @drop_index(point)
   if index > dragged { index - 1 } else { index }
+}
+
+// Testing `covers` first spares most drags a search of all the cards.
+fn Layout.picks(self, index: Size, point: Point) -> Bool {
+  @cards.get(index) is some(card) and card.frame.covers(point) and @pick(point) == index
+}
+
+fn Layout.before_turn(self) -> read Layout {
+  if @unturned is some(before) { before.value } else { self }
 }
 
 // Returns the card that a pointer is on, or if it's dragging one, the index for letting go.
@@ -144,7 +159,7 @@ internal fn Layout.answer_at(self, pointer: Pointer) -> Size? {
 
 // Returns the same cards, with the answer at the pointer filled in.
 internal fn Layout.answering(take self, pointer: Pointer) -> Layout {
-  proved require pointer.is_finite()
+  proved require pointer.is_finite(), @hovered is none
 
   answer = @answer_at(pointer)
   if pointer.dragged is none {
@@ -154,13 +169,20 @@ internal fn Layout.answering(take self, pointer: Pointer) -> Layout {
   }
 }
 
-internal fn Layout.replacing(take self, index: Size, card: Placement) -> Layout {
-  proved require index < @cards.size, card.layer == @cards[index].layer
+// Returns the layout with its hovered card turned. Letting go still goes by this one.
+internal fn Layout.turning(take self, index: Size, card: Placement) -> Layout {
+  proved require @hovered == index, index < @cards.size, card.layer == @cards[index].layer
+  proved require not @is_turned()
+  claim lands_as_in(result, old self)
+
+  var cards = copy @cards
+  cards[index] = card
 
   // allow(slow-guard): it runs once for a layout, and costs less than making one.
-  @cards[index] = card
-  self
+  Layout { ..self, cards, unturned: Box.of(self) }
 }
+
+internal spec fn Layout.is_turned(self) -> Bool { @unturned is not none }
 
 // Says whether any card that's let go anywhere gets the same index as in `other`, except that it
 // keeps its own wherever it shows.

@@ -16,7 +16,7 @@ const turns = 4
 pub fn lay_out(hand: Hand, pointer: Pointer?) -> Layout {
   proved require if pointer is some(given) { given.is_finite() }
   spec unopened = resting_layout(hand)
-  claim hand.is_shown_by(result.cards)
+  claim hand.is_shown_by(result.cards) and not result.is_turned()
   claim are_stacked_alike(result.cards, unopened.cards) by {
     rows_are_the_same(result.cards, unopened.cards, hand)
   }

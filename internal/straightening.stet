@@ -4,7 +4,7 @@
 import ./card { Card }
 import ./geometry { Frame, Point, Rect }
 import ./input { tolerance_in }
-import ./layout { Layout, Placement }
+import ./layout { Layout, Placement, lands_as_in }
 import ./moves { furthest_share }
 import ./options { Options }
 import ./pointer { Pointer }
@@ -18,7 +18,7 @@ pub fn straighten(
   options: Options,
 ) -> Layout {
   spec leaning = old layout
-  proved require are_copies_of(layout.cards, cards)
+  proved require are_copies_of(layout.cards, cards), not layout.is_turned()
   proved require if layout.hovered is some(index) {
     pointer is some(given) and layout.pick(given.at) == index
   }
@@ -27,6 +27,7 @@ pub fn straighten(
   claim are_alike_but_for_angle(result.cards, leaning.cards, leaning.hovered)
   claim are_copies_of(result.cards, cards)
   claim if are_in_view(leaning.cards, box) { are_in_view(result.cards, box) }
+  claim lands_as_in(result, leaning)
   claim result.hovered == leaning.hovered and result.landing == leaning.landing
   claim if leaning.hovered is some(index) and pointer is some(given) {
     result.pick(given.at) == index
@@ -43,7 +44,8 @@ pub fn straighten(
   turn = Turn(index, cards[index], layout.cards, given.at, box, options.sliver)
   share = furthest_share(0.0, share => turn.allows(turn.losing(whole * share)))
   turned = turn.losing(whole * share)
-  if turn.allows(turned) { layout.replacing(index, turned) } else { layout }
+  if turned.frame.angle == angle or not turn.allows(turned) { return layout }
+  layout.turning(index, turned)
 }
 
 type Turn {
