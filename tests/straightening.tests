@@ -179,6 +179,12 @@ test "so it does in a roomy box, where that card is fully upright" {
   expect angle_of(layout, 0) == 0.0 and layout.drop_index(point) == 0
 }
 
+test "it turns past angles that would take it off the pointer, to the furthest that doesn't" {
+  scene = fan(hover(382.0, 225.0), half_circle)
+  expect [0.0, 0.5, 0.75, 0.9, 0.95, 1.0].map(fraction => angle_of(turning(scene, 0, fraction), 0))
+    == [-1.2331, -1.2331, -1.2331, -0.1233, -0.0617, -0.0572]
+}
+
 test "nothing turns without a pointer, when no card is hovered, or during a drag" {
   pointer: Pointer? = each(none, hover(500.0, 20.0), drag_new(355.0, 124.0), drag(2, 355.0, 124.0))
   scene = fan(pointer, Options { selected: each(none, 3) })
