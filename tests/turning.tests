@@ -1,9 +1,10 @@
 // How far a hovered card turns, on random scenes. It's judged by a slow model of the rules in
 // NOTES.md, which looks at every pair of cards.
 
-import cardfan { Card, Direction, Frame, Options, Placement, Point, Pointer, Rect }
+import cardfan { Card, Direction, Frame, Layout, Options, Placement, Point, Pointer, Rect }
+import math { pi }
 import random
-import ./helpers { box_of }
+import ./helpers { box_of, small_face }
 import ./scenes { Gesture, Scene, Shape, between, depth_in, drawn_at, outline, scene_of }
 import ./strips { ahead }
 
@@ -17,6 +18,19 @@ fn pile(seed: u64) -> Scene {
   scene = Scene { cards, box, options: Options { lift: 0.0 } }
   at = drawn_at(scene.layout().cards[small + 1], 1.0, between(edit rng, 0.0, 100.0))
   Scene { ..scene, pointer: Pointer { at } }
+}
+
+// An end card of a half circle has far to turn. On the way, it can come off a pointer that's near
+// its corner, or cross a region or the box's edge, and then be clear again.
+fn wide_fan(seed: u64) -> Scene {
+  var rng = random.new(seed)
+  cards = List.filled(7 + rng.below(7), small_face)
+  box = box_of(between(edit rng, 300.0, 1000.0), between(edit rng, 220.0, 400.0))
+  scene = Scene { cards, box, options: Options { curve: :arc(pi), lift: 0.15 * F64(rng.below(2)) } }
+  end = scene.layout().cards[(cards.size - 1) * rng.below(2)]
+  x = between(edit rng, 0.0, 15.0) + 55.0 * F64(rng.below(2))
+  y = between(edit rng, 0.0, 25.0) + 75.0 * F64(rng.below(2))
+  Scene { ..scene, pointer: Pointer { at: drawn_at(end, x, y) } }
 }
 
 fn drawn(card: Placement, part: Rect) -> List<Point> {
@@ -61,8 +75,7 @@ fn room_to_show(index: Size, hovered: Size, placed: [Placement], scene: Scene) -
 }
 
 // How far the layout is from breaking a rule, with its hovered card at this angle.
-fn margin_at(angle: F64, scene: Scene) -> F64 {
-  layout = scene.layout()
+fn margin_at(angle: F64, layout: Layout, scene: Scene) -> F64 {
   index = layout.hovered else panic("no card is hovered")
   pointer = scene.pointer else panic("there's no pointer")
   var placed = copy layout.cards
@@ -83,25 +96,37 @@ fn margin_at(angle: F64, scene: Scene) -> F64 {
 }
 
 fn turns_as_far_as_it_may(scene: Scene, fraction: F64) {
-  index = scene.layout().hovered else return
-  from = scene.layout().cards[index].frame.angle
+  layout = scene.layout()
+  index = layout.hovered else return
+  from = layout.cards[index].frame.angle
   angle = scene.straightening(fraction).layout().cards[index].frame.angle
   wanted = from * (1.0 - fraction)
-  expect margin_at(angle, scene) > -1e-8
+  expect margin_at(angle, layout, scene) > -1e-8
   if (angle - wanted).abs() < 1e-15 { return }
 
   expect min(from, wanted) <= angle <= max(from, wanted)
-  expect margin_at(wanted, scene) < 1e-11
-  expect margin_at(angle + (wanted - from) * 1e-6, scene) < 1e-11
+  expect margin_at(wanted, layout, scene) < 1e-11
+  expect margin_at(angle + (wanted - from) * 1e-6, layout, scene) < 1e-11
+
+  // No run of allowed angles that's further on spans a hundredth of the lean.
+  var further = angle - from / 200.0
+  while (further - from / 100.0 - wanted) / from >= 0.0 {
+    expect [0.0, 0.005, 0.01].any(more => margin_at(further - from * more, layout, scene) < 1e-11)
+    further -= from / 200.0
+  }
 }
 
-test "a hovered card breaks no rule, and stops short only where going on would" (seed: u64) {
+test "a hovered card breaks no rule, and ends at the furthest angle that breaks none" (seed: u64) {
   scene = scene_of(each(:one_arc, :arcs), each(Direction.all), seed).with_pointer(:hover, seed)
   turns_as_far_as_it_may(scene, [1.0, 1.0, 0.5, 0.1][Int(seed % 4)])
 }
 
 test "it's the same beside a small card in a pile" (seed: u64) {
   turns_as_far_as_it_may(pile(seed), 1.0)
+}
+
+test "it's the same at the end of a wide fan, whatever lies on the way" (seed: u64) {
+  turns_as_far_as_it_may(wide_fan(seed), [1.0, 1.0, 0.9, 0.7][Int(seed % 4)])
 }
 
 test "straightening changes nothing but the hovered card's angle" (seed: u64) {
