@@ -1,7 +1,7 @@
 # Notes
 
 ## Open questions
-- Should a tight hand make room for its hovered card to stand upright? The ticket has the card lose all of the angle that's asked for, with no other card moving. But that can put it outside the box, over a region or all of a card, or off the pointer, against rules 2, 3, 10 and 12. Those rules win, so the card turns only as far as they allow, and in a tight hand that can be very little.
+None.
 
 ## Rules that must always hold
 1. My cards stay in the order that I gave them.
@@ -61,7 +61,8 @@ The *resting layout* is the one for the same input without a pointer, selection 
 
 ## Rules for straightening
 - The hovered card loses the fraction `straighten` of its angle, even if it's the selected one. It turns about its center once the hand has opened, and its region turns with it. Upright is an angle of 0, in any direction and row.
-- If it would then be outside the box or off the pointer, or a region would be covered or a card hidden, it stops where going on would do one of those. It may stop a millionth of the turn sooner. Only the angle that it ends at counts, and not those on the way.
+- If it would then be outside the box or off the pointer, or a region would be covered or a card hidden, it ends at the furthest angle, from its own to the one asked for, that does none of those, whatever lies on the way. It may stop a millionth of the turn sooner, and may overlook a run of allowed angles that's narrower than a hundredth of its lean.
+- A tight hand makes no room for the turn, so there the card may turn very little.
 - The hovered card always shows at the pointer. Another that has no region, or an empty one, counts as hidden unless one of its corners shows, for half a sliver each way.
 - Anything else may be covered. So a straightened card can lie over part of the selected card, or go partly under its own neighbor.
 - The cards' order goes by where they are before the turn, which moves no center. So does letting go: at every point, a new card or one of the hand gets the index that it would with `straighten` at 0. But a card that's let go on any part of it that now shows keeps its own index.

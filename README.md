@@ -82,7 +82,7 @@ As a row gets tighter, face-down cards close first, then face-up cards, then the
 ## The pointer
 With a `Pointer`, the hand opens from its *resting layout*, which is the one without it. The count, rows, stacking and curve stay the same, and `pick` and `exposed` describe the cards where they now are.
 - **Hovering:** `Pointer { at }`. The card there lifts, and its neighbors and the rows part from it as for a selection. It keeps its place along its row, unless the neighbor that covers it runs out of room.
-- **Straightening:** with `Options { straighten }`, the hovered card then turns about its center toward an angle of 0, even if it's the selected one. No other card moves for it. So it stops short if it would leave the box, come off the pointer, hide a card, cover a region or have its own covered. That's common in a tight hand, and with the pointer near the card's edge. Letting go still goes by where the card was before it turned, except that any card keeps its index wherever it now shows.
+- **Straightening:** with `Options { straighten }`, the hovered card then turns about its center toward an angle of 0, even if it's the selected one. No other card moves for it. So it stops short if it would leave the box, come off the pointer, hide a card, cover a region or have its own covered. That's common in a tight hand, and with the pointer near the card's edge. It then ends at the furthest angle that does none of those, whatever lies on the way, though it may overlook a run of such angles that's narrower than a hundredth of its lean. Letting go still goes by where the card was before it turned, except that any card keeps its index wherever it now shows.
 - **Dragging:** `Pointer { at, dragged: :new_card }`, or `:card(i)` for one of the hand. The two cards that it would land between part until the space is half as long as the shorter one. A card of the hand stays in the layout, for you to draw as a ghost.
 
 A move stops short where the room ends, or where going on would change the answer at the pointer, so nothing flickers. A selection's opening closes before the pointer's. A pointer that isn't finite fails with `:bad_option("pointer")`, and a dragged index past the last card with `:bad_option("dragged")`. NOTES.md has the details.

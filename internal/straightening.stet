@@ -1,5 +1,5 @@
 // Turns the hovered card toward upright, once the hand has opened. Nothing moves to make room for
-// it, so it stops short where it would break a rule.
+// it, so it ends at the furthest angle that breaks no rule.
 
 import ./card { Card }
 import ./geometry { Frame, Point, Rect }
@@ -9,6 +9,10 @@ import ./moves { furthest_share }
 import ./options { Options }
 import ./pointer { Pointer }
 import ./rules { are_alike_but_for_angle, are_copies_of, are_in_view }
+
+// The search tries angles that divide the lean into this many steps, so it can overlook a run of
+// allowed ones that's narrower than a step. README.md promises a hundredth.
+const steps = 128
 
 pub fn straighten(
   take layout: Layout,
@@ -42,10 +46,31 @@ pub fn straighten(
 
   whole = angle * options.straighten
   turn = Turn(index, cards[index], layout.cards, given.at, box, options.sliver)
-  share = furthest_share(0.0, share => turn.allows(turn.losing(whole * share)))
+  share = furthest_of_turn(options.straighten, share => turn.allows(turn.losing(whole * share)))
   turned = turn.losing(whole * share)
   if turned.frame.angle == angle or not turn.allows(turned) { return layout }
   layout.turning(index, turned)
+}
+
+// Like `furthest_share`, for a turn that loses the fraction `asked` of the lean. A rule that's
+// broken on the way can be kept again further on, so this steps back from the far end. The steps
+// are the same angles whatever is asked, or the card could flicker as that's animated.
+fn furthest_of_turn(asked: F64, can_end: fn(F64) -> Bool) -> F64 {
+  if can_end(1.0) { return 1.0 }
+
+  var allowed = 0.0, blocked = 1.0
+  for step in reverse 1..steps {
+    share = F64(step) / F64(steps) / asked
+    if not 0.0 < share < 1.0 { continue }
+    if can_end(share) {
+      allowed = share
+      break
+    }
+
+    blocked = share
+  }
+
+  furthest_share(allowed, share => share < blocked and can_end(share))
 }
 
 type Turn {
@@ -57,6 +82,7 @@ type Turn {
   sliver: F64,
   at_risk: List<List<Frame>>,  // For each card that it could hide, the corners that the rest spare.
 }
+  claim @index < @placed.size
 
 fn Turn.new(
   index: Size,
@@ -66,6 +92,8 @@ fn Turn.new(
   box: Rect,
   sliver: F64,
 ) -> Turn {
+  proved require index < placed.size
+
   own = placed[index]
   reach = own.frame.width.hypot(own.frame.height) / 2.0
   var turn = Turn { index, card, placed, pointer, box, sliver, at_risk: [] }

@@ -183,6 +183,7 @@ test "it turns past angles that would take it off the pointer, to the furthest t
   scene = fan(hover(382.0, 225.0), half_circle)
   expect [0.0, 0.5, 0.75, 0.9, 0.95, 1.0].map(fraction => angle_of(turning(scene, 0, fraction), 0))
     == [-1.2331, -1.2331, -1.2331, -0.1233, -0.0617, -0.0572]
+  expect turning(scene, 0, 0.5) == scene.layout()
 }
 
 test "nothing turns without a pointer, when no card is hovered, or during a drag" {

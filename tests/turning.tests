@@ -88,11 +88,17 @@ fn margin_at(angle: F64, layout: Layout, scene: Scene) -> F64 {
   })
 
   corners = outline(placed[index])
-  rooms = corners.map(corner => depth_in(walls, corner))
-    + List.filled_by(placed.size, i => room_to_show(i, index, placed, scene))
+  var room = least(corners.map(corner => depth_in(walls, corner)))
+  on_pointer = depth_in(corners, pointer.at)
+
+  // Once a rule is plainly broken the rest don't matter, and it's usually by the nearest cards.
+  for i in List.filled_by(placed.size, i => i).sorted_by(i => (i - index).abs()) {
+    if min(on_pointer, room) < -1e-6 { break }
+    room = min(room, room_to_show(i, index, placed, scene))
+  }
 
   // Cards that only touch break no rule, whichever way they're rounded.
-  min(depth_in(corners, pointer.at), least(rooms) + 2e-11)
+  min(on_pointer, room + 2e-11)
 }
 
 fn turns_as_far_as_it_may(scene: Scene, fraction: F64) {
