@@ -1,6 +1,6 @@
 import cardfan { Options }
 import math { pi }
-import ./helpers { at, box_of, faces, fitted }
+import ./helpers { at, box_of, faces, fitted, line, rows_of, small_face }
 import ./scenes { drawn_at, random_scene }
 
 test "a card goes before or after the one it's over, by which half of the strip it's in" {
@@ -20,6 +20,13 @@ test "it goes in the row that's seen there, or the nearest" {
   layout = fitted(faces(6), box_of(140.0, 180.0))
   expect [-50.0, 39.0, 41.0, 300.0].map(y => layout.drop_index(at(15.0, y))) == [1, 1, 4, 4]
   expect [39.0, 41.0].map(y => layout.drop_index(at(200.0, y))) == [3, 6]
+}
+
+test "on a row's edge, it goes in the row of the card that's picked there" {
+  layout = fitted(List.filled(7, small_face), box_of(100.0, 230.0), line)
+  (point, index) = each((at(10.0, 49.0), 0), (at(10.0, 50.0), 0), (at(10.0, 51.0), 2))
+  expect rows_of(layout) == [0, 0, 1, 1, 2, 2, 3] and layout.pick(point) == index
+  expect layout.drop_index(point) == index and layout.move_index(6, point) == index
 }
 
 test "a first card goes at 0" {
