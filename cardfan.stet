@@ -64,6 +64,9 @@ pub fn arrange(
       and if options.straighten == 0.0 or shown.hovered is none { identical(shown, leaning) }
   }
 
+  // Wherever picking gives a card, letting go uses its row. That's judged before the turn.
+  claim if succeeds { layout.drops_in_picked_row(opening.lay_out(hand, pointer)) }
+
   // Straightening never changes where a card lands, unless it's let go on itself.
   claim if succeeds and result is :fits(shown) | :too_many(_, shown) {
     layout.lands_as_in(shown, opening.lay_out(hand, pointer))

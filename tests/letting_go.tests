@@ -2,8 +2,10 @@
 
 import cardfan { Card, Layout, Options, Point, Rect }
 import random
-import ./helpers { at, box_of, corner, drag, face, faces, fitted, lefts, shown, small_face, tops }
-import ./scenes { between, drawn_at, outline, random_scene }
+import ./helpers {
+  at, box_of, corner, drag, face, faces, fitted, lefts, rows_of, shown, small_face, tops,
+}
+import ./scenes { between, drawn_at, outline, random_scene, whole_scene }
 
 fn tight_hand(card: Card, selected: Size) -> Layout {
   fitted(List.filled(5, card), box_of(180.0, 161.0), Options { curve: :line, selected })
@@ -114,5 +116,18 @@ test "a card that's let go anywhere else ends up where a new card would" (seed: 
     with_new_card.insert(layout.drop_index(point), -1)
     with_new_card.retain(card => card != dragged)
     expect with_new_card.find(-1) == layout.move_index(dragged, point)
+  }
+}
+
+test "a card that's let go where another is picked goes in that one's row" (seed: u64) {
+  layout = each(random_scene(seed), whole_scene(seed)).layout()
+  var rng = random.new(seed)
+  for point in points_to_try(layout, seed) {
+    picked = layout.pick(point) else continue
+    var rows = rows_of(layout)
+    dragged = rng.below(rows.size + 1)  // The one past the last is a new card.
+    if dragged < rows.size { rows.remove(dragged) }
+    rows.insert(layout.move_index(dragged, point), layout.cards[picked].row)
+    expect rows.is_sorted()
   }
 }
