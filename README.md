@@ -102,7 +102,8 @@ Two gaps matter most. When an arc is allowed, as it is by default, it's only tes
 - Nothing in `arrange` can panic but its check of the layout, which is described below.
 - `pick` returns the topmost card that covers the point, and none only if no card covers it. It never panics.
 - If you let go of a card where `pick` gives that card, it goes back at its own index.
-- `drop_index` and `move_index` return an index that you can insert at. They never panic, given a finite point, and a card that didn't fit gets the index of a new one. For a new card, or one that's let go anywhere else, that it's the right index is only tested.
+- `drop_index` and `move_index` return an index that you can insert at. They never panic, given a finite point, and a card that didn't fit gets the index of a new one. Beyond what this list says, that it's the right index is only tested.
+- Wherever `pick` gives a card, a new one that's let go there goes in that card's row, which may be at either end of it. With a straightened card, that's judged before the turn.
 - `straighten` never changes the index for letting go, at any point, except that a card keeps its own wherever `pick` now gives it.
 
 **Proved for ordinary sizes.** That's when the box's largest coordinate is from 10⁻²⁰ to 10²⁰, and no card or point goes beyond 10²⁰.

@@ -65,7 +65,9 @@ pub fn arrange(
   }
 
   // Wherever picking gives a card, letting go uses its row. That's judged before the turn.
-  claim if succeeds { layout.drops_in_picked_row(opening.lay_out(hand, pointer)) }
+  claim if succeeds { layout.drops_in_picked_row(opening.lay_out(hand, pointer)) } by {
+    rules.numbered_rows_are_in_order(opening.lay_out(hand, pointer).cards)
+  }
 
   // Straightening never changes where a card lands, unless it's let go on itself.
   claim if succeeds and result is :fits(shown) | :too_many(_, shown) {

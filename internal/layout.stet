@@ -92,8 +92,9 @@ pub fn Layout.exposed(self, index: Size) -> List<Polygon> {
 }
 
 // Returns the index at which to insert a new card that's dropped at a point, which may be anywhere.
-// It goes in the nearest row, after each card whose exposed strip the point is more than halfway
-// along. That's judged before any card was straightened.
+// It goes in the row of the card that's picked there, or else the nearest, after each card whose
+// exposed strip the point is more than halfway along. That's judged before any card was
+// straightened.
 pub fn Layout.drop_index(self, point: Point) -> Size {
   require point.x.is_finite() and point.y.is_finite()
   claim result <= @cards.size
@@ -104,12 +105,20 @@ pub fn Layout.drop_index(self, point: Point) -> Size {
 
 fn Layout.index_by_strips(self, point: Point) -> Size {
   claim result <= @cards.size
+  claim if are_rows_in_order(@cards) and @pick(point) is some(picked) {
+    is_in_row(result, @cards[picked].row, @cards)
+  }
+
   claim never panics
 
-  nearest = @nearest_card(point) else return 0
+  // A card that's a rounding away counts as nearest too, so it mustn't outrank the picked one.
+  nearest = @pick(point) else @nearest_card(point) else return 0
   near = @cards[nearest]
   var before = 0
   for index, card in @cards {
+    invariant before <= index
+    invariant if are_rows_in_order(@cards) { is_in_row(before, near.row, @cards[..index]) }
+
     // Far around a wide fan, a card faces back toward the point, and can't say which side it's on.
     can_tell = card.row == near.row and (card.frame.angle - near.frame.angle).abs() < pi / 2.0
     if (if can_tell { @is_past(index, point) } else { index < nearest }) { before += 1 }
@@ -205,9 +214,18 @@ pub spec fn drops_in_picked_row(layout: Layout) -> Bool {
   }
 }
 
-// Says whether a card that's inserted at `index` comes after each earlier row and before each later.
+// Says whether a card that's inserted at `index` comes after each earlier row and before each
+// later.
 spec fn is_in_row(index: Int, row: Int, cards: [Placement]) -> Bool {
-  every i, card in cards { if i < index { card.row <= row } else { card.row >= row } }
+  every i, card in cards {
+    if i < index { card.row <= row } else { card.row >= row }
+  }
+}
+
+pub spec fn are_rows_in_order(cards: [Placement]) -> Bool {
+  every j, card in cards {
+    every i in 0..j { cards[i].row <= card.row }
+  }
 }
 
 spec fn Layout.is_seen_at(self, index: Size, point: Point) -> Bool {

@@ -5,7 +5,7 @@ import ./card { Card }
 import ./direction { Direction }
 import ./geometry { Rect }
 import ./input { tolerance_in }
-import ./layout { Placement }
+import ./layout { Placement, are_rows_in_order }
 
 // Says whether `placed` is a good layout of the first of `cards`.
 pub fn are_kept(placed: [Placement], cards: [Card], box: Rect, direction: Direction) -> Bool {
@@ -57,6 +57,12 @@ pub spec fn are_numbered(placed: [Placement]) -> Bool {
   every i, card in placed {
     if i == 0 { card.row == 0 } else { 0 <= card.row - placed[i - 1].row <= 1 }
   }
+}
+
+pub proof fn numbered_rows_are_in_order(placed: [Placement]) {
+  require are_numbered(placed)
+
+  claim are_rows_in_order(placed)
 }
 
 // Says whether two layouts have as many cards, each in the same row and at the same layer.
