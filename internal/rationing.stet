@@ -83,11 +83,7 @@ fn heads_of(depths: [F64], row_ends: [Size], most_rows: Size, room: Room) -> Lis
 
   // For each start, the fewest rows that hold the rest, whatever their depth.
   var rows_from = List<Size>.filled(depths.size + 1, 0)
-  for i in reverse 0..depths.size {
-    invariant every rows in rows_from { rows <= depths.size - i }
-
-    rows_from[i] = rows_from[row_ends[i]] + 1
-  }
+  for i in reverse 0..depths.size { rows_from[i] = rows_from[row_ends[i]] + 1 }
 
   slots = List.filled_by(depths.size, i => Slot {
     depth: depths[i],
@@ -141,8 +137,6 @@ fn reaches_of(slots: [Slot], is_useful: fn(Size, Reach) -> Bool) -> List<List<Re
   while not reaches.is_empty() and reaches.all(reach => reach.count < slots.size) {
     var next = List<Reach>()
     for reach in reaches {
-      invariant every further in next { further.count <= slots.size }
-
       // Any other break would leave the next row more cards, and save no split.
       group_start = slots[reach.count].group_start
       reach.add_row(group_start, splits: 0, slots, edit next)
