@@ -1,7 +1,7 @@
 # Notes
 
 ## Open questions
-None.
+- Should split groups help to choose the stacking? Rule 15 asks for the fewest, but the ticket leaves the rule for the stacking as it was. So with `on_top` left open, another stacking may split fewer groups in as many rows.
 
 ## Rules that must always hold
 1. My cards stay in the order that I gave them.
@@ -31,7 +31,7 @@ None.
 - A narrow card never lies wholly inside a wide neighbor, even if more cards would then fit.
 - Cards are rectangles. A point on an edge is on the card, and so is a point in a corner that the caller draws rounded. The edge of a card that lies over another belongs to the upper one, unless rounding leaves the point just off it.
 - Wherever picking gives a card, letting go uses that card's row. With a straightened card, that's judged before the turn.
-- A new card goes in that row, or where no card is picked in the nearest, after each card whose strip of that row the point is more than halfway along. So does a dragged card that's let go over another card or over none, even just off its own raised edge.
+- A new card goes in the picked card's row, or else the nearest, after each card whose strip of that row the point is more than halfway along. So does a dragged card that's let go over another card or over none, even just off its own raised edge.
 - A row's cards line up at the top, or at the bottom if earlier rows are on top. In a vertical row, that's the left or the right.
 - When the stacking is left open, it's the one that shows the most cards, then takes the fewest rows, and then needs the least of each card to show. So it can change as cards are added. On a tie, later cards are on top.
 - When the cards shown are all of one depth, the rows are chosen among all that fit the box both ways: the fewest, then those with the fewest breaks inside a group, and then about even. For that, each row in turn takes as near as it can to an equal share of the length that's left.

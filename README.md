@@ -88,7 +88,7 @@ With a `Pointer`, the hand opens from its *resting layout*, which is the one wit
 A move stops short where the room ends, or where going on would change the answer at the pointer, so nothing flickers. A selection's opening closes before the pointer's. A pointer that isn't finite fails with `:bad_option("pointer")`, and a dragged index past the last card with `:bad_option("dragged")`. NOTES.md has the details.
 
 ## Speed
-Arranging a hand of 13 took 3 µs, 1,000 cards took 3 ms, and 10,000 took under a second. The time grows with the square of the number shown, so 50,000 took 11 s. With a pointer, 52 cards took about 0.1 ms. It takes longer where the pointer cuts moves short, and the slowest of 100,000 random scenes took 0.9 ms. Straightening added about 5% on an arc, and the slowest scene with it also took under 0.9 ms.
+Arranging a hand of 13 took 3 µs, 1,000 cards took 3 ms, and 10,000 took under a second. The time grows with the square of the number shown, so 50,000 took 11 s. A low box can make the rows harder to choose: 10,000 cards of one size with many different regions took up to 1.1 s and 60 MB, and 30,000 took 7 s and 280 MB. With a pointer, 52 cards took about 0.1 ms. It takes longer where the pointer cuts moves short, and the slowest of 100,000 random scenes took 0.9 ms. Straightening added about 5% on an arc, and the slowest scene with it also took under 0.9 ms.
 
 ## What's proved, checked and tested
 Two gaps matter most. When an arc is allowed, as it is by default, it's only tested that `arrange` never panics. And the proofs keep only regions in view, so it's only tested that a face-down card shows at all.
