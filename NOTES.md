@@ -1,25 +1,16 @@
 # Notes
 
-## Open questions
-- Should split groups help to choose the stacking? Rule 15 asks for the fewest, but the ticket leaves the rule for the stacking as it was. So with `on_top` left open, another stacking may split fewer groups in as many rows.
-
 ## Rules that must always hold
-1. My cards stay in the order that I gave them.
-2. No part of a card is outside the box.
-3. Nothing covers the part of a card that I have to read.
-4. If my cards don't all fit, I'm told how many do. That many really fit, and one more doesn't.
-5. Picking a point gives the card that I see there, and so do the exposed shapes.
-6. No face-up card is squeezed while a face-down card in its row has room to give, and no row with a face-up card is covered while a row of face-down ones could give way. The gaps between groups and beside the selected or hovered card don't count as room to give. In a row that's open at the pointer, each side of the opening counts separately.
-7. Selecting a card never hides another, or moves one to a different row.
-8. If I let go of a card on any part of it that I can see, my cards stay in the same order.
-9. Any card that I can drag gets an index at which I can put it back, whether or not it fits.
-10. Hovering never changes what's under my pointer: picking there gives what it gave at rest, even if that's no card.
-11. A card lands where I was shown: letting go at the pointer gives the same index in the opened layout as at rest.
-12. Wherever my pointer is, the same cards show in the same rows, in order, inside the box and with their regions uncovered.
-13. Straightening a card moves no other card, and leaves its own center where it was.
-14. If I don't ask for straightening, every layout is just as it would be without that option.
-15. With cards of one size, no fewer rows would fit, and no choice of as many rows would split fewer groups. That compares rows with the layout's stacking, which is chosen without regard to groups.
-16. Straightening never changes where a card lands, unless I let it go on itself.
+1. My cards stay in the order that I gave them, no part of one is outside the box, and nothing covers the part that I have to read. That holds wherever my pointer is, and the same cards show in the same rows.
+2. If my cards don't all fit, I'm told how many do. That many really fit, and one more doesn't.
+3. With cards of one size, no fewer rows would fit, and no choice of as many rows would split fewer groups. That compares rows with the layout's stacking, in which groups have no say.
+4. No face-up card is squeezed while a face-down card in its row has room to give, and no row with a face-up card is covered while a row of face-down ones could give way. The gaps between groups and beside the selected or hovered card don't count as room to give. In a row that's open at the pointer, each side of the opening counts separately.
+5. Selecting a card never hides another, or moves one to a different row.
+6. Picking a point gives the card that I see there, and so do the exposed shapes.
+7. Hovering never changes what's under my pointer: picking there gives what it gave at rest, even if that's no card.
+8. Any card that I can drag gets an index at which I can put it back, whether or not it fits. It lands where I was shown: letting go at the pointer gives the same index in the opened layout as at rest.
+9. If I let go of a card on any part of it that I can see, my cards stay in the same order. Apart from that, straightening never changes where a card lands, at any point.
+10. Straightening a card moves no other card, and leaves its own center where it was.
 
 ## Other rules
 - When not all of the cards fit, the layout has the longest run from the first that does.
@@ -30,8 +21,7 @@
 - The count of cards that fit is for straight rows in which both edges of the cards are in order, with one stacking for all the cards in rows and one for the rows. A curve never changes it.
 - A narrow card never lies wholly inside a wide neighbor, even if more cards would then fit.
 - Cards are rectangles. A point on an edge is on the card, and so is a point in a corner that the caller draws rounded. The edge of a card that lies over another belongs to the upper one, unless rounding leaves the point just off it.
-- Wherever picking gives a card, letting go uses that card's row. With a straightened card, that's judged before the turn.
-- A new card goes in the picked card's row, or else the nearest, after each card whose strip of that row the point is more than halfway along. So does a dragged card that's let go over another card or over none, even just off its own raised edge.
+- A new card goes in the picked card's row, or else the nearest, after each card whose strip of that row the point is more than halfway along. So does a dragged card that's let go over another card or over none, even just off its own raised edge. With a straightened card, all of that is judged before the turn.
 - A row's cards line up at the top, or at the bottom if earlier rows are on top. In a vertical row, that's the left or the right.
 - When the stacking is left open, it's the one that shows the most cards, then takes the fewest rows, and then needs the least of each card to show. So it can change as cards are added. On a tie, later cards are on top.
 - When the cards shown are all of one depth, the rows are chosen among all that fit the box both ways: the fewest, then those with the fewest breaks inside a group, and then about even. For that, each row in turn takes as near as it can to an equal share of the length that's left.
@@ -66,6 +56,6 @@ The *resting layout* is the one for the same input without a pointer, selection 
 - A tight hand makes no room for the turn, so there the card may turn very little.
 - The hovered card always shows at the pointer. Another that has no region, or an empty one, counts as hidden unless one of its corners shows, for half a sliver each way.
 - Anything else may be covered. So a straightened card can lie over part of the selected card, or go partly under its own neighbor.
-- The cards' order goes by where they are before the turn, which moves no center. So does letting go: at every point, a new card or one of the hand gets the index that it would with `straighten` at 0. But a card that's let go on any part of it that now shows keeps its own index.
+- The cards' order goes by where they are before the turn, which moves no center.
 - Picking and the exposed shapes describe the turned card.
 - A `straighten` that isn't from 0 to 1 is refused, with or without a pointer.
