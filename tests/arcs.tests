@@ -1,6 +1,6 @@
-import cardfan { Card, Layout, Options }
+import cardfan { Align, Card, Layout, Options }
 import math { pi }
-import ./helpers { box_of, faces, fitted, rows_of }
+import ./helpers { box_of, faces, fitted, rows_of, small_face }
 import ./scenes { Scene, random_scene }
 
 fn sweep(layout: Layout) -> F64 {
@@ -76,4 +76,12 @@ test "a wide card doesn't reach past a narrow one to cover the selected card's i
     fitted(cards, box_of(2000.0, 2000.0), Options { selected: 0, spread: 0.0, curve: :arc(pi) })
   expect sweep(layout) > 0.0
   expect layout.cards[2].frame.is_clear_of(layout.cards[0].frame, 0.0)
+}
+
+test "on an arc, aligning moves the whole fan" {
+  (align, x) = each((Align.start, 308.29), (Align.center, 500.0), (Align.end, 691.71))
+  layout = fitted(List.filled(13, small_face), box_of(1000.0, 300.0), Options { align })
+  frames = layout.cards.map(card => card.frame)
+  expect frames[6].center.x.round_to(2) == x and frames[6].center.y.round_to(2) == 112.41
+  expect frames[0].angle.round_to(4) == -0.4110 and frames[12].angle.round_to(4) == 0.4110
 }

@@ -88,3 +88,14 @@ test "on an arc, the space is measured between the inner corners" {
   expect first.angle < second.angle
   expect (second.corners()[3] - first.corners()[2]).length().is_near(50.0, 1e-9)
 }
+
+test "on an arc, an opening's room ends where the resting arc does, however large the box" {
+  cards = List.filled(5, Card.face_up(70.0, 100.0, Rect { width: 60.0, height: 30.0 }))
+  (box, pointer) = each(
+    (box_of(2000.0, 1000.0), drag_new(967.0, 487.0)),
+    (box_of(4000.0, 2000.0), drag_new(1967.0, 987.0)),
+  )
+  layout = shown(cards, box, pointer: pointer)
+  space = layout.cards[2].frame.corners()[3] - layout.cards[1].frame.corners()[2]
+  expect layout.landing == 2 and space.length().round_to(2) == 24.40
+}

@@ -154,3 +154,21 @@ test "in a roomy fan, a card that's hovered at its region keeps its angle, and a
   expect layout.hovered == index and layout.cards[index].frame.angle == card.frame.angle
   expect layout.exposed(index).sum(piece => piece.area()).is_near(7000.0, 1e-9)
 }
+
+fn wallet(pointer: Pointer?) -> Layout {
+  passes = List.filled(4, Card.face_up(300.0, 190.0, Rect { width: 300.0, height: 40.0 }))
+  shown(passes, box_of(400.0, 700.0), Options { direction: :down }, pointer)
+}
+
+test "a wallet opens at the pointer" {
+  expect lefts(wallet(none)) == [50.0; 4] and tops(wallet(none)) == [112.5, 207.5, 302.5, 397.5]
+
+  second = wallet(hover(200.0, 230.0))
+  expect second.hovered == 1 and lefts(second) == [50.0, 5.0, 50.0, 50.0]
+  expect tops(second) == [8.0, 207.5, 407.0, 502.0]
+
+  first = wallet(hover(340.0, 200.0))
+  expect first.hovered == 0
+  expect lefts(first).map(left => left.round_to(2)) == [40.0, 50.0, 50.0, 50.0]
+  expect tops(first) == [112.5, 312.0, 407.0, 502.0]
+}

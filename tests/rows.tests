@@ -1,4 +1,4 @@
-import cardfan { Card, Layout, Rect, arrange }
+import cardfan { Card, Layout, Options, Rect, arrange }
 import ./helpers { box_of, face, faces, fitted, rows_of, small_back, small_face, tops }
 
 test "a row is added only when one won't do" {
@@ -69,4 +69,20 @@ test "a low box gets no row that it doesn't need" {
   sizes = sizes_of(fitted(cards, box_of(150.0, 180.0)))
   expect sizes.size == 4 and sizes[..2] == [12, 6]
   expect 16 < sizes[2] < 22  // So the last break is in the fourth group.
+}
+
+test "a low box breaks between groups with the first row on top" {
+  up = Card.face_up(70.0, 100.0, Rect { y: 70.0, width: 16.0, height: 30.0 })
+  cards = hand_of([(4, up), (3, up), (3, up), (3, up), (13, small_back)])
+  layout = fitted(cards, box_of(280.0, 120.0))
+  expect sizes_of(layout) == [13, 13]
+  expect layout.draw_order == List<Size>.filled_by(26, layer => (layer + 13) % 26)
+}
+
+test "groups have no say in the stacking, though another would split fewer" {
+  up = Card.face_up(70.0, 100.0, Rect { x: 20.0, width: 20.0, height: 30.0 })
+  (cards, box) = (hand_of([(2, up), (4, up), (4, small_back)]), box_of(230.0, 300.0))
+  layout = fitted(cards, box)
+  expect layout.draw_order == List<Size>.filled_by(10, i => i) and sizes_of(layout) == [3, 7]
+  expect sizes_of(fitted(cards, box, Options { on_top: :earlier })) == [2, 8]
 }

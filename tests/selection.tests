@@ -1,5 +1,5 @@
-import cardfan { Options, arrange }
-import ./helpers { back, box_of, face, faces, fitted, lefts, tops }
+import cardfan { Card, Options, Rect, arrange }
+import ./helpers { back, box_of, face, faces, fitted, lefts, rows_of, tops }
 
 test "the neighbors part on both sides, and the card lifts" {
   layout = fitted(faces(4), box_of(360.0, 161.0), Options { selected: 1, curve: :line })
@@ -36,4 +36,14 @@ test "a lifted card stops short of the regions in the row above" {
 test "selecting a card that doesn't fit changes nothing" {
   box = box_of(150.0, 140.0)
   expect arrange(faces(9), box, Options { selected: 8 }) == arrange(faces(9), box)
+}
+
+test "a selection opens even where less of its card then shows" {
+  landscape = Card.face_up(150.0, 100.0, Rect { y: 80.0, width: 60.0, height: 20.0 })
+  portrait = Card.face_up(100.0, 150.0, Rect { y: 130.0, width: 60.0, height: 20.0 })
+  photos = [landscape, landscape, portrait, landscape, portrait]
+  (selected, left, area): (Size?, F64, F64) = each((none, 107.5, 2975.0), (4, 140.0, 2000.0))
+  layout = fitted(photos, box_of(240.0, 170.0), Options { selected })
+  expect rows_of(layout) == [0, 0, 0, 1, 1] and lefts(layout)[4] == left
+  expect layout.exposed(4).sum(piece => piece.area()).round_to(2) == area
 }

@@ -207,3 +207,16 @@ test "a straighten that's out of range is refused by name, with or without a poi
   options = Options { straighten: each(-0.1, 1.1, F64.nan(), F64.infinity()) }
   expect arrange(scene.cards, scene.box, options, scene.pointer) fails :bad_option("straighten")
 }
+
+test "a straightened card keeps its index both where it shows and where it showed" {
+  scene = hand(13, box_of(300.0, 200.0), hover(10.0, 70.0))
+  (leaning, upright) = (scene.layout(), turning(scene, 0))
+  expect angle_of(leaning, 0) == -0.1406 and angle_of(upright, 0) == 0.0
+
+  (showed, shows) = (at(60.0, 35.0), at(75.0, 45.0))
+  expect upright.pick(showed) is none and upright.pick(shows) == 0
+  expect upright.drop_index(showed) == 2 and upright.drop_index(shows) == 3
+  expect upright.move_index(0, showed) == 0 and upright.move_index(0, shows) == 0
+  expect leaning.pick(showed) == 0 and leaning.pick(shows) is none
+  expect leaning.move_index(0, shows) == 2
+}
