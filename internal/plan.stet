@@ -4,8 +4,8 @@ import ./card { Card }
 import ./options { Options }
 import ./piece { Piece, is_ordinary_card }
 import ./rows {
-  Room, Row, are_runs, can_hold, cards_in, later_cards_are_ignored, suit, runs_are_in_order, split,
-  tie_margin,
+  Room, Row, are_runs, can_hold, cards_in, choose_rows, later_cards_are_ignored, suit,
+  runs_are_in_order, tie_margin,
 }
 import ./stacking { Stacking, allowed }
 import ./track { Track }
@@ -131,7 +131,7 @@ fn plan_for(cards: [Card], stacking: Stacking, room: Room, options: Options) -> 
     every i, piece in pieces { piece.stands_for(cards[i], stacking, room, options) }
   }
 
-  rows = split(pieces, stacking, room)
+  rows = choose_rows(pieces, stacking, room)
   proof later_cards_are_ignored(rows, pieces, cards_in(rows, rows.size), stacking, room)
   pieces.truncate(rows.last()?.end else 0)
   Plan { stacking, pieces, rows, room }

@@ -15,13 +15,14 @@ data Slot {
 // them isn't among their `split_groups`.
 data Reach { count: Size, split_groups: Size, used: F64 } where split_groups <= count
 
-fn have_one_depth(pieces: [Piece]) -> Bool {
-  every i in 1..pieces.size { pieces[i].depth == pieces[0].depth }
-}
-
-// Like `tidiest_rows`, but chooses only among the rows that fit across the room. `most_rows` are
-// known to be enough. It rounds in its own way, so at the last digit `fit_across` may disagree.
-fn rationed_rows(pieces: [Piece], most_rows: Size, stacking: Stacking, room: Room) -> List<Row>? {
+// Like `tidiest_by_length`, but chooses only among the rows that fit across the room. `most_rows`
+// are known to be enough. It rounds in its own way, so at the last digit `fit_across` may disagree.
+fn tidiest_both_ways(
+  pieces: [Piece],
+  most_rows: Size,
+  stacking: Stacking,
+  room: Room,
+) -> List<Row>? {
   proved require pieces.size > 0
   claim if result is some(rows) {
     are_runs(rows, pieces.size)

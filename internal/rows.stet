@@ -1,7 +1,7 @@
 // Decides how many cards fit, and where one row ends and the next begins. It supposes that the rows
 // are straight and as tight as their regions allow, which is the least room that they can take.
 
-part fitting, rationing, proofs/rows
+part fitting, rationing, shallowest, tidiest, proofs/rows
 
 import ./piece {
   Piece, are_ordinary, deepest, deepest_kept, depth_of, depths_after_one_more,
@@ -29,7 +29,7 @@ pub fn tie_margin(side: F64, count: Size) -> F64 { side * F64(count) * 1e-12 }
 pub data Row { start: Size, end: Size }
 
 // Returns rows that hold as many of the pieces as any rows can, starting with the first.
-pub fn split(pieces: [Piece], stacking: Stacking, room: Room) -> List<Row> {
+pub fn choose_rows(pieces: [Piece], stacking: Stacking, room: Room) -> List<Row> {
   claim are_runs(result, pieces.size)
   claim if suit(pieces, stacking, room) { can_hold(result, pieces, stacking, room) }
   claim every rows: List<Row> {
@@ -41,6 +41,8 @@ pub fn split(pieces: [Piece], stacking: Stacking, room: Room) -> List<Row> {
   claim never panics
 
   if pieces.is_empty() { return [] }
+
+  // One row that holds every card can't be bettered, so most hands need no search.
   if furthest_end(pieces, 0, stacking, room) == pieces.size {
     prove if suit(pieces, stacking, room) {
       bottom_of(pieces[0..pieces.size], 0.0, stacking) <= room.depth
@@ -51,19 +53,47 @@ pub fn split(pieces: [Piece], stacking: Stacking, room: Room) -> List<Row> {
     return [Row { start: 0, end: pieces.size }]
   }
 
+  // The count comes first, and the rest only chooses among rows that hold that many.
   shallowest = shallowest_rows(pieces, stacking, room, margin: 0.0)
   count = shallowest.last()?.end else return []
-  tidiest = tidiest_rows(pieces[..count], stacking, room)
-  if fit_across(pieces, tidiest, stacking, room) { return tidiest }
-  if have_one_depth(pieces[..count])
-      and rationed_rows(pieces[..count], shallowest.size, stacking, room) is some(rationed)
-      and fit_across(pieces, rationed, stacking, room) {
-    return rationed
+  if tidiest_that_fit(pieces[..count], shallowest.size, stacking, room) is some(tidiest) {
+    proof later_cards_are_ignored(tidiest, pieces, count, stacking, room)
+    return tidiest
   }
 
-  // The count needs the exact search, but that lets rounding break the ties.
+  // Failing that, the rows take the least depth. The exact search lets rounding break its ties, so
+  // it's repeated with a margin, which mustn't cost a card.
   steady = shallowest_rows(pieces, stacking, room, tie_margin(room.depth, count))
   if steady.last()?.end == count { steady } else { shallowest }
+}
+
+// Returns the tidiest rows that hold all of the pieces, or none if they're too deep for the room.
+// `most_rows` are known to be enough.
+fn tidiest_that_fit(
+  pieces: [Piece],
+  most_rows: Size,
+  stacking: Stacking,
+  room: Room,
+) -> List<Row>? {
+  proved require pieces.size > 0, every piece in pieces { not is_too_large(piece, room) }
+  claim if result is some(rows) {
+    can_hold(rows, pieces, stacking, room) and cards_in(rows, rows.size) == pieces.size
+  }
+
+  claim never panics
+
+  // Any hand gets the rows that are tidiest by the room's length alone, if they fit its depth too.
+  by_length = tidiest_by_length(pieces, stacking, room)
+  if fit_across(pieces, by_length, stacking, room) { return by_length }
+
+  // If they don't, only cards of one depth get a choice among all the rows that fit both ways.
+  if not have_one_depth(pieces) { return none }
+  both_ways = try tidiest_both_ways(pieces, most_rows, stacking, room)
+  if fit_across(pieces, both_ways, stacking, room) { both_ways } else { none }
+}
+
+fn have_one_depth(pieces: [Piece]) -> Bool {
+  every i in 1..pieces.size { pieces[i].depth == pieces[0].depth }
 }
 
 // Returns the end of the longest row that begins at `start` and fits in the room by itself.
@@ -135,178 +165,4 @@ fn fit_across(pieces: [Piece], rows: [Row], stacking: Stacking, room: Room) -> B
   }
 
   true
-}
-
-// The best way to lay out the cards before some break: the depth it takes, and its last row's
-// start.
-data Break { used: F64, previous: Size }
-
-// Filling each row in turn isn't enough, since two deep cards take less room in one row than in
-// two. So this finds the least depth that reaches each break, ignoring gains of up to `margin`.
-fn shallowest_rows(pieces: [Piece], stacking: Stacking, room: Room, margin: F64) -> List<Row> {
-  spec is_exact = suit(pieces, stacking, room) and margin == 0.0
-  claim can_hold(result, pieces, stacking, room)
-  claim every i in 0..cards_in(result, result.size) { not is_too_large(pieces[i], room) }
-  claim every rows: List<Row> {
-    if is_exact and can_hold(rows, pieces, stacking, room) {
-      cards_in(rows, rows.size) <= cards_in(result, result.size)
-    }
-  }
-
-  claim never panics
-
-  var breaks: List<Break> = [Break { used: 0.0, previous: 0 }]
-  for start in 0..pieces.size {
-    invariant are_linked(breaks, start, pieces, stacking, room)
-    invariant if is_exact { are_least(breaks, start, pieces, stacking, room) }
-
-    before = breaks.get(start)?.used else break
-    var depth = 0.0, kept_depth = 0.0
-    for last in start..furthest_end(pieces, start, stacking, room) {
-      invariant are_linked(breaks, start + 1, pieces, stacking, room) and last < breaks.size
-      invariant identical(before, breaks[start].used)
-      invariant identical(depth, depth_of(pieces[start..last]))
-        and identical(kept_depth, kept_depth_of(pieces[start..last]))
-      invariant if is_exact {
-        are_least(breaks, start, pieces, stacking, room) and every end in start + 1..last + 1 {
-          has_tried(breaks, start, end, pieces, stacking, room)
-        }
-      }
-
-      proof depths_after_one_more(pieces, start, last)
-      depth = max(depth, pieces[last].depth)
-      kept_depth = max(kept_depth, pieces[last].kept_depth)
-      proof longer_rows_are_no_shallower(pieces, start, last + 1, before, stacking, room)
-      used = depth_after(before, depth, kept_depth, stacking, room) else break
-      if last + 1 == breaks.size {
-        breaks.push(Break { used, previous: start })
-      } else if is_gain(used, breaks[last + 1].used, margin) {
-        breaks[last + 1] = Break { used, previous: start }
-      }
-    }
-  }
-
-  var rows = List<Row>(), end = breaks.size - 1
-  while end > 0 {
-    invariant leads_back(rows, end, breaks)
-
-    rows.push(Row { start: breaks[end].previous, end })
-    end = breaks[end].previous
-  }
-
-  proof linked_rows_fit(rows.reversed(), breaks, pieces, stacking, room)
-  prove every other: List<Row> {
-    if is_exact and can_hold(other, pieces, stacking, room) {
-      cards_in(other, other.size) < breaks.size
-    }
-  } by {
-    no_rows_beat_the_breaks(other, other.size, breaks, pieces, stacking, room)
-  }
-
-  rows.reversed()
-}
-
-fn is_gain(used: F64, best: F64, margin: F64) -> Bool {
-  claim if margin == 0.0 { result == (used < best) }
-
-  used + margin < best
-}
-
-data Cost { rows: Int, split_groups: Int }
-
-Cost is Ordered
-
-// Returns the fewest rows, whatever their depth. Of those it takes the ones that split the fewest
-// groups, and then it shares the cards out evenly. Each piece has to fit in the room by itself.
-fn tidiest_rows(pieces: [Piece], stacking: Stacking, room: Room) -> List<Row> {
-  proved require every piece in pieces { not is_too_large(piece, room) }
-  claim are_runs(result, pieces.size) and cards_in(result, result.size) == pieces.size
-  claim every row in result { fit_along(pieces, row.start, row.end, stacking, room) }
-  claim never panics
-
-  // For each start, the least that the cards from there on can cost.
-  var costs = List.filled(pieces.size + 1, Cost { rows: 0, split_groups: 0 })
-
-  // Remembering the end that gave each cost shows that the second loop finds one.
-  spec var best_ends = range_list(0, pieces.size)
-  for start in reverse 0..pieces.size {
-    invariant every i in start..pieces.size + 1 { is_bounded(costs[i], pieces.size - i) }
-    invariant every i in start..pieces.size {
-      has_best_end(i, best_ends[i], costs, pieces, stacking, room)
-    }
-
-    var least = cost_of_break(pieces, costs, start + 1)
-    spec var best = start + 1
-    for end in start + 2..furthest_end(pieces, start, stacking, room) + 1 {
-      invariant start < best <= furthest_end(pieces, start, stacking, room)
-      invariant least == cost_of_break(pieces, costs, best)
-
-      spec best = if cost_of_break(pieces, costs, end) < least { end } else { best }
-      least = min(least, cost_of_break(pieces, costs, end))
-    }
-
-    spec best_ends = best_ends.with_item_at(start, best)
-
-    costs[start] = least
-  }
-
-  length_left = lengths_left(pieces)
-  var rows = List<Row>(), start = 0
-  while start < pieces.size {
-    invariant are_runs(rows, pieces.size) and cards_in(rows, rows.size) == start
-
-    var ends = List<Size>()
-    spec best = best_ends[start]
-    for end in reverse start + 1..furthest_end(pieces, start, stacking, room) + 1 {
-      invariant every kept in ends { start < kept <= furthest_end(pieces, start, stacking, room) }
-      invariant end > best or ends.size > 0
-
-      if cost_of_break(pieces, costs, end) == costs[start] { ends.push(end) }
-    }
-
-    end = evenest_end(ends, start, costs[start].rows, length_left, room)
-    rows.push(Row { start, end })
-    start = end
-  }
-
-  rows
-}
-
-// For each start, returns the length that the cards from there on need.
-fn lengths_left(pieces: [Piece]) -> List<F64> {
-  var left = List.filled(pieces.size + 1, 0.0)
-  for i in reverse 0..pieces.size { left[i] = left[i + 1] + pieces[i].kept_length }
-  left
-}
-
-// Returns the end that gives a row the nearest to an equal share of the length that's left. On a
-// tie, it's the first of `ends`, so those of longer rows go first.
-fn evenest_end(ends: [Size], start: Size, rows_left: Int, length_left: [F64], room: Room) -> Size {
-  proved require ends.size > 0,
-    start < length_left.size,
-    every end in ends { end < length_left.size }
-  claim ends.has(result)
-  claim never panics
-
-  even_rest = length_left[start] - length_left[start] / F64(rows_left)
-  var end = ends[0]
-  for other in ends {
-    gain = (length_left[end] - even_rest).abs() - (length_left[other] - even_rest).abs()
-    if gain > tie_margin(room.length, length_left.size - 1) { end = other }
-  }
-
-  end
-}
-
-// Returns the cost of a row that ends at `end`, together with all the rows after it.
-fn cost_of_break(pieces: [Piece], costs: [Cost], end: Size) -> Cost {
-  proved require 0 < end <= pieces.size < costs.size, is_bounded(costs[end], pieces.size - end)
-  claim never panics
-
-  Cost { rows: costs[end].rows + 1, split_groups: costs[end].split_groups + splits_at(pieces, end) }
-}
-
-// Returns 1 if a row that ends here splits a group, or else 0.
-fn splits_at(pieces: [Piece], end: Size) -> Int {
-  if 0 < end < pieces.size and pieces[end - 1].group == pieces[end].group { 1 } else { 0 }
 }
