@@ -28,8 +28,9 @@ pub fn tie_margin(side: F64, count: Size) -> F64 { side * F64(count) * 1e-12 }
 // The cards in `start..end`.
 pub data Row { start: Size, end: Size }
 
-// Returns rows that hold as many of the pieces as any rows can, starting with the first.
-pub fn choose_rows(pieces: [Piece], stacking: Stacking, room: Room) -> List<Row> {
+// Returns rows that hold as many of the pieces as any rows can, starting with the first. It's
+// inline since otherwise a long hand takes about 7% more instructions.
+pub inline fn choose_rows(pieces: [Piece], stacking: Stacking, room: Room) -> List<Row> {
   claim are_runs(result, pieces.size)
   claim if suit(pieces, stacking, room) { can_hold(result, pieces, stacking, room) }
   claim every rows: List<Row> {
@@ -83,12 +84,13 @@ fn tidiest_that_fit(
   claim never panics
 
   // Any hand gets the rows that are tidiest by the room's length alone, if they fit its depth too.
-  by_length = tidiest_by_length(pieces, stacking, room)
+  breaking = Breaking(pieces, stacking, room)
+  by_length = breaking.tidiest_by_length()
   if fit_across(pieces, by_length, stacking, room) { return by_length }
 
   // If they don't, only cards of one depth get a choice among all the rows that fit both ways.
   if not have_one_depth(pieces) { return none }
-  both_ways = try tidiest_both_ways(pieces, most_rows, stacking, room)
+  both_ways = try breaking.tidiest_both_ways(most_rows)
   if fit_across(pieces, both_ways, stacking, room) { both_ways } else { none }
 }
 

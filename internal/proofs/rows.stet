@@ -195,24 +195,45 @@ spec fn leads_back(rows: [Row], end: Int, breaks: [Break]) -> Bool {
 
 spec fn is_bounded(cost: Cost, cards: Int) -> Bool { 0 <= cost.split_groups <= cost.rows <= cards }
 
-spec fn has_best_end(
-  start: Int,
-  end: Int,
-  costs: [Cost],
-  pieces: [Piece],
-  stacking: Stacking,
-  room: Room,
-) -> Bool {
-  0 <= start < end <= pieces.size < costs.size
-    and end <= furthest_end(pieces, start, stacking, room)
-    and costs[start].rows == costs[end].rows + 1
-    and costs[start].split_groups
-      == costs[end].split_groups
-        + if end < pieces.size and pieces[end - 1].group == pieces[end].group { 1 } else { 0 }
+spec fn Breaking.are_bounded(self, tails: [Tail]) -> Bool {
+  every tail in tails { is_bounded(tail.cost, @pieces.size - tail.start) }
 }
 
-spec fn are_slots(slots: [Slot]) -> Bool {
-  every i, slot in slots { slot.group_start <= i and slot.row_end <= slots.size }
+// Says whether the rows hold every card, and each is short enough for the room.
+spec fn Breaking.is_filled_by(self, rows: [Row]) -> Bool {
+  are_runs(rows, @pieces.size)
+    and cards_in(rows, rows.size) == @pieces.size
+    and every row in rows { fit_along(@pieces, row.start, row.end, @stacking, @room) }
+}
+
+// Says whether each of the costs from `first` on is that of some row, with the cards after it.
+spec fn Breaking.are_reached(self, costs: [Cost], first: Int) -> Bool {
+  0 <= first
+    and costs.size == @pieces.size + 1
+    and every i in first..costs.size { is_bounded(costs[i], @pieces.size - i) }
+    and every start in first..@pieces.size {
+      any end in start + 1..@row_ends[start] + 1 {
+        costs[start] == costs[end].plus_row(@splits_at(start))
+      }
+    }
+}
+
+// Says whether `can_finish` ignores the depth, and allows only starts from which some row will do.
+spec fn Breaking.never_strands(self, least: Cost, can_finish: fn(Size, Cost, F64) -> Bool) -> Bool {
+  can_finish(0, least, 0.0) and every start in 0..@pieces.size + 1 {
+    every budget: Cost {
+      if budget.rows >= -start and budget.split_groups >= -start {
+        every used: F64 {
+          can_finish(start, budget, used) == can_finish(start, budget, 0.0)
+        }
+          and if start < @pieces.size and can_finish(start, budget, 0.0) {
+            any end in start + 1..@row_ends[start] + 1 {
+              can_finish(end, budget.minus_row(@splits_at(start)), 0.0)
+            }
+          }
+      }
+    }
+  }
 }
 
 pub proof fn runs_are_in_order(rows: [Row], count: Int) {
