@@ -1,5 +1,4 @@
-// Cards that have been placed, and which of them is at a point. Each part answers one more
-// question.
+// Cards that have been placed, and which of them is at a point. Its parts answer other questions.
 
 part answering, exposed, letting_go, turned, proofs/layout
 
@@ -21,9 +20,11 @@ pub type Layout {
   pub readonly landing: Size? = none,   // The index that a dragged card gets if it's let go.
   direction: Direction,
   tolerance: F64,
-  unturned: Box<Layout>? = none,  // If the hovered card was straightened, the layout before that.
+  leaning: List<Placement>? = none,  // If the hovered card was straightened, `cards` before that.
 } where is_stacking_order(draw_order, cards)
-  claim if @unturned is some(before) { before.cards.size == @cards.size and @hovered is not none }
+  claim if @leaning is some(cards) {
+    is_stacking_order(@draw_order, cards) and @hovered is not none
+  }
 
 pub Layout is Equal
 
@@ -62,6 +63,13 @@ pub fn Layout.pick(self, point: Point) -> Size? {
 
   claim never panics
 
-  layer = try @draw_order.find_last_where(index => @cards[index].frame.covers(point))
-  @draw_order[layer]
+  topmost_at(point, @cards, @draw_order)
+}
+
+fn topmost_at(point: Point, cards: [Placement], draw_order: [Size]) -> Size? {
+  proved require is_stacking_order(draw_order, cards)
+  claim never panics
+
+  layer = try draw_order.find_last_where(index => cards[index].frame.covers(point))
+  draw_order[layer]
 }

@@ -13,7 +13,7 @@ pub fn Layout.drop_index(self, point: Point) -> Size {
   claim result <= @cards.size
   claim never panics
 
-  @before_turn().index_by_strips(point)
+  @strips().index_at(point)
 }
 
 // Like `drop_index`, for a card that's dragged from this layout. Returns the index at which to
@@ -28,27 +28,46 @@ pub fn Layout.move_index(self, dragged: Size, point: Point) -> Size {
   claim if @is_seen_at(dragged, point) { result == dragged }
 
   // A card can show far outside the strip that `drop_index` goes by, as on a raised edge.
-  if @picks(dragged, point) or @before_turn().picks(dragged, point) { return dragged }
+  if @picks(dragged, point, @cards) or @picks(dragged, point, @cards_before_turn()) {
+    return dragged
+  }
 
   index = @drop_index(point)
   if index > dragged { index - 1 } else { index }
 }
 
 // Testing `covers` first spares most drags a search of all the cards.
-fn Layout.picks(self, index: Size, point: Point) -> Bool {
-  @cards.get(index) is some(card) and card.frame.covers(point) and @pick(point) == index
+fn Layout.picks(self, index: Size, point: Point, cards: [Placement]) -> Bool {
+  proved require is_stacking_order(@draw_order, cards)
+
+  cards.get(index) is some(card)
+    and card.frame.covers(point)
+    and topmost_at(point, cards, @draw_order) == index
 }
 
-fn Layout.index_by_strips(self, point: Point) -> Size {
+// The cards that letting go goes by. Each has a strip of its row that its neighbors leave showing.
+type Strips { cards: [Placement], draw_order: [Size], direction: Direction, tolerance: F64 }
+  claim is_stacking_order(@draw_order, @cards)
+
+fn Layout.strips(self) -> Strips {
+  Strips {
+    cards: @cards_before_turn(),
+    draw_order: @draw_order,
+    direction: @direction,
+    tolerance: @tolerance,
+  }
+}
+
+fn Strips.index_at(self, point: Point) -> Size {
   claim result <= @cards.size
-  claim if are_rows_in_order(@cards) and @pick(point) is some(picked) {
+  claim if are_rows_in_order(@cards) and topmost_at(point, @cards, @draw_order) is some(picked) {
     is_in_row(result, @cards[picked].row, @cards)
   }
 
   claim never panics
 
   // A card that's a rounding away counts as nearest too, so it mustn't outrank the picked one.
-  nearest = @pick(point) else @nearest_card(point) else return 0
+  nearest = topmost_at(point, @cards, @draw_order) else @nearest_card(point) else return 0
   near = @cards[nearest]
   var before = 0
   for index, card in @cards {
@@ -64,14 +83,14 @@ fn Layout.index_by_strips(self, point: Point) -> Size {
 }
 
 // Where cards overlap they're equally near, and it's the top one that's seen.
-fn Layout.nearest_card(self, point: Point) -> Size? {
+fn Strips.nearest_card(self, point: Point) -> Size? {
   distances = @cards.map(card => card.frame.distance_to(point))
   least = try distances.min()
   try @draw_order.last_where(index => distances[index] <= least + @tolerance)
 }
 
 // A card's strip ends at its own edges, or sooner at the edge of a neighbor that's on top of it.
-fn Layout.is_past(self, index: Size, point: Point) -> Bool {
+fn Strips.is_past(self, index: Size, point: Point) -> Bool {
   var (from_start, to_end) = @depths_in(index, point)
   if @is_under(index, index - 1) {
     from_start = min(from_start, -@depths_in(index - 1, point).1)
@@ -81,13 +100,13 @@ fn Layout.is_past(self, index: Size, point: Point) -> Bool {
   from_start > to_end
 }
 
-fn Layout.is_under(self, index: Size, neighbor: Int) -> Bool {
+fn Strips.is_under(self, index: Size, neighbor: Int) -> Bool {
   card = @cards[index]
   @cards.get(neighbor) is some(other) and other.row == card.row and other.layer > card.layer
 }
 
 // Returns how far a point is past a card's first edge, and how far it's short of its last.
-fn Layout.depths_in(self, index: Size, point: Point) -> (F64, F64) {
+fn Strips.depths_in(self, index: Size, point: Point) -> (F64, F64) {
   frame = @cards[index].frame
   (length, _) = @direction.sides(frame.width, frame.height)
   ahead = @direction.ahead(frame.offset_of(point))
