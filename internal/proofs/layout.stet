@@ -22,17 +22,9 @@ pub spec fn lands_as_in(layout: Layout, other: Layout) -> Bool {
   }
 }
 
-pub spec fn drops_in_picked_row(layout: Layout) -> Bool {
-  every point: Point {
-    if point.x.is_finite() and point.y.is_finite() and layout.pick(point) is some(index) {
-      is_in_row(layout.drop_index(point), layout.cards[index].row, layout.cards)
-    }
-  }
-}
-
 // Says whether a card that's inserted at `index` comes after each earlier row and before each
 // later.
-spec fn is_in_row(index: Int, row: Int, cards: [Placement]) -> Bool {
+pub spec fn is_in_row(index: Int, row: Int, cards: [Placement]) -> Bool {
   every i, card in cards {
     if i < index { card.row <= row } else { card.row >= row }
   }
