@@ -36,12 +36,28 @@ data Gap {
   is_lower_face_down: Bool,  // All of its cards are.
   is_lower_selected: Bool,
   is_upper_selected: Bool,
+  is_lower_hovered: Bool,
+  is_upper_hovered: Bool,
 }
 
-// In the order that they're granted.
-type Wish = uncover_selected | part_from_selected | uncover_face_up | uncover_face_down | spread
+// In the order that they're granted. A hovered card's row wishes for what a selected card's does.
+type Wish =
+  | uncover_hovered
+  | part_from_hovered
+  | uncover_selected
+  | part_from_selected
+  | uncover_face_up
+  | uncover_face_down
+  | spread
 
-fn Gap.between(first: Row, second: Row, plan: Plan, track: Track, options: Options) -> Gap {
+fn Gap.between(
+  first: Row,
+  second: Row,
+  hovered: Row?,
+  plan: Plan,
+  track: Track,
+  options: Options,
+) -> Gap {
   proved require first.start < first.end <= second.start < second.end <= plan.pieces.size
   claim if plan.is_straight(track, options) { result.is_between(first, second, plan) } by {
     members_are_ordinary(first, plan)
@@ -64,17 +80,30 @@ fn Gap.between(first: Row, second: Row, plan: Plan, track: Track, options: Optio
     is_lower_face_down: plan.members(lower).all(piece => piece.is_face_down),
     is_lower_selected: has_selected(plan, lower),
     is_upper_selected: has_selected(plan, upper),
+    is_lower_hovered: hovered == lower,
+    is_upper_hovered: hovered == upper,
   }
 }
 
-// Returns the distance that a wish wants, which is the least if the wish isn't about this gap.
-fn Gap.step_for(self, wish: Wish) -> F64 {
+// Returns the distance that a wish wants, or none if the wish isn't about this gap.
+fn Gap.step_for(self, wish: Wish) -> F64? {
   match wish {
-    :uncover_selected => if @is_lower_selected { @relaxed } else { @tight }
-    :part_from_selected => if @is_upper_selected { @relaxed } else { @tight }
-    :uncover_face_up => if @is_lower_face_down { @tight } else { @clear }
-    :uncover_face_down => if @is_lower_face_down { @clear } else { @tight }
+    :uncover_hovered => if @is_lower_hovered { @relaxed } else { none }
+    :part_from_hovered => if @is_upper_hovered { @relaxed } else { none }
+    :uncover_selected => if @is_lower_selected { @relaxed } else { none }
+    :part_from_selected => if @is_upper_selected { @relaxed } else { none }
+    :uncover_face_up => if @is_lower_face_down { none } else { @clear }
+    :uncover_face_down => if @is_lower_face_down { @clear } else { none }
     :spread => @relaxed
+  }
+}
+
+// Returns how much of a wish may be granted, since the pointer can cut a parting short.
+fn Wish.share(self, parting: Parting?) -> F64 {
+  if self is :uncover_hovered | :part_from_hovered and parting is some(given) {
+    given.share
+  } else {
+    1.0
   }
 }
 
@@ -84,14 +113,17 @@ fn full_lift(row: Row, plan: Plan, options: Options) -> F64 {
   deepest(plan.members(row)) * options.lift
 }
 
-fn gaps_of(plan: Plan, track: Track, options: Options) -> List<Gap> {
+fn gaps_of(plan: Plan, track: Track, options: Options, hovered: Row? = none) -> List<Gap> {
   proved require plan.rows.size > 0
   claim result.size == plan.rows.size - 1
   claim if plan.is_straight(track, options) { are_gaps_of(result, plan) }
   claim never panics
 
   rows = plan.rows
-  List.filled_by(rows.size - 1, i => Gap.between(rows[i], rows[i + 1], plan, track, options))
+  List.filled_by(
+    rows.size - 1,
+    i => Gap.between(rows[i], rows[i + 1], hovered, plan, track, options),
+  )
 }
 
 pub fn depth_demand(plan: Plan, track: Track, options: Options) -> Demand {
@@ -152,7 +184,7 @@ pub fn bands_of(
   claim if is_straight { are_banded(result, plan, depth) }
   claim never panics
 
-  gaps = gaps_of(plan, track, options)
+  gaps = gaps_of(plan, track, options, hovered: parting.map(given => plan.rows[given.row]))
   tight = tight_bands(plan, track, gaps)
 
   // This is set aside even when nothing is selected, so that a selection doesn't shift the row.
@@ -227,16 +259,9 @@ fn spread_bands(
   claim result.size == tight.size
   claim never panics
 
-  // The hovered card's row is uncovered first, and then parted from the row under it.
-  var firsts = List<(Int, F64)>()
-  if parting is some(Parting { row, share, .. }) {
-    in_pile = if on_top is :later { row } else { gaps.size - row }
-    firsts = [(in_pile, share), (in_pile - 1, share)]
-  }
-
   steps = match on_top {
-    :later => steps_up_pile(tight, gaps, room, firsts)
-    :earlier => steps_up_pile(tight.reversed(), gaps.reversed(), room, firsts).reversed()
+    :later => steps_up_pile(tight, gaps, room, parting)
+    :earlier => steps_up_pile(tight.reversed(), gaps.reversed(), room, parting).reversed()
   }
 
   var bands = copy tight
@@ -247,27 +272,23 @@ fn spread_bands(
   bands
 }
 
-// Returns the distances between rows that are listed from the bottom of the pile to the top. Each
-// of `firsts` is a gap that comes before any wish, and the share of its relaxing that it's to get.
-fn steps_up_pile(bands: [Band], gaps: [Gap], room: F64, firsts: [(Int, F64)]) -> List<F64> {
+// Returns the distances between rows that are listed from the bottom of the pile to the top.
+fn steps_up_pile(bands: [Band], gaps: [Gap], room: F64, parting: Parting?) -> List<F64> {
   proved require gaps.size == bands.size - 1
   claim result.size == gaps.size
   claim never panics
 
   limits = bands[1..].map(band => room - band.above - band.below)
   var steps = gaps.map(gap => gap.tight)
-  for (at, share) in firsts {
-    growth = List.filled_by(gaps.size, i => if i == at {
-      (gaps[i].relaxed - gaps[i].tight) * share
-    } else {
-      0.0
-    })
-
-    grow(edit steps, growth, limits)
-  }
-
+  var growth = List.filled(gaps.size, 0.0)
   for wish in Wish.all {
-    growth = List.filled_by(gaps.size, i => max(gaps[i].step_for(wish) - steps[i], 0.0))
+    if gaps.all(gap => gap.step_for(wish) is none) { continue }
+
+    for i, gap in gaps {
+      wanted = gap.step_for(wish) else steps[i]
+      growth[i] = max(wanted - steps[i], 0.0) * wish.share(parting)
+    }
+
     grow(edit steps, growth, limits)
   }
 
