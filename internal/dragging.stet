@@ -1,6 +1,5 @@
 // Parts the two cards that a dragged card would land between.
 
-import ./moves { Shares }
 import ./place { Hand, Positions }
 import ./pointer { Pointer }
 import ./sliding { Side }
@@ -56,13 +55,13 @@ fn step_for_landing(next: Size, hand: Hand) -> F64 {
   )
 }
 
-// Returns where the cards are when the two have gone their share of the way.
-pub fn Drag.positions(self, shares: Shares, resting: Positions, hand: Hand) -> Positions {
+// Returns where the cards are when the two have gone this share of the way.
+pub fn Drag.positions(self, share: F64, resting: Positions, hand: Hand) -> Positions {
   proved require @is_in(hand), hand.allows(resting)
   claim hand.allows(result)
   claim never panics
 
-  distance = @distance * shares.of(:part_cards)
+  distance = @distance * share
   back = min(max(distance / 2.0, distance - @after.room()), @before.room())
 
   var opened = copy resting

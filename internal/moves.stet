@@ -1,4 +1,4 @@
-// The moves that make up an opening. The pointer can cut each of them short without the others.
+// The moves that make up a hover. The pointer can cut each of them short without the others.
 
 // A move that's cut short stops within this share of where it has to.
 const finest = 1.0 / 1_048_576.0

@@ -50,21 +50,9 @@ fn layout_of(hand: Hand, positions: Positions) -> Layout {
   stack(hand.place(positions), hand.options.direction, tolerance_in(hand.box))
 }
 
-type Opening = hover(Hover) | drag(Drag)
-
 // Looks for the widest opening that keeps the resting layout's answer at the pointer.
-type Search {
-  opening: Opening,
-  answer: Size,
-  pointer: Pointer,
-  resting: read Positions,
-  hand: read Hand,
-}
+type Search { answer: Size, pointer: Pointer, resting: read Positions, hand: read Hand }
   claim @hand.allows(@resting) and @pointer.is_finite()
-  claim match @opening {
-    :hover(hover) => hover.is_in(@hand)
-    :drag(drag) => drag.is_in(@hand)
-  }
 
 spec fn keeps_answer(found: Layout?, answer: Size?, pointer: Pointer, hand: Hand) -> Bool {
   if found is some(layout) {
@@ -87,40 +75,55 @@ fn opened(at_rest: Size?, pointer: Pointer, resting: Positions, hand: Hand) -> L
   claim never panics
 
   answer = try at_rest
-  opening: Opening = if pointer.dragged is none {
-    :hover(try Hover.of(answer, resting, hand))
+  search = Search { answer, pointer, resting, hand }
+  if pointer.dragged is none {
+    hover = try Hover.of(answer, resting, hand)
+    search.hovering(hover, Shares.whole()) else search.hovering(hover, search.cut_short(hover))
   } else {
-    :drag(try Drag.of(pointer, answer, resting, hand))
+    // A drag is a single move, since its two cards stop together.
+    drag = try Drag.of(pointer, answer, resting, hand)
+    search.dragging(drag, 1.0) else search.dragging(
+      drag,
+      furthest_share(0.0, share => search.dragging(drag, share) is not none),
+    )
   }
-
-  search = Search { opening, answer, pointer, resting, hand }
-  search.attempt(Shares.whole()) else search.attempt(search.cut_short())
 }
 
-// Returns the layout with these shares, if it keeps the answer.
-fn Search.attempt(self, shares: Shares) -> Layout? {
+fn Search.hovering(self, hover: Hover, shares: Shares) -> Layout? {
+  proved require hover.is_in(@hand)
   claim keeps_answer(result, @answer, @pointer, @hand)
   claim never panics
 
-  positions = match @opening {
-    :hover(hover) => hover.positions(shares, @resting, @hand)
-    :drag(drag) => drag.positions(shares, @resting, @hand)
-  }
+  @attempt(hover.positions(shares, @resting, @hand))
+}
+
+fn Search.dragging(self, drag: Drag, share: F64) -> Layout? {
+  proved require drag.is_in(@hand)
+  claim keeps_answer(result, @answer, @pointer, @hand)
+  claim never panics
+
+  @attempt(drag.positions(share, @resting, @hand))
+}
+
+// Returns the layout with these positions, if it keeps the answer.
+fn Search.attempt(self, positions: Positions) -> Layout? {
+  proved require @hand.allows(positions)
+  claim keeps_answer(result, @answer, @pointer, @hand)
+  claim never panics
 
   layout = layout_of(@hand, positions)
   if layout.answer_at(@pointer) == @answer { layout } else { none }
 }
 
-// Starts at rest, and takes each move as far as it can go.
-fn Search.cut_short(self) -> Shares {
+// Starts at rest, and takes each of a hover's moves as far as it can go.
+fn Search.cut_short(self, hover: Hover) -> Shares {
+  proved require hover.is_in(@hand)
   claim never panics
 
   var shares = Shares.at_rest()
-  if @opening is :drag(_) { return @furthest(:part_cards, shares) }
-
   for _ in 0..turns {
     before = shares
-    for move in Move.all { shares = @furthest(move, shares) }
+    for move in Move.all { shares = @furthest(hover, move, shares) }
     if shares == before { break }
   }
 
@@ -128,10 +131,13 @@ fn Search.cut_short(self) -> Shares {
 }
 
 // Makes as much of a move as keeps the answer.
-fn Search.furthest(self, move: Move, shares: Shares) -> Shares {
+fn Search.furthest(self, hover: Hover, move: Move, shares: Shares) -> Shares {
+  proved require hover.is_in(@hand)
   claim never panics
 
-  found =
-    furthest_share(shares.of(move), share => @attempt(shares.changed(move, share)) is not none)
+  found = furthest_share(
+    shares.of(move),
+    share => @hovering(hover, shares.changed(move, share)) is not none,
+  )
   shares.changed(move, found)
 }
