@@ -80,8 +80,8 @@ pub fn Hand.at_rest(self) -> Positions {
 
   Positions {
     centers: @plan.rows.map(row => centers(row, @plan, @track, @options)),
-    lifts: @plan.pieces.map(piece => if piece.is_selected {
-      piece.depth * @options.lift
+    lifts: List.filled_by(@plan.pieces.size, i => if @plan.pieces[i].is_selected {
+      @lift_of(i, share: 1.0)
     } else {
       0.0
     }),

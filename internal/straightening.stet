@@ -48,7 +48,11 @@ pub fn straighten(
   turn = Turn(index, cards[index], layout.cards, given.at, box, options.sliver)
   share = furthest_of_turn(options.straighten, share => turn.allows(turn.losing(whole * share)))
   turned = turn.losing(whole * share)
-  if turned.frame.angle == angle or not turn.allows(turned) { return layout }
+  if turned.frame.angle == angle { return layout }
+
+  // The search only proposes an angle. The claims above rest on this check of it, so they hold
+  // however the search is changed, and it needs no proof.
+  if not turn.allows(turned) { return layout }
   layout.turning(index, turned)
 }
 
