@@ -28,7 +28,7 @@ pub data Parting {
 }
 
 // What's wanted of the distance from one row's baseline to the next one's.
-data Gap {
+data RowGap {
   tight: F64,
   clear: F64,  // At this, the rows no longer overlap.
   relaxed: F64,
@@ -41,7 +41,7 @@ data Gap {
 }
 
 // In the order that they're granted. A hovered card's row wishes for what a selected card's does.
-type Wish =
+type RowWish =
   | uncover_hovered
   | part_from_hovered
   | uncover_selected
@@ -50,14 +50,14 @@ type Wish =
   | uncover_face_down
   | spread
 
-fn Gap.between(
+fn RowGap.between(
   first: Row,
   second: Row,
   hovered: Row?,
   plan: Plan,
   track: Track,
   options: Options,
-) -> Gap {
+) -> RowGap {
   proved require first.start < first.end <= second.start < second.end <= plan.pieces.size
   claim if plan.is_straight(track, options) { result.is_between(first, second, plan) } by {
     members_are_ordinary(first, plan)
@@ -71,7 +71,7 @@ fn Gap.between(
   (lower, upper) = plan.stacking.between_rows.lower_first(first, second)
   tight = deepest_kept(plan.members(lower))
   clear = deepest(plan.members(lower))
-  Gap {
+  RowGap {
     tight: track.row_step(tight),
     clear: track.row_step(clear),
     relaxed: track.row_step(clear * (1.0 + margin) + full_lift(second, plan, options)),
@@ -86,7 +86,7 @@ fn Gap.between(
 }
 
 // Returns the distance that a wish wants, or none if the wish isn't about this gap.
-fn Gap.step_for(self, wish: Wish) -> F64? {
+fn RowGap.step_for(self, wish: RowWish) -> F64? {
   match wish {
     :uncover_hovered => if @is_lower_hovered { @relaxed } else { none }
     :part_from_hovered => if @is_upper_hovered { @relaxed } else { none }
@@ -99,7 +99,7 @@ fn Gap.step_for(self, wish: Wish) -> F64? {
 }
 
 // Returns how much of a wish may be granted, since the pointer can cut a parting short.
-fn Wish.share(self, parting: Parting?) -> F64 {
+fn RowWish.share(self, parting: Parting?) -> F64 {
   if self is :uncover_hovered | :part_from_hovered and parting is some(given) {
     given.share
   } else {
@@ -113,16 +113,16 @@ fn full_lift(row: Row, plan: Plan, options: Options) -> F64 {
   deepest(plan.members(row)) * options.lift
 }
 
-fn gaps_of(plan: Plan, track: Track, options: Options, hovered: Row? = none) -> List<Gap> {
+fn row_gaps(plan: Plan, track: Track, options: Options, hovered: Row? = none) -> List<RowGap> {
   proved require plan.rows.size > 0
   claim result.size == plan.rows.size - 1
-  claim if plan.is_straight(track, options) { are_gaps_of(result, plan) }
+  claim if plan.is_straight(track, options) { are_row_gaps_of(result, plan) }
   claim never panics
 
   rows = plan.rows
   List.filled_by(
     rows.size - 1,
-    i => Gap.between(rows[i], rows[i + 1], hovered, plan, track, options),
+    i => RowGap.between(rows[i], rows[i + 1], hovered, plan, track, options),
   )
 }
 
@@ -130,7 +130,7 @@ pub fn depth_demand(plan: Plan, track: Track, options: Options) -> Demand {
   proved require plan.rows.size > 0
   claim never panics
 
-  gaps = gaps_of(plan, track, options)
+  gaps = row_gaps(plan, track, options)
   least = extent(tight_bands(plan, track, gaps))
   wishes = full_lift(plan.rows[0], plan, options) + gaps.sum(gap => gap.relaxed - gap.tight)
   Demand { least, most: least + wishes }
@@ -184,7 +184,7 @@ pub fn bands_of(
   claim if is_straight { are_banded(result, plan, depth) }
   claim never panics
 
-  gaps = gaps_of(plan, track, options, hovered: parting.map(given => plan.rows[given.row]))
+  gaps = row_gaps(plan, track, options, hovered: parting.map(given => plan.rows[given.row]))
   tight = tight_bands(plan, track, gaps)
 
   // This is set aside even when nothing is selected, so that a selection doesn't shift the row.
@@ -206,7 +206,7 @@ pub fn bands_of(
   bands
 }
 
-fn band_at(i: Size, lines: [F64], tight: [Band], gaps: [Gap], track: Track) -> Band {
+fn band_at(i: Size, lines: [F64], tight: [Band], gaps: [RowGap], track: Track) -> Band {
   proved require i < lines.size, lines.size == tight.size == gaps.size + 1
 
   var headroom = lines[i] - tight[i].above
@@ -219,7 +219,7 @@ fn band_at(i: Size, lines: [F64], tight: [Band], gaps: [Gap], track: Track) -> B
 }
 
 // Rounding builds up over thousands of rows, so this holds each baseline between its limits.
-fn held_lines(wanted: [F64], tight: [Band], gaps: [Gap], plan: Plan, depth: F64) -> List<F64> {
+fn held_lines(wanted: [F64], tight: [Band], gaps: [RowGap], plan: Plan, depth: F64) -> List<F64> {
   proved require wanted.size == tight.size == gaps.size + 1
   spec is_straight = are_straight_bands(tight, gaps, plan, depth)
   claim result.size == tight.size
@@ -250,7 +250,7 @@ fn held_lines(wanted: [F64], tight: [Band], gaps: [Gap], plan: Plan, depth: F64)
 // Moves the rows apart, as far as they wish and `room` allows.
 fn spread_bands(
   tight: [Band],
-  gaps: [Gap],
+  gaps: [RowGap],
   room: F64,
   on_top: OnTop,
   parting: Parting?,
@@ -273,7 +273,7 @@ fn spread_bands(
 }
 
 // Returns the distances between rows that are listed from the bottom of the pile to the top.
-fn steps_up_pile(bands: [Band], gaps: [Gap], room: F64, parting: Parting?) -> List<F64> {
+fn steps_up_pile(bands: [Band], gaps: [RowGap], room: F64, parting: Parting?) -> List<F64> {
   proved require gaps.size == bands.size - 1
   claim result.size == gaps.size
   claim never panics
@@ -281,7 +281,7 @@ fn steps_up_pile(bands: [Band], gaps: [Gap], room: F64, parting: Parting?) -> Li
   limits = bands[1..].map(band => room - band.above - band.below)
   var steps = gaps.map(gap => gap.tight)
   var growth = List.filled(gaps.size, 0.0)
-  for wish in Wish.all {
+  for wish in RowWish.all {
     if gaps.all(gap => gap.step_for(wish) is none) { continue }
 
     for i, gap in gaps {
@@ -322,9 +322,9 @@ fn grow(edit steps: [F64], growth: [F64], limits: [F64]) {
   }
 }
 
-fn tight_bands(plan: Plan, track: Track, gaps: [Gap]) -> List<Band> {
+fn tight_bands(plan: Plan, track: Track, gaps: [RowGap]) -> List<Band> {
   proved require gaps.size == plan.rows.size - 1
-  spec is_straight = plan.fits() and track.arc is none and are_gaps_of(gaps, plan)
+  spec is_straight = plan.fits() and track.arc is none and are_row_gaps_of(gaps, plan)
   claim result.size == plan.rows.size
   claim if is_straight { are_tight_bands(result, plan) }
   claim never panics

@@ -4,7 +4,7 @@ import ./bands { Parting, bands_of }
 import ./moves { Shares }
 import ./place { Hand, Positions }
 import ./sliding { Side, Way }
-import ./spacing { gaps_in }
+import ./spacing { card_gaps }
 
 pub type Hover {
   index: Size,
@@ -33,7 +33,7 @@ pub fn Hover.of(index: Size, resting: Positions, hand: Hand) -> Hover? {
   number = hand.plan.row_of(index)
   row = hand.plan.rows[number]
   centers = resting.centers[number]
-  gaps = gaps_in(row, hand.plan, hand.track, hand.options)
+  gaps = card_gaps(row, hand.plan, hand.track, hand.options)
   at = index - row.start
   on_top = hand.plan.stacking.in_row
   (under, over) = on_top.lower_first(at - 1, at)  // The gaps on each side.

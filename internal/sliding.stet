@@ -5,7 +5,7 @@ part proofs/sliding
 
 import ./piece { Piece, tight_step }
 import ./place { Hand, Positions }
-import ./spacing { Gap, Wish, gaps_in }
+import ./spacing { CardGap, CardWish, card_gaps }
 
 pub type Way = back | ahead
 
@@ -37,7 +37,7 @@ pub fn Side.new(index: Size, way: Way, resting: Positions, hand: Hand, opening: 
   nearest = index - row.start
   centers = resting.centers[number]
   members = hand.plan.members(row)
-  all_gaps = gaps_in(row, hand.plan, hand.track, hand.options)
+  all_gaps = card_gaps(row, hand.plan, hand.track, hand.options)
   all_steps = List.filled_by(all_gaps.size, i => centers[i + 1] - centers[i])
   (gaps, steps, last) = match way {
     :back => (all_gaps[..nearest].reversed(), all_steps[..nearest].reversed(), 0)
@@ -58,7 +58,7 @@ pub fn Side.new(index: Size, way: Way, resting: Positions, hand: Hand, opening: 
 }
 
 // Splits each step into what the opening adds to it, and then what each wish added.
-fn slack_in(gaps: [Gap], steps: [F64], opening: F64) -> List<List<F64>> {
+fn slack_in(gaps: [CardGap], steps: [F64], opening: F64) -> List<List<F64>> {
   proved require steps.size == gaps.size
   claim every growth in result { growth.size == gaps.size }
   claim never panics
@@ -67,7 +67,7 @@ fn slack_in(gaps: [Gap], steps: [F64], opening: F64) -> List<List<F64>> {
   if not gaps.is_empty() { granted[0] = max(granted[0], opening) }
 
   var slack: List<List<F64>> = [List.filled_by(gaps.size, i => granted[i] - gaps[i].tight)]
-  for wish in Wish.all {
+  for wish in CardWish.all {
     var growth = List.filled(gaps.size, 0.0)
     for i, gap in gaps {
       if gap.step_for(wish) is some(wanted) {

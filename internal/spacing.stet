@@ -67,7 +67,7 @@ spec fn is_widened(now: [F64], spare: F64, was: [F64], was_spare: F64, error: F6
 }
 
 // In the order that they're granted, so the last is the first to be squeezed.
-pub type Wish =
+pub type CardWish =
   | uncover_selected
   | part_from_selected
   | part_groups
@@ -75,13 +75,20 @@ pub type Wish =
   | spread_face_down
 
 // Two neighbors, and the distances between their centers that might be wanted.
-pub data Gap { lower: Piece, upper: Piece, tight: F64, relaxed: F64, clear: F64, group_gap: F64 }
+pub data CardGap {
+  lower: Piece,
+  upper: Piece,
+  tight: F64,
+  relaxed: F64,
+  clear: F64,
+  group_gap: F64,
+}
 
-pub fn gaps_in(row: Row, plan: Plan, track: Track, options: Options) -> List<Gap> {
+pub fn card_gaps(row: Row, plan: Plan, track: Track, options: Options) -> List<CardGap> {
   proved require row.start < row.end <= plan.pieces.size
   claim result.size == row.end - row.start - 1
   claim if plan.is_straight(track, options) {
-    are_gaps_of(result, plan.members(row), plan.stacking.in_row)
+    are_card_gaps_of(result, plan.members(row), plan.stacking.in_row)
   }
 
   claim never panics
@@ -89,11 +96,11 @@ pub fn gaps_in(row: Row, plan: Plan, track: Track, options: Options) -> List<Gap
   members = plan.members(row)
   List.filled_by(members.size - 1, i => {
     (lower, upper) = plan.stacking.in_row.lower_first(members[i], members[i + 1])
-    Gap.between(lower, upper, track, options)
+    CardGap.between(lower, upper, track, options)
   })
 }
 
-fn Gap.between(lower: Piece, upper: Piece, track: Track, options: Options) -> Gap {
+fn CardGap.between(lower: Piece, upper: Piece, track: Track, options: Options) -> CardGap {
   claim if track.arc is none
       and lower.is_ordinary()
       and upper.is_ordinary()
@@ -103,7 +110,7 @@ fn Gap.between(lower: Piece, upper: Piece, track: Track, options: Options) -> Ga
   }
 
   tight = step_showing(lower.kept_length, lower, upper) + track.padding()
-  Gap {
+  CardGap {
     lower,
     upper,
     tight,
@@ -115,7 +122,7 @@ fn Gap.between(lower: Piece, upper: Piece, track: Track, options: Options) -> Ga
 }
 
 // Returns the distance that a wish wants, or none if the wish isn't about this gap.
-pub fn Gap.step_for(self, wish: Wish) -> F64? {
+pub fn CardGap.step_for(self, wish: CardWish) -> F64? {
   match wish {
     :uncover_selected => if @lower.is_selected { @clear } else { none }
     :part_from_selected => if @upper.is_selected { @clear } else { none }
@@ -131,7 +138,7 @@ pub data Demand { least: F64, most: F64 }
 pub fn length_demand(plan: Plan, track: Track, options: Options) -> Demand {
   var least = 0.0, most = 0.0
   for row in plan.rows {
-    gaps = gaps_in(row, plan, track, options)
+    gaps = card_gaps(row, plan, track, options)
     ends = (plan.pieces[row.start].length + plan.pieces[row.end - 1].length) / 2.0
     opening = 2.0 * greatest(gaps, gap => gap.clear - gap.tight)
     least = max(least, ends + gaps.sum(gap => gap.tight))
@@ -176,7 +183,7 @@ pub fn centers(row: Row, plan: Plan, track: Track, options: Options) -> List<F64
   claim never panics
 
   members = plan.members(row)
-  gaps = gaps_in(row, plan, track, options)
+  gaps = card_gaps(row, plan, track, options)
   var steps = gaps.map(gap => gap.tight)
   var (positions, reach) = tight_positions(members, steps, plan)
   var spare = track.length - reach
@@ -190,7 +197,7 @@ pub fn centers(row: Row, plan: Plan, track: Track, options: Options) -> List<F64
     widening_starts(tight, spare, scale)
   }
 
-  for turn, wish in Wish.all {
+  for turn, wish in CardWish.all {
     // Each wish adds a little rounding, but no more for a long row than for a short one.
     invariant if is_straight {
       is_widened(positions, spare, tight, first_spare, error_after(turn, scale))
@@ -262,7 +269,7 @@ fn tight_positions(members: [Piece], steps: [F64], plan: Plan) -> (List<F64>, F6
 }
 
 // Returns how much a wish would add to each step, and raises `steps` to what it wants.
-fn growth_for(wish: Wish, gaps: [Gap], edit steps: List<F64>) -> List<F64> {
+fn growth_for(wish: CardWish, gaps: [CardGap], edit steps: List<F64>) -> List<F64> {
   proved require steps.size == gaps.size
   spec is_ordinary = gaps.size <= 10_000_000
     and every gap in gaps { gap.is_ordinary() }

@@ -2,14 +2,14 @@
 
 part of bands
 
-spec fn Gap.is_between(self, first: Row, second: Row, plan: Plan) -> Bool {
+spec fn RowGap.is_between(self, first: Row, second: Row, plan: Plan) -> Bool {
   lower = if plan.stacking.between_rows is :later { first } else { second }
   lower.start <= lower.end <= plan.pieces.size
     and @tight == kept_depth_of(plan.members(lower))
     and 0.0 <= @tight <= @under_lift <= 1e21
 }
 
-spec fn are_gaps_of(gaps: [Gap], plan: Plan) -> Bool {
+spec fn are_row_gaps_of(gaps: [RowGap], plan: Plan) -> Bool {
   gaps.size == plan.rows.size - 1
     and every i, gap in gaps { gap.is_between(plan.rows[i], plan.rows[i + 1], plan) }
 }
@@ -58,11 +58,11 @@ spec fn Band.is_tight(self, number: Int, plan: Plan) -> Bool {
     )
 }
 
-proof fn next_band_is_tight(band: Band, bands: [Band], gaps: [Gap], plan: Plan) {
+proof fn next_band_is_tight(band: Band, bands: [Band], gaps: [RowGap], plan: Plan) {
   spec i = bands.size
   spec depth = row_depth(plan, i)
 
-  require plan.fits(), are_gaps_of(gaps, plan), are_tight_bands(bands, plan), i < plan.rows.size
+  require plan.fits(), are_row_gaps_of(gaps, plan), are_tight_bands(bands, plan), i < plan.rows.size
   require identical(band.above, plan.stacking.rise(depth)),
     identical(band.below, depth - band.above)
   require identical(
@@ -104,10 +104,10 @@ proof fn next_band_is_tight(band: Band, bands: [Band], gaps: [Gap], plan: Plan) 
   prove band.is_tight(i, plan)
 }
 
-spec fn are_straight_bands(tight: [Band], gaps: [Gap], plan: Plan, depth: F64) -> Bool {
+spec fn are_straight_bands(tight: [Band], gaps: [RowGap], plan: Plan, depth: F64) -> Bool {
   plan.fits()
     and has_slack(depth, plan.room.depth, plan.room.scale)
-    and are_gaps_of(gaps, plan)
+    and are_row_gaps_of(gaps, plan)
     and tight.size == plan.rows.size
     and are_tight_bands(tight, plan)
 }
@@ -130,7 +130,7 @@ proof fn next_line_is_held(
   latest: F64,
   wanted: F64,
   tight: [Band],
-  gaps: [Gap],
+  gaps: [RowGap],
   plan: Plan,
   depth: F64,
 ) {
@@ -205,7 +205,7 @@ proof fn held_bands_fit(
   bands: [Band],
   lines: [F64],
   tight: [Band],
-  gaps: [Gap],
+  gaps: [RowGap],
   plan: Plan,
   track: Track,
   depth: F64,

@@ -2,14 +2,14 @@
 
 part of spacing
 
-spec fn Gap.is_ordinary(self) -> Bool {
+spec fn CardGap.is_ordinary(self) -> Bool {
   0.0 <= @tight <= 1e21
     and 0.0 <= @relaxed <= 1e21
     and 0.0 <= @clear <= 1e21
     and 0.0 <= @group_gap <= 1e21
 }
 
-spec fn are_gaps_of(gaps: [Gap], members: [Piece], on_top: OnTop) -> Bool {
+spec fn are_card_gaps_of(gaps: [CardGap], members: [Piece], on_top: OnTop) -> Bool {
   gaps.size == members.size - 1 and every i, gap in gaps {
     gap.is_ordinary() and gap.tight == tight_step(members[i], members[i + 1], on_top)
   }
