@@ -12,7 +12,7 @@ import ./internal/input
 import ./internal/layout
 import ./internal/opening
 import ./internal/options
-import ./internal/place { Hand, asks_for_lines }
+import ./internal/place { Hand, rules_out_arcs }
 import ./internal/pointer as pointing
 import ./internal/polygon
 import ./internal/promises {
@@ -57,7 +57,7 @@ pub fn arrange(
 
   // Nothing but the check below can panic, and it passes if the options rule out an arc.
   claim never panics except [report_broken_rules]
-  claim before report_broken_rules() { not asks_for_lines(cards, box, options) }
+  claim before report_broken_rules() { not rules_out_arcs(cards, box, options) }
 
   // The promises below compare these layouts, as internal/promises.stet spells out.
   spec hand = Hand(cards, box, Options { ..options, straighten: 0.0 })

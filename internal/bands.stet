@@ -179,9 +179,9 @@ pub fn bands_of(
 ) -> List<Band> {
   proved require plan.rows.size > 0, if parting is some(hovered) { hovered.row < plan.rows.size }
   spec scale = plan.room.scale
-  spec is_straight = plan.is_straight(track, options) and has_slack(depth, plan.room.depth, scale)
+  spec fits_straight = plan.is_straight(track, options) and has_slack(depth, plan.room.depth, scale)
   claim result.size == plan.rows.size
-  claim if is_straight { are_banded(result, plan, depth) }
+  claim if fits_straight { are_banded(result, plan, depth) }
   claim never panics
 
   gaps = row_gaps(plan, track, options, hovered: parting.map(given => plan.rows[given.row]))
@@ -192,59 +192,65 @@ pub fn bands_of(
   first_lift = min(full_lift(plan.rows[0], plan, options), spare / F64(plan.rows.size))
   wanted = spread_bands(tight, gaps, depth - first_lift, plan.stacking.between_rows, parting)
   top = max((depth - extent(wanted)) / 2.0, first_lift)
-  var wanted_lines = wanted.map(band => band.baseline + top)
+  var wanted_baselines = wanted.map(band => band.baseline + top)
   if parting is some(Parting { row, resting, own_share, .. }) {
-    wanted_lines[row] = resting + (wanted_lines[row] - resting) * own_share
+    wanted_baselines[row] = resting + (wanted_baselines[row] - resting) * own_share
   }
 
-  lines = held_lines(wanted_lines, tight, gaps, plan, depth)
-  bands = List.filled_by(lines.size, i => band_at(i, lines, tight, gaps, track))
-  prove if is_straight { are_banded(bands, plan, depth) } by {
-    held_bands_fit(bands, lines, tight, gaps, plan, track, depth)
+  baselines = held_baselines(wanted_baselines, tight, gaps, plan, depth)
+  bands = List.filled_by(baselines.size, i => band_at(i, baselines, tight, gaps, track))
+  prove if fits_straight { are_banded(bands, plan, depth) } by {
+    held_bands_fit(bands, baselines, tight, gaps, plan, track, depth)
   }
 
   bands
 }
 
-fn band_at(i: Size, lines: [F64], tight: [Band], gaps: [RowGap], track: Track) -> Band {
-  proved require i < lines.size, lines.size == tight.size == gaps.size + 1
+fn band_at(i: Size, baselines: [F64], tight: [Band], gaps: [RowGap], track: Track) -> Band {
+  proved require i < baselines.size, baselines.size == tight.size == gaps.size + 1
 
-  var headroom = lines[i] - tight[i].above
+  var headroom = baselines[i] - tight[i].above
   if i > 0 {
-    free = max(lines[i] - lines[i - 1] - gaps[i - 1].under_lift, 0.0)
+    free = max(baselines[i] - baselines[i - 1] - gaps[i - 1].under_lift, 0.0)
     headroom = min(headroom, free * track.slant())
   }
 
-  Band { ..tight[i], baseline: lines[i], headroom }
+  Band { ..tight[i], baseline: baselines[i], headroom }
 }
 
 // Rounding builds up over thousands of rows, so this holds each baseline between its limits.
-fn held_lines(wanted: [F64], tight: [Band], gaps: [RowGap], plan: Plan, depth: F64) -> List<F64> {
+fn held_baselines(
+  wanted: [F64],
+  tight: [Band],
+  gaps: [RowGap],
+  plan: Plan,
+  depth: F64,
+) -> List<F64> {
   proved require wanted.size == tight.size == gaps.size + 1
-  spec is_straight = are_straight_bands(tight, gaps, plan, depth)
+  spec fits_when_tight = fit_when_tight(tight, gaps, plan, depth)
   claim result.size == tight.size
-  claim if is_straight {
+  claim if fits_when_tight {
     every i in 0..result.size { is_held(i, result, tight, plan, depth) }
   }
 
   claim never panics
 
-  var lines = copy wanted
+  var baselines = copy wanted
   for i in reverse 0..tight.size {
-    invariant if is_straight {
-      every k in i..lines.size { is_held(k, lines, tight, plan, depth) }
+    invariant if fits_when_tight {
+      every k in i..baselines.size { is_held(k, baselines, tight, plan, depth) }
     }
 
     var latest = depth - tight[i].below
-    if i < gaps.size { latest = min(latest, lines[i + 1] - gaps[i].tight) }
-    spec was = lines
-    lines[i] = max(if wanted[i] < latest { wanted[i] } else { latest }, tight[i].baseline)
-    prove if is_straight { is_held(i, lines, tight, plan, depth) } by {
-      next_line_is_held(i, lines, was, latest, wanted[i], tight, gaps, plan, depth)
+    if i < gaps.size { latest = min(latest, baselines[i + 1] - gaps[i].tight) }
+    spec was = baselines
+    baselines[i] = max(if wanted[i] < latest { wanted[i] } else { latest }, tight[i].baseline)
+    prove if fits_when_tight { is_held(i, baselines, tight, plan, depth) } by {
+      next_baseline_is_held(i, baselines, was, latest, wanted[i], tight, gaps, plan, depth)
     }
   }
 
-  lines
+  baselines
 }
 
 // Moves the rows apart, as far as they wish and `room` allows.
@@ -324,9 +330,9 @@ fn grow(edit steps: [F64], growth: [F64], limits: [F64]) {
 
 fn tight_bands(plan: Plan, track: Track, gaps: [RowGap]) -> List<Band> {
   proved require gaps.size == plan.rows.size - 1
-  spec is_straight = plan.fits() and track.arc is none and are_row_gaps_of(gaps, plan)
+  spec fits_straight = plan.fits() and track.arc is none and are_row_gaps_of(gaps, plan)
   claim result.size == plan.rows.size
-  claim if is_straight { are_tight_bands(result, plan) }
+  claim if fits_straight { are_tight_bands(result, plan) }
   claim never panics
 
   var bands = List<Band>()
@@ -335,7 +341,7 @@ fn tight_bands(plan: Plan, track: Track, gaps: [RowGap]) -> List<Band> {
     rise = plan.stacking.rise(depth)
     (above, below) = track.reach(rise, depth - rise)
     baseline = if i == 0 { above } else { max(above, bands[i - 1].baseline + gaps[i - 1].tight) }
-    prove if is_straight {
+    prove if fits_straight {
       are_tight_bands(bands + [Band { baseline, above, below }], plan)
     } by {
       next_band_is_tight(Band { baseline, above, below }, bands, gaps, plan)

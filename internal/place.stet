@@ -13,7 +13,7 @@ import ./piece { Piece, are_ordinary, tight_step }
 import ./plan { Plan, best_plan, is_most }
 import ./rows { Room, cards_in }
 import ./rules { are_copies_of, are_kept, are_numbered }
-import ./spacing { are_spaced, centers, is_on_line }
+import ./spacing { are_spaced, centers, is_within_track }
 import ./stacking { Stacking }
 import ./track { Track }
 
@@ -26,8 +26,8 @@ pub type Hand {
   pub readonly track: Track,
 }
   claim @plan.pieces.size <= @cards.size
-  claim if asks_for_lines(@cards, @box, @options) {
-    is_on_lines(@plan, @track, @cards, @box, @options)
+  claim if rules_out_arcs(@cards, @box, @options) {
+    is_straight_plan_for(@plan, @track, @cards, @box, @options)
   }
 
 // Where a hand's cards are on their tracks, and where those are in the box.
@@ -61,13 +61,15 @@ pub fn Hand.new(cards: [Card], box: Rect, options: Options) -> Hand {
   Hand { cards, box, options, plan, track }
 }
 
+pub spec fn Hand.rules_out_arcs(self) -> Bool { rules_out_arcs(@cards, @box, @options) }
+
 // Returns the side of the box that's across the rows.
 pub fn Hand.depth(self) -> F64 { @options.direction.across(@box.width, @box.height) }
 
 // Returns this share of how far a card lifts when it has the headroom.
 pub fn Hand.lift_of(self, index: Size, share: F64) -> F64 {
   proved require index < @plan.pieces.size, 0.0 <= share <= 1.0
-  claim if asks_for_lines(@cards, @box, @options) { result >= 0.0 }
+  claim if @rules_out_arcs() { result >= 0.0 }
   claim never panics
 
   @plan.pieces[index].depth * @options.lift * share
@@ -94,14 +96,14 @@ pub spec fn Hand.allows(self, positions: Positions) -> Bool {
   positions.centers.size == positions.bands.size == @plan.rows.size
     and positions.lifts.size == @plan.pieces.size
     and every i, row in @plan.rows { @allows_row(positions.centers[i], @plan.members(row)) }
-    and if asks_for_lines(@cards, @box, @options) {
+    and if @rules_out_arcs() {
       are_banded(positions.bands, @plan, @depth()) and every lift in positions.lifts { lift >= 0.0 }
     }
 }
 
 pub spec fn Hand.allows_row(self, centers: [F64], members: [Piece]) -> Bool {
   centers.size == members.size
-    and if asks_for_lines(@cards, @box, @options) {
+    and if @rules_out_arcs() {
       are_ordinary(members)
         and are_spaced(centers, members, @plan.stacking.in_row, @track.length, @plan.room.scale)
     }
@@ -113,14 +115,11 @@ pub spec fn Hand.is_shown_by(self, placed: [Placement]) -> Bool {
     and are_copies_of(placed, @cards)
     and are_numbered(placed)
     and are_in_their_rows(placed, @plan)
-    and if asks_for_lines(@cards, @box, @options) {
-      are_kept(placed, @cards, @box, @options.direction)
-    }
+    and if @rules_out_arcs() { are_kept(placed, @cards, @box, @options.direction) }
 }
 
 pub fn Hand.place(self, positions: Positions) -> List<Placement> {
   proved require @allows(positions)
-  spec is_straight = asks_for_lines(@cards, @box, @options)
   claim @is_shown_by(result) and are_layered(result)
   claim never panics
 
@@ -139,8 +138,8 @@ pub fn Hand.place(self, positions: Positions) -> List<Placement> {
       invariant placed.size == row.start + at
       invariant alongs.size == placed.size
         and (at == 0 or identical(alongs[placed.size - 1], row_centers[at - 1]))
-      invariant if is_straight {
-        are_on_lines(placed, alongs, lifts, bands, plan, box, options)
+      invariant if @rules_out_arcs() {
+        are_at_their_positions(placed, alongs, lifts, bands, plan, box, options)
       }
 
       index = placed.size
@@ -150,7 +149,7 @@ pub fn Hand.place(self, positions: Positions) -> List<Placement> {
       region = card.region().map(part => frame.part(part))
       layer = plan.stacking.layer(index, row, plan.pieces.size)
 
-      prove if is_straight and at > 0 {
+      prove if @rules_out_arcs() and at > 0 {
         alongs[index - 1] + tight_step(plan.pieces[index - 1], piece, plan.stacking.in_row)
           <= along + plan.room.scale * 1.8e-13
       }
@@ -161,7 +160,7 @@ pub fn Hand.place(self, positions: Positions) -> List<Placement> {
   }
 
   proof rows_give_the_order(placed, plan)
-  prove if is_straight { are_kept(placed, cards, box, options.direction) } by {
+  prove if @rules_out_arcs() { are_kept(placed, cards, box, options.direction) } by {
     straight_rows_keep_the_rules(placed, alongs, lifts, bands, plan, cards, box, options)
   }
 
@@ -211,7 +210,7 @@ pub spec fn is_the_most(count: Int, cards: [Card], box: Rect, options: Options) 
 }
 
 // Says whether the options rule out an arc, in a call whose rounding the prover can follow.
-pub spec fn asks_for_lines(cards: [Card], box: Rect, options: Options) -> Bool {
+pub spec fn rules_out_arcs(cards: [Card], box: Rect, options: Options) -> Bool {
   is_ordinary(cards, box, options) and cards.size <= 10_000_000 and match options.curve {
     :line => true
     :auto => options.direction is :down | :up

@@ -142,7 +142,7 @@ fn move_back(edit centers: [F64], at: Size, shift: F64, members: [Piece], hand: 
   wanted = centers[at] - shift
   held = if wanted > earliest { wanted } else { earliest }
   if held < centers[at] {
-    prove if is_on_lines(hand) { has_room_at(held, centers, at, members, hand) } by {
+    prove if hand.rules_out_arcs() { has_room_at(held, centers, at, members, hand) } by {
       held_back_has_room(held, centers, at, members, hand)
     }
 
@@ -163,7 +163,7 @@ fn move_ahead(edit centers: [F64], at: Size, shift: F64, members: [Piece], hand:
   wanted = centers[at] + shift
   held = if wanted < latest { wanted } else { latest }
   if held > centers[at] {
-    prove if is_on_lines(hand) { has_room_at(held, centers, at, members, hand) } by {
+    prove if hand.rules_out_arcs() { has_room_at(held, centers, at, members, hand) } by {
       held_ahead_has_room(held, centers, at, members, hand)
     }
 

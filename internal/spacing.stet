@@ -157,14 +157,14 @@ pub spec fn are_spaced(
   scale: F64,
 ) -> Bool {
   centers.size == members.size
-    and every i, center in centers { is_on_line(center, members[i].length, length, scale) }
+    and every i, center in centers { is_within_track(center, members[i].length, length, scale) }
     and every i in 1..centers.size {
       centers[i - 1] + tight_step(members[i - 1], members[i], on_top)
         <= centers[i] + scale * 1.8e-13
     }
 }
 
-pub spec fn is_on_line(center: F64, side: F64, length: F64, scale: F64) -> Bool {
+pub spec fn is_within_track(center: F64, side: F64, length: F64, scale: F64) -> Bool {
   center.abs() <= 2.0 * scale
     and side <= 2.1 * scale
     and center.abs() + side / 2.0 <= length / 2.0 + scale * 5e-13
@@ -173,10 +173,10 @@ pub spec fn is_on_line(center: F64, side: F64, length: F64, scale: F64) -> Bool 
 // Returns each card's center, measured from the middle of the track.
 pub fn centers(row: Row, plan: Plan, track: Track, options: Options) -> List<F64> {
   proved require row.start < row.end <= plan.pieces.size
-  spec is_straight = plan.is_straight(track, options)
+  spec fits_straight = plan.is_straight(track, options)
     and fit_along(plan.pieces, row.start, row.end, plan.stacking, plan.room)
   claim result.size == row.end - row.start
-  claim if is_straight {
+  claim if fits_straight {
     are_spaced(result, plan.members(row), plan.stacking.in_row, track.length, plan.room.scale)
   }
 
@@ -190,7 +190,7 @@ pub fn centers(row: Row, plan: Plan, track: Track, options: Options) -> List<F64
   spec tight = positions
   spec first_spare = spare
   spec scale = plan.room.scale
-  prove if is_straight {
+  prove if fits_straight {
     are_tight(tight, spare, scale) and is_widened(tight, spare, tight, spare, error_after(0, scale))
   } by {
     tight_row_is_in_range(tight, reach, members, track.length, plan.stacking, plan.room)
@@ -199,23 +199,23 @@ pub fn centers(row: Row, plan: Plan, track: Track, options: Options) -> List<F64
 
   for turn, wish in CardWish.all {
     // Each wish adds a little rounding, but no more for a long row than for a short one.
-    invariant if is_straight {
+    invariant if fits_straight {
       is_widened(positions, spare, tight, first_spare, error_after(turn, scale))
     }
 
-    invariant if is_straight {
+    invariant if fits_straight {
       every step in steps { 0.0 <= step <= 1e22 }
     }
 
     growth = growth_for(wish, gaps, edit steps)
     spec was = positions
     spec was_spare = spare
-    prove if is_straight { are_positions(was, was_spare, scale) } by {
+    prove if fits_straight { are_positions(was, was_spare, scale) } by {
       widened_is_in_range(was, was_spare, tight, first_spare, turn, scale)
     }
 
     spare = widen(edit positions, growth, spare, plan.room.scale)
-    prove if is_straight {
+    prove if fits_straight {
       is_widened(positions, spare, tight, first_spare, error_after(turn + 1, scale))
     } by {
       widening_adds_up(positions, spare, was, was_spare, tight, first_spare, turn, scale)
@@ -226,7 +226,7 @@ pub fn centers(row: Row, plan: Plan, track: Track, options: Options) -> List<F64
   lead = if track.arc is none { options.align.lead() } else { 0.5 }
   start = spare * lead - track.length / 2.0
   aligned = positions.map(position => start + position)
-  prove if is_straight {
+  prove if fits_straight {
     are_spaced(aligned, members, plan.stacking.in_row, track.length, scale)
   } by {
     aligned_row_is_spaced(
@@ -241,9 +241,9 @@ pub fn centers(row: Row, plan: Plan, track: Track, options: Options) -> List<F64
 // Returns the centers in a row that starts at 0, and how far the row reaches.
 fn tight_positions(members: [Piece], steps: [F64], plan: Plan) -> (List<F64>, F64) {
   proved require steps.size == members.size - 1
-  spec is_straight = can_be_tight(members, steps, plan.stacking, plan.room)
+  spec fits_when_tight = can_be_tight(members, steps, plan.stacking, plan.room)
   claim result.0.size == members.size
-  claim if is_straight {
+  claim if fits_when_tight {
     is_tight_row(result.0, result.1, members, plan.stacking, plan.room)
   }
 
@@ -255,7 +255,7 @@ fn tight_positions(members: [Piece], steps: [F64], plan: Plan) -> (List<F64>, F6
   var reach = positions[0] + members[0].length / 2.0
   proof first_card_is_tight(members, steps, plan.stacking, plan.room)
   for i, step in steps {
-    invariant if is_straight {
+    invariant if fits_when_tight {
       is_tight_row(positions, reach, members, plan.stacking, plan.room)
         and positions[i] <= last_center(members[..i + 1], plan.stacking)
     }

@@ -104,7 +104,7 @@ proof fn next_band_is_tight(band: Band, bands: [Band], gaps: [RowGap], plan: Pla
   prove band.is_tight(i, plan)
 }
 
-spec fn are_straight_bands(tight: [Band], gaps: [RowGap], plan: Plan, depth: F64) -> Bool {
+spec fn fit_when_tight(tight: [Band], gaps: [RowGap], plan: Plan, depth: F64) -> Bool {
   plan.fits()
     and has_slack(depth, plan.room.depth, plan.room.scale)
     and are_row_gaps_of(gaps, plan)
@@ -113,19 +113,19 @@ spec fn are_straight_bands(tight: [Band], gaps: [RowGap], plan: Plan, depth: F64
 }
 
 // Says whether a row's baseline keeps it in the box, and far enough from the next row's.
-spec fn is_held(i: Int, lines: [F64], tight: [Band], plan: Plan, depth: F64) -> Bool {
+spec fn is_held(i: Int, baselines: [F64], tight: [Band], plan: Plan, depth: F64) -> Bool {
   scale = plan.room.scale
-  0 <= i < lines.size == tight.size
-    and tight[i].baseline <= lines[i] <= 3.0 * scale
-    and lines[i] + tight[i].below <= depth + scale * 4e-13
-    and if i + 1 < lines.size {
-      lines[i] + kept_between(plan, i + 1) <= lines[i + 1] + scale * 1e-14
+  0 <= i < baselines.size == tight.size
+    and tight[i].baseline <= baselines[i] <= 3.0 * scale
+    and baselines[i] + tight[i].below <= depth + scale * 4e-13
+    and if i + 1 < baselines.size {
+      baselines[i] + kept_between(plan, i + 1) <= baselines[i + 1] + scale * 1e-14
     }
 }
 
-proof fn next_line_is_held(
+proof fn next_baseline_is_held(
   i: Int,
-  lines: [F64],
+  baselines: [F64],
   was: [F64],
   latest: F64,
   wanted: F64,
@@ -134,11 +134,11 @@ proof fn next_line_is_held(
   plan: Plan,
   depth: F64,
 ) {
-  require are_straight_bands(tight, gaps, plan, depth),
-    0 <= i < lines.size,
-    lines.size == was.size == tight.size
+  require fit_when_tight(tight, gaps, plan, depth),
+    0 <= i < baselines.size,
+    baselines.size == was.size == tight.size
   require i == gaps.size
-    or is_held(i + 1, was, tight, plan, depth) and identical(lines[i + 1], was[i + 1])
+    or is_held(i + 1, was, tight, plan, depth) and identical(baselines[i + 1], was[i + 1])
   require identical(
     latest,
     if i < gaps.size {
@@ -147,9 +147,12 @@ proof fn next_line_is_held(
       depth - tight[i].below
     },
   )
-  require identical(lines[i], max(if wanted < latest { wanted } else { latest }, tight[i].baseline))
+  require identical(
+    baselines[i],
+    max(if wanted < latest { wanted } else { latest }, tight[i].baseline),
+  )
 
-  claim is_held(i, lines, tight, plan, depth)
+  claim is_held(i, baselines, tight, plan, depth)
 
   spec scale = plan.room.scale
   spec band = tight[i]
@@ -159,11 +162,12 @@ proof fn next_line_is_held(
     prove tight[i + 1].is_tight(i + 1, plan)
       and gaps[i].is_between(plan.rows[i], plan.rows[i + 1], plan)
     prove gaps[i].tight == kept_between(plan, i + 1)
-    prove latest <= depth - band.below and latest <= lines[i + 1] - gaps[i].tight
-    prove band.baseline <= lines[i] and (lines[i] == band.baseline or lines[i] <= latest)
-    held_line_is_clear(
-      lines[i],
-      lines[i + 1],
+    prove latest <= depth - band.below and latest <= baselines[i + 1] - gaps[i].tight
+    prove band.baseline <= baselines[i]
+      and (baselines[i] == band.baseline or baselines[i] <= latest)
+    held_baseline_is_clear(
+      baselines[i],
+      baselines[i + 1],
       band.baseline,
       tight[i + 1].baseline,
       kept_between(plan, i + 1),
@@ -173,19 +177,26 @@ proof fn next_line_is_held(
   }
 
   prove latest <= depth - band.below
-  prove band.baseline <= lines[i] and (lines[i] == band.baseline or lines[i] <= latest)
-  held_line_is_inside(lines[i], band.baseline, band.below, depth, plan.room.depth, scale)
+  prove band.baseline <= baselines[i] and (baselines[i] == band.baseline or baselines[i] <= latest)
+  held_baseline_is_inside(baselines[i], band.baseline, band.below, depth, plan.room.depth, scale)
 }
 
-proof fn held_line_is_inside(line: F64, tight: F64, below: F64, depth: F64, room: F64, scale: F64) {
+proof fn held_baseline_is_inside(
+  baseline: F64,
+  tight: F64,
+  below: F64,
+  depth: F64,
+  room: F64,
+  scale: F64,
+) {
   require 1e-20 <= scale <= 1e20, has_slack(depth, room, scale)
   require 0.0 <= below <= room, 0.0 <= tight <= room, tight + below <= room
-  require tight <= line, line == tight or line <= depth - below
+  require tight <= baseline, baseline == tight or baseline <= depth - below
 
-  claim line <= 3.0 * scale and line + below <= depth + scale * 4e-13
+  claim baseline <= 3.0 * scale and baseline + below <= depth + scale * 4e-13
 }
 
-proof fn held_line_is_clear(
+proof fn held_baseline_is_clear(
   a: F64,
   b: F64,
   tight_a: F64,
@@ -203,17 +214,17 @@ proof fn held_line_is_clear(
 
 proof fn held_bands_fit(
   bands: [Band],
-  lines: [F64],
+  baselines: [F64],
   tight: [Band],
   gaps: [RowGap],
   plan: Plan,
   track: Track,
   depth: F64,
 ) {
-  require are_straight_bands(tight, gaps, plan, depth), track.arc is none
-  require bands.size == lines.size == tight.size
-  require every i in 0..lines.size { is_held(i, lines, tight, plan, depth) }
-  require every i, band in bands { identical(band, band_at(i, lines, tight, gaps, track)) }
+  require fit_when_tight(tight, gaps, plan, depth), track.arc is none
+  require bands.size == baselines.size == tight.size
+  require every i in 0..baselines.size { is_held(i, baselines, tight, plan, depth) }
+  require every i, band in bands { identical(band, band_at(i, baselines, tight, gaps, track)) }
 
   claim are_banded(bands, plan, depth)
 
@@ -221,12 +232,12 @@ proof fn held_bands_fit(
   prove every k, band in bands {
     band.is_inside(row_depth(plan, k), plan.stacking.between_rows, depth, scale)
   } by {
-    prove tight[k].is_tight(k, plan) and is_held(k, lines, tight, plan, depth)
-    prove identical(band, band_at(k, lines, tight, gaps, track))
+    prove tight[k].is_tight(k, plan) and is_held(k, baselines, tight, plan, depth)
+    prove identical(band, band_at(k, baselines, tight, gaps, track))
     if k > 0 {
-      prove tight[k - 1].is_tight(k - 1, plan) and is_held(k - 1, lines, tight, plan, depth)
+      prove tight[k - 1].is_tight(k - 1, plan) and is_held(k - 1, baselines, tight, plan, depth)
       prove gaps[k - 1].is_between(plan.rows[k - 1], plan.rows[k], plan)
-      free_is_not_negative(lines[k - 1], lines[k], gaps[k - 1].under_lift, scale)
+      free_is_not_negative(baselines[k - 1], baselines[k], gaps[k - 1].under_lift, scale)
     }
 
     prove 0.0 <= band.headroom <= band.baseline - tight[k].above
@@ -237,15 +248,15 @@ proof fn held_bands_fit(
   prove every k in 1..bands.size {
     bands[k].is_clear_of(bands[k - 1], kept_between(plan, k), scale)
   } by {
-    prove identical(bands[k], band_at(k, lines, tight, gaps, track))
-      and identical(bands[k - 1], band_at(k - 1, lines, tight, gaps, track))
-    prove tight[k - 1].is_tight(k - 1, plan) and is_held(k - 1, lines, tight, plan, depth)
+    prove identical(bands[k], band_at(k, baselines, tight, gaps, track))
+      and identical(bands[k - 1], band_at(k - 1, baselines, tight, gaps, track))
+    prove tight[k - 1].is_tight(k - 1, plan) and is_held(k - 1, baselines, tight, plan, depth)
     prove gaps[k - 1].is_between(plan.rows[k - 1], plan.rows[k], plan)
     prove bands[k].is_inside(row_depth(plan, k), plan.stacking.between_rows, depth, scale)
-    free_is_not_negative(lines[k - 1], lines[k], gaps[k - 1].under_lift, scale)
+    free_is_not_negative(baselines[k - 1], baselines[k], gaps[k - 1].under_lift, scale)
     lift_is_harmless(
-      lines[k - 1],
-      lines[k],
+      baselines[k - 1],
+      baselines[k],
       kept_between(plan, k),
       gaps[k - 1].under_lift,
       bands[k].headroom,

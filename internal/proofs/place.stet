@@ -96,10 +96,10 @@ pub proof fn a_card_that_fits_is_shown(count: Int, cards: [Card], box: Rect, opt
 }
 
 // The conditions on the claims aren't empty, since an everyday hand meets them.
-pub proof fn a_hand_asks_for_lines(cards: [Card]) {
+pub proof fn a_hand_rules_out_arcs(cards: [Card]) {
   spec face = Card { width: 100.0, height: 140.0, face: :up(Rect { width: 20.0, height: 40.0 }) }
 
   require cards.size <= 52, every card in cards { identical(card, face) }
 
-  claim asks_for_lines(cards, Rect { width: 600.0, height: 220.0 }, Options { curve: :line })
+  claim rules_out_arcs(cards, Rect { width: 600.0, height: 220.0 }, Options { curve: :line })
 }

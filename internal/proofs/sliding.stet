@@ -2,16 +2,13 @@
 
 part of sliding
 
-import ../place { asks_for_lines }
-import ../spacing { is_on_line }
-
-spec fn is_on_lines(hand: Hand) -> Bool { asks_for_lines(hand.cards, hand.box, hand.options) }
+import ../spacing { is_within_track }
 
 // Says whether a card of a straight row could have its center here, with the others as they are.
 spec fn has_room_at(center: F64, centers: [F64], at: Int, members: [Piece], hand: Hand) -> Bool {
   scale = hand.plan.room.scale
   0 <= at < centers.size == members.size
-    and is_on_line(center, members[at].length, hand.track.length, scale)
+    and is_within_track(center, members[at].length, hand.track.length, scale)
     and (at == 0 or is_spaced(centers[at - 1], step_to(at, members, hand), center, scale))
     and (at + 1 == centers.size
       or is_spaced(center, step_to(at + 1, members, hand), centers[at + 1], scale))
@@ -26,19 +23,19 @@ spec fn is_spaced(first: F64, step: F64, second: F64, scale: F64) -> Bool {
   first + step <= second + scale * 1.8e-13
 }
 
-spec fn is_line(length: F64, scale: F64) -> Bool {
+spec fn is_ordinary_length(length: F64, scale: F64) -> Bool {
   1e-20 <= scale <= 1e20 and 0.0 <= length <= 2.1 * scale
 }
 
 proof fn card_has_room(centers: [F64], at: Int, members: [Piece], hand: Hand) {
-  require 0 <= at < centers.size, hand.allows_row(centers, members), is_on_lines(hand)
+  require 0 <= at < centers.size, hand.allows_row(centers, members), hand.rules_out_arcs()
 
   claim has_room_at(centers[at], centers, at, members, hand)
-  claim is_line(hand.track.length, hand.plan.room.scale) and members[at].length > 0.0
+  claim is_ordinary_length(hand.track.length, hand.plan.room.scale) and members[at].length > 0.0
 }
 
 proof fn held_back_has_room(held: F64, centers: [F64], at: Int, members: [Piece], hand: Hand) {
-  require 0 <= at < centers.size, hand.allows_row(centers, members), is_on_lines(hand)
+  require 0 <= at < centers.size, hand.allows_row(centers, members), hand.rules_out_arcs()
   require members[at].length / 2.0 - hand.track.length / 2.0 <= held < centers[at]
   require at == 0 or centers[at - 1] + step_to(at, members, hand) <= held
 
@@ -46,7 +43,7 @@ proof fn held_back_has_room(held: F64, centers: [F64], at: Int, members: [Piece]
 
   spec scale = hand.plan.room.scale
   card_has_room(centers, at, members, hand)
-  stays_on_line(held, centers[at], members[at].length, hand.track.length, scale)
+  stays_within_track(held, centers[at], members[at].length, hand.track.length, scale)
   if at > 0 {
     exact_is_spaced(centers[at - 1], step_to(at, members, hand), held, scale)
   }
@@ -64,7 +61,7 @@ proof fn held_back_has_room(held: F64, centers: [F64], at: Int, members: [Piece]
 }
 
 proof fn held_ahead_has_room(held: F64, centers: [F64], at: Int, members: [Piece], hand: Hand) {
-  require 0 <= at < centers.size, hand.allows_row(centers, members), is_on_lines(hand)
+  require 0 <= at < centers.size, hand.allows_row(centers, members), hand.rules_out_arcs()
   require centers[at] < held <= hand.track.length / 2.0 - members[at].length / 2.0
   require at + 1 == centers.size or held <= centers[at + 1] - step_to(at + 1, members, hand)
 
@@ -72,7 +69,7 @@ proof fn held_ahead_has_room(held: F64, centers: [F64], at: Int, members: [Piece
 
   spec scale = hand.plan.room.scale
   card_has_room(centers, at, members, hand)
-  stays_on_line(held, centers[at], members[at].length, hand.track.length, scale)
+  stays_within_track(held, centers[at], members[at].length, hand.track.length, scale)
   if at > 0 {
     wider_is_spaced(
       centers[at - 1],
@@ -90,11 +87,13 @@ proof fn held_ahead_has_room(held: F64, centers: [F64], at: Int, members: [Piece
   }
 }
 
-proof fn stays_on_line(held: F64, center: F64, side: F64, length: F64, scale: F64) {
-  require is_line(length, scale), side > 0.0, is_on_line(center, side, length, scale)
+proof fn stays_within_track(held: F64, center: F64, side: F64, length: F64, scale: F64) {
+  require is_ordinary_length(length, scale),
+    side > 0.0,
+    is_within_track(center, side, length, scale)
   require side / 2.0 - length / 2.0 <= held <= center or center <= held <= length / 2.0 - side / 2.0
 
-  claim is_on_line(held, side, length, scale)
+  claim is_within_track(held, side, length, scale)
 }
 
 proof fn exact_is_spaced(first: F64, step: F64, second: F64, scale: F64) {

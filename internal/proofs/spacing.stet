@@ -210,9 +210,11 @@ proof fn aligned_row_is_spaced(
   reach_is_in_range(reach, length, room.length, scale)
   widened_is_in_range(positions, spare, tight, length - reach, 5, scale)
   lead_is_part_of_spare(spare, lead, length, scale)
-  prove every i, center in aligned { is_on_line(center, members[i].length, length, scale) } by {
+  prove every i, center in aligned {
+    is_within_track(center, members[i].length, length, scale)
+  } by {
     prove is_within_reach(tight[i], members[i].length, reach, scale)
-    card_is_on_line(
+    card_is_within_track(
       positions[i],
       tight[i],
       members[i].length,
@@ -255,7 +257,7 @@ proof fn lead_is_part_of_spare(spare: F64, lead: F64, length: F64, scale: F64) {
   }
 }
 
-proof fn card_is_on_line(
+proof fn card_is_within_track(
   position: F64,
   tight: F64,
   side: F64,
@@ -276,7 +278,7 @@ proof fn card_is_on_line(
   require tight <= position <= 6.0 * scale, position + spare <= tight + (length - reach) + error
 
   spec center = part - length / 2.0 + position
-  claim is_on_line(center, side, length, scale)
+  claim is_within_track(center, side, length, scale)
 
   prove (length - reach).abs() <= 3.0 * scale
   prove position + spare + side / 2.0 <= length + scale * 1.8e-13

@@ -21,7 +21,13 @@ import ./spans {
 }
 
 // What's known of a hand whose options rule out an arc.
-spec fn is_on_lines(plan: Plan, track: Track, cards: [Card], box: Rect, options: Options) -> Bool {
+spec fn is_straight_plan_for(
+  plan: Plan,
+  track: Track,
+  cards: [Card],
+  box: Rect,
+  options: Options,
+) -> Bool {
   plan.is_for(cards, room_in(box, options), options)
     and plan.is_straight(track, options)
     and identical(track.length, axis_along(box, options.direction).length)
@@ -87,7 +93,7 @@ spec fn is_at(
 }
 
 // What the loops in `place` know of the cards so far.
-spec fn are_on_lines(
+spec fn are_at_their_positions(
   placed: [Placement],
   alongs: [F64],
   lifts: [F64],
@@ -110,7 +116,7 @@ spec fn are_on_lines(
           box,
           options,
         )
-        and is_on_line(alongs[i], plan.pieces[i].length, length, plan.room.scale)
+        and is_within_track(alongs[i], plan.pieces[i].length, length, plan.room.scale)
     }
     and every i in 1..placed.size {
       if placed[i].row == placed[i - 1].row {
@@ -180,7 +186,7 @@ proof fn straight_rows_keep_the_rules(
     every lift in lifts { lift >= 0.0 }
   require are_copies_of(placed, cards),
     are_in_their_rows(placed, plan),
-    are_on_lines(placed, alongs, lifts, bands, plan, box, options)
+    are_at_their_positions(placed, alongs, lifts, bands, plan, box, options)
 
   claim are_kept(placed, cards, box, direction)
 
@@ -293,7 +299,7 @@ proof fn card_has_spans(
     piece.stands_for(card, plan.stacking, plan.room, options)
   require is_copy_of(placement, card),
     is_at(placement.frame, along, lift, piece, band, plan, box, options)
-  require is_on_line(along, piece.length, length, scale), piece.depth <= band_depth
+  require is_within_track(along, piece.length, length, scale), piece.depth <= band_depth
   require band.is_inside(band_depth, plan.stacking.between_rows, depth, scale)
 
   claim are_spans_of(
@@ -324,7 +330,7 @@ proof fn card_has_spans(
 proof fn on_line_is_within(along: F64, side: F64, kept: F64, length: F64, scale: F64) {
   require 1e-20 <= scale <= 1e20,
     0.0 <= length <= 2.1 * scale,
-    is_on_line(along, side, length, scale)
+    is_within_track(along, side, length, scale)
   require side > 0.0, scale * 1.5e-11 <= kept <= 2.0 * side
 
   claim Span { center: length / 2.0 + along, side, kept }.is_within(length, scale)
