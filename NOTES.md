@@ -44,7 +44,7 @@ The *resting layout* is the one for the same input without a pointer, selection 
 - A dragged card of the hand stays in the layout. Any card past the layout's last counts as new, both while it's dragged and when it's let go.
 - Each lift, slide or parting stops short only where the room ends, or where going on would change the answer at the pointer. It may stop a millionth of its length sooner.
 - On an arc, the room for an opening ends where the resting arc does, even in a larger box.
-- When hovering, a move that's stopped doesn't hold the others back, and if the card can't both lift and rise with its row, the lift comes first. Where moves free each other a little at a time, they get four turns each, so in a very narrow spot one can stop sooner than it has to. When dragging, both cards stop together.
+- When hovering, a move that's stopped doesn't hold the others back, and if the card can't both lift and rise with its row, the lift comes first. Where moves free each other a little at a time, they get four rounds, so in a very narrow spot one can stop sooner than it has to. When dragging, both cards stop together.
 - The row's other cards slide with their spacing unchanged until they reach the end of the room, and then close up in the usual order. A gap that's already wider than an opening needs isn't narrowed to it.
 - A selected card stays lifted, by as much as the rows now have room for. Its opening closes after the gaps between groups and before the pointer's.
 - The count, rows, stacking and curve are the resting layout's.

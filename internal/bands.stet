@@ -19,12 +19,12 @@ pub data Band {
   headroom: F64 = 0.0,  // How far one can be lifted without harm.
 }
 
-// How far the rows have parted around a hovered card's row. The shares are from 0 to 1.
+// How far the rows have parted around a hovered card's row. Each progress is from 0 to 1.
 pub data Parting {
   row: Size,
-  share: F64,      // Of the opening that a selection in that row would get.
-  resting: F64,    // That row's baseline without a pointer.
-  own_share: F64,  // Of the way from there to where the parting would take it.
+  progress: F64,      // Toward the opening that a selection in that row would get.
+  resting: F64,       // That row's baseline without a pointer.
+  own_progress: F64,  // From there toward where the parting would take it.
 }
 
 // What's wanted of the distance from one row's baseline to the next one's.
@@ -99,9 +99,9 @@ fn RowGap.step_for(self, wish: RowWish) -> F64? {
 }
 
 // Returns how much of a wish may be granted, since the pointer can cut a parting short.
-fn RowWish.share(self, parting: Parting?) -> F64 {
+fn RowWish.progress(self, parting: Parting?) -> F64 {
   if self is :uncover_hovered | :part_from_hovered and parting is some(given) {
-    given.share
+    given.progress
   } else {
     1.0
   }
@@ -193,8 +193,8 @@ pub fn bands_of(
   wanted = spread_bands(tight, gaps, depth - first_lift, plan.stacking.between_rows, parting)
   top = max((depth - extent(wanted)) / 2.0, first_lift)
   var wanted_baselines = wanted.map(band => band.baseline + top)
-  if parting is some(Parting { row, resting, own_share, .. }) {
-    wanted_baselines[row] = resting + (wanted_baselines[row] - resting) * own_share
+  if parting is some(Parting { row, resting, own_progress, .. }) {
+    wanted_baselines[row] = resting + (wanted_baselines[row] - resting) * own_progress
   }
 
   baselines = held_baselines(wanted_baselines, tight, gaps, plan, depth)
@@ -292,7 +292,7 @@ fn steps_up_pile(bands: [Band], gaps: [RowGap], room: F64, parting: Parting?) ->
 
     for i, gap in gaps {
       wanted = gap.step_for(wish) else steps[i]
-      growth[i] = max(wanted - steps[i], 0.0) * wish.share(parting)
+      growth[i] = max(wanted - steps[i], 0.0) * wish.progress(parting)
     }
 
     grow(edit steps, growth, limits)

@@ -55,13 +55,13 @@ fn step_for_landing(next: Size, hand: Hand) -> F64 {
   )
 }
 
-// Returns where the cards are when the two have gone this share of the way.
-pub fn Drag.positions(self, share: F64, resting: Positions, hand: Hand) -> Positions {
+// Returns where the cards are when the two have made this much progress.
+pub fn Drag.positions(self, progress: F64, resting: Positions, hand: Hand) -> Positions {
   proved require @is_in(hand), hand.allows(resting)
   claim hand.allows(result)
   claim never panics
 
-  distance = @distance * share
+  distance = @distance * progress
   back = min(max(distance / 2.0, distance - @after.room()), @before.room())
 
   var opened = copy resting

@@ -1,7 +1,7 @@
 // Parts a hovered card's neighbors from it, along its row and across, and lifts it.
 
 import ./bands { Parting, bands_of }
-import ./moves { Shares }
+import ./moves { Moves }
 import ./place { Hand, Positions }
 import ./sliding { Side, Way }
 import ./spacing { card_gaps }
@@ -49,25 +49,25 @@ pub fn Hover.of(index: Size, resting: Positions, hand: Hand) -> Hover? {
   Hover { index, row: number, own, cover, uncover, slide: min(wanted - uncover, own.room()) }
 }
 
-// Returns where the cards are when each move has gone its share of the way. The cards that are
+// Returns where the cards are when each move has made its progress. The cards that are
 // under the hovered one can't change what's picked, so they always go as far as they can.
-pub fn Hover.positions(self, shares: Shares, resting: Positions, hand: Hand) -> Positions {
+pub fn Hover.positions(self, moves: Moves, resting: Positions, hand: Hand) -> Positions {
   proved require @is_in(hand), hand.allows(resting)
   claim hand.allows(result)
   claim never panics
 
   var opened = copy resting
   if @cover is some(cover) {
-    cover.push(edit opened, @uncover * shares.of(:part_cards), hand)
+    cover.push(edit opened, @uncover * moves.progress_of(:part_cards), hand)
   }
 
-  @own.push(edit opened, @slide * shares.of(:slide), hand)
-  opened.lifts[@index] = hand.lift_of(@index, shares.of(:lift))
+  @own.push(edit opened, @slide * moves.progress_of(:slide), hand)
+  opened.lifts[@index] = hand.lift_of(@index, moves.progress_of(:lift))
   parting = Parting {
     row: @row,
-    share: shares.of(:part_rows),
+    progress: moves.progress_of(:part_rows),
     resting: resting.bands[@row].baseline,
-    own_share: shares.of(:shift_own_row),
+    own_progress: moves.progress_of(:shift_own_row),
   }
 
   opened.bands = bands_of(hand.plan, hand.track, hand.depth(), hand.options, parting)

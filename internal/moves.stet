@@ -1,34 +1,34 @@
 // The moves that make up a hover. The pointer can cut each of them short without the others.
 
-// A move that's cut short stops within this share of where it has to.
+// A move's progress runs from 0, at rest, to 1. One that's cut short stops this near to its limit.
 const finest = 1.0 / 1_048_576.0
 
 // Where they compete, the earlier one wins. The other rows part before a card lifts, since that
 // decides how far it can.
 pub type Move = part_cards | part_rows | slide | lift | shift_own_row
 
-// How much of each move is made, by its position in `Move.all`.
-pub type Shares { by_move: [F64; 5] }
-  claim every share in @by_move { 0.0 <= share <= 1.0 }
+// The progress of each move, by its position in `Move.all`.
+pub type Moves { by_move: [F64; 5] }
+  claim every progress in @by_move { 0.0 <= progress <= 1.0 }
 
-pub Shares is Equal
+pub Moves is Equal
 
-pub fn Shares.at_rest() -> Shares { Shares { by_move: [0.0; 5] } }
-pub fn Shares.whole() -> Shares { Shares { by_move: [1.0; 5] } }
+pub fn Moves.at_rest() -> Moves { Moves { by_move: [0.0; 5] } }
+pub fn Moves.whole() -> Moves { Moves { by_move: [1.0; 5] } }
 
-pub fn Shares.of(self, move: Move) -> F64 { @by_move[Int(move)] }
+pub fn Moves.progress_of(self, move: Move) -> F64 { @by_move[Int(move)] }
 
-pub fn Shares.changed(self, move: Move, share: F64) -> Shares {
-  proved require 0.0 <= share <= 1.0
+pub fn Moves.changed(self, move: Move, progress: F64) -> Moves {
+  proved require 0.0 <= progress <= 1.0
 
   var by_move = @by_move
-  by_move[Int(move)] = share
-  Shares { by_move }
+  by_move[Int(move)] = progress
+  Moves { by_move }
 }
 
 // Returns 1 if all of a move can be made. Or else it goes on from `start`, until a little more
 // couldn't be.
-pub fn furthest_share(start: F64, can_go: fn(F64) -> Bool) -> F64 {
+pub fn furthest_progress(start: F64, can_go: fn(F64) -> Bool) -> F64 {
   proved require 0.0 <= start <= 1.0
   claim 0.0 <= result <= 1.0
 

@@ -4,14 +4,14 @@ import ./dragging { Drag }
 import ./hovering { Hover }
 import ./input { tolerance_in }
 import ./layout { Layout, stack }
-import ./moves { Move, Shares, furthest_share }
+import ./moves { Move, Moves, furthest_progress }
 import ./place { Hand, Positions, rows_are_the_same }
 import ./pointer { Pointer }
 import ./rules { are_stacked_alike }
 
-// One move can free another, as when a lift lets a row come down, so they take turns. In a narrow
-// spot they could free each other a little at a time for far too long.
-const turns = 4
+// One move can free another, as when a lift lets a row come down, so each is tried again in the
+// next round. In a narrow spot they could free each other a little at a time for far too long.
+const rounds = 4
 
 pub fn lay_out(hand: Hand, pointer: Pointer?) -> Layout {
   proved require if pointer is some(given) { given.is_finite() }
@@ -78,31 +78,27 @@ fn opened(at_rest: Size?, pointer: Pointer, resting: Positions, hand: Hand) -> L
   search = Search { answer, pointer, resting, hand }
   if pointer.dragged is none {
     hover = try Hover.of(answer, resting, hand)
-    search.hovering(hover, Shares.whole()) else search.hovering(hover, search.cut_short(hover))
+    search.hovering(hover, Moves.whole()) else search.hovering(hover, search.cut_short(hover))
   } else {
-    // A drag is a single move, since its two cards stop together.
     drag = try Drag.of(pointer, answer, resting, hand)
-    search.dragging(drag, 1.0) else search.dragging(
-      drag,
-      furthest_share(0.0, share => search.dragging(drag, share) is not none),
-    )
+    search.dragging(drag, 1.0) else search.dragging(drag, search.furthest_drag(drag))
   }
 }
 
-fn Search.hovering(self, hover: Hover, shares: Shares) -> Layout? {
+fn Search.hovering(self, hover: Hover, moves: Moves) -> Layout? {
   proved require hover.is_in(@hand)
   claim keeps_answer(result, @answer, @pointer, @hand)
   claim never panics
 
-  @attempt(hover.positions(shares, @resting, @hand))
+  @attempt(hover.positions(moves, @resting, @hand))
 }
 
-fn Search.dragging(self, drag: Drag, share: F64) -> Layout? {
+fn Search.dragging(self, drag: Drag, progress: F64) -> Layout? {
   proved require drag.is_in(@hand)
   claim keeps_answer(result, @answer, @pointer, @hand)
   claim never panics
 
-  @attempt(drag.positions(share, @resting, @hand))
+  @attempt(drag.positions(progress, @resting, @hand))
 }
 
 // Returns the layout with these positions, if it keeps the answer.
@@ -116,28 +112,36 @@ fn Search.attempt(self, positions: Positions) -> Layout? {
 }
 
 // Starts at rest, and takes each of a hover's moves as far as it can go.
-fn Search.cut_short(self, hover: Hover) -> Shares {
+fn Search.cut_short(self, hover: Hover) -> Moves {
   proved require hover.is_in(@hand)
   claim never panics
 
-  var shares = Shares.at_rest()
-  for _ in 0..turns {
-    before = shares
-    for move in Move.all { shares = @furthest(hover, move, shares) }
-    if shares == before { break }
+  var moves = Moves.at_rest()
+  for _ in 0..rounds {
+    before = moves
+    for move in Move.all { moves = @furthest(hover, move, moves) }
+    if moves == before { break }
   }
 
-  shares
+  moves
 }
 
 // Makes as much of a move as keeps the answer.
-fn Search.furthest(self, hover: Hover, move: Move, shares: Shares) -> Shares {
+fn Search.furthest(self, hover: Hover, move: Move, moves: Moves) -> Moves {
   proved require hover.is_in(@hand)
   claim never panics
 
-  found = furthest_share(
-    shares.of(move),
-    share => @hovering(hover, shares.changed(move, share)) is not none,
+  found = furthest_progress(
+    moves.progress_of(move),
+    progress => @hovering(hover, moves.changed(move, progress)) is not none,
   )
-  shares.changed(move, found)
+  moves.changed(move, found)
+}
+
+// A drag is a single move, since its two cards stop together.
+fn Search.furthest_drag(self, drag: Drag) -> F64 {
+  proved require drag.is_in(@hand)
+  claim never panics
+
+  furthest_progress(0.0, progress => @dragging(drag, progress) is not none)
 }

@@ -10,17 +10,18 @@ pub type Curve = auto | line | arc(F64)
 
 pub type Align = start | center | end
 
-// A share is a fraction of a card's length along its row. Its depth is its side across the row.
+// `spread`, `sliver` and `group_gap` are fractions of a card's length, which is its side along the
+// row. Its depth is its side across the row.
 pub data Options {
   selected: Size? = none,  // The index of the card that the others part around.
   direction: Direction = :right,
   curve: Curve = :auto,
-  on_top: OnTop? = none,  // With none, it's whichever suits the regions.
+  on_top: OnTop? = none,   // With none, it's whichever suits the regions.
   align: Align = :center,  // Where a row goes when it doesn't fill the box.
-  spread: F64 = 0.5,  // The share of each card that shows when there's room, from 0 to 1.
-  sliver: F64 = 0.03,  // The share that always shows, even face down. It's above 0 and at most 1.
-  group_gap: F64 = 0.25,  // The extra share that shows where the group changes, from 0 to 1.
-  // How far the selected card slides out, as a fraction of its depth, from 0 to 1.
+  spread: F64 = 0.5,       // How much of each card shows when there's room, from 0 to 1.
+  sliver: F64 = 0.03,      // How much always shows, even face down. It's above 0 and at most 1.
+  group_gap: F64 = 0.25,   // How much more shows where the group changes, from 0 to 1.
+  // How far a selected or hovered card slides out, as a fraction of its depth, from 0 to 1.
   lift: F64 = 0.15,
   straighten: F64 = 0.0,  // The fraction of its angle that the hovered card loses, from 0 to 1.
 }

@@ -66,13 +66,13 @@ pub spec fn Hand.rules_out_arcs(self) -> Bool { rules_out_arcs(@cards, @box, @op
 // Returns the side of the box that's across the rows.
 pub fn Hand.depth(self) -> F64 { @options.direction.across(@box.width, @box.height) }
 
-// Returns this share of how far a card lifts when it has the headroom.
-pub fn Hand.lift_of(self, index: Size, share: F64) -> F64 {
-  proved require index < @plan.pieces.size, 0.0 <= share <= 1.0
+// Returns how far a card has lifted at this progress, if it has the headroom.
+pub fn Hand.lift_of(self, index: Size, progress: F64) -> F64 {
+  proved require index < @plan.pieces.size, 0.0 <= progress <= 1.0
   claim if @rules_out_arcs() { result >= 0.0 }
   claim never panics
 
-  @plan.pieces[index].depth * @options.lift * share
+  @plan.pieces[index].depth * @options.lift * progress
 }
 
 // Returns where the cards are when there's no pointer.
@@ -83,7 +83,7 @@ pub fn Hand.at_rest(self) -> Positions {
   Positions {
     centers: @plan.rows.map(row => centers(row, @plan, @track, @options)),
     lifts: List.filled_by(@plan.pieces.size, i => if @plan.pieces[i].is_selected {
-      @lift_of(i, share: 1.0)
+      @lift_of(i, progress: 1.0)
     } else {
       0.0
     }),

@@ -6,8 +6,8 @@ part of rows
 // start.
 data Break { used: F64, previous: Size }
 
-// Filling each row in turn isn't enough, since two deep cards take less room in one row than in
-// two. So this finds the least depth that reaches each break, ignoring gains of up to `margin`.
+// Filling one row after another isn't enough, since two deep cards take less room in one row than
+// in two. So this finds the least depth that reaches each break, ignoring gains of up to `margin`.
 fn shallowest_rows(pieces: [Piece], stacking: Stacking, room: Room, margin: F64) -> List<Row> {
   spec is_exact = suit(pieces, stacking, room) and margin == 0.0
   claim can_hold(result, pieces, stacking, room)

@@ -197,10 +197,10 @@ pub fn centers(row: Row, plan: Plan, track: Track, options: Options) -> List<F64
     widening_starts(tight, spare, scale)
   }
 
-  for turn, wish in CardWish.all {
+  for granted, wish in CardWish.all {
     // Each wish adds a little rounding, but no more for a long row than for a short one.
     invariant if fits_straight {
-      is_widened(positions, spare, tight, first_spare, error_after(turn, scale))
+      is_widened(positions, spare, tight, first_spare, error_after(granted, scale))
     }
 
     invariant if fits_straight {
@@ -211,14 +211,14 @@ pub fn centers(row: Row, plan: Plan, track: Track, options: Options) -> List<F64
     spec was = positions
     spec was_spare = spare
     prove if fits_straight { are_positions(was, was_spare, scale) } by {
-      widened_is_in_range(was, was_spare, tight, first_spare, turn, scale)
+      widened_is_in_range(was, was_spare, tight, first_spare, granted, scale)
     }
 
     spare = widen(edit positions, growth, spare, plan.room.scale)
     prove if fits_straight {
-      is_widened(positions, spare, tight, first_spare, error_after(turn + 1, scale))
+      is_widened(positions, spare, tight, first_spare, error_after(granted + 1, scale))
     } by {
-      widening_adds_up(positions, spare, was, was_spare, tight, first_spare, turn, scale)
+      widening_adds_up(positions, spare, was, was_spare, tight, first_spare, granted, scale)
     }
   }
 

@@ -5,7 +5,7 @@ import ./card { Card }
 import ./geometry { Frame, Point, Rect }
 import ./input { tolerance_in }
 import ./layout { Layout, Placement, lands_as_in }
-import ./moves { furthest_share }
+import ./moves { furthest_progress }
 import ./options { Options }
 import ./pointer { Pointer }
 import ./rules { are_alike_but_for_angle, are_copies_of, are_in_view }
@@ -46,8 +46,9 @@ pub fn straighten(
 
   whole = angle * options.straighten
   turn = Turn(index, cards[index], layout.cards, given.at, box, options.sliver)
-  share = furthest_of_turn(options.straighten, share => turn.allows(turn.losing(whole * share)))
-  turned = turn.losing(whole * share)
+  progress =
+    furthest_of_turn(options.straighten, progress => turn.allows(turn.losing(whole * progress)))
+  turned = turn.losing(whole * progress)
   if turned.frame.angle == angle { return layout }
 
   // The search only proposes an angle. The claims above rest on this check of it, so they hold
@@ -56,7 +57,7 @@ pub fn straighten(
   layout.turning(index, turned)
 }
 
-// Like `furthest_share`, for a turn that loses the fraction `asked` of the lean. A rule that's
+// Like `furthest_progress`, for a turn that loses the fraction `asked` of the lean. A rule that's
 // broken on the way can be kept again further on, so this steps back from the far end. The steps
 // are the same angles whatever is asked, or the card could flicker as that's animated.
 fn furthest_of_turn(asked: F64, can_end: fn(F64) -> Bool) -> F64 {
@@ -64,17 +65,17 @@ fn furthest_of_turn(asked: F64, can_end: fn(F64) -> Bool) -> F64 {
 
   var allowed = 0.0, blocked = 1.0
   for step in reverse 1..steps {
-    share = F64(step) / F64(steps) / asked
-    if not 0.0 < share < 1.0 { continue }
-    if can_end(share) {
-      allowed = share
+    progress = F64(step) / F64(steps) / asked
+    if not 0.0 < progress < 1.0 { continue }
+    if can_end(progress) {
+      allowed = progress
       break
     }
 
-    blocked = share
+    blocked = progress
   }
 
-  furthest_share(allowed, share => share < blocked and can_end(share))
+  furthest_progress(allowed, progress => progress < blocked and can_end(progress))
 }
 
 type Turn {

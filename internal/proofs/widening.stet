@@ -135,7 +135,7 @@ proof fn shifts_keep_gap(
   claim was_b + a <= b + was_a + scale * 1e-14
 }
 
-// The rounding that's allowed for once this many wishes have had their turn.
+// The rounding that's allowed for once this many wishes have been granted.
 spec fn error_after(wishes: Int, scale: F64) -> F64 {
   F64(min(max(wishes, 0), 5) + 1) * (scale * 2.5e-14)
 }
