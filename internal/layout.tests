@@ -1,4 +1,4 @@
-fn at(x: F64, y: F64) -> Point { Point { x, y } }
+import ../tests/support/helpers { at, exposed_area }
 
 // A card of 10 by 10, whose left edge is at x.
 fn square(x: F64, layer: Size) -> Placement {
@@ -15,10 +15,6 @@ test "picking finds nothing where there's no card" {
   layout = stack([square(0.0, 0)], :right, 0.0)
   expect layout.pick(at(5.0, 10.5)) is none and layout.pick(at(F64.nan(), 5.0)) is none
   expect stack([], :right, 0.0).pick(at(0.0, 0.0)) is none
-}
-
-fn exposed_area(layout: Layout, index: Size) -> F64 {
-  layout.exposed(index).sum(piece => piece.area())
 }
 
 test "the exposed shape is what the cards above leave" {

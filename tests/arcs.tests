@@ -1,7 +1,7 @@
 import cardfan { Align, Card, Layout, Options }
 import math { pi }
-import ./helpers { box_of, faces, fitted, rows_of, small_face }
-import ./scenes { Scene, random_scene }
+import ./support/helpers { box_of, faces, fitted, rows_of, small_faces }
+import ./support/scenes { Scene, random_scene }
 
 fn sweep(layout: Layout) -> F64 {
   layout.cards[layout.cards.size - 1].frame.angle - layout.cards[0].frame.angle
@@ -80,7 +80,7 @@ test "a wide card doesn't reach past a narrow one to cover the selected card's i
 
 test "on an arc, aligning moves the whole fan" {
   (align, x) = each((Align.start, 308.29), (Align.center, 500.0), (Align.end, 691.71))
-  layout = fitted(List.filled(13, small_face), box_of(1000.0, 300.0), Options { align })
+  layout = fitted(small_faces(13), box_of(1000.0, 300.0), Options { align })
   frames = layout.cards.map(card => card.frame)
   expect frames[6].center.x.round_to(2) == x and frames[6].center.y.round_to(2) == 112.41
   expect frames[0].angle.round_to(4) == -0.4110 and frames[12].angle.round_to(4) == 0.4110

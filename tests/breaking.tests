@@ -3,9 +3,9 @@
 
 import cardfan { Card, Direction, Layout, OnTop, Options, Point, Rect }
 import random
-import ./helpers { at, rows_of }
-import ./scenes { Scene }
-import ./strips { across, ahead, needed, side_along }
+import ./support/helpers { at, rows_of }
+import ./support/scenes { Scene }
+import ./support/strips { across, ahead, needed, side_along }
 
 // Runs of a few kinds of card, in a box that has the depth for only some choices of rows.
 fn low_scene(direction: Direction, seed: u64, runs: Size) -> Scene {

@@ -3,7 +3,7 @@
 
 import cardfan { Card, Options, Rect }
 import random
-import ./helpers { box_of, shown }
+import ./support/helpers { box_of, shown }
 
 // A side of a card or a row, and the part of it in `from..to` that has to be seen.
 data Span { size: Int, from: Int, to: Int }

@@ -1,9 +1,8 @@
 import cardfan { Card, Direction, Options, Rect }
-import ./helpers { box_of, faces, fitted, lefts, tops }
-import ./scenes { Scene, random_scene }
+import ./support/helpers { box_of, faces, fitted, lefts, pass, tops }
+import ./support/scenes { Scene, random_scene }
 
 test "a wallet runs down, and keeps the top of each pass showing" {
-  pass = Card.face_up(300.0, 190.0, Rect { width: 300.0, height: 40.0 })
   layout = fitted([pass, pass, pass], box_of(300.0, 270.0), Options { direction: :down })
   expect tops(layout) == [0.0, 40.0, 80.0] and lefts(layout) == [0.0, 0.0, 0.0]
 }

@@ -1,10 +1,9 @@
 // How a hand opens for a dragged card.
 
-import cardfan { Card, Layout, Options, Pointer, Rect }
-import ./helpers { at, back, box_of, corner, drag, drag_new, face, faces, lefts, line, shown, tops }
-
-fn roomy(pointer: Pointer?) -> Layout { shown(faces(5), box_of(600.0, 220.0), line, pointer) }
-fn filled(pointer: Pointer?) -> Layout { shown(faces(5), box_of(300.0, 220.0), line, pointer) }
+import cardfan { Card, Options, Rect }
+import ./support/helpers {
+  at, back, box_of, corner, drag, drag_new, face, faces, filled, lefts, line, roomy, shown, tops,
+}
 
 test "the two cards that it would land between part equally, and nothing lifts" {
   layout = roomy(drag_new(290.0, 100.0))
@@ -42,13 +41,13 @@ test "nothing moves where one row ends and the next begins" {
 }
 
 test "if one runs out of room, the other goes further" {
-  layout = filled(drag_new(70.0, 100.0))
+  layout = filled(faces(5), drag_new(70.0, 100.0))
   expect layout.landing == 1 and lefts(layout) == [0.0, 140.0, 160.0, 180.0, 200.0]
-  expect lefts(filled(drag_new(210.0, 100.0))) == [0.0, 20.0, 40.0, 60.0, 200.0]
+  expect lefts(filled(faces(5), drag_new(210.0, 100.0))) == [0.0, 20.0, 40.0, 60.0, 200.0]
 }
 
 test "they stop where the card would land somewhere else" {
-  layout = filled(drag_new(30.0, 100.0))
+  layout = filled(faces(5), drag_new(30.0, 100.0))
   expect layout.landing == 1 and layout.drop_index(at(30.0, 100.0)) == 1
   expect lefts(layout)[0] == 0.0 and 59.99 <= lefts(layout)[1] < 60.0
 }

@@ -1,7 +1,7 @@
 import cardfan { Options }
 import math { pi }
-import ./helpers { at, box_of, faces, fitted, line, rows_of, small_face }
-import ./scenes { drawn_at, random_scene }
+import ./support/helpers { at, box_of, faces, fitted, line, rows_of, small_faces }
+import ./support/scenes { drawn_at, random_scene }
 
 test "a card goes before or after the one it's over, by which half of the strip it's in" {
   layout = fitted(faces(3), box_of(140.0, 140.0))
@@ -23,7 +23,7 @@ test "it goes in the row that's seen there, or the nearest" {
 }
 
 test "on a row's edge, it goes in the row of the card that's picked there" {
-  layout = fitted(List.filled(7, small_face), box_of(100.0, 230.0), line)
+  layout = fitted(small_faces(7), box_of(100.0, 230.0), line)
   (point, index) = each((at(10.0, 49.0), 0), (at(10.0, 50.0), 0), (at(10.0, 51.0), 2))
   expect rows_of(layout) == [0, 0, 1, 1, 2, 2, 3] and layout.pick(point) == index
   expect layout.drop_index(point) == index and layout.move_index(6, point) == index

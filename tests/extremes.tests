@@ -3,8 +3,8 @@
 
 import cardfan { Card, Options, Pointer, Rect, arrange }
 import random
-import ./helpers { box_of, faces, fitted }
-import ./scenes { Gesture, Scene, between, outline, random_scene, scaled, scaled_rect }
+import ./support/helpers { box_of, faces, fitted }
+import ./support/scenes { Gesture, Scene, between, outline, random_scene, scaled, scaled_rect }
 
 test "the unit of length doesn't matter" (seed: u64) {
   scene = random_scene(seed)

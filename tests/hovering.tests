@@ -1,14 +1,9 @@
 // How a hand opens around a hovered card.
 
 import cardfan { Card, Layout, Options, Pointer, Rect }
-import ./helpers { at, back, box_of, face, faces, hover, lefts, line, shown, tops }
-
-fn roomy(pointer: Pointer?, selected: Size? = none) -> Layout {
-  shown(faces(5), box_of(600.0, 220.0), Options { ..line, selected }, pointer)
-}
-
-fn filled(cards: [Card], pointer: Pointer?, selected: Size? = none) -> Layout {
-  shown(cards, box_of(300.0, 220.0), Options { ..line, selected }, pointer)
+import ./support/helpers {
+  at, back, box_of, exposed_area, face, faces, filled, hover, lefts, line, pass, roomy, shown,
+  small_faces, tops,
 }
 
 test "a hovered card keeps its place and lifts, and its neighbors part from it" {
@@ -130,16 +125,13 @@ test "a row stops before its shallow card reaches a pointer that's below it" {
   expect layout.pick(at(20.0, 190.0)) == 0 and 159.99 <= tops(layout)[1] < 160.0
 }
 
-const fan: List<Card> =
-  List.filled(13, Card.face_up(70.0, 100.0, Rect { width: 16.0, height: 30.0 }))
-
 test "a sweep across a fan hovers every card in turn, either way" {
   (width, height) = each((360, 160.0), (1000, 300.0))
   is_backward = each(false, true)
   var seen = List<Size>()
   for step in 0..=width {
     pointer = hover(F64(if is_backward { width - step } else { step }), height / 2.0)
-    layout = shown(fan, box_of(F64(width), height), pointer: pointer)
+    layout = shown(small_faces(13), box_of(F64(width), height), pointer: pointer)
     if layout.pick(pointer.at) is some(index) { seen.push(index) }
   }
 
@@ -149,15 +141,14 @@ test "a sweep across a fan hovers every card in turn, either way" {
 
 test "in a roomy fan, a card that's hovered at its region keeps its angle, and all of it shows" {
   (box, index) = (box_of(1000.0, 300.0), each(0..13))
-  card = shown(fan, box).cards[index]
-  layout = shown(fan, box, pointer: Pointer { at: (try card.region).center })
+  card = shown(small_faces(13), box).cards[index]
+  layout = shown(small_faces(13), box, pointer: Pointer { at: (try card.region).center })
   expect layout.hovered == index and layout.cards[index].frame.angle == card.frame.angle
-  expect layout.exposed(index).sum(piece => piece.area()).is_near(7000.0, 1e-9)
+  expect exposed_area(layout, index).is_near(7000.0, 1e-9)
 }
 
 fn wallet(pointer: Pointer?) -> Layout {
-  passes = List.filled(4, Card.face_up(300.0, 190.0, Rect { width: 300.0, height: 40.0 }))
-  shown(passes, box_of(400.0, 700.0), Options { direction: :down }, pointer)
+  shown(List.filled(4, pass), box_of(400.0, 700.0), Options { direction: :down }, pointer)
 }
 
 test "a wallet opens at the pointer" {

@@ -1,7 +1,7 @@
 // Which input is refused, and in what words.
 
 import cardfan { Card, Options, Rect, arrange }
-import ./helpers { box_of, small_face }
+import ./support/helpers { box_of, small_face }
 
 fn refusal(cards: [Card], box: Rect, options: Options = Options {}) -> Text? {
   _ = arrange(cards, box, options) catch problem { return "{problem}" }

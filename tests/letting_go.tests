@@ -2,10 +2,10 @@
 
 import cardfan { Card, Layout, Options, Point, Rect }
 import random
-import ./helpers {
-  at, box_of, corner, drag, face, faces, fitted, lefts, rows_of, shown, small_face, tops,
+import ./support/helpers {
+  at, box_of, corner, drag, face, faces, fitted, lefts, pass, rows_of, shown, small_faces, tops,
 }
-import ./scenes { between, drawn_at, outline, random_scene, whole_scene }
+import ./support/scenes { between, drawn_at, outline, random_scene, whole_scene }
 
 fn tight_hand(card: Card, selected: Size) -> Layout {
   fitted(List.filled(5, card), box_of(180.0, 161.0), Options { curve: :line, selected })
@@ -38,15 +38,14 @@ test "a tall photo stays put where it shows below the others" {
 }
 
 test "a pass stays put where it sticks out of a wallet" {
-  passes = List.filled(4, Card.face_up(300.0, 190.0, Rect { width: 300.0, height: 40.0 }))
+  passes = List.filled(4, pass)
   layout = fitted(passes, box_of(345.0, 310.0), Options { direction: :down, selected: 1 })
   expect layout.pick(at(20.0, 220.0)) == 1
   expect layout.move_index(1, at(20.0, 220.0)) == 1
 }
 
 test "a card stays put at the edge of a fan" {
-  cards = List.filled(13, Card.face_up(70.0, 100.0, Rect { width: 16.0, height: 30.0 }))
-  layout = fitted(cards, box_of(360.0, 160.0))
+  layout = fitted(small_faces(13), box_of(360.0, 160.0))
   expect layout.pick(at(198.5, 118.5)) == 7
   expect layout.move_index(7, at(198.5, 118.5)) == 7
 }
@@ -68,7 +67,7 @@ test "over a raised edge, other cards and new ones go by the strips below it" {
 }
 
 test "a card that didn't fit goes in where its landing was shown" {
-  (cards, box) = (List.filled(13, small_face), box_of(200.0, 100.0))
+  (cards, box) = (small_faces(13), box_of(200.0, 100.0))
   (x, index) = each((50.0, 3), (1.0, 0), (199.0, 9))
   dragging = shown(cards, box, pointer: drag(12, x, 50.0))
   expect dragging.cards.size == 9 and dragging.landing == index
@@ -77,7 +76,7 @@ test "a card that didn't fit goes in where its landing was shown" {
 }
 
 test "it goes in at 0 when no card fits" {
-  layout = shown(List.filled(13, small_face), box_of(50.0, 50.0))
+  layout = shown(small_faces(13), box_of(50.0, 50.0))
   expect layout.cards.is_empty() and layout.move_index(0, at(10.0, 10.0)) == 0
 }
 

@@ -1,7 +1,7 @@
 // One straight row. The boxes are exactly as tall as the cards.
 
 import cardfan { Card, Options, Rect, arrange }
-import ./helpers { back, box_of, corner, face, faces, fitted, lefts, shown, tops }
+import ./support/helpers { back, box_of, corner, face, faces, fitted, lefts, shown, tops }
 
 test "with room to spare, half of each card shows, in the middle of the box" {
   layout = fitted(faces(3), Rect { x: -50.0, y: 7.0, width: 400.0, height: 140.0 })

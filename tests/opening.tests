@@ -1,9 +1,12 @@
 // How much a selection uncovers, on random scenes.
 
-import cardfan { Direction, Layout, Point, Rect }
+import cardfan { Direction, Point, Rect }
 import random
-import ./scenes { Scene, Shape, scene_of, shows_at_a_corner }
-import ./strips { Strip, across, ahead, edge_middle, needed, side_along, strips_of, unused_length }
+import ./support/helpers { exposed_area }
+import ./support/scenes { Scene, Shape, scene_of, shows_at_a_corner }
+import ./support/strips {
+  Strip, across, ahead, edge_middle, needed, side_along, strips_of, unused_length,
+}
 
 // A scene of this shape, and one of the cards that it shows.
 fn scene_and_card(shape: Shape, direction: Direction, seed: u64) -> (Scene, Size) {
@@ -14,10 +17,6 @@ fn scene_and_card(shape: Shape, direction: Direction, seed: u64) -> (Scene, Size
 
 fn strip_of(scene: Scene, index: Size) -> Strip? {
   strips_of(scene).first_where(strip => strip.lower == index)
-}
-
-fn exposed_area(layout: Layout, index: Size) -> F64 {
-  layout.exposed(index).sum(piece => piece.area())
 }
 
 test "a selected card's neighbor moves off it, if another card has room to give" (seed: u64) {

@@ -1,8 +1,8 @@
 // Rule 1, judged by where the cards are drawn, in every direction and on every curve.
 
 import cardfan { Direction }
-import ./scenes { Gesture, Shape, random_scene, scene_of }
-import ./strips { across, ahead, edge_middle }
+import ./support/scenes { Gesture, Shape, random_scene, scene_of }
+import ./support/strips { across, ahead, edge_middle }
 
 test "every card is further across than the cards of all the rows before it" (seed: u64) {
   direction = each(Direction.all)

@@ -2,9 +2,9 @@
 
 import cardfan { Card, Direction, Options, Rect }
 import random
-import ./helpers { back, box_of, face, fitted, tops }
-import ./scenes { Scene, scene_of }
-import ./strips { across, edge_middle, needed, side_along }
+import ./support/helpers { back, box_of, face, fitted, tops }
+import ./support/scenes { Scene, scene_of }
+import ./support/strips { across, edge_middle, needed, side_along }
 
 // The box is one card wide, so each card has a row to itself.
 fn tops_in(cards: [Card], depth: F64, options: Options) -> List<F64> {

@@ -1,7 +1,7 @@
 // What a layout says about the pointer, and which pointers are refused.
 
 import cardfan { arrange }
-import ./helpers { box_of, drag, drag_new, faces, hover, lefts, line, shown }
+import ./support/helpers { box_of, drag, drag_new, faces, hover, lefts, line, shown }
 
 test "without a pointer, no card is hovered and none lands" {
   layout = shown(faces(5), box_of(600.0, 220.0), line)

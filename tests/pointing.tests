@@ -2,9 +2,9 @@
 // model of the rules in NOTES.md, and arcs with what a selection does.
 
 import cardfan { Direction, Layout, Point, Pointer }
-import ./helpers { answer_at }
-import ./scenes { Scene, Shape, outline, scene_of }
-import ./strips { Strip, across, ahead, side_along, strips_of }
+import ./support/helpers { answer_at }
+import ./support/scenes { Scene, Shape, outline, scene_of }
+import ./support/strips { Strip, across, ahead, side_along, strips_of }
 
 // Says whether the answer would change if the pointer moved a little along one of these lines. Only
 // then can it have cut a move short.

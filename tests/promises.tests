@@ -2,8 +2,8 @@
 
 import cardfan { Direction, Options, arrange }
 import random
-import ./helpers { answer_at, at, back, box_of, face, lefts, rows_of, shown }
-import ./scenes {
+import ./support/helpers { answer_at, at, back, box_of, face, lefts, rows_of, shown }
+import ./support/scenes {
   Gesture, Scene, Shape, between, depth_in, drawn_at, outline, painted_at, random_scene, scene_of,
   shows_at_a_corner,
 }

@@ -1,5 +1,5 @@
 import cardfan { Card, Layout, Options, Rect, arrange }
-import ./helpers { box_of, face, faces, fitted, rows_of, small_back, small_face, tops }
+import ./support/helpers { box_of, face, faces, fitted, rows_of, small_back, small_face, tops }
 
 test "a row is added only when one won't do" {
   expect rows_of(fitted(faces(4), box_of(160.0, 900.0))) == [0, 0, 0, 0]

@@ -1,5 +1,5 @@
 import cardfan { Card, Options, Rect, arrange }
-import ./helpers { back, box_of, face, faces, fitted, lefts, rows_of, tops }
+import ./support/helpers { back, box_of, exposed_area, face, faces, fitted, lefts, rows_of, tops }
 
 test "the neighbors part on both sides, and the card lifts" {
   layout = fitted(faces(4), box_of(360.0, 161.0), Options { selected: 1, curve: :line })
@@ -45,5 +45,5 @@ test "a selection opens even where less of its card then shows" {
   (selected, left, area): (Size?, F64, F64) = each((none, 107.5, 2975.0), (4, 140.0, 2000.0))
   layout = fitted(photos, box_of(240.0, 170.0), Options { selected })
   expect rows_of(layout) == [0, 0, 0, 1, 1] and lefts(layout)[4] == left
-  expect layout.exposed(4).sum(piece => piece.area()).round_to(2) == area
+  expect exposed_area(layout, 4).round_to(2) == area
 }

@@ -1,9 +1,9 @@
 // What gives way first as a row runs out of room.
 
 import cardfan { Card, Direction, Options, arrange }
-import ./helpers { back, box_of, face, fitted, lefts }
-import ./scenes { Scene, Shape, scene_of }
-import ./strips { Strip, strips_of, unused_length }
+import ./support/helpers { back, box_of, face, fitted, lefts }
+import ./support/scenes { Scene, Shape, scene_of }
+import ./support/strips { Strip, strips_of, unused_length }
 
 fn lefts_in(cards: [Card], width: F64) -> List<F64> { lefts(fitted(cards, box_of(width, 140.0))) }
 

@@ -1,5 +1,5 @@
 import cardfan { Card, Options, Rect, arrange }
-import ./helpers { box_of, faces, fitted, lefts, tops }
+import ./support/helpers { box_of, faces, fitted, lefts, tops }
 
 const tab_on_right = Card.face_up(100.0, 140.0, Rect { x: 80.0, width: 20.0, height: 40.0 })
 

@@ -2,13 +2,13 @@
 
 import cardfan { Card, Face, Layout, Options, Point, Pointer, Rect, arrange }
 import math { pi }
-import ./helpers { at, box_of, drag, drag_new, hover, line }
-import ./scenes { Scene, depth_in, drawn_at, outline, shows_at_a_corner }
-
-const card = Card.face_up(70.0, 100.0, Rect { width: 16.0, height: 30.0 })
+import ./support/helpers {
+  at, box_of, drag, drag_new, exposed_area, hover, line, small_back, small_face, small_faces,
+}
+import ./support/scenes { Scene, depth_in, outline, shows_at_a_corner }
 
 fn hand(count: Size, box: Rect, pointer: Pointer?, options: Options = Options {}) -> Scene {
-  Scene { cards: List.filled(count, card), box, options, pointer }
+  Scene { cards: small_faces(count), box, options, pointer }
 }
 
 fn fan(pointer: Pointer?, options: Options = Options {}) -> Scene {
@@ -133,7 +133,7 @@ test "it stops before its own region goes under the next card" {
 
 test "it stops before it hides a small card that's face down, or whose region is empty" {
   face = each(Face.down, :up(box_of(0.0, 0.0)))
-  var cards = List.filled(8, Card { ..card, face })
+  var cards = List.filled(8, Card { ..small_face, face })
   cards[2] = Card { width: 20.0, height: 20.0, face }
   scene = Scene {
     cards,
@@ -148,7 +148,7 @@ test "it stops before it hides a small card that's face down, or whose region is
 }
 
 test "it stands up over the slivers of face-down cards, if each still shows at a corner" {
-  cards = List.filled(52, Card.face_down(70.0, 100.0))
+  cards = List.filled(52, small_back)
   resting = Scene { cards, box: box_of(280.0, 200.0), options: Options {} }
   pointer = Pointer { at: resting.layout().cards[51].frame.center }
   layout = turning(Scene { ..resting, pointer }, 51)
@@ -163,7 +163,7 @@ test "a face-down card that's hovered needs no corner of its own to show" {
   scene = Scene { cards, box: box_of(100.0, 120.0), options, pointer: hover(5.0, 79.0) }
   layout = turning(scene, 0)
   expect angle_of(layout, 0) == 0.0 and not shows_at_a_corner(layout, 0)
-  expect layout.exposed(0).sum(piece => piece.area()) > 600.0
+  expect exposed_area(layout, 0) > 600.0
 }
 
 const half_circle = Options { curve: :arc(pi) }

@@ -2,8 +2,8 @@
 
 import cardfan { Card, Rect }
 import random
-import ./helpers { at, box_of, faces, fitted, rows_of }
-import ./scenes { Scene, between, scaled, scaled_rect, whole_scene }
+import ./support/helpers { at, box_of, faces, fitted, rows_of }
+import ./support/scenes { Scene, between, scaled, scaled_rect, whole_scene }
 
 test "photos with centered captions keep their stacking as the box is resized" {
   photo = Card.face_up(63.5, 100.0, Rect { x: 26.65, y: 80.0, width: 10.2, height: 20.0 })

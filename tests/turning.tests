@@ -4,14 +4,14 @@
 import cardfan { Card, Direction, Frame, Layout, Options, Placement, Point, Pointer, Rect }
 import math { pi }
 import random
-import ./helpers { box_of, small_face }
-import ./scenes { Gesture, Scene, Shape, between, depth_in, drawn_at, outline, scene_of }
-import ./strips { ahead }
+import ./support/helpers { box_of, small_back, small_faces }
+import ./support/scenes { Gesture, Scene, Shape, between, depth_in, drawn_at, outline, scene_of }
+import ./support/strips { ahead }
 
 // Random scenes hardly ever have a card that a turn could hide, so this has a small one in a pile.
 fn pile(seed: u64) -> Scene {
   var rng = random.new(seed)
-  var cards = List.filled(6 + rng.below(6), Card.face_down(70.0, 100.0))
+  var cards = List.filled(6 + rng.below(6), small_back)
   small = 1 + rng.below(cards.size - 2)
   cards[small] = Card.face_down(20.0, 20.0)
   box = box_of(between(edit rng, 140.0, 220.0), 240.0)
@@ -24,7 +24,7 @@ fn pile(seed: u64) -> Scene {
 // its corner, or cross a region or the box's edge, and then be clear again.
 fn wide_fan(seed: u64) -> Scene {
   var rng = random.new(seed)
-  cards = List.filled(7 + rng.below(7), small_face)
+  cards = small_faces(7 + rng.below(7))
   box = box_of(between(edit rng, 300.0, 1000.0), between(edit rng, 220.0, 400.0))
   scene = Scene { cards, box, options: Options { curve: :arc(pi), lift: 0.15 * F64(rng.below(2)) } }
   end = scene.layout().cards[(cards.size - 1) * rng.below(2)]

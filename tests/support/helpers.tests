@@ -1,3 +1,5 @@
+// The cards, boxes and calls that the examples are written in.
+
 import cardfan { Card, Layout, Options, Point, Pointer, Rect, arrange }
 
 pub const corner = Rect { width: 20.0, height: 40.0 }
@@ -5,8 +7,10 @@ pub const face = Card.face_up(100.0, 140.0, corner)
 pub const back = Card.face_down(100.0, 140.0)
 pub const small_face = Card.face_up(70.0, 100.0, Rect { width: 16.0, height: 30.0 })
 pub const small_back = Card.face_down(70.0, 100.0)
+pub const pass = Card.face_up(300.0, 190.0, Rect { width: 300.0, height: 40.0 })
 
 pub fn faces(count: Size) -> List<Card> { List.filled(count, face) }
+pub fn small_faces(count: Size) -> List<Card> { List.filled(count, small_face) }
 pub fn box_of(width: F64, height: F64) -> Rect { Rect { width, height } }
 pub fn at(x: F64, y: F64) -> Point { Point { x, y } }
 
@@ -37,6 +41,16 @@ pub fn shown(
   }
 }
 
+// Five cards on a line that has room to spare. They rest at 150, 200, 250, 300 and 350.
+pub fn roomy(pointer: Pointer?, selected: Size? = none) -> Layout {
+  shown(faces(5), box_of(600.0, 220.0), Options { ..line, selected }, pointer)
+}
+
+// Cards on a line that five of them fill. Those rest at 0, 50, 100, 150 and 200.
+pub fn filled(cards: [Card], pointer: Pointer?) -> Layout {
+  shown(cards, box_of(300.0, 220.0), line, pointer)
+}
+
 // What a game would be told if it clicked there, or let go.
 pub fn answer_at(layout: Layout, pointer: Pointer) -> Size? {
   match pointer.dragged {
@@ -55,3 +69,7 @@ pub fn tops(layout: Layout) -> List<F64> {
 }
 
 pub fn rows_of(layout: Layout) -> List<Int> { layout.cards.map(card => Int(card.row)) }
+
+pub fn exposed_area(layout: Layout, index: Size) -> F64 {
+  layout.exposed(index).sum(piece => piece.area())
+}
