@@ -4,9 +4,8 @@ import cardfan { Direction, Point, Rect }
 import random
 import ./support/helpers { exposed_area }
 import ./support/scenes { Scene, Shape, scene_of, shows_at_a_corner }
-import ./support/strips {
-  Strip, across, ahead, edge_middle, needed, side_along, strips_of, unused_length,
-}
+import ./support/strips { Strip, across, ahead, side_along, strips_of, unused_length }
+import ./support/tiers { Tier, edge_of, tiers_of }
 
 // A scene of this shape, and one of the cards that it shows.
 fn scene_and_card(shape: Shape, direction: Direction, seed: u64) -> (Scene, Size) {
@@ -87,41 +86,12 @@ test "in a deep box, no card of another row touches the selected card" (seed: u6
   }
 }
 
-// How much of a straight row its neighbor leaves showing, and how much its regions need.
-data Band { shown: F64, least: F64 }
-
-// It's measured at the card at `index`, and is none if that card's row is the top one.
-fn band_at(scene: Scene, index: Size) -> Band? {
-  direction = scene.options.direction
-  cards = scene.layout().cards
-  lower = cards[index]
-  upper =
-    try cards.first_where(card => (card.row - lower.row).abs() == 1 and card.layer > lower.layer)
-  is_near_edge = upper.row > lower.row
-  inward = across(direction, 0.0) * if is_near_edge { 1.0 } else { -1.0 }
-  offset = edge_middle(upper, direction, is_near_edge) - edge_middle(lower, direction, is_near_edge)
-  var least = 0.0
-  for i, card in cards {
-    if card.row == lower.row {
-      least = max(least, needed(scene.cards[i], inward, scene.options.sliver))
-    }
-  }
-
-  Band { shown: offset.dot(inward), least }
-}
-
-// Says whether a row can't make room for the card at `index`, since it's at or above one that lies
-// over that card's row and already reaches as far across the box as any.
-fn is_cut_off(row: Size, index: Size, scene: Scene) -> Bool {
-  direction = scene.options.direction
-  layout = scene.layout()
-  is_near_edge = layout.cards[layout.draw_order[0]].row == 0
-  up = if is_near_edge { 1 } else { -1 }
-  inward = across(direction, 0.0) * F64(up)
-  reaches = layout.cards.map(card => edge_middle(card, direction, not is_near_edge).dot(inward))
-  furthest = reaches.max() else panic("no cards")
-  any i, card in layout.cards {
-    layout.cards[index].row * up < card.row * up <= row * up and reaches[i] > furthest - 1e-3
+// Says whether the tier at `other` can't make room for the one at `own`, since it's at or above one
+// that lies over `own` and already reaches as far across the box as any.
+fn is_cut_off(other: Size, own: Size, tiers: [Tier]) -> Bool {
+  furthest = tiers.map(tier => tier.edge + tier.depth).max() else panic("no rows")
+  any i, tier in tiers {
+    own < i <= other and tier.edge + tier.depth > furthest - 1e-3
   }
 }
 
@@ -130,22 +100,21 @@ test "the row that covers a selected card moves off it, if another row has room 
 ) {
   direction = each(Direction.all)
   (scene, index) = scene_and_card(:lines, direction, seed)
-  closed = band_at(scene, index) else return
-  opened = band_at(scene.selecting(index), index) else panic("it has lost the row that covered it")
+  (tiers, row) = (tiers_of(scene), scene.layout().cards[index].row)
+  own = tiers.find_where(tier => tier.row == row) else panic("no tier has the card")
+  if own == tiers.size - 1 { return }
+
+  selected = scene.selecting(index)
+  closed = tiers[own].shown
+  opened = tiers_of(selected)[own + 1].edge - edge_of(index, selected.layout(), direction)
   depth = side_along(scene.cards[index], across(direction, 0.0))
-  expect opened.shown >= min(closed.shown, depth) - 1e-6
+  expect opened >= min(closed, depth) - 1e-6
 
-  cards = scene.layout().cards
-  has_room = any i, card in cards {
-    card.row != cards[index].row
-      and band_at(scene, i) is some(band)
-      and band.shown > band.least + 1e-3
-      and not is_cut_off(card.row, index, scene)
+  has_room = any i, tier in tiers[..tiers.size - 1] {
+    i != own and tier.shown > tier.least + 1e-3 and not is_cut_off(i, own, tiers)
   }
 
-  if has_room {
-    expect opened.shown >= min(closed.shown + 5e-4, depth - 1e-6)
-  }
+  if has_room { expect opened >= min(closed + 5e-4, depth - 1e-6) }
 }
 
 test "a corner of every other card still shows beside a lifted one" (seed: u64) {

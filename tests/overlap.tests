@@ -4,7 +4,7 @@ import cardfan { Card, Direction, Options, Rect }
 import random
 import ./support/helpers { back, box_of, face, fitted, tops }
 import ./support/scenes { Scene, scene_of }
-import ./support/strips { across, edge_middle, needed, side_along }
+import ./support/tiers { Tier, tiers_of }
 
 // The box is one card wide, so each card has a row to itself.
 fn tops_in(cards: [Card], depth: F64, options: Options) -> List<F64> {
@@ -41,52 +41,13 @@ test "rows of face-down cards are squeezed all the way before a face-up row is" 
   expect tops_in(cards, 250.0, options) == [0.0, 4.2, 8.4, 110.0]
 }
 
-// A straight row, measured across the box from the edge that it lines up on.
-data Tier {
-  start: F64,  // It's 0 for the row that's at the bottom of the pile.
-  depth: F64,
-  least: F64,  // What its regions and slivers need.
-  shown: F64,  // It's over `depth` if the row on top of it has parted from it.
-  has_selected: Bool,
-  is_opened: Bool,     // It has the selected card or the hovered one.
-  is_face_down: Bool,  // All of its cards are.
-}
-
-// Returns the rows from the bottom of the pile to the top. No card may be lifted.
-fn tiers_of(scene: Scene) -> List<Tier> {
-  (options, layout) = (scene.options, scene.layout())
-  rows = layout.draw_order.chunks_by(index => layout.cards[index].row)
-  is_near_edge = layout.cards[rows[0][0]].row == 0
-  inward = across(options.direction, 0.0) * if is_near_edge { 1.0 } else { -1.0 }
-  edges =
-    rows.map(row => edge_middle(layout.cards[row[0]], options.direction, is_near_edge).dot(inward))
-
-  List.filled_by(rows.size, i => {
-    cards = rows[i].map(index => scene.cards[index])
-    depth = cards.map(card => side_along(card, inward)).max() else panic("empty row")
-    Tier {
-      start: edges[i] - edges[0],
-      depth,
-      least: cards.map(card => needed(card, inward, options.sliver)).max() else panic("empty row"),
-      shown: if i + 1 < rows.size { edges[i + 1] - edges[i] } else { depth },
-      has_selected: rows[i].any(index => options.selected == index),
-      is_opened: rows[i].any(index => options.selected == index or layout.hovered == index),
-      is_face_down: cards.all(card => card.face is :down),
-    }
-  })
-}
-
-fn Tier.is_covered(self) -> Bool { @shown < @depth - 1e-6 }
-fn Tier.has_air(self) -> Bool { @shown > @depth + 1e-6 }
-fn Tier.has_room_to_give(self) -> Bool { @shown > @least + 1e-6 }
-
 // Says whether a row has to be as covered as it is: some row above it has reached the side of the
 // box, and no row beneath that one could give way.
 fn has_to_be_covered(at: Size, tiers: [Tier], scene: Scene, could_give: fn(Size) -> Bool) -> Bool {
   side = if scene.options.direction is :right | :left { scene.box.height } else { scene.box.width }
   lift = scene.options.lift * max(tiers[0].depth, tiers[tiers.size - 1].depth)
   any above in at + 1..tiers.size {
-    tiers[above].start + tiers[above].depth + lift >= side - 1e-6
+    tiers[above].edge - tiers[0].edge + tiers[above].depth + lift >= side - 1e-6
       and every i in 0..above { not could_give(i) }
   }
 }
