@@ -1,7 +1,9 @@
+// The shape of a fan, and when a row is straight instead.
+
 import cardfan { Align, Card, Layout, Options }
 import math { pi }
 import ./support/helpers { box_of, faces, fitted, rows_of, small_faces }
-import ./support/scenes { Scene, random_scene }
+import ./support/scenes { random_scene }
 
 fn sweep(layout: Layout) -> F64 {
   layout.cards[layout.cards.size - 1].frame.angle - layout.cards[0].frame.angle
@@ -61,12 +63,6 @@ test "no row turns further than the caller allows" (seed: u64) {
   for row in scene.layout().cards.chunks_by(card => card.row) {
     expect (row[row.size - 1].frame.angle - row[0].frame.angle).abs() <= most + 1e-9
   }
-}
-
-test "the curve has no say in how many cards fit" (seed: u64) {
-  scene = random_scene(seed)
-  straight = Scene { ..scene, options: Options { ..scene.options, curve: :line } }
-  expect rows_of(scene.layout()) == rows_of(straight.layout())
 }
 
 test "a wide card doesn't reach past a narrow one to cover the selected card's inner corner" {

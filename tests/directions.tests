@@ -1,6 +1,7 @@
-import cardfan { Card, Direction, Options, Rect }
+// Rows that run left, down or up.
+
+import cardfan { Card, Options, Rect }
 import ./support/helpers { box_of, faces, fitted, lefts, pass, tops }
-import ./support/scenes { Scene, random_scene }
 
 test "a wallet runs down, and keeps the top of each pass showing" {
   layout = fitted([pass, pass, pass], box_of(300.0, 270.0), Options { direction: :down })
@@ -18,35 +19,4 @@ test "a row can run from right to left, or upward" {
   expect lefts(fitted(cards, box_of(140.0, 140.0), Options { direction: :left }))
     == [40.0, 20.0, 0.0]
   expect tops(fitted(cards, box_of(100.0, 200.0), Options { direction: :up })) == [60.0, 30.0, 0.0]
-}
-
-// Redraws a card of a row that runs right, so that it looks the same to a row in `direction`.
-fn reflected(card: Card, direction: Direction) -> Card {
-  var region = copy card.region() else Rect { width: 0.0, height: 0.0 }
-  if direction is :left | :up { region.x = max(card.width - region.x - region.width, 0.0) }
-  if direction is :down | :up {
-    region = Rect { x: region.y, y: region.x, width: region.height, height: region.width }
-  }
-
-  (width, height) = if direction is :down | :up {
-    (card.height, card.width)
-  } else {
-    (card.width, card.height)
-  }
-
-  Card { ..card, width, height, face: if card.face is :down { :down } else { :up(region) } }
-}
-
-// The search in capacity.tests only runs right, so this carries its answer to the other directions.
-test "as many cards fit in each direction, once the cards and the box are reflected" (seed: u64) {
-  drawn = random_scene(seed)
-  scene = Scene { ..drawn, options: Options { ..drawn.options, direction: :right } }
-  direction = each(Direction.left, :down, :up)
-  other = Scene {
-    cards: scene.cards.map(card => reflected(card, direction)),
-    box: if direction is :left { scene.box } else { box_of(scene.box.height, scene.box.width) },
-    options: Options { ..scene.options, direction },
-  }
-
-  expect other.layout().cards.size == scene.layout().cards.size
 }

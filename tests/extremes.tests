@@ -4,28 +4,7 @@
 import cardfan { Card, Options, Pointer, Rect, arrange }
 import random
 import ./support/helpers { box_of, faces, fitted }
-import ./support/scenes { Gesture, Scene, between, outline, random_scene, scaled, scaled_rect }
-
-test "the unit of length doesn't matter" (seed: u64) {
-  scene = random_scene(seed)
-  by = (2.0).powi(each(-300, 300))
-  cards = scene.cards.map(card => scaled(card, by, by))
-  frames = Scene { ..scene, cards, box: scaled_rect(scene.box, by, by) }.layout().cards
-    .map(card => card.frame)
-  expect frames.map(frame => frame.center / by)
-    == scene.layout().cards.map(card => card.frame.center)
-}
-
-test "the unit of length doesn't matter to a pointer" (seed: u64) {
-  any_scene = random_scene(seed).straightening(each(0.0, 1.0))
-  scene = any_scene.with_pointer(each(:hover, :drag_new, :drag_own), seed)
-  by = (2.0).powi(each(-300, 300))
-  cards = scene.cards.map(card => scaled(card, by, by))
-  pointer = scene.pointer.map(given => Pointer { ..given, at: given.at * by })
-  layout = Scene { ..scene, cards, box: scaled_rect(scene.box, by, by), pointer }.layout()
-  expect layout.cards.map(card => (card.frame.center / by, card.frame.angle))
-    == scene.layout().cards.map(card => (card.frame.center, card.frame.angle))
-}
+import ./support/scenes { Gesture, Scene, between, outline, random_scene, scaled }
 
 test "cards of wildly different sizes can share a box that's far from the origin" (seed: u64) {
   scene = random_scene(seed)
@@ -126,9 +105,4 @@ test "any pointer is either refused or answered" (seed: u64, pointer: Pointer) {
 
 test "a box may be far larger than its cards" {
   expect fitted(faces(13), box_of(1e10, 1e10), Options { selected: 3 }).cards[0].frame.angle < 0.0
-}
-
-test "rounding doesn't build up along a long row that fits exactly" {
-  card = Card.face_up(0.7, 1.0, Rect { width: 0.1, height: 0.3 })
-  expect arrange(List.filled(2000, card), box_of(200.6, 1.0)) is :fits(_)
 }

@@ -1,7 +1,7 @@
 // Which input is refused, and in what words.
 
 import cardfan { Card, Options, Rect, arrange }
-import ./support/helpers { box_of, small_face }
+import ./support/helpers { box_of, face, small_face }
 
 fn refusal(cards: [Card], box: Rect, options: Options = Options {}) -> Text? {
   _ = arrange(cards, box, options) catch problem { return "{problem}" }
@@ -19,4 +19,8 @@ test "each problem has its words" {
     == "card 2 has a side that isn't between 1e-100 and 1e100"
   expect refusal([small_face], Rect { ..box, x: 1e15 })
     == "card 0's sliver would be lost to rounding in a box like this"
+}
+
+test "malformed input fails" {
+  expect arrange([face, Card.face_down(0.0, 1.0)], box_of(9.0, 9.0)) fails :bad_size(1)
 }

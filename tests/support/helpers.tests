@@ -73,3 +73,14 @@ pub fn rows_of(layout: Layout) -> List<Int> { layout.cards.map(card => Int(card.
 pub fn exposed_area(layout: Layout, index: Size) -> F64 {
   layout.exposed(index).sum(piece => piece.area())
 }
+
+pub fn sizes_of(layout: Layout) -> List<Int> {
+  rows_of(layout).chunks_by(row => row).map(row => Int(row.size))
+}
+
+// Each group is so many of one card.
+pub fn hand_of(groups: [(Size, Card)]) -> List<Card> {
+  var cards = List<Card>()
+  for group, (count, card) in groups { cards.grow_by(count, Card { ..card, group }) }
+  cards
+}

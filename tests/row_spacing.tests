@@ -1,10 +1,16 @@
-// How the room across the box is shared among rows.
+// How far apart the rows are, and which of them give way first as the box gets lower.
 
 import cardfan { Card, Direction, Options, Rect }
 import random
-import ./support/helpers { back, box_of, face, fitted, tops }
+import ./support/helpers { back, box_of, face, faces, fitted, tops }
 import ./support/scenes { Scene, scene_of }
 import ./support/tiers { Tier, tiers_of }
+
+test "rows overlap down to their regions, and part when there's room" {
+  expect tops(fitted(faces(2), box_of(100.0, 180.0))) == [0.0, 40.0]
+  expect tops(fitted(faces(2), box_of(100.0, 240.0))) == [21.0, 100.0]
+  expect tops(fitted(faces(2), box_of(100.0, 408.0))) == [50.0, 218.0]
+}
 
 // The box is one card wide, so each card has a row to itself.
 fn tops_in(cards: [Card], depth: F64, options: Options) -> List<F64> {

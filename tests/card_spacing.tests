@@ -1,9 +1,37 @@
-// What gives way first as a row runs out of room.
+// How far apart the cards of a row are, and what gives way first as it runs out of room.
 
-import cardfan { Card, Direction, Options, arrange }
-import ./support/helpers { back, box_of, face, fitted, lefts }
+import cardfan { Card, Direction, Options, Rect, arrange }
+import ./support/helpers { back, box_of, corner, face, faces, fitted, lefts, shown, tops }
 import ./support/scenes { Scene, Shape, scene_of }
 import ./support/strips { Strip, strips_of, unused_length }
+
+test "with room to spare, half of each card shows, in the middle of the box" {
+  layout = fitted(faces(3), Rect { x: -50.0, y: 7.0, width: 400.0, height: 140.0 })
+  expect lefts(layout) == [50.0, 100.0, 150.0] and tops(layout) == [7.0, 7.0, 7.0]
+  expect layout.draw_order == [0, 1, 2]
+}
+
+test "the options move and spread a row" {
+  box = box_of(400.0, 140.0)
+  expect lefts(fitted(faces(2), box, Options { align: :start })) == [0.0, 50.0]
+  expect lefts(fitted(faces(2), box, Options { align: :end, spread: 1.0 })) == [200.0, 300.0]
+  expect lefts(fitted(faces(2), box, Options { align: :start, spread: 0.0 })) == [0.0, 20.0]
+}
+
+test "cards squeeze evenly, down to their regions" {
+  expect lefts(fitted(faces(3), box_of(160.0, 140.0))) == [0.0, 30.0, 60.0]
+  expect lefts(fitted(faces(3), box_of(140.0, 140.0))) == [0.0, 20.0, 40.0]
+}
+
+test "a face-down card keeps a sliver" {
+  expect lefts(fitted([back, back, face], box_of(106.0, 140.0))) == [0.0, 3.0, 6.0]
+  expect arrange([back, back, face], box_of(105.0, 140.0)) is :too_many(2, _)
+}
+
+test "a narrow card doesn't end before the wide one under it" {
+  cards = [face, Card.face_up(30.0, 140.0, corner), face]
+  expect lefts(fitted(cards, box_of(190.0, 140.0))) == [0.0, 70.0, 90.0]
+}
 
 fn lefts_in(cards: [Card], width: F64) -> List<F64> { lefts(fitted(cards, box_of(width, 140.0))) }
 
@@ -72,5 +100,25 @@ test "the gaps between groups stay open while any card in the row has room to gi
     if row.any(strip => has_room_to_give(strip, scene)) {
       for strip in row { expect strip.shown >= strip.least + strip.group_gap - 1e-6 }
     }
+  }
+}
+
+test "no face-up card is squeezed while a face-down one in its row has room to give" (
+  is_face_up: List<Bool>,
+  extra_width: u8,
+) {
+  cards = is_face_up.map(is_up => if is_up { face } else { back })
+  layout = shown(cards, box_of(100.0 + F64(extra_width), 300.0), Options { curve: :line })
+  edges = lefts(layout)
+  for row in List.filled_by(edges.size, i => i).chunks_by(i => layout.cards[i].row) {
+    // For each pair of neighbors, whether the lower one is face up, and how much of it shows.
+    strips = row[1..].map(i => {
+      lower = if layout.cards[i].layer < layout.cards[i - 1].layer { i } else { i - 1 }
+      (is_face_up[lower], edges[i] - edges[i - 1])
+    })
+
+    is_squeezed = strips.any(((is_up, width)) => is_up and width < 49.999)
+    has_room_to_give = strips.any(((is_up, width)) => not is_up and width > 3.001)
+    expect not (is_squeezed and has_room_to_give)
   }
 }
