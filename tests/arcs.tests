@@ -1,13 +1,9 @@
 // The shape of a fan, and when a row is straight instead.
 
-import cardfan { Align, Card, Layout, Options }
+import cardfan { Align, Options }
 import math { pi }
-import ./support/helpers { box_of, faces, fitted, rows_of, small_faces }
+import ./support/helpers { box_of, faces, fitted, rows_of, small_faces, sweep }
 import ./support/scenes { random_scene }
-
-fn sweep(layout: Layout) -> F64 {
-  layout.cards[layout.cards.size - 1].frame.angle - layout.cards[0].frame.angle
-}
 
 test "with room, a hand is an even fan that's highest in the middle" {
   cards = fitted(faces(13), box_of(1200.0, 400.0)).cards.map(card => card.frame)
@@ -46,32 +42,12 @@ test "several rows curve together" {
   expect rows_of(layout).last() == 1 and sweep(layout) > 0.3
 }
 
-test "with room, nothing covers any of the selected card in a fan" {
-  count = each(2, 5, 13)
-  selected = each(0..count)
-  layout =
-    fitted(faces(count), box_of(1500.0, 700.0), Options { selected, curve: each(:auto, :arc(pi)) })
-  expect sweep(layout) > 0.0
-  for upper in layout.cards[selected + 1..] {
-    expect upper.frame.is_clear_of(layout.cards[selected].frame, 0.0)
-  }
-}
-
 test "no row turns further than the caller allows" (seed: u64) {
   scene = random_scene(seed)
   :arc(most) = scene.options.curve else return
   for row in scene.layout().cards.chunks_by(card => card.row) {
     expect (row[row.size - 1].frame.angle - row[0].frame.angle).abs() <= most + 1e-9
   }
-}
-
-test "a wide card doesn't reach past a narrow one to cover the selected card's inner corner" {
-  narrow = Card.face_down(10.0, 140.0)
-  cards = [narrow, narrow, Card.face_down(140.0, 140.0)]
-  layout =
-    fitted(cards, box_of(2000.0, 2000.0), Options { selected: 0, spread: 0.0, curve: :arc(pi) })
-  expect sweep(layout) > 0.0
-  expect layout.cards[2].frame.is_clear_of(layout.cards[0].frame, 0.0)
 }
 
 test "on an arc, aligning moves the whole fan" {

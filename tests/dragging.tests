@@ -1,9 +1,13 @@
 // How a hand opens for a dragged card.
 
-import cardfan { Card, Options, Rect }
+import cardfan { Card, Direction, Options, Rect }
+import ./models/opening { are_near, centers_toward, is_on_any_brink, model_of_drag }
 import ./support/helpers {
-  at, back, box_of, corner, drag, drag_new, face, faces, filled, lefts, line, roomy, shown, tops,
+  answer_at, at, back, box_of, corner, drag, drag_new, face, faces, filled, lefts, line, roomy,
+  shown, tops,
 }
+import ./support/scenes { Shape, scene_of }
+import ./support/strips { across, ahead }
 
 test "the two cards that it would land between part equally, and nothing lifts" {
   layout = roomy(drag_new(290.0, 100.0))
@@ -97,4 +101,32 @@ test "on an arc, an opening's room ends where the resting arc does, however larg
   layout = shown(cards, box, pointer: pointer)
   space = layout.cards[2].frame.corners()[3] - layout.cards[1].frame.corners()[2]
   expect layout.landing == 2 and space.length().round_to(2) == 24.40
+}
+
+test "a dragged card that didn't fit counts as new" {
+  box = box_of(160.0, 140.0)
+  layout = shown(faces(5), box, line, drag(4, 25.0, 70.0))
+  expect layout.landing == 1 and layout.hovered is none
+  expect layout == shown(faces(5), box, line, drag_new(25.0, 70.0))
+  expect shown(faces(5), box, line, drag(4, 150.0, 70.0)).landing == 4
+}
+
+test "a card lands where it was shown" (seed: u64) {
+  any_scene = scene_of(each(Shape.all), each(Direction.all), seed)
+  scene = any_scene.with_pointer(each(:drag_new, :drag_own), seed)
+  (resting, opened, pointer) = (scene.at_rest().layout(), scene.layout(), try scene.pointer)
+  expect opened.hovered is none and opened.landing == answer_at(resting, pointer)
+  expect answer_at(opened, pointer) == answer_at(resting, pointer)
+}
+
+test "along a line, a drag matches the model unless its index is about to change" (seed: u64) {
+  direction = each(Direction.all)
+  any_scene = scene_of(each(:one_line, :lines), direction, seed)
+  scene = any_scene.with_pointer(each(:drag_new, :drag_own), seed)
+  (layout, forward, inward) = (scene.layout(), ahead(direction, 0.0), across(direction, 0.0))
+  expect are_near(centers_toward(layout, inward), centers_toward(scene.at_rest().layout(), inward))
+  expect are_near(
+    centers_toward(layout, forward),
+    model_of_drag(try scene.pointer, scene.at_rest()),
+  ) or is_on_any_brink(scene)
 }

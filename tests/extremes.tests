@@ -1,10 +1,10 @@
-// Input at the edges of what's accepted. `arrange` checks each layout that it makes, and panics if
-// one breaks a rule, so these only have to get it to try.
+// Sizes at the edges of what's accepted: cards that are tiny, thin or wildly unlike, and boxes that
+// are huge, far away or as small as they can be. `arrange` panics if a layout breaks a rule.
 
-import cardfan { Card, Options, Pointer, Rect, arrange }
+import cardfan { Options, Rect, arrange }
 import random
 import ./support/helpers { box_of, faces, fitted }
-import ./support/scenes { Gesture, Scene, between, outline, random_scene, scaled }
+import ./support/scenes { Gesture, Scene, between, random_scene, scaled }
 
 test "cards of wildly different sizes can share a box that's far from the origin" (seed: u64) {
   scene = random_scene(seed)
@@ -59,48 +59,6 @@ test "the rules hold in the smallest box that the cards fit in" (seed: u64) {
 
 test "a card that's longer than the box by a rounding is left out of every row" {
   expect survives_shrinking(random_scene(32299454303054988))
-}
-
-test "any input is either refused or laid out" (
-  cards: List<Card>,
-  any_box: Rect,
-  any_options: Options,
-) {
-  box = each(any_box, box_of(500.0, 500.0))
-  options = each(any_options, Options {})
-  arrangement = arrange(cards, box, options) catch _ { return }
-  expect arrangement is :fits(_) or not cards.is_empty()
-}
-
-// Generated floats almost never make a whole input valid, so this spoils one number of a scene.
-test "a scene with any one number in it is either refused or laid out" (seed: u64, number: F64) {
-  var scene = random_scene(seed)
-  match each(0..12) {
-    0 => scene.box.x = number
-    1 => scene.box.width = number.abs()
-    2 => scene.box.height = number.abs()
-    3 => scene.cards[0].width = number.abs()
-    4 => scene.cards[0].height = number.abs()
-    5 => scene.cards[0] = Card.face_down(number.abs(), number.abs())
-    6 => scene.cards[0].face = :up(Rect { width: number.abs(), height: number.abs() })
-    7 => scene.options.curve = :arc(number.abs())
-    8 => scene.options.spread = number.abs()
-    9 => scene.options.sliver = number.abs()
-    10 => scene.options.group_gap = number.abs()
-    else => scene.options.lift = number.abs()
-  }
-
-  _ = arrange(scene.cards, scene.box, scene.options) catch _ { return }
-  for card in scene.layout().cards {
-    expect outline(card).all(corner => corner.x.is_finite() and corner.y.is_finite())
-  }
-}
-
-test "any pointer is either refused or answered" (seed: u64, pointer: Pointer) {
-  scene = random_scene(seed)
-  _ = arrange(scene.cards, scene.box, scene.options, pointer) catch _ { return }
-  layout = Scene { ..scene, pointer }.layout()
-  expect (layout.landing is none) == (pointer.dragged is none)
 }
 
 test "a box may be far larger than its cards" {

@@ -1,10 +1,13 @@
 // How a hand opens around a hovered card.
 
-import cardfan { Card, Layout, Options, Pointer, Rect }
+import cardfan { Card, Direction, Layout, Options, Pointer, Rect, arrange }
+import ./models/opening { are_near, centers_toward, is_on_any_brink, is_on_brink, model_of_hover }
 import ./support/helpers {
   at, back, box_of, exposed_area, face, faces, filled, hover, lefts, line, pass, roomy, shown,
   small_faces, tops,
 }
+import ./support/scenes { Shape, scene_of }
+import ./support/strips { across, ahead, strips_of }
 
 test "a hovered card keeps its place and lifts, and its neighbors part from it" {
   expect lefts(roomy(none)) == [150.0, 200.0, 250.0, 300.0, 350.0]
@@ -162,4 +165,70 @@ test "a wallet opens at the pointer" {
   expect first.hovered == 0
   expect lefts(first).map(left => left.round_to(2)) == [40.0, 50.0, 50.0, 50.0]
   expect tops(first) == [112.5, 312.0, 407.0, 502.0]
+}
+
+test "a full hand says which card is hovered, and doesn't open" {
+  :too_many(count, layout) =
+    arrange(faces(5), box_of(160.0, 140.0), line, hover(25.0, 70.0)) else panic("five cards fit")
+  expect count == 4 and layout.hovered == 1 and layout.landing is none
+  expect lefts(layout) == [0.0, 20.0, 40.0, 60.0]
+  expect layout.cards == shown(faces(5), box_of(160.0, 140.0), line).cards
+}
+
+test "hovering never changes what's under the pointer" (seed: u64) {
+  scene = scene_of(each(Shape.all), each(Direction.all), seed).with_pointer(:hover, seed)
+  (resting, opened, point) = (scene.at_rest().layout(), scene.layout(), (try scene.pointer).at)
+  expect opened.pick(point) == resting.pick(point) and opened.hovered == resting.pick(point)
+  expect opened.landing is none
+}
+
+test "along a line, a hover matches the model unless the pointer is at the card's end" (seed: u64) {
+  direction = each(Direction.all)
+  scene = scene_of(each(:one_line, :lines), direction, seed).with_pointer(:hover, seed)
+  (layout, forward) = (scene.layout(), ahead(direction, 0.0))
+  hovered = layout.hovered else return
+  expect are_near(centers_toward(layout, forward), model_of_hover(hovered, scene.at_rest()))
+    or is_on_brink(scene, [forward])
+}
+
+test "across straight rows, a hover matches a selection unless the pointer is at an edge" (
+  seed: u64,
+) {
+  direction = each(Direction.all)
+  scene = scene_of(each(:one_line, :lines), direction, seed).unselected().with_pointer(:hover, seed)
+  (layout, inward) = (scene.layout(), across(direction, 0.0))
+  selected = scene.at_rest().selecting(layout.hovered).layout()
+  expect are_near(centers_toward(layout, inward), centers_toward(selected, inward))
+    or is_on_brink(scene, [inward])
+}
+
+test "the other rows part all the way, unless one is about to reach the pointer" (seed: u64) {
+  direction = each(Direction.all)
+  scene = scene_of(:lines, direction, seed).unselected().with_pointer(:hover, seed)
+  (layout, point) = (scene.layout(), (try scene.pointer).at)
+  index = layout.hovered else return
+  hovered = layout.cards[index]
+  if layout.cards.any(
+    card => card.row != hovered.row
+      and card.layer > hovered.layer
+      and card.frame.distance_to(point) < 0.01
+  ) {
+    return
+  }
+
+  selected = scene.at_rest().selecting(index).layout()
+  for i, card in layout.cards {
+    if card.row == hovered.row { continue }
+    expect (card.frame.center - selected.cards[i].frame.center).length() < 1e-6
+  }
+}
+
+test "on any curve, a hovered card's neighbor moves off it as far as for a selection" (seed: u64) {
+  any_scene = scene_of(each(Shape.all), each(Direction.all), seed)
+  scene = any_scene.unselected().with_pointer(:hover, seed)
+  hovered = scene.layout().hovered else return
+  opened = strips_of(scene).first_where(strip => strip.lower == hovered) else return
+  selected =
+    try strips_of(scene.at_rest().selecting(hovered)).first_where(strip => strip.lower == hovered)
+  expect opened.shown >= min(selected.shown, selected.length) - 1e-6 or is_on_any_brink(scene)
 }

@@ -84,3 +84,7 @@ pub fn hand_of(groups: [(Size, Card)]) -> List<Card> {
   for group, (count, card) in groups { cards.grow_by(count, Card { ..card, group }) }
   cards
 }
+
+pub fn sweep(layout: Layout) -> F64 {
+  layout.cards[layout.cards.size - 1].frame.angle - layout.cards[0].frame.angle
+}
