@@ -17,7 +17,7 @@ test "a hovered card keeps its place and lifts, and its neighbors part from it" 
   expect tops(layout) == [40.0, 40.0, 40.0, 40.0, 19.0]
 }
 
-test "it doesn't lift off the pointer, and its neighbors part all the same" {
+test "a hovered card doesn't lift off the pointer, and its neighbors part all the same" {
   layout = roomy(hover(260.0, 175.0))
   expect layout.hovered == 2 and layout.pick(at(260.0, 175.0)) == 2
   expect lefts(layout) == [95.0, 145.0, 250.0, 355.0, 405.0] and 35.0 <= tops(layout)[2] <= 35.01
@@ -32,31 +32,31 @@ test "nothing moves for a pointer that's on no card" {
   expect roomy(hover(260.0, 30.0)) == roomy(none)
 }
 
-test "it slides if the neighbor that covers it runs out of room" {
+test "a hovered card slides if the neighbor that covers it runs out of room" {
   expect lefts(filled(faces(5), none)) == [0.0, 50.0, 100.0, 150.0, 200.0]
   layout = filled(faces(5), hover(160.0, 100.0))
   expect layout.hovered == 3 and lefts(layout) == [0.0, 20.0, 40.0, 95.0, 200.0]
 }
 
-test "it doesn't slide off the pointer, and lifts all the same" {
+test "a hovered card doesn't slide off the pointer, and lifts all the same" {
   layout = filled(faces(5), hover(198.0, 100.0))
   expect layout.pick(at(198.0, 100.0)) == 3
   expect 98.0 <= lefts(layout)[3] <= 98.01 and tops(layout)[3] == 19.0
 }
 
-test "it's the same with earlier cards on top" {
+test "a hovered card slides from under its neighbor when earlier cards are on top" {
   // The regions are at the end of each card's length, so card 1 shows from 200 to 150.
   options = Options { ..line, direction: :left }
   layout = shown(faces(5), box_of(300.0, 220.0), options, hover(160.0, 100.0))
   expect layout.hovered == 1 and lefts(layout) == [200.0, 95.0, 40.0, 20.0, 0.0]
 }
 
-test "the other cards close up face-down first" {
+test "the cards beside a hovered one close up face-down first" {
   layout = filled([face, face, back, face, face], hover(10.0, 100.0))
   expect lefts(layout) == [0.0, 105.0, 151.0, 154.0, 200.0]
 }
 
-test "a selected card stays lifted and open" {
+test "a selected card stays lifted and open while another is hovered" {
   expect lefts(roomy(none, 0)) == [122.5, 227.5, 277.5, 327.5, 377.5]
   layout = roomy(hover(340.0, 100.0), 0)
   expect layout.hovered == 3 and lefts(layout) == [67.5, 172.5, 222.5, 327.5, 432.5]
@@ -76,7 +76,7 @@ test "a selection's opening closes after the gaps between groups, and before the
   expect lefts(shown(cards, box, options, hover(200.0, 100.0))) == [0.0, 20.0, 125.0, 230.0]
 }
 
-test "a gap between groups that's wider than the opening keeps its width" {
+test "a gap between groups that's wider than a hover's opening keeps its width" {
   cards = [face, Card { ..face, group: 1 }, Card { ..face, group: 1 }]
   (box, options) = (box_of(600.0, 220.0), Options { ..line, group_gap: 1.0, align: :end })
   expect lefts(shown(cards, box, options)) == [300.0, 450.0, 500.0]
@@ -88,7 +88,7 @@ fn in_rows(pointer: Pointer?, selected: Size? = none) -> Layout {
   shown(faces(9), box_of(140.0, 341.0), Options { ..line, selected }, pointer)
 }
 
-test "the rows part as for a selection" {
+test "the rows part for a hover as for a selection" {
   expect tops(in_rows(none)) == [21.0, 21.0, 21.0, 111.0, 111.0, 111.0, 201.0, 201.0, 201.0]
 
   first = in_rows(hover(30.0, 40.0))
@@ -202,7 +202,9 @@ test "across straight rows, a hover matches a selection unless the pointer is at
     or is_on_brink(scene, [inward])
 }
 
-test "the other rows part all the way, unless one is about to reach the pointer" (seed: u64) {
+test "the rows around a hover part all the way, unless one is about to reach the pointer" (
+  seed: u64,
+) {
   direction = each(Direction.all)
   scene = scene_of(:lines, direction, seed).unselected().with_pointer(:hover, seed)
   (layout, point) = (scene.layout(), (try scene.pointer).at)

@@ -9,33 +9,33 @@ import ./support/helpers {
 }
 import ./support/scenes { between, drawn_at, outline, random_scene, whole_scene }
 
-test "a card goes before or after the one it's over, by which half of the strip it's in" {
+test "a new card goes before or after the one it's over, by which half of the strip it's in" {
   layout = fitted(faces(3), box_of(140.0, 140.0))
   xs = [-500.0, 9.0, 11.0, 29.0, 31.0, 89.0, 91.0, 500.0]
   y = each(70.0, -300.0, 900.0)
   expect xs.map(x => layout.drop_index(at(x, y))) == [0, 0, 1, 1, 2, 2, 3, 3]
 }
 
-test "it's the same in a hand that runs left, with its first card on top" {
+test "a new card goes by the halves of the strips in a hand that runs left, first card on top" {
   layout = fitted(faces(3), box_of(140.0, 140.0), Options { direction: :left })
   xs = [91.0, 89.0, 31.0, 29.0, 11.0, 9.0]
   expect xs.map(x => layout.drop_index(at(x, 70.0))) == [0, 1, 1, 2, 2, 3]
 }
 
-test "it goes in the row that's seen there, or the nearest" {
+test "a new card goes in the row that's seen where it's let go, or the nearest" {
   layout = fitted(faces(6), box_of(140.0, 180.0))
   expect [-50.0, 39.0, 41.0, 300.0].map(y => layout.drop_index(at(15.0, y))) == [1, 1, 4, 4]
   expect [39.0, 41.0].map(y => layout.drop_index(at(200.0, y))) == [3, 6]
 }
 
-test "on a row's edge, it goes in the row of the card that's picked there" {
+test "a card that's let go on a row's edge goes in the row of the card that's picked there" {
   layout = fitted(small_faces(7), box_of(100.0, 230.0), line)
   (point, index) = each((at(10.0, 49.0), 0), (at(10.0, 50.0), 0), (at(10.0, 51.0), 2))
   expect rows_of(layout) == [0, 0, 1, 1, 2, 2, 3] and layout.pick(point) == index
   expect layout.drop_index(point) == index and layout.move_index(6, point) == index
 }
 
-test "a first card goes at 0" {
+test "a new card goes at 0 in an empty hand" {
   expect fitted([], box_of(9.0, 9.0)).drop_index(at(3.0, 3.0)) == 0
 }
 
@@ -63,14 +63,14 @@ test "a card that's dropped on a region goes next to that region's card" (seed: 
   }
 }
 
-test "the ends of a half circle aren't mistaken for each other" {
+test "letting go doesn't mistake one end of a half circle for the other" {
   layout =
     fitted(faces(13), box_of(1500.0, 700.0), Options { curve: :arc(pi), spread: 1.0, selected: 6 })
   expect layout.drop_index(drawn_at(layout.cards[0], 5.0, 20.0)) == 0
   expect layout.drop_index(drawn_at(layout.cards[12], 95.0, 20.0)) == 13
 }
 
-test "the furthest points go at the ends" {
+test "a card that's let go as far away as can be goes at that end" {
   layout = fitted(faces(13), box_of(700.0, 260.0))
   expect layout.drop_index(at(F64.max_value(), 0.0)) == 13
   expect layout.drop_index(at(-F64.max_value(), 0.0)) == 0
@@ -94,7 +94,7 @@ test "a selected card stays put on its raised edge, right up to the corner" {
   expect layout.move_index(1, point) == 1
 }
 
-test "it stays put when earlier cards are on top" {
+test "a selected card stays put on its raised edge when earlier cards are on top" {
   layout = tight_hand(Card.face_up(100.0, 140.0, Rect { ..corner, x: 80.0 }), 3)
   expect layout.draw_order == [4, 3, 2, 1, 0] and layout.pick(at(65.0, 10.0)) == 3
   expect layout.move_index(3, at(65.0, 10.0)) == 3
@@ -113,7 +113,7 @@ test "a pass stays put where it sticks out of a wallet" {
   expect layout.move_index(1, at(20.0, 220.0)) == 1
 }
 
-test "a card stays put at the edge of a fan" {
+test "a card stays put when it's let go on its own edge in a fan" {
   layout = fitted(small_faces(13), box_of(360.0, 160.0))
   expect layout.pick(at(198.5, 118.5)) == 7
   expect layout.move_index(7, at(198.5, 118.5)) == 7
@@ -144,7 +144,7 @@ test "a card that didn't fit goes in where its landing was shown" {
   expect shown(cards, box).move_index(12, at(x, 50.0)) == index
 }
 
-test "it goes in at 0 when no card fits" {
+test "a dragged card goes in at 0 when no card fits" {
   layout = shown(small_faces(13), box_of(50.0, 50.0))
   expect layout.cards.is_empty() and layout.move_index(0, at(10.0, 10.0)) == 0
 }
@@ -172,7 +172,7 @@ test "a card that's picked and let go at the same point goes back where it was" 
   }
 }
 
-test "a card that's let go anywhere else ends up where a new card would" (seed: u64) {
+test "a card that's let go anywhere but on itself ends up where a new card would" (seed: u64) {
   layout = random_scene(seed).layout()
   hand = List.filled_by(layout.cards.size, index => index)
   var rng = random.new(seed)

@@ -102,7 +102,9 @@ test "no rows that fit are fewer, or split fewer groups, or are more even" (seed
   expect best == breaks
 }
 
-test "nor are any fewer or less split in a long hand, as its box gets lower" (seed: u64) {
+test "as a long hand's box gets lower, no rows that fit are fewer or split fewer groups" (
+  seed: u64,
+) {
   direction = Direction.all[Int(seed % 4)]
   var scene = low_scene(direction, seed, runs: 16)
   length = at(scene.box.width, scene.box.height).dot(ahead(direction, 0.0)).abs()

@@ -101,7 +101,7 @@ test "a face-up row is covered only when no face-down row could give way" (seed:
   }
 }
 
-test "face-down rows give way first around a hovered card too" (seed: u64) {
+test "face-down rows give way first around a hovered card" (seed: u64) {
   resting = with_a_run_face_down(scene_of_lines(each(Direction.all), 0.0, seed), seed)
   scene = resting.with_pointer(:hover, seed)
   tiers = tiers_of(scene)

@@ -10,24 +10,24 @@ import ./support/scenes { Scene, Shape, random_scene, scene_of, shows_at_a_corne
 import ./support/strips { Strip, across, ahead, side_along, strips_of, unused_length }
 import ./support/tiers { Tier, edge_of, tiers_of }
 
-test "the neighbors part on both sides, and the card lifts" {
+test "a selected card lifts, and its neighbors part on both sides" {
   layout = fitted(faces(4), box_of(360.0, 161.0), Options { selected: 1, curve: :line })
   expect lefts(layout) == [0.0, 105.0, 210.0, 260.0] and tops(layout) == [21.0, 0.0, 21.0, 21.0]
   expect tops(fitted(faces(4), box_of(360.0, 161.0), Options { curve: :line })) == [21.0; 4]
 }
 
-test "in a tighter row, the card that covers the selected one moves first" {
+test "in a tight row, the card that covers the selected one moves first" {
   options = Options { selected: 1 }
   expect lefts(fitted(faces(4), box_of(255.0, 140.0), options)) == [0.0, 30.0, 135.0, 155.0]
   expect lefts(fitted(faces(4), box_of(170.0, 140.0), options)) == [0.0, 20.0, 50.0, 70.0]
 }
 
-test "the room for it comes from face-down cards first" {
+test "the room for a selection comes from face-down cards first" {
   layout = fitted([face, face, back, face], box_of(258.0, 140.0), Options { selected: 0 })
   expect lefts(layout) == [0.0, 105.0, 155.0, 158.0]
 }
 
-test "a full box stays as it was" {
+test "a selection moves nothing in a full box" {
   box = box_of(140.0, 180.0)
   expect fitted(faces(6), box, Options { selected: each(0..6) }) == fitted(faces(6), box)
 }
@@ -113,7 +113,9 @@ test "a selected card's neighbor moves off it, if another card has room to give"
   }
 }
 
-test "in a straight row, it gets all the room that there is until it's uncovered" (seed: u64) {
+test "in a straight row, a selected card gets all the room there is until it's uncovered" (
+  seed: u64,
+) {
   (scene, index) = scene_and_card(each(:one_line, :lines), each(Direction.all), seed)
   opened = strip_of(scene.selecting(index), index) else return
   row = strips_of(scene).filter(strip => strip.row == opened.row)
@@ -121,7 +123,9 @@ test "in a straight row, it gets all the room that there is until it's uncovered
   expect opened.shown >= min(opened.least + room, opened.length) - 1e-6
 }
 
-test "on a single line, more of it shows wherever its neighbor has moved off it" (seed: u64) {
+test "on a single line, more of a selected card shows wherever its neighbor has moved off it" (
+  seed: u64,
+) {
   (scene, index) = scene_and_card(:one_line, each(Direction.all), seed)
   selected = scene.selecting(index)
   gain = exposed_area(selected.layout(), index) - exposed_area(scene.layout(), index)

@@ -43,14 +43,14 @@ fn stands_up(scene: Scene, index: Size, center: (F64, F64), from: F64) {
   expect rounded(frame.center) == center and "{frame.angle}" == "0"
 }
 
-test "the hovered card loses that fraction of its angle" {
+test "the hovered card loses the fraction straighten of its angle" {
   scene = fan(hover(355.0, 124.0))
   stands_up(scene, 2, (363.10, 116.29), from: -0.2740)
   expect [0.0, 0.5, 1.0].map(fraction => angle_of(turning(scene, 2, fraction), 2))
     == [-0.2740, -0.1370, 0.0]
 }
 
-test "its region, its exposed shape and picking turn with it" {
+test "a straightened card's region, its exposed shape and picking turn with it" {
   scene = fan(hover(355.0, 124.0))
   (leaning, upright) = (scene.layout(), turning(scene, 2))
   region = try upright.cards[2].region
@@ -99,7 +99,7 @@ test "a card stands up in a wide fan, though its lift has taken it to the right 
   expect angle_of(layout, 11) == 0.0
 }
 
-test "it doesn't turn off the pointer" {
+test "a straightened card doesn't turn off the pointer" {
   scene = fan(hover(256.0, 120.0))
   layout = turning(scene, 0)
   expect angle_of(scene.layout(), 0) == -0.4110 and angle_of(layout, 0) == -0.2743
@@ -107,7 +107,7 @@ test "it doesn't turn off the pointer" {
   expect angle_of(turning(scene, 0, 0.25), 0) == -0.3083
 }
 
-test "it stops at the edge of the box" {
+test "a straightened card stops at the edge of the box" {
   scene = hand(12, box_of(400.0, 220.0), hover(330.0, 190.0), Options { curve: :arc(3.0) })
   layout = turning(scene, 11)
   expect angle_of(scene.layout(), 11) == 1.5 and angle_of(layout, 11) == 1.2455
@@ -120,14 +120,14 @@ fn just_clears(upper: Size, lower: Size, layout: Layout) -> Bool {
   region.is_clear_of(frame, 1e-9) and not region.is_clear_of(frame, -0.001)
 }
 
-test "in a tight hand, it stops at the region of the card under it" {
+test "in a tight hand, a straightened card stops at the region of the card under it" {
   scene = hand(13, box_of(360.0, 160.0), hover(36.0, 56.0))
   layout = turning(scene, 1)
   expect angle_of(scene.layout(), 1) == -0.4215 and angle_of(layout, 1) == -0.1590
   expect just_clears(1, 0, layout)
 }
 
-test "it stops before its own region goes under the next card" {
+test "a straightened card stops before its own region goes under the next card" {
   options = Options { curve: :arc(2.0), lift: 0.0 }
   scene = hand(25, box_of(460.0, 180.0), hover(30.0, 130.0), options)
   layout = turning(scene, 0)
@@ -135,7 +135,7 @@ test "it stops before its own region goes under the next card" {
   expect just_clears(1, 0, layout)
 }
 
-test "it stops before it hides a small card that's face down, or whose region is empty" {
+test "a turn stops before it hides a small card that's face down, or whose region is empty" {
   face = each(Face.down, :up(box_of(0.0, 0.0)))
   var cards = List.filled(8, Card { ..small_face, face })
   cards[2] = Card { width: 20.0, height: 20.0, face }
@@ -151,7 +151,7 @@ test "it stops before it hides a small card that's face down, or whose region is
   expect shows_at_a_corner(layout, 2)
 }
 
-test "it stands up over the slivers of face-down cards, if each still shows at a corner" {
+test "a card stands up over the slivers of face-down ones, if each still shows at a corner" {
   cards = List.filled(52, small_back)
   resting = Scene { cards, box: box_of(280.0, 200.0), options: Options {} }
   pointer = Pointer { at: resting.layout().cards[51].frame.center }
@@ -177,13 +177,13 @@ test "a card that's let go on a straightened one lands beside it" {
   expect layout.drop_index(at(120.0, 240.0)) == 0 and layout.move_index(10, at(120.0, 240.0)) == 0
 }
 
-test "so it does in a roomy box, where that card is fully upright" {
+test "a card that's let go on a fully upright one in a roomy box lands beside it" {
   (count, height, point) = each((11, 300.0, at(402.0, 220.0)), (13, 700.0, at(346.0, 416.0)))
   layout = turning(hand(count, box_of(1000.0, height), Pointer { at: point }, half_circle), 0)
   expect angle_of(layout, 0) == 0.0 and layout.drop_index(point) == 0
 }
 
-test "it turns past angles that would take it off the pointer, to the furthest that doesn't" {
+test "a card turns past angles that would take it off the pointer, to the furthest that doesn't" {
   scene = fan(hover(382.0, 225.0), half_circle)
   expect [0.0, 0.5, 0.75, 0.9, 0.95, 1.0].map(fraction => angle_of(turning(scene, 0, fraction), 0))
     == [-1.2331, -1.2331, -1.2331, -0.1233, -0.0617, -0.0572]
@@ -270,11 +270,15 @@ test "a hovered card breaks no rule, and ends at the furthest angle that breaks 
   turns_as_far_as_it_may(scene, [1.0, 1.0, 0.5, 0.1][Int(seed % 4)])
 }
 
-test "it's the same beside a small card in a pile" (seed: u64) {
+test "beside a small card in a pile, a turn ends at the furthest angle that breaks no rule" (
+  seed: u64,
+) {
   turns_as_far_as_it_may(pile(seed), 1.0)
 }
 
-test "it's the same at the end of a wide fan, whatever lies on the way" (seed: u64) {
+test "at the end of a wide fan, a turn ends at the furthest allowed angle, past any others" (
+  seed: u64,
+) {
   turns_as_far_as_it_may(wide_fan(seed), [1.0, 1.0, 0.9, 0.7][Int(seed % 4)])
 }
 
