@@ -112,7 +112,7 @@ The hand opens from its *resting layout*, which is the one for the same input wi
 
 **Straightening.** With `straighten`, once the hand has opened, the hovered card turns about its center toward an angle of 0, even if it's the selected one. No other card moves for it, so it stops short if it would leave the box, come off the pointer, hide a card, cover a region or have its own covered. That's common in a tight hand, where it may turn very little, and with the pointer near the card's edge. It then ends at the furthest angle that does none of those, whatever lies on the way, though it may overlook a run of such angles that's narrower than a hundredth of its lean. Letting go still goes by where the card was before it turned, except that any card keeps its index wherever it now shows.
 
-A pointer that isn't finite fails with `:bad_option("pointer")`, and a dragged index past the last card fails with `:bad_option("dragged")`. NOTES.md has the finer rules.
+A pointer that isn't finite fails with `:bad_option("pointer")`, and a dragged index past the last card fails with `:bad_option("dragged")`. NOTES.md has the finer rules, and the limits on sizes.
 
 ## Speed
 Arranging 13 cards took 3 µs, 1,000 took 3 ms, and 10,000 took under a second. The time grows with the square of the number shown, so 50,000 took 11 s. A low box can make the rows harder to choose. There, 10,000 cards of one size with many different regions took up to 1.1 s and 60 MB, and 30,000 took 7 s and 280 MB.
