@@ -39,9 +39,17 @@ pub fn furthest_progress(start: F64, can_go: fn(F64) -> Bool) -> F64 {
   while high - low > finest {
     invariant 0.0 <= low <= high <= 1.0
 
-    middle = (low + high) / 2.0
+    middle = midway(low, high)
     if can_go(middle) { low = middle } else { high = middle }
   }
 
   low
+}
+
+// Its claim spares each search a proof about rounding, amid all that its `can_go` does.
+fn midway(low: F64, high: F64) -> F64 {
+  proved require 0.0 <= low <= high <= 1.0, high - low > finest
+  claim low <= result <= high
+
+  (low + high) / 2.0
 }
