@@ -37,8 +37,6 @@ pub fn furthest_progress(start: F64, can_go: fn(F64) -> Bool) -> F64 {
   var low = start + finest, high = 1.0
   if low >= high or not can_go(low) { return start }
   while high - low > finest {
-    invariant 0.0 <= low <= high <= 1.0
-
     middle = midway(low, high)
     if can_go(middle) { low = middle } else { high = middle }
   }

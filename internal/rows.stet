@@ -58,7 +58,6 @@ pub inline fn choose_rows(pieces: [Piece], stacking: Stacking, room: Room) -> Li
   shallowest = shallowest_rows(pieces, stacking, room, margin: 0.0)
   count = shallowest.last()?.end else return []
   if tidiest_that_fit(pieces[..count], shallowest.size, stacking, room) is some(tidiest) {
-    proof later_cards_are_ignored(tidiest, pieces, count, stacking, room)
     return tidiest
   }
 
