@@ -115,7 +115,7 @@ The hand opens from its *resting layout*, which is the one for the same input wi
 A pointer that isn't finite fails with `:bad_option("pointer")`, and a dragged index past the last card fails with `:bad_option("dragged")`. NOTES.md has the finer rules, and the limits on sizes.
 
 ## Speed
-Arranging 13 cards took 3 µs, 1,000 took 3 ms, and 10,000 took under a second. The time grows with the square of the number shown, so 50,000 took 11 s. A low box can make the rows harder to choose. There, 10,000 cards of one size with many different regions took up to 1.1 s and 60 MB, and 30,000 took 7 s and 280 MB.
+Arranging 13 cards took 3 µs, 1,000 took 3 ms, and 10,000 took under a second. The time grows with the square of the number shown, so 50,000 took 11 s. A low box can make the rows harder to choose. There, 10,000 cards of one size with many different regions took up to 1.1 s and 100 MB, and one such hand of 30,000 took 7 s and 280 MB.
 
 With a pointer, 52 cards took about 0.1 ms, and straightening added about 5% on an arc. It takes longer where the pointer cuts moves short, and the slowest of 100,000 random scenes took 0.9 ms, with or without straightening.
 
